@@ -1,0 +1,34 @@
+# Notes
+
+## Open questions
+
+- **Is "fans minus critics" a count of people, or a percentage?** The brief's words are a count, so that's the score. The usual Net Promoter Score (NPS) divides it by the number of answers, so a comparison can be shown in those points too.
+- **Does each account manager have clients of their own?** The brief speaks of one firm, so all managers share its clients and its rounds.
+- **Is a client "new" if they skipped a round and came back?** A comparison looks only at its two rounds, so they are. They're marked as returning.
+
+## Who may do what
+
+- **A visitor** can sign in, or ask for a link to choose a password. Nobody can join uninvited.
+- **A client** answers the open round, changes that answer while the round is open, and sees their own history.
+- **A manager** invites clients, opens and closes rounds, reads every answer, compares rounds, and keeps notes on clients.
+- **An admin** is a manager who also gives out roles.
+
+## Rules that always hold
+
+1. A client sees only their own answers, and can't find out what anyone else said or whether they answered.
+2. Once a round has closed, no answer in it is added, changed or removed.
+3. A closed round never opens again.
+4. The three parts of an explanation add up exactly to the change in fans minus critics.
+5. No client is counted in two parts.
+6. Only a client can answer, only in their own name, and they have one answer in each round.
+7. No answer is ever deleted, and nor is a round that has one.
+8. Only one round is open at a time.
+9. Only a manager opens, edits or deletes a round, or closes one early.
+10. A client never sees the managers' notes.
+
+## Other rules
+
+- A fan answered 9 or 10, a neutral 7 or 8, and a critic 0 to 6.
+- A client whose answer moved within one group, as from 9 to 10, is in none of the three parts.
+- A round closes by itself at its closing time, which has to be in the future when it's set.
+- Answers aren't anonymous, and the form tells clients so.
