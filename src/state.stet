@@ -9,6 +9,10 @@ import ./roles { Role }
 pub type UserName = Text
   where not it.is_blank() and it.char_count() <= 100, "Enter a name of up to 100 characters."
 
+pub type Company = Text where it.char_count() <= 100, "Enter a company of up to 100 characters."
+
+pub data Profile { name: UserName, company: Company = "" }
+
 pub type RoundName = Text
   where not it.is_blank() and it.char_count() <= 30, "Enter a name of up to 30 characters."
 
@@ -27,8 +31,7 @@ pub RoundIndexes is store.Indexes<Int, Round> {
 }
 
 pub type State {
-  // By user id. Show these to others, and not email addresses.
-  pub names: store.Table<Text, UserName> = store.Table(),
+  pub profiles: store.Table<Text, Profile> = store.Table(),  // by user id
 
   // Rounds are numbered as they open, and a number is never used twice.
   pub rounds: store.Table<Int, Round, store.InMemory, RoundIndexes> = store.Table(),
@@ -55,19 +58,17 @@ pub const store_options: saved_state.Options = saved_state.Options {
 pub State is saved_state.Stored {
   keeps_members = true
   keeps_jobs = true
-  staff_role = Role.staff.rank()  // The lowest rank for an export that takes `Staff`.
+  staff_role = Role.manager.rank()  // The lowest rank for an export that takes `Staff`.
 
   // This runs after every change, whichever mutation, job or sign-up made it. If a rule is broken,
   // nothing is saved. `stet prove` shows that no change can break one that has `proved require`.
   fn rules(before: State, after: State, edit tx: saved_state.Tx) {
     // A new table won't compile until it's listed here. Give it a rule, or write `name: _`.
-    State { names, rounds, last_round_id: _ } = after
+    State { profiles, rounds, last_round_id: _ } = after
+    is_manager = tx.role >= Role.manager.rank()
 
-    only_own_name = names.all_changes(before.names, (member_id, _, _) => member_id == tx.user_id)
-    tx.guard_rule(
-      "only staff can set someone else's name",
-      only_own_name or tx.role >= Role.staff.rank(),
-    )
+    only_own_profile = profiles.all_changes(before.profiles, (id, _, _) => id == tx.user_id)
+    tx.guard_rule("only a manager can set someone else's name", is_manager or only_own_profile)
 
     one_at_a_time = after.unclosed_count() <= max(1, before.unclosed_count())
     kept_one_at_a_time = tx.keeps_rule("only one round is open at a time", one_at_a_time)
@@ -86,6 +87,6 @@ pub State is saved_state.Stored {
       due.closes_at <= tx.now and new_round == Round { ..due, is_closed: true }
     })
 
-    tx.guard_rule("only a manager runs the rounds", tx.role >= Role.staff.rank() or closes_on_time)
+    tx.guard_rule("only a manager runs the rounds", is_manager or closes_on_time)
   }
 }

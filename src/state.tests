@@ -17,7 +17,7 @@ fn unclosed_round() -> Round {
 
 // Returns the rule that `user_id` would break by this edit. Mia is the only manager.
 fn broken_rule(user_id: Str, at: Moment = Moment.epoch(), make_edit: fn(edit State)) -> Text? {
-  role = if user_id == "mia" { Role.staff } else { Role.member }
+  role = if user_id == "mia" { Role.manager } else { Role.client }
   before = sample_state()
   var after = copy before, tx = saved_state.fake_tx(user_id, at, role.rank())
   make_edit(edit after)
@@ -29,9 +29,10 @@ fn set_closed(edit db: State, id: Int, is_closed: Bool) {
   _ = db.rounds.update(id, round => { round.is_closed = is_closed })
 }
 
-test "only staff can set someone else's name" {
-  expect broken_rule(each("ann", "mia"), db => db.names.put("ann", "Ann")) is none
-  expect broken_rule("bo", db => db.names.put("ann", "Ann")) is not none
+test "only a manager can set someone else's name" {
+  expect broken_rule(each("ann", "mia"), db => db.profiles.put("ann", Profile { name: "Ann" }))
+    is none
+  expect broken_rule("bo", db => db.profiles.put("ann", Profile { name: "Ann" })) is not none
 }
 
 test "only one round is open at a time" {

@@ -3,10 +3,10 @@ import ../../src/rounds
 import ./layout { Field, Layout }
 
 view RoundsScreen() at "/" in Layout {
-  live name = await Server.account.my_name()
+  live me = await Server.account.me()
 
   <header>
-    <h1>{@name}</h1>
+    <h1>{@me.name}</h1>
     <button on.click={Server.sign_out("/")}>"Sign out"</button>
   </header>
   <form on.submit={_ = await Server.rounds.open(form)}>
