@@ -32,3 +32,4 @@
 - A client whose answer moved within one group, as from 9 to 10, is in none of the three parts.
 - A round closes by itself at its closing time, which has to be in the future when it's set.
 - Answers aren't anonymous, and the form tells clients so.
+- No two rounds have the same name. A closed round can be renamed, and nothing else about it changes.

@@ -1,14 +1,30 @@
 // What managers do with rounds.
-import calls
+import calls { Edit }
+import fields
 import unicode
-import server/backend { Staff, Tx }
+import server/backend { Now, Staff, Tx }
 import server/jobs
+import ./access
 import ./state { database, State }
 
 pub type RoundName = state.RoundName
 
 // What a manager chooses for a round.
 pub data Plan { name: RoundName, closes_at: Moment }
+
+pub data Round { key id: Int, name: RoundName, opened_at: Moment, closes_at: Moment, is_open: Bool }
+
+pub Round is fields.Fields
+
+fn shown(id: Int, saved: state.Round, now: Moment) -> Round {
+  state.Round { name, opened_at, closes_at, .. } = saved
+  Round { id, name, opened_at, closes_at, is_open: saved.is_open(now) }
+}
+
+// Gives the oldest round first.
+export query list(_: Staff, db: State, now: Now) -> List<Round> {
+  db.rounds.all().map(row => shown(row.key(), row.value(), now))
+}
 
 export mutation open(_: Staff, edit db: State, edit tx: Tx, plan: Plan) -> Int {
   if db.unclosed_count() > 0 {
@@ -27,6 +43,34 @@ export mutation open(_: Staff, edit db: State, edit tx: Tx, plan: Plan) -> Int {
 
   id
 }
+
+// A closed round can still be renamed.
+export mutation change(_: Staff, edit db: State, edit tx: Tx, id: Int, change: Edit<Plan>) -> Plan {
+  saved = access.round(db, id)
+  plan = change.over(Plan { name: saved.name, closes_at: saved.closes_at })
+  is_closed = not saved.is_open(tx.now)
+  check_name_is_free(db, id, plan.name)
+  if plan.closes_at != saved.closes_at {
+    if is_closed {
+      fail calls.invalid("This round has closed, and can't be opened again.")
+    }
+
+    check_is_ahead(plan.closes_at, tx.now)
+  }
+
+  db.rounds.put(id, state.Round { ..saved, name: plan.name, closes_at: plan.closes_at, is_closed })
+  plan
+}
+
+export mutation close(_: Staff, edit db: State, edit tx: Tx, id: Int) {
+  saved = access.round(db, id)
+  if saved.is_open(tx.now) {
+    db.rounds.put(id, state.Round { ..saved, closes_at: tx.now, is_closed: true })
+  }
+}
+
+// For a round that was opened by mistake.
+export mutation delete(_: Staff, edit db: State, id: Int) { db.rounds.remove(id) }
 
 fn check_name_is_free(db: State, id: Int, name: Str) {
   wanted = unicode.name_key(name)

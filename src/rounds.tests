@@ -1,10 +1,19 @@
-import server/scenarios { TestClient, wait }
+import tasks
+import server/scenarios { TestClient, kill, start, wait }
 import ./account { signed_in }
 import ./main { play }
+import ./people { invited, joined }
 
 // Opens a round that closes in two weeks, and returns its id.
 pub fn open_round(manager: TestClient, name: RoundName) -> Int {
   manager.send(Server.rounds.open(Plan { name, closes_at: Clock.now() + 336h }))
+}
+
+fn replan(manager: TestClient, name: RoundName, delay: Duration) {
+  round = copy manager.send(Server.rounds.list())[0]
+  was = Plan { name: round.name, closes_at: round.closes_at }
+  wanted = Plan { name, closes_at: round.closes_at + delay }
+  _ = manager.send(Server.rounds.change(round.id, Edit.of(was, wanted)))
 }
 
 test "the next round can open once the last has closed by itself, under a new name" with scenarios {
@@ -22,5 +31,64 @@ test "a round can't be set to close in the past" with scenarios {
   play(() => {
     opening = Server.rounds.open(Plan { name: "Q1", closes_at: Clock.now() - 1s })
     expect signed_in("admin").send(opening) fails e and e.message == "That time has already passed."
+  })
+}
+
+test "an open round can be extended, but a closed one can only be renamed" with scenarios {
+  play(() => {
+    manager = signed_in("admin")
+    id = open_round(manager, "Q1")
+    replan(manager, "Q1", 24h)
+    expect replan(manager, "Q1", -400h) fails e and e.message == "That time has already passed."
+
+    manager.send(Server.rounds.close(id))
+    expect replan(manager, "Q1", 24h) fails e and e.message.contains("can't be opened again")
+    replan(manager, "Spring", 0s)
+    expect manager.send(Server.rounds.list()) is [Round { name: "Spring", is_open: false, .. }]
+  })
+}
+
+test "a round whose time passes while the server is down is closed" with scenarios {
+  play(() => {
+    manager = signed_in("admin")
+    _ = manager.send(Server.rounds.open(Plan { name: "Q1", closes_at: Clock.now() + 1h }))
+    kill()
+    wait(2h)
+    start([])
+    expect manager.send(Server.rounds.list()) is [Round { is_open: false, .. }]
+  })
+}
+
+test "if three managers open a round at once, only one opens" with scenarios {
+  play(() => {
+    managers = ["mia", "max", "mo"].map(name => invited(name, :manager).0)
+    simulate(only: [], () => {
+      replies = tasks.map_index(3, i => {
+        plan = Plan { name: "Q{i}", closes_at: Clock.now() + 1h }
+        managers[i].post_call(Server.rounds.open(plan))
+      })
+
+      expect replies.count(reply => reply.status() == 200) == 1
+    })
+  })
+}
+
+test "a deleted round's number isn't used again, so an old page can't act on the next"
+    with scenarios {
+  play(() => {
+    manager = signed_in("admin")
+    mistake = open_round(manager, "Oops")
+    manager.send(Server.rounds.delete(mistake))
+    _ = open_round(manager, "Q1")
+    expect manager.send(Server.rounds.close(mistake)) fails e and e.kind is :not_found
+  })
+}
+
+test "a client can't run the rounds" with scenarios {
+  play(() => {
+    (id, ann) = (open_round(signed_in("admin"), "Q1"), joined("ann"))
+    expect open_round(ann, "Q2") fails e and e.kind is :forbidden
+    expect ann.send(Server.rounds.close(id)) fails e and e.kind is :forbidden
+    expect ann.send(Server.rounds.delete(id)) fails e and e.kind is :forbidden
   })
 }
