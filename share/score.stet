@@ -1,0 +1,55 @@
+// Sorting ratings into groups, and adding them up to a score.
+
+pub type Rating = Int where 0 <= it <= 10, "Choose a number from 0 to 10."
+
+pub table Group | label: Str | plural: Str | range: Str | weight: Int {
+  fan           | "Fan"      | "Fans"      | "9–10"     | 1
+  neutral       | "Neutral"  | "Neutrals"  | "7–8"      | 0
+  critic        | "Critic"   | "Critics"   | "0–6"      | -1
+}
+
+pub table group_of(rating: Rating) -> Group {
+  0..=6 => :critic
+  7..=8 => :neutral
+  else  => :fan
+}
+
+// How many of a round's answers are in each group.
+pub data Tally { fans: Size = 0, neutrals: Size = 0, critics: Size = 0 }
+
+pub fn Tally.of(ratings: [Rating]) -> Tally {
+  claim result.fans == ratings.count(rating => rating >= 9)
+  claim result.critics == ratings.count(rating => rating <= 6)
+  claim result.total() == ratings.size
+
+  var tally = Tally {}
+  for rating in ratings {
+    match group_of(rating) {
+      :fan => tally.fans += 1
+      :neutral => tally.neutrals += 1
+      :critic => tally.critics += 1
+    }
+  }
+
+  tally
+}
+
+pub fn Tally.count(self, group: Group) -> Int {
+  match group {
+    :fan => @fans
+    :neutral => @neutrals
+    :critic => @critics
+  }
+}
+
+pub fn Tally.total(self) -> Int { @fans + @neutrals + @critics }
+
+pub fn Tally.score(self) -> Int { @fans - @critics }
+
+// The Net Promoter Score, which is the score as a percentage of the answers. A half is rounded away
+// from zero, so that fans and critics are treated alike. With no answers it's 0.
+pub fn Tally.points(self) -> Int {
+  if @total() == 0 { return 0 }
+  size = (200 * @score().abs() + @total()) / (2 * @total())
+  if @score() < 0 { -size } else { size }
+}
