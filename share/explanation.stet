@@ -1,0 +1,148 @@
+// Why the score moved between two rounds.
+import ./score { group_of, Rating, Tally }
+
+// A round's answers, by client id.
+pub type Ratings = Map<Text, Rating>
+
+// In the order that they lead from the earlier round to the later one.
+pub table Part  | label: Str {
+  went_silent   | "Went silent"
+  changed_minds | "Changed minds"
+  new_voices    | "New voices"
+}
+
+// What one client said in each round. It's none for a round that they didn't answer.
+pub data Move { before: Rating? = none, after: Rating? = none }
+
+// A client who stayed in their group is in no part.
+pub fn Move.part(self) -> Part? {
+  claim (result == :went_silent) == (@before is not none and @after is none)
+  claim (result == :new_voices) == (@before is none and @after is not none)
+  claim (result == :changed_minds)
+    == (@before is some(was)
+      and @after is some(now)
+      and ((was >= 9) != (now >= 9) or (was <= 6) != (now <= 6)))
+
+  match (@before, @after) {
+    (some(_), none) => :went_silent
+    (none, some(_)) => :new_voices
+    (some(before), some(after)) if group_of(before) != group_of(after) => :changed_minds
+    else => none
+  }
+}
+
+// How much this client moved the score, from -2 to 2.
+pub fn Move.effect(self) -> Int { weight(@after) - weight(@before) }
+
+fn weight(answer: Rating?) -> Int {
+  if answer is some(rating) { group_of(rating).weight } else { 0 }
+}
+
+// The steps from one round's score to the other's.
+pub data Bridge { start: Int, went_silent: Int, changed_minds: Int, new_voices: Int, end: Int }
+
+pub fn Bridge.change(self) -> Int { @end - @start }
+
+pub fn Bridge.step(self, part: Part) -> Int {
+  match part {
+    :went_silent => @went_silent
+    :changed_minds => @changed_minds
+    :new_voices => @new_voices
+  }
+}
+
+// `moves` is by client id.
+pub data Explanation { moves: Map<Text, Move>, bridge: Bridge }
+
+pub fn explain(earlier: Ratings, later: Ratings) -> Explanation {
+  // The three parts add up exactly to the change in fans minus critics.
+  claim result.bridge.start == score_of(earlier.entry_list())
+  claim result.bridge.end == score_of(later.entry_list())
+  claim adds_up(result.bridge)
+
+  // Each client who answered has one move, which is in one part at most, and each part is made of
+  // its own clients' moves. So nobody is counted twice, or left out.
+  claim are_paired(result.moves, earlier, later)
+  claim every part: Part {
+    result.bridge.step(part)
+      == result.moves.values().sum(move => if move.part() == part { move.effect() } else { 0 })
+  }
+
+  moves = pair_up(earlier, later)
+  all_moves = moves.values()
+  proof parts_add_up(all_moves)
+  bridge = Bridge {
+    start: Tally.of(earlier.values()).score(),
+    went_silent: effect_of(all_moves, :went_silent),
+    changed_minds: effect_of(all_moves, :changed_minds),
+    new_voices: effect_of(all_moves, :new_voices),
+    end: Tally.of(later.values()).score(),
+  }
+
+  Explanation { moves, bridge }
+}
+
+fn effect_of(moves: [Move], part: Part) -> Int {
+  moves.sum(move => if move.part() == part { move.effect() } else { 0 })
+}
+
+fn pair_up(earlier: Ratings, later: Ratings) -> Map<Text, Move> {
+  claim are_paired(result, earlier, later)
+  claim result.values().sum(move => move.effect())
+    == score_of(later.entry_list()) - score_of(earlier.entry_list())
+
+  var moves = Map<Text, Move>()
+  for client, rating in earlier {
+    invariant every id: Text { moves.has(id) == (earlier.has(id) and not _rest.has(id)) }
+    invariant every id, move in moves { move == Move { before: earlier.get(id) } }
+    invariant moves.values().sum(move => move.effect())
+      == score_of(_rest.entry_list()) - score_of(earlier.entry_list())
+
+    moves[client] = Move { before: rating }
+  }
+
+  for client, rating in later {
+    invariant every id: Text {
+      moves.has(id) == (earlier.has(id) or (later.has(id) and not _rest.has(id)))
+        and moves.get(id)?.before == earlier.get(id)
+        and moves.get(id)?.after == if _rest.has(id) { none } else { later.get(id) }
+    }
+
+    invariant moves.values().sum(move => move.effect())
+      == score_of(later.entry_list())
+        - score_of(_rest.entry_list())
+        - score_of(earlier.entry_list())
+
+    moves[client] = Move { before: earlier.get(client), after: rating }
+  }
+
+  moves
+}
+
+// ## What the claims mean
+// These come from the rules, and share no code with what they check.
+
+spec fn score_of(answers: [MapEntry<Text, Rating>]) -> Int {
+  answers.count(answer => answer.value >= 9) - answers.count(answer => answer.value <= 6)
+}
+
+spec fn adds_up(bridge: Bridge) -> Bool {
+  bridge.went_silent + bridge.changed_minds + bridge.new_voices == bridge.end - bridge.start
+}
+
+spec fn are_paired(moves: Map<Text, Move>, earlier: Ratings, later: Ratings) -> Bool {
+  every client: Text {
+    moves.has(client) == (earlier.has(client) or later.has(client))
+      and moves.get(client)?.before == earlier.get(client)
+      and moves.get(client)?.after == later.get(client)
+  }
+}
+
+proof fn parts_add_up(moves: [Move]) {
+  claim effect_of(moves, :went_silent)
+      + effect_of(moves, :changed_minds)
+      + effect_of(moves, :new_voices)
+    == moves.sum(move => move.effect())
+
+  if moves.size > 0 { parts_add_up(moves[..moves.size - 1]) }
+}
