@@ -1,7 +1,9 @@
 // Who may see what. Queries and mutations get their rows from these functions.
 import calls
-import server/backend { Staff }
-import ./state { Profile, Round, State }
+import server/backend { Staff, User }
+import server/private_rows { Private }
+import ./roles { Role }
+import ./state { Answer, Profile, Round, State }
 
 // Only managers may know who the firm's clients are.
 pub fn profile(db: State, _manager: Staff, id: Str) -> Profile {
@@ -11,4 +13,21 @@ pub fn profile(db: State, _manager: Staff, id: Str) -> Profile {
 // A round's name and times are no secret from anyone who has signed in.
 pub fn round(db: State, id: Int) -> Round {
   db.rounds.get(id) else fail calls.not_found("There's no such round. It may have been deleted.")
+}
+
+// This is the only way to look inside an answer, as main.stet claims.
+pub fn read_answer(user: User, stored: Private<Answer>) -> Answer? {
+  claim if result is not none { stored.owner == user.id or user.role >= Role.manager.rank() }
+
+  is_manager = user.role >= Role.manager.rank()
+  stored.read(private_rows.read_as(if is_manager { stored.owner } else { user.id }))
+}
+
+pub fn own_answer(db: State, user: User, round_id: Int) -> Answer? {
+  read_answer(user, try db.answers.get((round_id, user.id)))
+}
+
+// Otherwise the firm could move its own score.
+pub fn check_may_answer(role: Int) {
+  if role >= Role.manager.rank() { fail calls.forbidden("Only clients can answer a round.") }
 }

@@ -21,8 +21,9 @@ fn shown(id: Int, saved: state.Round, now: Moment) -> Round {
   Round { id, name, opened_at, closes_at, is_open: saved.is_open(now) }
 }
 
-// Gives the oldest round first.
-export query list(_: Staff, db: State, now: Now) -> List<Round> {
+export query list(_: Staff, db: State, now: Now) -> List<Round> { oldest_first(db, now) }
+
+pub fn oldest_first(db: State, now: Moment) -> List<Round> {
   db.rounds.all().map(row => shown(row.key(), row.value(), now))
 }
 
@@ -70,7 +71,13 @@ export mutation close(_: Staff, edit db: State, edit tx: Tx, id: Int) {
 }
 
 // For a round that was opened by mistake.
-export mutation delete(_: Staff, edit db: State, id: Int) { db.rounds.remove(id) }
+export mutation delete(_: Staff, edit db: State, id: Int) {
+  if db.answers.count_under(id) > 0 {
+    fail calls.invalid("A client has answered this round, so it can't be deleted.")
+  }
+
+  db.rounds.remove(id)
+}
 
 fn check_name_is_free(db: State, id: Int, name: Str) {
   wanted = unicode.name_key(name)

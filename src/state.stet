@@ -1,8 +1,10 @@
 // What the server saves, and the rules that it follows. Rows are held in memory, and each change is
 // synced to a log on disk before the reply is sent.
 import server/members
+import server/private_rows { Private }
 import server/saved_state
 import server/store
+import ../share/score { Rating }
 import ./roles { Role }
 
 // A form shows the message that follows each `where`.
@@ -30,12 +32,19 @@ pub RoundIndexes is store.Indexes<Int, Round> {
   }
 }
 
+pub type Comment = Text where it.char_count() <= 1_000, "Keep it to 1,000 characters."
+
+pub data Answer { rating: Rating, comment: Comment, given_at: Moment }
+
 pub type State {
   pub profiles: store.Table<Text, Profile> = store.Table(),  // by user id
 
   // Rounds are numbered as they open, and a number is never used twice.
   pub rounds: store.Table<Int, Round, store.InMemory, RoundIndexes> = store.Table(),
   pub last_round_id: Int = 0,
+
+  // By round and client, so nobody has two in one round. Each is owned by its client.
+  pub answers: store.Table<(Int, Text), Private<Answer>> = store.Table(),
 }
 
 pub fn State.unclosed_count(self) -> Int { @rounds.count_by(it => it.is_closed, false) }
@@ -64,7 +73,7 @@ pub State is saved_state.Stored {
   // nothing is saved. `stet prove` shows that no change can break one that has `proved require`.
   fn rules(before: State, after: State, edit tx: saved_state.Tx) {
     // A new table won't compile until it's listed here. Give it a rule, or write `name: _`.
-    State { profiles, rounds, last_round_id: _ } = after
+    State { profiles, rounds, last_round_id: _, answers } = after
     is_manager = tx.role >= Role.manager.rank()
 
     only_own_profile = profiles.all_changes(before.profiles, (id, _, _) => id == tx.user_id)
@@ -88,5 +97,28 @@ pub State is saved_state.Stored {
     })
 
     tx.guard_rule("only a manager runs the rounds", is_manager or closes_on_time)
+
+    only_while_open = answers.all_changes(before.answers, (key, _, _) => {
+      before.rounds.get(key.0) is some(round) and not round.is_closed and tx.now < round.closes_at
+    })
+
+    kept_only_while_open = tx.keeps_rule("a closed round's answers never change", only_while_open)
+    proved require kept_only_while_open
+
+    // An answer that's being deleted has no owner afterward, so this rules that out too.
+    only_own_answers = answers.all_changes(before.answers, (key, _, answer) => {
+      not is_manager and key.1 == tx.user_id and answer?.owner == tx.user_id
+    })
+
+    kept_only_own_answers =
+      tx.keeps_rule("only its client gives an answer, and nobody deletes it", only_own_answers)
+    proved require kept_only_own_answers
+
+    answered_rounds_stay = rounds.all_changes(before.rounds, (id, _, round) => {
+      round is not none or answers.count_under(id) == 0
+    })
+
+    kept_answered_rounds = tx.keeps_rule("a round with answers isn't deleted", answered_rounds_stay)
+    proved require kept_answered_rounds
   }
 }

@@ -3,12 +3,18 @@
 
 const deadline = Moment.epoch() + 48h
 
-// Round 1 was closed early, and round 2 is open until the deadline.
+// Round 1 was closed early, and round 2 is open until the deadline. Ann answered both.
 fn sample_state() -> State {
   var sample = State { last_round_id: 2 }
   sample.rounds.insert(1, Round { ..unclosed_round(), is_closed: true })
   sample.rounds.insert(2, unclosed_round())
+  for round_id in [1, 2] { put_answer(edit sample, round_id, "ann", rating: 9) }
   sample
+}
+
+fn put_answer(edit db: State, round_id: Int, client: Str, rating: Rating = 0, owner: Str? = none) {
+  answer = Answer { rating, comment: "", given_at: Moment.epoch() }
+  db.answers.put((round_id, client), Private(owner else client, answer))
 }
 
 fn unclosed_round() -> Round {
@@ -59,4 +65,25 @@ test "only a manager runs the rounds, apart from closing one on time" {
   expect broken_rule("mia", db => set_closed(edit db, 2, true)) is none
   expect broken_rule("", at: deadline, db => set_closed(edit db, 2, true)) is none
   expect broken_rule(each("", "ann"), db => set_closed(edit db, 2, true)) == rule
+}
+
+test "a closed round's answers never change" {
+  (rule, client) = ("a closed round's answers never change", each("ann", "bo"))
+  expect broken_rule(client, at: deadline - 1ms, db => put_answer(edit db, 2, client)) is none
+  expect broken_rule(client, at: deadline, db => put_answer(edit db, 2, client)) == rule
+  expect broken_rule(client, db => put_answer(edit db, 1, client)) == rule
+  expect broken_rule("ann", db => db.answers.remove((1, "ann"))) == rule
+}
+
+test "only its client gives an answer, and nobody deletes it" {
+  rule = "only its client gives an answer, and nobody deletes it"
+  expect broken_rule(each("bo", "mia", ""), db => put_answer(edit db, 2, "ann")) == rule
+  expect broken_rule("bo", db => put_answer(edit db, 2, "ann", owner: "bo")) == rule
+  expect broken_rule("bo", db => put_answer(edit db, 2, "bo", owner: "ann")) == rule
+  expect broken_rule("mia", db => put_answer(edit db, 2, "mia")) == rule
+  expect broken_rule("ann", db => db.answers.remove((2, "ann"))) == rule
+}
+
+test "a round with answers isn't deleted" {
+  expect broken_rule("mia", db => db.rounds.remove(1)) == "a round with answers isn't deleted"
 }

@@ -1,0 +1,65 @@
+// A client's own answers. Nothing here depends on anyone else's.
+import calls { Edit }
+import server/backend { Now, Tx, User }
+import server/private_rows { Private }
+import ../share/score { Rating }
+import ./access
+import ./rounds { Round }
+import ./state { State }
+
+pub type Comment = state.Comment
+
+pub data Answer { rating: Rating, comment: Comment = "" }
+
+pub fn shown(saved: state.Answer) -> Answer {
+  Answer { rating: saved.rating, comment: saved.comment }
+}
+
+// A round, and what one client said in it.
+pub data Entry { round: Round, answer: Answer? }
+
+// Has every round, with the oldest first.
+export query mine(user: User, db: State, now: Now) -> List<Entry> {
+  rounds.oldest_first(db, now)
+    .map(round => Entry { round, answer: access.own_answer(db, user, round.id).map(shown) })
+}
+
+// An Edit can't overwrite an answer that was given meanwhile on another device.
+export mutation give(
+  user: User,
+  edit db: State,
+  edit tx: Tx,
+  round_id: Int,
+  change: Edit<Answer?>,
+) -> Answer? {
+  access.check_may_answer(tx.role)
+  if not access.round(db, round_id).is_open(tx.now) {
+    fail calls.invalid("This round has closed, so that answer wasn't saved.")
+  }
+
+  answer = change.over(access.own_answer(db, user, round_id).map(shown))
+    else fail calls.invalid("Choose a number from 0 to 10.")
+
+  saved = state.Answer { rating: answer.rating, comment: answer.comment, given_at: tx.now }
+  db.answers.put((round_id, tx.user_id), Private(tx.user_id, saved))
+  answer
+}
+
+// Nothing calls this. It proves that what a client reads is the same whether or not someone else
+// has answered, and whatever they said.
+pub fn hides_other_answers(
+  edit db: State,
+  user: User,
+  now: Now,
+  round_id: Int,
+  other_id: Text,
+  secret: state.Answer,
+) -> Bool fails nothing {
+  claim result
+
+  if other_id == user.id { return true }
+  before = mine(user, db, now) catch _ { return false }
+  db.answers.put((round_id, other_id), Private(other_id, secret))
+  after = mine(user, db, now) catch _ { return false }
+  after == before
+}

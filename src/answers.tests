@@ -1,0 +1,92 @@
+import calls { ExportCall }
+import tasks
+import server/scenarios { TestClient, anonymous, wait }
+import ./account { signed_in }
+import ./main { play }
+import ./people { joined }
+import ./rounds { open_round, Plan }
+
+pub fn first_answer(round_id: Int, rating: Rating, comment: Comment = "") -> ExportCall<Answer?> {
+  Server.answers.give(round_id, Edit.of(none, some(Answer { rating, comment })))
+}
+
+// Gives an answer, or changes the one that they gave.
+pub fn answer(client: TestClient, round_id: Int, rating: Rating, comment: Comment = "") {
+  was = client.send(Server.answers.mine()).first_where(it => it.round.id == round_id)?.answer
+  _ = client.send(Server.answers.give(round_id, Edit.of(was, some(Answer { rating, comment }))))
+}
+
+pub fn ratings_of(client: TestClient) -> List<Int?> {
+  client.send(Server.answers.mine()).map(entry => entry.answer.map(it => Int(it.rating)))
+}
+
+test "a client can change their answer until the round closes, by hand or on time" with scenarios {
+  play(() => {
+    (manager, ann, bo) = (signed_in("admin"), joined("ann"), joined("bo"))
+    round = manager.send(Server.rounds.open(Plan { name: "Q1", closes_at: Clock.now() + 1h }))
+    answer(ann, round, 4)
+    answer(ann, round, 9)
+    if each(true, false) { manager.send(Server.rounds.close(round)) } else { wait(1h) }
+
+    expect answer(ann, round, 0) fails e and e.message.starts_with("This round has closed")
+    expect answer(bo, round, 0) fails e and e.message.starts_with("This round has closed")
+    expect ratings_of(ann) == [some(9)] and ratings_of(bo) == [none]
+  })
+}
+
+test "neither a manager nor a visitor can answer" with scenarios {
+  play(() => {
+    manager = signed_in("admin")
+    answering = first_answer(open_round(manager, "Q1"), 10)
+    expect manager.send(answering) fails e and e.message == "Only clients can answer a round."
+    expect anonymous().send(answering) fails e and e.kind is :signed_out
+  })
+}
+
+test "a rating outside the scale is refused, however it's sent" with scenarios {
+  play(() => {
+    (round, ann) = (open_round(signed_in("admin"), "Q1"), joined("ann"))
+    for (rating, status) in [(11, 400), (-1, 400), (10, 200)] {
+      change = `{"was":null,"now":{"comment":"","rating":` + "{rating}}}"
+      body = "\{\"round_id\":{round},\"change\":{change}}"
+      expect ann.post("/_calls/answers/give", body).status() == status
+    }
+  })
+}
+
+test "a round that has an answer can't be deleted" with scenarios {
+  play(() => {
+    manager = signed_in("admin")
+    round = open_round(manager, "Q1")
+    answer(joined("ann"), round, 2)
+    expect manager.send(Server.rounds.delete(round)) fails e and e.message.contains("has answered")
+  })
+}
+
+test "of answers that race the round's closing, just those that were accepted count"
+    with scenarios {
+  play(() => {
+    (manager, clients) = (signed_in("admin"), ["ann", "bo", "cy"].map(name => joined(name)))
+    round = open_round(manager, "Q1")
+    simulate(only: [], () => {
+      replies = tasks.map_index(4, i => {
+        if i == 3 { return manager.post_call(Server.rounds.close(round)) }
+        clients[i].post_call(first_answer(round, 9))
+      })
+
+      for i, client in clients {
+        expect ratings_of(client) == [if replies[i].status() == 200 { some(9) } else { none }]
+      }
+    })
+  })
+}
+
+test "an answer that's sent again after a crash is saved" with scenarios {
+  play(() => {
+    (round, ann) = (open_round(signed_in("admin"), "Q1"), joined("ann"))
+    same_call = ann.with_header("idempotency-key", "first-answer")
+    _ = simulate(() => same_call.post_call(first_answer(round, 7)))
+    _ = same_call.send(first_answer(round, 7))
+    expect ratings_of(ann) == [some(7)]
+  })
+}
