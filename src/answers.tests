@@ -1,6 +1,7 @@
 import calls { ExportCall }
 import tasks
-import server/scenarios { TestClient, anonymous, wait }
+import test_tabs { role }
+import server/scenarios { TestClient, anonymous, becomes_true, wait }
 import ./account { signed_in }
 import ./main { play }
 import ./people { joined }
@@ -88,5 +89,84 @@ test "an answer that's sent again after a crash is saved" with scenarios {
     _ = simulate(() => same_call.post_call(first_answer(round, 7)))
     _ = same_call.send(first_answer(round, 7))
     expect ratings_of(ann) == [some(7)]
+  })
+}
+
+// ## Through the page
+
+test "a client answers, changes their mind, and then sees the round close"
+    with scenarios, test_tabs {
+  play(() => {
+    (manager, ann) = (signed_in("admin"), joined("ann"))
+    round = open_round(manager, "Q1")
+    tab = ann.open_tab("/")
+    tab.click("0")
+    tab.type("What's the main reason? (optional)", "Too slow")
+    tab.click("Send my answer")
+    expect tab.is_visible("Thank you. You gave us 0 out of 10.") and tab.is_visible("Too slow")
+
+    tab.click("Change my answer")
+    expect tab.is_checked("0")
+    tab.click(role(:radio, "10"))
+    tab.click("Send my answer")
+    expect ratings_of(ann) == [some(10)]
+
+    manager.send(Server.rounds.close(round))
+    expect becomes_true(15s, () => tab.screen().contains("Q1 closed on Mar 1, 2027"))
+    expect not tab.is_visible("Change my answer")
+  })
+}
+
+test "an answer with no number is explained, and not saved" with scenarios, test_tabs {
+  play(() => {
+    (_, ann) = (open_round(signed_in("admin"), "Q1"), joined("ann"))
+    tab = ann.open_tab("/")
+    tab.click("Send my answer")
+    expect tab.is_visible("Choose a number from 0 to 10.")
+    tab.type("What's the main reason? (optional)", "Too slow")
+    tab.click("Send my answer")
+    expect tab.is_visible("This is required.") and ratings_of(ann) == [none]
+  })
+}
+
+test "a client is told if the round closes while their answer is on its way"
+    with scenarios, test_tabs {
+  play(() => {
+    (manager, ann) = (signed_in("admin"), joined("ann"))
+    round = open_round(manager, "Q1")
+    tab = ann.open_tab("/")
+    tab.click("9")
+    tab.set_network(:late_request(2s))
+    tab.click("Send my answer")
+    manager.send(Server.rounds.close(round))
+    refusal = "This round has closed, so that answer wasn't saved."
+    expect becomes_true(10s, () => tab.is_visible(refusal)) and ratings_of(ann) == [none]
+  })
+}
+
+test "an answer is saved whatever the network does" with scenarios, test_tabs {
+  play(() => {
+    (_, ann) = (open_round(signed_in("admin"), "Q1"), joined("ann"))
+    tab = ann.open_tab("/")
+    tab.click("7")
+    tab.set_network(each(:lost_request(1), :lost_reply(1), :repeat(5s)))
+    tab.click("Send my answer")
+    wait(45s)
+    expect tab.is_visible("Thank you. You gave us 7 out of 10.") and ratings_of(ann) == [some(7)]
+  })
+}
+
+test "an answer from one device isn't overwritten unseen from another" with scenarios, test_tabs {
+  play(() => {
+    (round, ann) = (open_round(signed_in("admin"), "Q1"), joined("ann"))
+    laptop = ann.open_tab("/")
+    laptop.click("3")
+    answer(ann, round, 9)
+    wait(15s)
+    laptop.click("Send my answer")
+    expect ratings_of(ann) == [some(9)]
+    laptop.click("Keep mine")
+    laptop.click("Send my answer")
+    expect ratings_of(ann) == [some(3)]
   })
 }
