@@ -33,3 +33,4 @@
 - A round closes by itself at its closing time, which has to be in the future when it's set.
 - Answers aren't anonymous, and the form tells clients so.
 - No two rounds have the same name. A closed round can be renamed, and nothing else about it changes.
+- A client's history begins at their first answer. Clients aren't shown the groups or the firm's score.

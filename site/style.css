@@ -12,6 +12,31 @@ body { background: var(--sidebar) }
 main.flow { max-width: 76rem }
 main.for-client { max-width: 50rem }
 
+/* A class that names a group gives its color to whatever is drawn with --tone. */
+.fan { --tone: light-dark(#0b7d62, #4cc9a4) }
+.neutral { --tone: light-dark(#9a6a00, #e3b852) }
+.critic { --tone: light-dark(#c53c3c, #f58a84) }
+
+/* Clients aren't shown how their answers are sorted. */
+.for-client :is(.fan, .neutral, .critic) { --tone: var(--primary-text) }
+
+.rating {
+  display: inline-grid; flex: none; place-items: center; width: 1.75rem; height: 1.75rem;
+  border-radius: 7px; background: color-mix(in srgb, var(--tone) 14%, var(--card));
+  color: color-mix(in srgb, var(--tone) 85%, var(--foreground)); font-size: .85rem; font-weight: 700;
+}
+.rating.unanswered { border: 1px dashed var(--input); background: none; color: var(--muted-foreground) }
+
+.comment, blockquote { color: var(--muted-foreground); white-space: pre-line; overflow-wrap: anywhere }
+
+figure { margin: 0 }
+figure > svg { display: block; overflow: visible }
+.axis {
+  display: grid; grid-auto-flow: column; grid-auto-columns: minmax(0, 1fr);
+  color: var(--muted-foreground); font-size: .8rem; text-align: center; overflow-wrap: anywhere;
+}
+.axis > * { padding-inline: 2px }
+
 .doorway { width: min(25rem, 100% - 2rem); margin: 14vh auto 2rem; --gap: 1.25rem }
 .doorway .brand {
   display: flex; align-items: center; gap: .5rem;

@@ -1,11 +1,12 @@
 import calls { ExportCall }
 import tasks
-import test_tabs { role }
+import test_tabs { css, role }
 import server/scenarios { TestClient, anonymous, becomes_true, wait }
 import ./account { signed_in }
 import ./main { play }
 import ./people { joined }
 import ./rounds { open_round, Plan }
+import ./sample { sample_firm }
 
 pub fn first_answer(round_id: Int, rating: Rating, comment: Comment = "") -> ExportCall<Answer?> {
   Server.answers.give(round_id, Edit.of(none, some(Answer { rating, comment })))
@@ -168,5 +169,23 @@ test "an answer from one device isn't overwritten unseen from another" with scen
     laptop.click("Keep mine")
     laptop.click("Send my answer")
     expect ratings_of(ann) == [some(3)]
+  })
+}
+
+test "a client's history has just their answers, with a gap for a skipped round"
+    with scenarios, test_tabs {
+  play(() => {
+    _ = sample_firm()
+    flo = signed_in("Flo").open_tab("/")
+    expect flo.texts(css(".history strong")) == ["Q3", "Q2", "Q1"]
+    expect flo.texts(css(".history .rating")) == ["2", "–", "6"]
+    expect flo.texts(css(".history .comment")) == ["Flo on Q3", "Flo on Q1"]
+    expect flo.texts(css(".point")) == ["6", "2"] and flo.count(css(".trail")) == 0
+    expect flo.attribute(css(".point", text: "6"), "y") == "84"
+    expect not flo.received_text().contains("Ann")
+
+    expect signed_in("Ann").open_tab("/").count(css(".trail")) == 2
+    expect signed_in("Gus").open_tab("/").texts(css(".history strong")) == ["Q3"]
+    expect joined("Ivy").open_tab("/").is_visible("There are no answers yet.")
   })
 }

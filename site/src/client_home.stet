@@ -2,6 +2,7 @@
 import locale
 import ../../src/answers
 import ./answer_form { OpenQuestion }
+import ./history { History }
 
 pub view ClientHome(name: Str) {
   live loaded = Server.answers.mine()
@@ -18,4 +19,5 @@ pub view ClientHome(name: Str) {
     </p>
     none => <p class="alert">"There's nothing to answer yet."</p>
   }
+  <History title="Your answers" entries={entries}/>
 }

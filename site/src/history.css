@@ -1,0 +1,7 @@
+text { text-anchor: middle; dominant-baseline: central; font-size: .8rem }
+.grid { stroke: var(--border) }
+.tick { fill: var(--muted-foreground) }
+.trail { stroke: var(--input); stroke-width: 2 }
+circle { fill: var(--tone); stroke: var(--card); stroke-width: 3 }
+.point { fill: var(--card); font-weight: 700 }
+.history > li { align-items: start }

@@ -1,0 +1,46 @@
+// A small firm for the scenes, whose figures can be worked out by hand.
+//
+//             Q1   Q2   Q3   From Q2 to Q3
+//     Ann      9    3   10   changed her mind, +2
+//     Bo      10    9    8   changed his mind, -1
+//     Cy       5    9   10   stayed a fan
+//     Di       4   10        went silent, -1
+//     Ed            9        went silent, -1
+//     Flo      6         2   came back, -1
+//     Gus                7   is new, 0
+//     Hal           7        went silent, 0
+//     Score   -1   +3   +1
+import server/scenarios { TestClient }
+import ../share/score { Rating }
+import ./account { signed_in }
+import ./answers { first_answer }
+import ./people { invited }
+import ./rounds { open_round }
+
+const sample_ratings: List<(Text, List<Rating?>)> = [
+  ("Ann", [9, 3, 10]),
+  ("Bo", [10, 9, 8]),
+  ("Cy", [5, 9, 10]),
+  ("Di", [4, 10, none]),
+  ("Ed", [none, 9, none]),
+  ("Flo", [6, none, 2]),
+  ("Gus", [none, none, 7]),
+  ("Hal", [none, 7, none]),
+]
+
+// Plays out those rounds, whose ids are 1 to 3, and returns a manager.
+pub fn sample_firm(leave_last_open: Bool = false) -> TestClient {
+  manager = signed_in("admin")
+  clients = sample_ratings.map(((name, _)) => invited(name, company: "{name} Ltd").0)
+  for quarter in 1..=3 {
+    round = open_round(manager, "Q{quarter}")
+    for i, (name, ratings) in sample_ratings {
+      rating = ratings[quarter - 1] else continue
+      _ = clients[i].send(first_answer(round, rating, "{name} on Q{quarter}"))
+    }
+
+    if quarter < 3 or not leave_last_open { manager.send(Server.rounds.close(round)) }
+  }
+
+  manager
+}
