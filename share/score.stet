@@ -1,4 +1,5 @@
 // Sorting ratings into groups, and adding them up to a score.
+import fields
 
 pub type Rating = Int where 0 <= it <= 10, "Choose a number from 0 to 10."
 
@@ -16,6 +17,8 @@ pub table group_of(rating: Rating) -> Group {
 
 // How many of a round's answers are in each group.
 pub data Tally { fans: Size = 0, neutrals: Size = 0, critics: Size = 0 }
+
+pub Tally is fields.Fields
 
 pub fn Tally.of(ratings: [Rating]) -> Tally {
   claim result.fans == ratings.count(rating => rating >= 9)

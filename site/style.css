@@ -27,6 +27,14 @@ main.for-client { max-width: 50rem }
 }
 .rating.unanswered { border: 1px dashed var(--input); background: none; color: var(--muted-foreground) }
 
+.change { font-variant-numeric: tabular-nums }
+
+.group-bar { display: flex; gap: 2px; min-width: 10rem; overflow: hidden; border-radius: 6px }
+.group-bar > span {
+  flex-basis: 0; min-width: fit-content; background: var(--tone); color: var(--card);
+  font-size: .78rem; font-weight: 600; line-height: 1.7; text-align: center;
+}
+
 .comment, blockquote { color: var(--muted-foreground); white-space: pre-line; overflow-wrap: anywhere }
 
 figure { margin: 0 }

@@ -2,6 +2,7 @@
 import calls
 import server/backend { Staff, User }
 import server/private_rows { Private }
+import ../share/explanation { Ratings }
 import ./roles { Role }
 import ./state { Answer, Profile, Round, State }
 
@@ -25,6 +26,20 @@ pub fn read_answer(user: User, stored: Private<Answer>) -> Answer? {
 
 pub fn own_answer(db: State, user: User, round_id: Int) -> Answer? {
   read_answer(user, try db.answers.get((round_id, user.id)))
+}
+
+// By client id.
+pub fn answers_in(db: State, manager: Staff, round_id: Int) -> Map<Text, Answer> {
+  user = User.of_staff(manager)
+  Map.of(db.answers.all().under(round_id).values(), stored => {
+    (stored.owner, read_answer(user, stored) else panic("a manager may read every answer"))
+  })
+}
+
+pub fn ratings_in(db: State, manager: Staff, round_id: Int) -> Ratings {
+  var ratings: Ratings = Map()
+  for client_id, answer in answers_in(db, manager, round_id) { ratings[client_id] = answer.rating }
+  ratings
 }
 
 // Otherwise the firm could move its own score.

@@ -21,8 +21,6 @@ fn shown(id: Int, saved: state.Round, now: Moment) -> Round {
   Round { id, name, opened_at, closes_at, is_open: saved.is_open(now) }
 }
 
-export query list(_: Staff, db: State, now: Now) -> List<Round> { oldest_first(db, now) }
-
 pub fn oldest_first(db: State, now: Moment) -> List<Round> {
   db.rounds.all().map(row => shown(row.key(), row.value(), now))
 }

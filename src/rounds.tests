@@ -3,14 +3,19 @@ import server/scenarios { TestClient, kill, start, wait }
 import ./account { signed_in }
 import ./main { play }
 import ./people { invited, joined }
+import ./results
 
 // Opens a round that closes in two weeks, and returns its id.
 pub fn open_round(manager: TestClient, name: RoundName) -> Int {
   manager.send(Server.rounds.open(Plan { name, closes_at: Clock.now() + 336h }))
 }
 
+fn all_rounds(manager: TestClient) -> List<Round> {
+  manager.send(Server.results.summaries()).map(summary => summary.round)
+}
+
 fn replan(manager: TestClient, name: RoundName, delay: Duration) {
-  round = copy manager.send(Server.rounds.list())[0]
+  round = copy all_rounds(manager)[0]
   was = Plan { name: round.name, closes_at: round.closes_at }
   wanted = Plan { name, closes_at: round.closes_at + delay }
   _ = manager.send(Server.rounds.change(round.id, Edit.of(was, wanted)))
@@ -44,7 +49,7 @@ test "an open round can be extended, but a closed one can only be renamed" with 
     manager.send(Server.rounds.close(id))
     expect replan(manager, "Q1", 24h) fails e and e.message.contains("can't be opened again")
     replan(manager, "Spring", 0s)
-    expect manager.send(Server.rounds.list()) is [Round { name: "Spring", is_open: false, .. }]
+    expect all_rounds(manager) is [Round { name: "Spring", is_open: false, .. }]
   })
 }
 
@@ -55,7 +60,7 @@ test "a round whose time passes while the server is down is closed" with scenari
     kill()
     wait(2h)
     start([])
-    expect manager.send(Server.rounds.list()) is [Round { is_open: false, .. }]
+    expect all_rounds(manager) is [Round { is_open: false, .. }]
   })
 }
 

@@ -3,11 +3,11 @@ h2 { display: flex; align-items: center; gap: .5rem }
 h2, legend { font-size: 1.25rem; font-weight: 600; line-height: 1.3 }
 fieldset { display: grid; gap: .4rem }
 legend { margin-bottom: .9rem }
-form { max-width: none }
+form, p { max-width: none }
 
 .scale { display: grid; grid-template-columns: repeat(11, 1fr); gap: .4rem }
 .scale label {
-  position: relative; display: grid; grid-template-columns: 1fr; place-items: center;
+  position: relative; display: grid; grid-template-columns: 1fr; place-items: center; align-content: center;
   width: auto; height: 3.25rem; border: 1px solid var(--input); border-radius: var(--radius);
   font-size: 1.1rem; font-weight: 600; cursor: pointer;
 }

@@ -1,5 +1,7 @@
-// How a rating and a change are shown, wherever they appear.
-import ../../share/score { group_of, Rating }
+// The small figures that look the same on every screen.
+import locale
+import ../../share/score { Group, group_of, Rating, Tally }
+import ../../src/rounds { Round }
 
 // A number with its sign, such as +3 or −3.
 pub fn signed(number: Int) -> Text {
@@ -15,4 +17,36 @@ pub view RatingChip(rating: Rating?, ...span) {
       <span role="img" aria-label="No answer">"–"</span>
     }
   </span>
+}
+
+pub view Change(by: Int) {
+  <strong class="change" class.success={by > 0} class.danger={by < 0} class.muted={by == 0}>
+    {signed(by)}
+  </strong>
+}
+
+// Each group's share of a round's answers.
+pub view GroupBar(tally: Tally) {
+  <div class="group-bar">
+    for group in Group.all if tally.count(group) > 0 {
+      label = "{group.plural}: {tally.count(group)}"
+      <span
+        class={group.name}
+        style.flex-grow="{tally.count(group)}"
+        role="img"
+        aria-label={label}
+        data-tip={label}
+      >
+        "{tally.count(group)}"
+      </span>
+    }
+  </div>
+}
+
+pub view RoundStatus(round: Round) {
+  if round.is_open {
+    <span class="status success">"Open until {locale.date_time(round.closes_at)}"</span>
+  } else {
+    <span class="muted">"Closed {locale.moment_date(round.closes_at)}"</span>
+  }
 }

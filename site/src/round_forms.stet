@@ -1,0 +1,49 @@
+// The dialogs that open a round and edit one.
+import icons { Icon }
+import locale
+import router
+import time
+import widgets/dialog
+import ../../src/rounds { Plan, Round, RoundName }
+import ./layout { Field }
+
+// This stays on the screen when it isn't offered. Otherwise the dialog would go as soon as its
+// round had opened, before it could lead there.
+pub view OpenRoundButton(is_offered: Bool) {
+  var is_asking = false
+
+  if is_offered {
+    <button class="primary" on.click={@is_asking = true}>
+      <Icon name={icons.plus}/>"Open a round"
+    </button>
+  }
+  if @is_asking { <NewRoundDialog on.close={@is_asking = false}/> }
+}
+
+view NewRoundDialog(on.close) {
+  var today = locale.local_date(Clock.now()) else time.date(Clock.now())
+
+  <dialog.Dialog aria-label="New round" on.close={on.close()}>
+    <form
+      on.submit={
+        id = await Server.rounds.open(form)
+        router.push("/rounds/{id}")
+      }
+    >
+      <h2>"New round"</h2>
+      <p class="muted">"Clients can give an answer, and change it, until the round closes."</p>
+      <Field label="Name" name="name" value="Q{(@today.month + 2) / 3} {@today.year}" required/>
+      <Field
+        label="Closing time"
+        name="closes_at"
+        type="datetime-local"
+        value="{@today.plus_days(14) else @today}T17:00"
+        required
+      />
+      <footer>
+        <button type="button" on.click={on.close()}>"Cancel"</button>
+        <button class="primary">"Open the round"</button>
+      </footer>
+    </form>
+  </dialog.Dialog>
+}
