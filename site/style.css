@@ -27,6 +27,10 @@ main.for-client { max-width: 50rem }
 }
 .rating.unanswered { border: 1px dashed var(--input); background: none; color: var(--muted-foreground) }
 
+.client { display: grid; justify-items: start; min-width: 0; white-space: normal; overflow-wrap: anywhere }
+.client a { color: inherit; font-weight: 550; text-decoration: none }
+.client a:hover { text-decoration: underline }
+
 .change { font-variant-numeric: tabular-nums }
 
 .group-bar { display: flex; gap: 2px; min-width: 10rem; overflow: hidden; border-radius: 6px }
@@ -39,6 +43,13 @@ main.for-client { max-width: 50rem }
 
 figure { margin: 0 }
 figure > svg { display: block; overflow: visible }
+figure text { fill: currentColor; font-size: .8rem; text-anchor: middle; dominant-baseline: central }
+figure line { stroke: var(--border) }
+figure rect { fill: var(--tone) }
+.key::before {
+  content: ""; display: inline-block; width: .65em; height: .65em; margin-inline-end: .45em;
+  border-radius: 3px; background: var(--tone);
+}
 .axis {
   display: grid; grid-auto-flow: column; grid-auto-columns: minmax(0, 1fr);
   color: var(--muted-foreground); font-size: .8rem; text-align: center; overflow-wrap: anywhere;

@@ -1,6 +1,7 @@
 // Who may see what. Queries and mutations get their rows from these functions.
 import calls
 import server/backend { Staff, User }
+import server/members { Member, Members }
 import server/private_rows { Private }
 import ../share/explanation { Ratings }
 import ./roles { Role }
@@ -40,6 +41,17 @@ pub fn ratings_in(db: State, manager: Staff, round_id: Int) -> Ratings {
   var ratings: Ratings = Map()
   for client_id, answer in answers_in(db, manager, round_id) { ratings[client_id] = answer.rating }
   ratings
+}
+
+// The ids of the current clients who haven't answered a round.
+pub fn yet_to_answer(db: State, _manager: Staff, accounts: Members, round_id: Int) -> List<Text> {
+  accounts.list().items
+    .filter(member => is_current_client(member) and not db.answers.has((round_id, member.id)))
+    .map(member => member.id)
+}
+
+pub fn is_current_client(member: Member) -> Bool {
+  member.role < Role.manager.rank() and not member.disabled
 }
 
 // Otherwise the firm could move its own score.

@@ -1,9 +1,11 @@
 // What managers see of a round's answers.
-import server/backend { Now, Staff }
-import ../share/score { Tally }
+import fields
+import server/backend { Now, Request, Staff }
+import ../share/score { Group, group_of, Rating, Tally }
 import ./access
+import ./clients { Client }
 import ./rounds { Round }
-import ./state { State }
+import ./state { database, State }
 
 pub data Summary { round: Round, tally: Tally }
 
@@ -12,5 +14,35 @@ export query summaries(manager: Staff, db: State, now: Now) -> List<Summary> {
   rounds.oldest_first(db, now).map(round => Summary {
     round,
     tally: Tally.of(access.ratings_in(db, manager, round.id).values()),
+  })
+}
+
+pub data Response { client: Client, rating: Rating, group: Group, comment: Text }
+
+pub Response is fields.Fields
+
+// `waiting` has the clients who could still answer, so it's empty once the round has closed.
+pub data Results { summary: Summary, responses: List<Response>, waiting: List<Client> }
+
+export query of_round(manager: Staff, request: Request, now: Now, id: Int) -> Results {
+  accounts = database.members()
+  database.read(request, db => {
+    round = rounds.shown(id, access.round(db, id), now)
+    responses = responses_to(db, manager, id)
+    waiting = if round.is_open { access.yet_to_answer(db, manager, accounts, id) } else { [] }
+    Results {
+      summary: Summary { round, tally: Tally.of(responses.map(response => response.rating)) },
+      responses,
+      waiting: waiting.map(client_id => clients.named(db, manager, client_id)),
+    }
+  })
+}
+
+fn responses_to(db: State, manager: Staff, round_id: Int) -> List<Response> {
+  access.answers_in(db, manager, round_id).map((client_id, answer) => Response {
+    client: clients.named(db, manager, client_id),
+    rating: answer.rating,
+    group: group_of(answer.rating),
+    comment: answer.comment,
   })
 }

@@ -1,7 +1,9 @@
 import test_tabs { BrowserTab, css }
-import server/scenarios
+import server/scenarios { becomes_true }
 import ./account { signed_in }
+import ./answers { answer }
 import ./main { play }
+import ./people { id_of }
 import ./sample { sample_firm }
 
 // Columns are numbered from 1.
@@ -39,5 +41,44 @@ test "a new round is named for the quarter, and no second one is offered"
     tab.visit("/rounds")
     expect column(tab, 1) == ["Q1 2027"] and column(tab, 2) == ["Open until Mar 31, 2027, 5:00 PM"]
     expect not tab.is_visible("Open a round")
+  })
+}
+
+test "a round shows its figures, how the ratings are spread, and each answer"
+    with scenarios, test_tabs {
+  play(() => {
+    tab = sample_firm().open_tab("/rounds/2")
+    expect tab.texts(css(".stats dt + dd")) == ["+3", "4", "1", "1"]
+    expect tab.texts(css(".stats dd + dd"))
+      == ["NPS +50", "67% of answers", "17% of answers", "17% of answers"]
+    expect tab.texts(css(".spread text")) == ["1", "1", "3", "1"]
+    expect tab.attribute(css(`[data-tip="3 clients said 9"]`), "height") == "120"
+    expect tab.attribute(css(`[data-tip="1 client said 3"]`), "height") == "40"
+    expect tab.texts(css("tbody a")) == ["Ann", "Hal", "Bo", "Cy", "Ed", "Di"]
+    expect column(tab, 2) == ["3", "7", "9", "9", "9", "10"]
+    expect column(tab, 3) == ["Critic", "Neutral", "Fan", "Fan", "Fan", "Fan"]
+    expect column(tab, 4)[0] == "Ann on Q2"
+  })
+}
+
+test "an open round follows the answers as they come, and doesn't wait for a former client"
+    with scenarios, test_tabs {
+  play(() => {
+    manager = sample_firm(leave_last_open: true)
+    tab = manager.open_tab("/rounds/3")
+    expect tab.texts(css(".waiting a")) == ["Di", "Ed", "Hal"]
+
+    answer(signed_in("Di"), 3, 10)
+    manager.send(Server.people.set_disabled(id_of(manager, "Hal"), true))
+    expect becomes_true(15s, () => tab.texts(css(".waiting a")) == ["Ed"])
+    expect tab.texts(css(".stats dt + dd")) == ["+2", "3", "2", "1"]
+  })
+}
+
+test "a client who goes to a round's address is turned away" with scenarios, test_tabs {
+  play(() => {
+    _ = sample_firm()
+    tab = signed_in("Bo").open_tab("/rounds/2")
+    expect tab.is_visible("Go to the start") and not tab.received_text().contains("Ann")
   })
 }

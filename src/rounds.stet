@@ -16,7 +16,7 @@ pub data Round { key id: Int, name: RoundName, opened_at: Moment, closes_at: Mom
 
 pub Round is fields.Fields
 
-fn shown(id: Int, saved: state.Round, now: Moment) -> Round {
+pub fn shown(id: Int, saved: state.Round, now: Moment) -> Round {
   state.Round { name, opened_at, closes_at, .. } = saved
   Round { id, name, opened_at, closes_at, is_open: saved.is_open(now) }
 }

@@ -1,5 +1,3 @@
-text { text-anchor: middle; dominant-baseline: central; font-size: .8rem }
-.grid { stroke: var(--border) }
 .tick { fill: var(--muted-foreground) }
 .trail { stroke: var(--input); stroke-width: 2 }
 circle { fill: var(--tone); stroke: var(--card); stroke-width: 3 }

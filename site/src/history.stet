@@ -52,7 +52,7 @@ view HistoryChart(entries: List<Entry>) {
   <figure>
     <svg class="history-chart" width="100%" height="200" role="img" aria-label="Ratings by round">
       for rating in [0, 5, 10] {
-        <line class="grid" x1="18" x2="100%" y1={y(rating)} y2={y(rating)}/>
+        <line x1="18" x2="100%" y1={y(rating)} y2={y(rating)}/>
         <text class="tick" x="6" y={y(rating)}>"{rating}"</text>
       }
       for i, entry in entries key entry.round.id {

@@ -1,6 +1,7 @@
 // The small figures that look the same on every screen.
 import locale
 import ../../share/score { Group, group_of, Rating, Tally }
+import ../../src/clients { Client }
 import ../../src/rounds { Round }
 
 // A number with its sign, such as +3 or −3.
@@ -49,4 +50,11 @@ pub view RoundStatus(round: Round) {
   } else {
     <span class="muted">"Closed {locale.moment_date(round.closes_at)}"</span>
   }
+}
+
+pub view ClientLink(client: Client) {
+  <div class="client">
+    <a href="/clients/{client.id}">{client.name}</a>
+    <small class="muted">{client.company}</small>
+  </div>
 }

@@ -1,0 +1,1 @@
+.waiting { max-height: 11rem; overflow-y: auto }
