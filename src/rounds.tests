@@ -1,6 +1,8 @@
 import tasks
+import test_tabs { css }
 import server/scenarios { TestClient, kill, start, wait }
 import ./account { signed_in }
+import ./answers { answer }
 import ./main { play }
 import ./people { invited, joined }
 import ./results
@@ -95,5 +97,46 @@ test "a client can't run the rounds" with scenarios {
     expect open_round(ann, "Q2") fails e and e.kind is :forbidden
     expect ann.send(Server.rounds.close(id)) fails e and e.kind is :forbidden
     expect ann.send(Server.rounds.delete(id)) fails e and e.kind is :forbidden
+  })
+}
+
+// ## Through the page
+
+test "a manager extends a round, closes it and renames it" with scenarios, test_tabs {
+  play(() => {
+    (manager, _) = (signed_in("admin"), joined("ann"))
+    tab = manager.open_tab("/rounds/{open_round(manager, "Q1")}")
+    tab.click("Edit")
+    tab.type("Closing time", "2027-04-01T12:00")
+    tab.click("Save")
+    expect tab.is_visible("Open until Apr 1, 2027, 12:00 PM")
+
+    tab.click("Close the round")
+    expect tab.has_text(css("dialog"), "1 client hasn't answered.")
+    tab.click("Close it")
+    expect tab.is_visible("Closed Mar 1, 2027") and not tab.is_visible("Close the round")
+
+    tab.click("Edit")
+    tab.type("Name", "Spring")
+    tab.click("Save")
+    expect tab.texts(css("h1")) == ["Spring"]
+  })
+}
+
+test "a round is deleted, unless a client answers while the manager is deciding"
+    with scenarios, test_tabs {
+  play(() => {
+    (manager, ann) = (signed_in("admin"), joined("ann"))
+    id = open_round(manager, "Q1")
+    tab = manager.open_tab("/rounds/{id}")
+    tab.click("Delete")
+    is_answered = each(false, true)
+    if is_answered { answer(ann, id, 5) }
+    tab.click("Delete it")
+    if is_answered {
+      expect tab.is_visible("A client has answered this round, so it can't be deleted.")
+    } else {
+      expect tab.address() == "/rounds" and tab.is_visible("No round has been opened yet.")
+    }
   })
 }

@@ -1,10 +1,11 @@
 // The dialogs that open a round and edit one.
+import editing { Draft }
 import icons { Icon }
 import locale
 import router
 import time
 import widgets/dialog
-import ../../src/rounds { Plan, Round, RoundName }
+import ../../src/rounds { Plan, Round }
 import ./layout { Field }
 
 // This stays on the screen when it isn't offered. Otherwise the dialog would go as soon as its
@@ -43,6 +44,31 @@ view NewRoundDialog(on.close) {
       <footer>
         <button type="button" on.click={on.close()}>"Cancel"</button>
         <button class="primary">"Open the round"</button>
+      </footer>
+    </form>
+  </dialog.Dialog>
+}
+
+pub view EditRoundDialog(round: Round, on.close) {
+  var draft = Draft.of(Plan { name: round.name, closes_at: round.closes_at })
+
+  <dialog.Dialog aria-label="Edit the round" on.close={on.close()}>
+    <form
+      edits={edit @draft}
+      key={round.id}
+      on.submit={
+        await Server.rounds.change(round.id, form)
+        on.close()
+      }
+    >
+      <h2>"Edit the round"</h2>
+      <Field label="Name" value={edit @draft.name} required/>
+      if round.is_open {
+        <Field label="Closing time" type="datetime-local" value={edit @draft.closes_at} required/>
+      }
+      <footer>
+        <button type="button" on.click={on.close()}>"Cancel"</button>
+        <button class="primary">"Save"</button>
       </footer>
     </form>
   </dialog.Dialog>

@@ -6,6 +6,7 @@ import ../../src/clients { Client }
 import ../../src/results { Response }
 import ./layout { Shell }
 import ./marks { ClientLink, RatingChip, RoundStatus, signed }
+import ./round_actions { RoundActions }
 
 view RoundScreen(id: Int) at "/rounds/{id}" in Shell {
   live found = await Server.results.of_round(id)
@@ -14,6 +15,7 @@ view RoundScreen(id: Int) at "/rounds/{id}" in Shell {
   <title>{@round.name}</title>
   <header>
     <hgroup><h1>{@round.name}</h1><p><RoundStatus round={@round}/></p></hgroup>
+    <div class="row"><RoundActions found={@found}/></div>
   </header>
   <Figures tally={@found.summary.tally}/>
   <div class="columns">
