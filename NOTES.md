@@ -34,3 +34,4 @@
 - Answers aren't anonymous, and the form tells clients so.
 - No two rounds have the same name. A closed round can be renamed, and nothing else about it changes.
 - A client's history begins at their first answer. Clients aren't shown the groups or the firm's score.
+- A comparison runs from the older round to the newer. It starts with the last two closed rounds, and an open round can be chosen, with a warning that its answers aren't all in.

@@ -29,6 +29,10 @@ pub fn own_answer(db: State, user: User, round_id: Int) -> Answer? {
   read_answer(user, try db.answers.get((round_id, user.id)))
 }
 
+pub fn answer_by(db: State, manager: Staff, round_id: Int, client_id: Str) -> Answer? {
+  read_answer(User.of_staff(manager), try db.answers.get((round_id, client_id)))
+}
+
 // By client id.
 pub fn answers_in(db: State, manager: Staff, round_id: Int) -> Map<Text, Answer> {
   user = User.of_staff(manager)

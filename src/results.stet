@@ -27,7 +27,7 @@ pub data Results { summary: Summary, responses: List<Response>, waiting: List<Cl
 export query of_round(manager: Staff, request: Request, now: Now, id: Int) -> Results {
   accounts = database.members()
   database.read(request, db => {
-    round = rounds.shown(id, access.round(db, id), now)
+    round = rounds.with_id(db, now, id)
     responses = responses_to(db, manager, id)
     waiting = if round.is_open { access.yet_to_answer(db, manager, accounts, id) } else { [] }
     Results {

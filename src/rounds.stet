@@ -16,10 +16,12 @@ pub data Round { key id: Int, name: RoundName, opened_at: Moment, closes_at: Mom
 
 pub Round is fields.Fields
 
-pub fn shown(id: Int, saved: state.Round, now: Moment) -> Round {
+fn shown(id: Int, saved: state.Round, now: Moment) -> Round {
   state.Round { name, opened_at, closes_at, .. } = saved
   Round { id, name, opened_at, closes_at, is_open: saved.is_open(now) }
 }
+
+pub fn with_id(db: State, now: Moment, id: Int) -> Round { shown(id, access.round(db, id), now) }
 
 pub fn oldest_first(db: State, now: Moment) -> List<Round> {
   db.rounds.all().map(row => shown(row.key(), row.value(), now))
