@@ -12,10 +12,13 @@ body { background: var(--sidebar) }
 main.flow { max-width: 76rem }
 main.for-client { max-width: 50rem }
 
-/* A class that names a group gives its color to whatever is drawn with --tone. */
+/* A class that names a group or a part gives its color to whatever is drawn with --tone. */
 .fan { --tone: light-dark(#0b7d62, #4cc9a4) }
 .neutral { --tone: light-dark(#9a6a00, #e3b852) }
 .critic { --tone: light-dark(#c53c3c, #f58a84) }
+.went_silent { --tone: light-dark(#b4568f, #e592c4) }
+.changed_minds { --tone: light-dark(#5a54d6, #9d99f7) }
+.new_voices { --tone: light-dark(#1585b8, #5cc0ec) }
 
 /* Clients aren't shown how their answers are sorted. */
 .for-client :is(.fan, .neutral, .critic) { --tone: var(--primary-text) }
@@ -31,6 +34,7 @@ main.for-client { max-width: 50rem }
 .client a { color: inherit; font-weight: 550; text-decoration: none }
 .client a:hover { text-decoration: underline }
 
+.headline { font-size: 1.4rem }
 .change { font-variant-numeric: tabular-nums }
 
 .group-bar { display: flex; gap: 2px; min-width: 10rem; overflow: hidden; border-radius: 6px }
@@ -44,6 +48,7 @@ main.for-client { max-width: 50rem }
 figure { margin: 0 }
 figure > svg { display: block; overflow: visible }
 figure text { fill: currentColor; font-size: .8rem; text-anchor: middle; dominant-baseline: central }
+figure .tick { fill: var(--muted-foreground) }
 figure line { stroke: var(--border) }
 figure rect { fill: var(--tone) }
 .key::before {

@@ -1,4 +1,3 @@
-.tick { fill: var(--muted-foreground) }
 .trail { stroke: var(--input); stroke-width: 2 }
 circle { fill: var(--tone); stroke: var(--card); stroke-width: 3 }
 .point { fill: var(--card); font-weight: 700 }

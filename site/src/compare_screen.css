@@ -1,0 +1,2 @@
+label.row { flex-wrap: nowrap; width: auto }
+select { width: auto }

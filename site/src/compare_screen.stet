@@ -1,0 +1,54 @@
+// Why the score moved between two rounds.
+import router
+import ../../src/comparison { Comparison }
+import ../../src/results
+import ../../src/rounds { Round }
+import ./explanation_card { ExplanationCard }
+import ./layout { Shell }
+
+view CompareScreen(from: Int? = none, to: Int? = none) at "/compare" in Shell {
+  live found = await Server.comparison.between(from, to)
+  live summaries = await Server.results.summaries()
+  live choices = @summaries.map(summary => summary.round)
+
+  fn compare(one: Int, other: Int) { router.push("/compare?from={one}&to={other}") }
+
+  <title>"Compare rounds"</title>
+  <header>
+    <h1>"Compare rounds"</h1>
+    if @found is some(Comparison { earlier, later, .. }) {
+      <div class="row">
+        <RoundPicker
+          label="From"
+          choices={@choices}
+          chosen={earlier.id}
+          other={later.id}
+          on.pick={compare(value, later.id)}
+        />
+        <RoundPicker
+          label="To"
+          choices={@choices}
+          chosen={later.id}
+          other={earlier.id}
+          on.pick={compare(earlier.id, value)}
+        />
+      </div>
+    }
+  </header>
+  if @found is some(compared) {
+    <ExplanationCard compared={compared}/>
+  } else {
+    <p class="empty">"Once there are two rounds, you'll see here why the score moved."</p>
+  }
+}
+
+view RoundPicker(label: Str, choices: List<Round>, chosen: Int, other: Int, on.pick: Int) {
+  <label class="row">
+    {label}
+    <select value={chosen} on.change={on.pick(value)}>
+      for round in choices.reversed() if round.id != other {
+        <option value={round.id}>{round.name}</option>
+      }
+    </select>
+  </label>
+}
