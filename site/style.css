@@ -28,6 +28,7 @@ main.for-client { max-width: 50rem }
   border-radius: 7px; background: color-mix(in srgb, var(--tone) 14%, var(--card));
   color: color-mix(in srgb, var(--tone) 85%, var(--foreground)); font-size: .85rem; font-weight: 700;
 }
+.chips { display: inline-flex; align-items: center; gap: .25rem; color: var(--muted-foreground) }
 .rating.unanswered { border: 1px dashed var(--input); background: none; color: var(--muted-foreground) }
 
 .client { display: grid; justify-items: start; min-width: 0; white-space: normal; overflow-wrap: anywhere }

@@ -1,7 +1,9 @@
 import test_tabs { BrowserTab, css }
 import server/scenarios
 import ./account { signed_in }
+import ./answers { answer }
 import ./main { play }
+import ./people { joined }
 import ./rounds { open_round }
 import ./sample { sample_firm }
 
@@ -68,5 +70,42 @@ test "a comparison needs two rounds, and says if one is still open" with scenari
     tab.close()
     later_tab = sample_firm(leave_last_open: true).open_tab("/compare?from=2&to=3")
     expect later_tab.has_text(css(".alert"), "Q3 is still open")
+  })
+}
+
+test "each client is listed once, in their own part, with what they did to the score"
+    with scenarios, test_tabs {
+  play(() => {
+    tab = sample_firm().open_tab("/compare")
+    expect tab.texts(css(".part h2"))
+      == ["Went silent (3) −2", "Changed minds (2) +1", "New voices (2) −1"]
+    expect tab.texts(css(".part.went_silent a")) == ["Di", "Ed", "Hal"]
+    expect tab.texts(css(".part.changed_minds a")) == ["Ann", "Bo"]
+    expect tab.texts(css(".part.new_voices a")) == ["Flo", "Gus"]
+    expect tab.texts(css(".part .chips"))
+      == ["10 → –", "9 → –", "7 → –", "3 → 10", "9 → 8", "– → 2", "– → 7"]
+    expect tab.texts(css(".part li .change")) == ["−1", "−1", "0", "+2", "−1", "−1", "0"]
+    expect tab.texts(css("li:has(.badge) a")) == ["Flo"]
+    expect tab.is_visible("Di on Q2") and tab.is_visible("Ann on Q3")
+    expect tab.count(css(".alert")) == 0
+    tab.click("1 client stayed in the same group")
+    expect tab.texts(css(".steady a")) == ["Cy"]
+
+    tab.visit("/compare?from=1&to=2")
+    expect tab.has_text(css(".alert"), "1 critic went silent.")
+  })
+}
+
+test "a long list is folded, but all of it is counted" with scenarios, test_tabs {
+  play(() => {
+    manager = signed_in("admin")
+    manager.send(Server.rounds.close(open_round(manager, "Q1")))
+    round = open_round(manager, "Q2")
+    for i in 1..=9 { answer(joined("fan{i}"), round, 10) }
+    tab = manager.open_tab("/compare")
+    expect tab.texts(css(".new_voices h2")) == ["New voices (9) +9"]
+    expect tab.count(css(".mover")) == 8
+    tab.click("Show all 9")
+    expect tab.count(css(".mover")) == 9
   })
 }

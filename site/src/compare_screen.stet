@@ -5,6 +5,7 @@ import ../../src/results
 import ../../src/rounds { Round }
 import ./explanation_card { ExplanationCard }
 import ./layout { Shell }
+import ./movers { Movers }
 
 view CompareScreen(from: Int? = none, to: Int? = none) at "/compare" in Shell {
   live found = await Server.comparison.between(from, to)
@@ -37,6 +38,7 @@ view CompareScreen(from: Int? = none, to: Int? = none) at "/compare" in Shell {
   </header>
   if @found is some(compared) {
     <ExplanationCard compared={compared}/>
+    <Movers compared={compared}/>
   } else {
     <p class="empty">"Once there are two rounds, you'll see here why the score moved."</p>
   }

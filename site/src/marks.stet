@@ -1,5 +1,6 @@
 // The small figures that look the same on every screen.
 import locale
+import ../../share/explanation { Move }
 import ../../share/score { Group, group_of, Rating, Tally }
 import ../../src/clients { Client }
 import ../../src/rounds { Round }
@@ -18,6 +19,10 @@ pub view RatingChip(rating: Rating?, ...span) {
       <span role="img" aria-label="No answer">"–"</span>
     }
   </span>
+}
+
+pub view MoveChips(move: Move) {
+  <span class="chips"><RatingChip rating={move.before}/>"→"<RatingChip rating={move.after}/></span>
 }
 
 pub view Change(by: Int) {
