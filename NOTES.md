@@ -35,3 +35,4 @@
 - No two rounds have the same name. A closed round can be renamed, and nothing else about it changes.
 - A client's history begins at their first answer. Clients aren't shown the groups or the firm's score.
 - A comparison runs from the older round to the newer. It starts with the last two closed rounds, and an open round can be chosen, with a warning that its answers aren't all in.
+- In NPS points, the silent are taken away first, then the rest change their minds, and then new voices are added. The score is rounded to a whole point at each stage, and is 0 at a stage with no answers.

@@ -119,6 +119,26 @@ fn pair_up(earlier: Ratings, later: Ratings) -> Map<Text, Move> {
   moves
 }
 
+// The same steps in NPS points. Those are a percentage, so a client's share of them depends on who
+// else answered. This takes away the silent, then lets the rest change their minds, and then adds
+// the new voices. Rounding the score at each stage, and not the steps, keeps the sum exact.
+pub fn in_points(moves: [Move]) -> Bridge {
+  claim adds_up(result)
+
+  stayers = moves.filter(move => move.before is not none and move.after is not none)
+  start = Tally.of(moves.filter_map(move => move.before)).points()
+  stayers_before = Tally.of(stayers.filter_map(move => move.before)).points()
+  stayers_after = Tally.of(stayers.filter_map(move => move.after)).points()
+  end = Tally.of(moves.filter_map(move => move.after)).points()
+  Bridge {
+    start,
+    went_silent: stayers_before - start,
+    changed_minds: stayers_after - stayers_before,
+    new_voices: end - stayers_after,
+    end,
+  }
+}
+
 // ## What the claims mean
 // These come from the rules, and share no code with what they check.
 

@@ -17,3 +17,19 @@ test "a critic who goes silent raises the score" {
   expect explain(ratings([("ann", 2)]), Map()).bridge
     == Bridge { start: -1, went_silent: 1, changed_minds: 0, new_voices: 0, end: 0 }
 }
+
+test "in points, a new neutral dilutes the score" {
+  expect in_points([Move { before: 9, after: 9 }, Move { after: 7 }])
+    == Bridge { start: 100, went_silent: 0, changed_minds: 0, new_voices: -50, end: 50 }
+}
+
+test "in points, rounds with nobody in common pass through zero" {
+  expect in_points([Move { before: 9 }, Move { after: 0 }])
+    == Bridge { start: 100, went_silent: -100, changed_minds: 0, new_voices: -100, end: -100 }
+}
+
+test "in points, a part with nobody in it is never blamed" (moves: List<Move>) {
+  for part in Part.all {
+    if not moves.any(move => move.part() == part) { expect in_points(moves).step(part) == 0 }
+  }
+}

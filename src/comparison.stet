@@ -1,7 +1,7 @@
 // Comparing two rounds. share/explanation.stet does the arithmetic.
 import calls
 import server/backend { Now, Staff }
-import ../share/explanation { Bridge, explain, Move }
+import ../share/explanation { Bridge, explain, in_points, Move }
 import ./access
 import ./clients { Client }
 import ./rounds { Round }
@@ -11,7 +11,14 @@ import ./state { State }
 // `is_returning` marks a new voice who has answered some other round before.
 pub data Mover { client: Client, move: Move, comment: Text, is_returning: Bool }
 
-pub data Comparison { earlier: Round, later: Round, bridge: Bridge, movers: List<Mover> }
+// `bridge` counts clients, and `points` is the same in NPS points.
+pub data Comparison {
+  earlier: Round,
+  later: Round,
+  bridge: Bridge,
+  points: Bridge,
+  movers: List<Mover>,
+}
 
 // The ids may come in either order. If one is left out, this compares the last two closed rounds,
 // or the first two while the second is open. It gives none until there are two.
@@ -30,7 +37,13 @@ export query between(manager: Staff, db: State, now: Now, from: Int?, to: Int?) 
     }
   })
 
-  Comparison { earlier, later, bridge: explained.bridge, movers }
+  Comparison {
+    earlier,
+    later,
+    bridge: explained.bridge,
+    points: in_points(explained.moves.values()),
+    movers,
+  }
 }
 
 fn choose_rounds(db: State, now: Moment, from: Int?, to: Int?) -> (Round, Round)? {

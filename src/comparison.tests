@@ -109,3 +109,15 @@ test "a long list is folded, but all of it is counted" with scenarios, test_tabs
     expect tab.count(css(".mover")) == 9
   })
 }
+
+test "the chart can be in NPS points, whose rounded parts still add up" with scenarios, test_tabs {
+  play(() => {
+    tab = sample_firm().open_tab("/compare")
+    tab.click("NPS")
+    expect tab.is_visible("NPS fell by 30, from +50 to +20")
+    expect tab.is_visible("The biggest reason is new voices.")
+
+    // The three who answered both rounds went from 33 to 67.
+    expect tab.texts(css(".waterfall .figure")) == ["+50", "−17", "+34", "−47", "+20"]
+  })
+}

@@ -4,20 +4,34 @@ import ./story
 import ./waterfall { Waterfall }
 
 pub view ExplanationCard(compared: Comparison) {
+  var is_in_points = false
+  live bridge = if @is_in_points { compared.points } else { compared.bridge }
+
   <section class="card stack wide">
-    <hgroup>
-      <h2 class="headline">{story.headline("The score", compared.bridge)}</h2>
-      <p>{story.main_reason(compared.bridge)}</p>
-    </hgroup>
+    <div class="row">
+      <hgroup>
+        <h2 class="headline">
+          {story.headline(if @is_in_points { "NPS" } else { "The score" }, @bridge)}
+        </h2>
+        <p>{story.main_reason(@bridge)}</p>
+      </hgroup>
+      <div class="segmented end" role="group" aria-label="Measure">
+        <button aria-pressed={not @is_in_points} on.click={@is_in_points = false}>
+          "Fans − critics"
+        </button>
+        <button aria-pressed={@is_in_points} on.click={@is_in_points = true}>"NPS"</button>
+      </div>
+    </div>
     if compared.later.is_open {
       <p class="alert warning">
         "{compared.later.name} is still open, so clients who haven't answered yet count as silent."
       </p>
     }
-    <Waterfall
-      bridge={compared.bridge}
-      earlier={compared.earlier.name}
-      later={compared.later.name}
-    />
+    <Waterfall bridge={@bridge} earlier={compared.earlier.name} later={compared.later.name}/>
+    if @is_in_points {
+      <small class="muted">
+        "The Net Promoter Score is fans minus critics as a percentage of all answers, so even a neutral moves it by coming or going."
+      </small>
+    }
   </section>
 }
