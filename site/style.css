@@ -11,6 +11,14 @@ body { background: var(--sidebar) }
 .shell > header { background: var(--card) }
 main.flow { max-width: 76rem }
 main.for-client { max-width: 50rem }
+main.flow > * + * { margin-top: 1.25rem }
+.columns { --gap: 1.25rem }
+
+.chart-and-aside { display: grid; grid-template-columns: minmax(0, 1fr); gap: 1.25rem }
+@media (min-width: 64rem) {
+  .chart-and-aside { grid-template-columns: repeat(3, minmax(0, 1fr)) }
+  .chart-and-aside > :first-child { grid-column: span 2 }
+}
 
 /* A class that names a group or a part gives its color to whatever is drawn with --tone. */
 .fan { --tone: light-dark(#0b7d62, #4cc9a4) }

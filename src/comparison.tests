@@ -121,3 +121,18 @@ test "the chart can be in NPS points, whose rounded parts still add up" with sce
     expect tab.texts(css(".waterfall .figure")) == ["+50", "−17", "+34", "−47", "+20"]
   })
 }
+
+test "the ribbons join each group to where its clients went" with scenarios, test_tabs {
+  play(() => {
+    tab = sample_firm().open_tab("/compare")
+    expect tab.texts(css(".earlier .lane")) == ["Fans 4", "Neutrals 1", "Critics 1", "No answer 2"]
+    expect tab.texts(css(".later .lane")) == ["Fans 2", "Neutrals 2", "Critics 1", "No answer 3"]
+    expect tab.count(css(".flow-chart path")) == 7
+    expect tab.count(css(`.went_silent[data-tip="Fans → No answer: 2"]`)) == 1
+
+    // Ann starts below five clients of 27.5 units each, two gaps and the heading, and ends below
+    // Cy.
+    anns_ribbon = tab.attribute(css(`.changed_minds[data-tip="Critics → Fans: 1"]`), "d") else ""
+    expect anns_ribbon.starts_with("M110 203.5 C200 203.5 200 57.5 290 57.5 V85")
+  })
+}

@@ -4,6 +4,7 @@ import ../../src/comparison { Comparison }
 import ../../src/results
 import ../../src/rounds { Round }
 import ./explanation_card { ExplanationCard }
+import ./flow_chart { FlowChart }
 import ./layout { Shell }
 import ./movers { Movers }
 
@@ -37,7 +38,13 @@ view CompareScreen(from: Int? = none, to: Int? = none) at "/compare" in Shell {
     }
   </header>
   if @found is some(compared) {
-    <ExplanationCard compared={compared}/>
+    <div class="chart-and-aside">
+      <ExplanationCard compared={compared}/>
+      <section class="card stack">
+        <h2>"Where everyone went"</h2>
+        <FlowChart compared={compared}/>
+      </section>
+    </div>
     <Movers compared={compared}/>
   } else {
     <p class="empty">"Once there are two rounds, you'll see here why the score moved."</p>

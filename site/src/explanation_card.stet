@@ -7,7 +7,7 @@ pub view ExplanationCard(compared: Comparison) {
   var is_in_points = false
   live bridge = if @is_in_points { compared.points } else { compared.bridge }
 
-  <section class="card stack wide">
+  <section class="card stack">
     <div class="row">
       <hgroup>
         <h2 class="headline">

@@ -1,0 +1,9 @@
+svg { width: 100%; max-width: 28rem; margin-inline: auto }
+figcaption { justify-content: center; margin-top: .6rem; --gap: .2rem .9rem }
+path { fill: var(--tone); opacity: .6 }
+path:hover { opacity: .9 }
+.steady { opacity: .18 }
+.steady, .absent { --tone: var(--input) }
+.heading { font-weight: 600 }
+.earlier .lane { text-anchor: end }
+.later .lane { text-anchor: start }
