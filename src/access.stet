@@ -12,6 +12,15 @@ pub fn profile(db: State, _manager: Staff, id: Str) -> Profile {
   db.profiles.get(id) else fail calls.not_found("There's no such person.")
 }
 
+// The library holds this rule, and the page asks here which buttons to offer.
+pub fn may_change_account(staff: Staff, member: Member) -> Bool {
+  member.role < staff.role or (staff.role >= Role.admin.rank() and member.id != staff.id)
+}
+
+pub fn may_edit_details(staff: Staff, member: Member) -> Bool {
+  member.id == staff.id or may_change_account(staff, member)
+}
+
 // A round's name and times are no secret from anyone who has signed in.
 pub fn round(db: State, id: Int) -> Round {
   db.rounds.get(id) else fail calls.not_found("There's no such round. It may have been deleted.")

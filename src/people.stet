@@ -4,12 +4,13 @@
 //
 // Nothing here sets a password or an address, since whoever can do that can sign in as anyone, and
 // read what's private to them. People choose their own passwords, by a link that's mailed to them.
-import server/backend { After, Staff, Tx }
-import server/members
+import calls { Edit }
+import fields
+import server/backend { After, Request, Staff, Tx }
+import server/members { Member }
 import server/password_reset
 import ./access
 import ./account_mail
-import ./roles
 import ./roles { Role }
 import ./state { database, Profile, State }
 
@@ -30,29 +31,66 @@ pub fn add_first_admin() {
   )
 }
 
+pub data Details { name: UserName, company: Company }
+
+pub Details is fields.Fields
+
+pub fn details_of(db: State, staff: Staff, id: Str) -> Details {
+  Profile { name, company } = access.profile(db, staff, id)
+  Details { name, company }
+}
+
+pub type Standing = active | invited | disabled
+
+pub Standing is fields.Fields
+
+pub fn standing_of(member: Member) -> Standing {
+  if member.disabled { :disabled } else if member.invited { :invited } else { :active }
+}
+
+// `may_edit` is about their details, and `may_change` about their account.
 pub data Person {
   key id: Text,
-  name: Text,
-  company: Text,
+  details: Details,
   email: Text,
   role: Role,
-  is_invited: Bool,
-  is_disabled: Bool,
+  standing: Standing,
+  may_edit: Bool,
   may_change: Bool,
 }
 
-export query list(staff: Staff) -> List<Person> {
-  database.members().list().items.map(member => Person {
-    id: member.id,
-    name: access.profile(database.state(), staff, member.id).name,
-    company: access.profile(database.state(), staff, member.id).company,
-    email: member.name,
-    role: roles.with_rank(member.role),
-    is_invited: member.invited,
-    is_disabled: member.disabled,
-    may_change: member.role < staff.role
-      or (member.role == staff.role and staff.role >= Role.admin.rank() and member.id != staff.id),
+pub Person is fields.Fields
+
+export query list(staff: Staff, request: Request) -> List<Person> {
+  accounts = database.members()
+  database.read(request, db => {
+    accounts.list().items.map(member => Person {
+      id: member.id,
+      details: details_of(db, staff, member.id),
+      email: member.name,
+      role: roles.with_rank(member.role),
+      standing: standing_of(member),
+      may_edit: access.may_edit_details(staff, member),
+      may_change: access.may_change_account(staff, member),
+    })
   })
+}
+
+export mutation change_details(
+  staff: Staff,
+  edit db: State,
+  edit tx: Tx,
+  id: Text,
+  change: Edit<Details>,
+) -> Details {
+  member = tx.members.get(id) else fail calls.not_found("There's no such person.")
+  if not access.may_edit_details(staff, member) {
+    fail calls.forbidden("Only an admin can edit another manager's details.")
+  }
+
+  details = change.over(details_of(db, staff, id))
+  db.profiles.put(id, Profile { name: details.name, company: details.company })
+  details
 }
 
 // Adds a member, and mails them a link. Until they've used it, inviting them again sends a new one.

@@ -27,17 +27,21 @@ test "an admin invites someone as a manager, demotes them, and disables them"
   play(() => {
     (office, since) = (signed_in("admin").open_tab("/account"), checkpoint())
     office.click("People")
+    office.click("Invite someone")
     office.type("Their name", "ann")
     office.type("Their email", "ann@example.com")
     office.type("Their role", "manager")
     office.click("Invite")
+    office.click("Done")
     anonymous().send(Server.reset.set_password(mailed_code("ann", since), "a-password"))
 
     ann = signed_in("ann")
     expect ann.send(Server.people.list()).size == 2
-    office.click("Make ann@example.com client")
+    office.click("Change ann@example.com")
+    office.click("Make client")
     expect ann.send(Server.people.list()) fails e and e.kind is :forbidden
-    office.click("Disable ann@example.com")
+    office.click("Change ann@example.com")
+    office.click("Disable")
     expect ann.send(Server.people.list()) fails e and e.kind is :signed_out
   })
 }
@@ -59,5 +63,35 @@ test "an admin can disable another, even the first, but not themselves" with sce
     ann.send(Server.people.set_disabled(id_of(ann, "admin"), true))
     expect first.send(Server.people.list()) fails e and e.kind is :signed_out
     expect ann.send(Server.people.set_disabled(ann_id, true)) fails e and e.kind is :forbidden
+  })
+}
+
+test "a manager corrects a client's details, but not an admin's" with scenarios, test_tabs {
+  play(() => {
+    ((mia, _), ann) = (invited("mia", :manager), joined("ann"))
+    tab = mia.open_tab("/people")
+    tab.click("Change ann@example.com")
+    tab.click("Edit details")
+    tab.type("Their name", "Ann Lee")
+    tab.click("Save")
+    expect tab.is_visible("Ann Lee") and ann.send(Server.account.me()).name == "Ann Lee"
+
+    expect not tab.is_visible("Change admin@example.com")
+    renaming =
+      Edit.of(Details { name: "Admin", company: "" }, Details { name: "Boss", company: "" })
+    expect mia.send(Server.people.change_details(id_of(mia, "admin"), renaming)) fails e
+      and e.kind is :forbidden
+  })
+}
+
+test "an invitation can be withdrawn until it's accepted" with scenarios, test_tabs {
+  play(() => {
+    (admin, (_, bo_id)) = (signed_in("admin"), invited("bo"))
+    admin.send(Server.people.invite("Ann", "", "ann@example.com", :client))
+    tab = admin.open_tab("/people")
+    tab.click("Change ann@example.com")
+    tab.click("Withdraw invitation")
+    expect not tab.is_visible("ann@example.com")
+    expect admin.send(Server.people.withdraw(bo_id)) fails _
   })
 }

@@ -1,8 +1,11 @@
 // Each account has one role, which is saved as its rank (`user.role`). An export that takes `Staff`
 // in place of `User` refuses anyone whose rank is below a manager's.
 import calls
+import fields
 
 pub type Role = client | manager | admin
+
+pub Role is fields.Fields
 
 // The gap is for roles that you add later, since a saved rank can't change its meaning.
 pub table Role.rank(self) -> Int {

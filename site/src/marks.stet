@@ -3,6 +3,7 @@ import locale
 import ../../share/explanation { Move }
 import ../../share/score { Group, group_of, Rating, Tally }
 import ../../src/clients { Client }
+import ../../src/people { Standing }
 import ../../src/rounds { Round }
 
 // A number with its sign, such as +3 or −3.
@@ -62,4 +63,12 @@ pub view ClientLink(client: Client) {
     <a href="/clients/{client.id}">{client.name}</a>
     <small class="muted">{client.company}</small>
   </div>
+}
+
+pub view StandingBadge(standing: Standing) {
+  match standing {
+    :active => <span class="status success">"Active"</span>
+    :invited => <span class="status warning">"Invited"</span>
+    :disabled => <span class="status">"Disabled"</span>
+  }
 }

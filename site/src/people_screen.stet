@@ -1,78 +1,73 @@
-// The staff's list of accounts. For anyone else the query is refused, and they get the error page.
+// The managers' list of accounts. For a client the query is refused, and they get the error page.
+import icons { Icon }
+import extra/data_table { DataTable }
+import widgets/menus { Menu, MenuItem }
 import ../../src/account
 import ../../src/people { Person }
 import ../../src/roles { Role }
-import ./layout { Field, Shell }
+import ./layout { Shell }
+import ./marks { StandingBadge }
+import ./person_forms { DetailsDialog, InviteButton }
 
 view PeopleScreen() at "/people" in Shell {
   live everyone = await Server.people.list()
   live me = await Server.account.me()
   live is_admin = @me.role is :admin
+  var edited_id: Text? = none
+  live columns = [
+    data_table.column("details.name", "Name"),
+    data_table.column("email", "Email"),
+    data_table.column("role", "Role", filter: true),
+    data_table.column("standing", "Status"),
+    data_table.actions_column("Actions"),
+  ]
+  live table =
+    data_table.table(@everyone, person => person.id, @columns, default_sort: "details.name")
 
   <title>"People"</title>
-  <h1>"People"</h1>
-  <ul class="list">
-    for person in @everyone { <PersonRow person={person} is_admin={@is_admin}/> }
-  </ul>
-  <h2>"Invite someone"</h2>
-  <form
-    class="card"
-    on.submit={
-      await Server.people.invite(form)
-      form.reset()
-    }
-  >
-    <Field label="Their name" name="name" required autocomplete="off"/>
-    <Field label="Their company" name="company" autocomplete="off"/>
-    <Field label="Their email" name="email" type="email" required autocomplete="off"/>
-    <label>
-      "Their role"
-      <select name="role">
-        for role in Role.all.filter(it => @is_admin or it is :client) key role {
-          <option value={role}>{role.name}</option>
+  <header>
+    <hgroup>
+      <h1>"People"</h1><p>"Everyone who can sign in. Managers and admins see every answer."</p>
+    </hgroup>
+    <InviteButton label="Invite someone" roles={Role.all.filter(it => @is_admin or it is :client)}/>
+  </header>
+  <div class="card stack">
+    <DataTable table={@table} label="Accounts">
+      view cell(person, field) {
+        match field {
+          "standing" => <StandingBadge standing={person.standing}/>
+          "actions" => <PersonMenu
+            person={person}
+            is_admin={@is_admin}
+            on.edit={@edited_id = person.id}
+          />
+          else => "{@table.cell_text(person, field)}"
         }
-      </select>
-    </label>
-    if @is_admin {
-      <p class="muted">"An admin can demote or disable any other admin, including you."</p>
-    }
-    <button class="primary">"Invite"</button>
-  </form>
+      }
+    </DataTable>
+  </div>
+  if @everyone.first_where(person => person.id == @edited_id) is some(edited) {
+    <DetailsDialog id={edited.id} details={edited.details} on.close={@edited_id = none}/>
+  }
 }
 
-view PersonRow(person: Person, is_admin: Bool) {
-  <li tabindex="-1">
-    <div>
-      "{person.name} ({person.email})"
-      <small>
-        {person.role.name}
-        if person.is_invited { ", invited" }
-      </small>
-    </div>
+view PersonMenu(person: Person, is_admin: Bool, on.edit) {
+  live is_disabled = person.standing is :disabled
+
+  if not person.may_edit { return }
+  <Menu class="ghost icon small" aria-label="Change {person.email}">
+    view label() { <Icon name={icons.ellipsis}/> }
+    <MenuItem on.click={on.edit()}>"Edit details"</MenuItem>
     if person.may_change {
       for role in Role.all.filter(it => is_admin and it != person.role) key role {
-        <button
-          aria-label="Make {person.email} {role.name}"
-          on.click={await Server.people.set_role(person.id, role)}
-        >
-          "Make {role.name}"
-        </button>
+        <MenuItem on.click={Server.people.set_role(person.id, role)}>"Make {role.name}"</MenuItem>
       }
-      verb = if person.is_disabled { "Enable" } else { "Disable" }
-      <button
-        aria-label="{verb} {person.email}"
-        on.click={await Server.people.set_disabled(person.id, not person.is_disabled)}
-      >
-        {verb}
-      </button>
-      if person.is_invited {
-        <button
-          aria-label="Delete {person.email}"
-          on.click={await Server.people.withdraw(person.id)}
-        >
-          "Delete"
-        </button>
+      <MenuItem on.click={Server.people.set_disabled(person.id, not @is_disabled)}>
+        if @is_disabled { "Enable" } else { "Disable" }
+      </MenuItem>
+      if person.standing is :invited {
+        <MenuItem on.click={Server.people.withdraw(person.id)}>"Withdraw invitation"</MenuItem>
       }
     }
-  </li>
+  </Menu>
 }

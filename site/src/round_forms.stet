@@ -25,6 +25,7 @@ view NewRoundDialog(on.close) {
   var today = locale.local_date(Clock.now()) else time.date(Clock.now())
 
   <dialog.Dialog aria-label="New round" on.close={on.close()}>
+    // allow(unchecked-edit): The fields start from suggestions, and replace nothing that's saved.
     <form
       on.submit={
         id = await Server.rounds.open(form)

@@ -1,0 +1,73 @@
+// The dialogs that invite someone and correct their details.
+import editing { Draft }
+import icons { Icon }
+import widgets/dialog
+import widgets/toasts
+import ../../src/people { Details }
+import ../../src/roles { Role }
+import ./layout { Field }
+
+pub view InviteButton(label: Str, roles: List<Role> = [:client]) {
+  var is_asking = false
+
+  <button class="primary" on.click={@is_asking = true}>
+    <Icon name={icons.user_plus}/>{label}
+  </button>
+  if @is_asking {
+    <dialog.Dialog aria-label="New invitation" on.close={@is_asking = false}>
+      // The dialog stays open, since clients are usually invited several at a time.
+      <form
+        on.submit={
+          await Server.people.invite(form)
+          form.reset()
+          toasts.show("The invitation is on its way.", kind: :success)
+          Window.focus("invitee-name")
+        }
+      >
+        <h2>"New invitation"</h2>
+        <p class="muted">"They'll get an email with a link to choose a password."</p>
+        <Field label="Their name" id="invitee-name" name="name" required autocomplete="off"/>
+        <Field label="Their company" name="company" autocomplete="off"/>
+        <Field label="Their email" name="email" type="email" required autocomplete="off"/>
+        <label>
+          "Their role"
+          <select name="role">
+            for role in roles key role { <option value={role}>{role.name}</option> }
+          </select>
+        </label>
+        if roles.has(:admin) {
+          <small class="muted">
+            "An admin can demote or disable any other admin, including you."
+          </small>
+        }
+        <footer>
+          <button type="button" on.click={@is_asking = false}>"Done"</button>
+          <button class="primary">"Invite"</button>
+        </footer>
+      </form>
+    </dialog.Dialog>
+  }
+}
+
+pub view DetailsDialog(id: Str, details: Details, on.close) {
+  var draft = Draft.of(details)
+
+  <dialog.Dialog aria-label="Their details" on.close={on.close()}>
+    <form
+      edits={edit @draft}
+      key={id}
+      on.submit={
+        await Server.people.change_details(id, form)
+        on.close()
+      }
+    >
+      <h2>"Their details"</h2>
+      <Field label="Their name" value={edit @draft.name} required/>
+      <Field label="Their company" value={edit @draft.company}/>
+      <footer>
+        <button type="button" on.click={on.close()}>"Cancel"</button>
+        <button class="primary">"Save"</button>
+      </footer>
+    </form>
+  </dialog.Dialog>
+}
