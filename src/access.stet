@@ -12,6 +12,15 @@ pub fn profile(db: State, _manager: Staff, id: Str) -> Profile {
   db.profiles.get(id) else fail calls.not_found("There's no such person.")
 }
 
+pub fn member(accounts: Members, _manager: Staff, id: Str) -> Member {
+  accounts.get(id) else fail calls.not_found("There's no such person.")
+}
+
+// The accounts are read just before `db` is, so this leaves out one that was withdrawn in between.
+pub fn everyone(db: State, _manager: Staff, accounts: Members) -> List<Member> {
+  accounts.list().items.filter(it => db.profiles.has(it.id))
+}
+
 // The library holds this rule, and the page asks here which buttons to offer.
 pub fn may_change_account(staff: Staff, member: Member) -> Bool {
   member.role < staff.role or (staff.role >= Role.admin.rank() and member.id != staff.id)
@@ -57,8 +66,8 @@ pub fn ratings_in(db: State, manager: Staff, round_id: Int) -> Ratings {
 }
 
 // The ids of the current clients who haven't answered a round.
-pub fn yet_to_answer(db: State, _manager: Staff, accounts: Members, round_id: Int) -> List<Text> {
-  accounts.list().items
+pub fn yet_to_answer(db: State, manager: Staff, accounts: Members, round_id: Int) -> List<Text> {
+  everyone(db, manager, accounts)
     .filter(member => is_current_client(member) and not db.answers.has((round_id, member.id)))
     .map(member => member.id)
 }

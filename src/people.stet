@@ -35,7 +35,7 @@ pub data Details { name: UserName, company: Company }
 
 pub Details is fields.Fields
 
-pub fn details_of(db: State, staff: Staff, id: Str) -> Details {
+fn details_of(db: State, staff: Staff, id: Str) -> Details {
   Profile { name, company } = access.profile(db, staff, id)
   Details { name, company }
 }
@@ -61,18 +61,22 @@ pub data Person {
 
 pub Person is fields.Fields
 
+pub fn shown(db: State, staff: Staff, member: Member) -> Person {
+  Person {
+    id: member.id,
+    details: details_of(db, staff, member.id),
+    email: member.name,
+    role: roles.with_rank(member.role),
+    standing: standing_of(member),
+    may_edit: access.may_edit_details(staff, member),
+    may_change: access.may_change_account(staff, member),
+  }
+}
+
 export query list(staff: Staff, request: Request) -> List<Person> {
   accounts = database.members()
   database.read(request, db => {
-    accounts.list().items.map(member => Person {
-      id: member.id,
-      details: details_of(db, staff, member.id),
-      email: member.name,
-      role: roles.with_rank(member.role),
-      standing: standing_of(member),
-      may_edit: access.may_edit_details(staff, member),
-      may_change: access.may_change_account(staff, member),
-    })
+    access.everyone(db, staff, accounts).map(member => shown(db, staff, member))
   })
 }
 
@@ -83,8 +87,7 @@ export mutation change_details(
   id: Text,
   change: Edit<Details>,
 ) -> Details {
-  member = tx.members.get(id) else fail calls.not_found("There's no such person.")
-  if not access.may_edit_details(staff, member) {
+  if not access.may_edit_details(staff, access.member(tx.members, staff, id)) {
     fail calls.forbidden("Only an admin can edit another manager's details.")
   }
 

@@ -4,6 +4,8 @@ import calls { CallError }
 import site
 import ./layout { Doorway }
 import ./account_screen
+import ./client_screen
+import ./clients_screen
 import ./compare_screen
 import ./home_screen
 import ./people_screen
