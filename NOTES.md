@@ -36,3 +36,5 @@
 - A client's history begins at their first answer. Clients aren't shown the groups or the firm's score.
 - A comparison runs from the older round to the newer. It starts with the last two closed rounds, and an open round can be chosen, with a warning that its answers aren't all in.
 - In NPS points, the silent are taken away first, then the rest change their minds, and then new voices are added. The score is rounded to a whole point at each stage, and is 0 at a stage with no answers.
+- Only its author deletes a note. Withdrawing an invitation removes the notes about that person.
+- A client who is disabled or made a manager is no longer waited for, and their answers still count.

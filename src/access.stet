@@ -5,7 +5,7 @@ import server/members { Member, Members }
 import server/private_rows { Private }
 import ../share/explanation { Ratings }
 import ./roles { Role }
-import ./state { Answer, Profile, Round, State }
+import ./state { Answer, Note, Profile, Round, State }
 
 // Only managers may know who the firm's clients are.
 pub fn profile(db: State, _manager: Staff, id: Str) -> Profile {
@@ -79,4 +79,17 @@ pub fn is_current_client(member: Member) -> Bool {
 // Otherwise the firm could move its own score.
 pub fn check_may_answer(role: Int) {
   if role >= Role.manager.rank() { fail calls.forbidden("Only clients can answer a round.") }
+}
+
+// Gives each note with its id, and the newest first. This is the only way to look inside one.
+pub fn notes_about(db: State, _manager: Staff, client_id: Str) -> List<(Text, Note)> {
+  db.notes.all().under(client_id).reversed().map(row => {
+    stored = row.value()
+    note = stored.read(private_rows.read_as(stored.owner)) else panic("that's its owner")
+    (row.key().1, copy note)
+  })
+}
+
+pub fn may_delete_note(db: State, manager: Staff, client_id: Str, id: Str) -> Bool {
+  db.notes.get((client_id, id))?.owner == manager.id
 }

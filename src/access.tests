@@ -4,6 +4,7 @@ import server/two_worlds
 import ./account { signed_in }
 import ./answers { answer, first_answer }
 import ./main { play }
+import ./notes
 import ./people { invited, joined }
 import ./rounds { open_round }
 
@@ -29,6 +30,18 @@ test "a client can't tell whether another has answered, or what they said" with 
       () => ann.post_call(first_answer(round, 3, "Too slow")),
     )
     if is_closed { admin.send(Server.rounds.close(round)) }
+  })
+}
+
+test "a client can't tell that there's a note about them" with scenarios {
+  set_time_limit(5m)
+  two_worlds.run(play, worlds => {
+    (admin, (ann, ann_id)) = (signed_in("admin"), invited("ann"))
+    _ = worlds.secretly(
+      owner: admin,
+      outsiders: [ann, anonymous()],
+      () => admin.post_call(Server.notes.add(ann_id, "May leave us")),
+    )
   })
 }
 
@@ -70,7 +83,8 @@ fn set_up_users(name: Str) -> Customer {
     people: [user],
     staff: [copy admin, copy clerk],  // They may see every user's data.
     staff_only: [
-      "/_calls/comparison/*", "/_calls/people/*", "/_calls/results/*", "/_calls/rounds/*",
+      "/_calls/clients/*", "/_calls/comparison/*", "/_calls/notes/*", "/_calls/people/*",
+      "/_calls/results/*", "/_calls/rounds/*",
     ],
     refused: [(signed_out, "/_calls/account/me"), (clerk, only_for_admins)],
     leavers: [(leaver, admin.new_call(Server.people.set_disabled(leaver_id, true)))],

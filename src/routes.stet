@@ -6,6 +6,7 @@ import ./account_mail
 import ./answers
 import ./clients
 import ./comparison
+import ./notes
 import ./people
 import ./reset
 import ./results
@@ -25,6 +26,7 @@ pub fn add(edit router: backend.Router) {
   answers.add_routes(edit router)
   clients.add_routes(edit router)
   comparison.add_routes(edit router)
+  notes.add_routes(edit router)
   people.add_routes(edit router)
   reset.add_routes(edit router)
   results.add_routes(edit router)

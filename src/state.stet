@@ -36,6 +36,11 @@ pub type Comment = Text where it.char_count() <= 1_000, "Keep it to 1,000 charac
 
 pub data Answer { rating: Rating, comment: Comment, given_at: Moment }
 
+pub type NoteText = Text
+  where not it.is_blank() and it.char_count() <= 2_000, "Write a note of up to 2,000 characters."
+
+pub data Note { text: NoteText, author_id: Text, written_at: Moment }
+
 pub type State {
   pub profiles: store.Table<Text, Profile> = store.Table(),  // by user id
 
@@ -45,6 +50,9 @@ pub type State {
 
   // By round and client, so nobody has two in one round. Each is owned by its client.
   pub answers: store.Table<(Int, Text), Private<Answer>> = store.Table(),
+
+  // By the client that it's about, and its id. Each is owned by its author.
+  pub notes: store.Table<(Text, Text), Private<Note>> = store.Table(),
 }
 
 pub fn State.unclosed_count(self) -> Int { @rounds.count_by(it => it.is_closed, false) }
@@ -73,11 +81,14 @@ pub State is saved_state.Stored {
   // nothing is saved. `stet prove` shows that no change can break one that has `proved require`.
   fn rules(before: State, after: State, edit tx: saved_state.Tx) {
     // A new table won't compile until it's listed here. Give it a rule, or write `name: _`.
-    State { profiles, rounds, last_round_id: _, answers } = after
+    State { profiles, rounds, last_round_id: _, answers, notes } = after
     is_manager = tx.role >= Role.manager.rank()
 
     only_own_profile = profiles.all_changes(before.profiles, (id, _, _) => id == tx.user_id)
     tx.guard_rule("only a manager can set someone else's name", is_manager or only_own_profile)
+
+    notes_are_untouched = notes.all_changes(before.notes, (_, _, _) => false)
+    tx.guard_rule("only a manager keeps notes", is_manager or notes_are_untouched)
 
     one_at_a_time = after.unclosed_count() <= max(1, before.unclosed_count())
     kept_one_at_a_time = tx.keeps_rule("only one round is open at a time", one_at_a_time)

@@ -87,3 +87,9 @@ test "only its client gives an answer, and nobody deletes it" {
 test "a round with answers isn't deleted" {
   expect broken_rule("mia", db => db.rounds.remove(1)) == "a round with answers isn't deleted"
 }
+
+test "only a manager keeps notes" {
+  note = Private("mia", Note { text: "Called", author_id: "mia", written_at: Moment.epoch() })
+  expect broken_rule("mia", db => db.notes.put(("ann", "1"), note)) is none
+  expect broken_rule("ann", db => db.notes.put(("ann", "1"), note)) == "only a manager keeps notes"
+}

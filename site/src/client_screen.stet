@@ -1,12 +1,15 @@
 // One client, as a manager sees them.
 import ../../src/clients
+import ../../src/notes
 import ./history { History }
 import ./layout { Shell }
 import ./marks { StandingBadge }
+import ./notes_card { NotesCard }
 import ./person_forms { DetailsDialog }
 
 view ClientScreen(id: Text) at "/clients/{id}" in Shell {
   live record = await Server.clients.one(id)
+  live written = await Server.notes.about(id)
   live person = @record.person
   var is_editing = false
 
@@ -26,6 +29,7 @@ view ClientScreen(id: Text) at "/clients/{id}" in Shell {
   </header>
   <div class="chart-and-aside">
     <History title="Their answers" entries={@record.entries}/>
+    <NotesCard client_id={id} written={@written}/>
   </div>
   if @is_editing {
     <DetailsDialog id={id} details={@person.details} on.close={@is_editing = false}/>

@@ -1,0 +1,28 @@
+import test_tabs { css }
+import server/scenarios
+import ./account { signed_in }
+import ./main { play }
+import ./people { invited }
+
+test "managers share their notes on a client, and each deletes only their own"
+    with scenarios, test_tabs {
+  play(() => {
+    (admin, (mia, _)) = (signed_in("admin"), invited("mia", :manager))
+    ((_, ann_id), (_, bo_id)) = (invited("ann"), invited("bo"))
+    admin.send(Server.notes.add(ann_id, "Left a message"))
+    admin.send(Server.notes.add(bo_id, "About someone else"))
+
+    tab = mia.open_tab("/clients/{ann_id}")
+    tab.type("New note", "She called back")
+    tab.set_network(:lost_reply(1))
+    tab.click("Add note")
+    scenarios.wait(45s)
+    expect tab.texts(css(".notes p")) == ["She called back", "Left a message"]
+    expect tab.texts(css(".notes small")).map(line => Text(line.cut(',').0)) == ["mia", "Admin"]
+
+    tab.click("Delete this note")
+    tab.click("Delete it")
+    [left] = mia.send(Server.notes.about(ann_id)) else panic("one should be left")
+    expect mia.send(Server.notes.delete(ann_id, left.id)) fails e and e.kind is :forbidden
+  })
+}
