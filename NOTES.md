@@ -38,3 +38,4 @@
 - In NPS points, the silent are taken away first, then the rest change their minds, and then new voices are added. The score is rounded to a whole point at each stage, and is 0 at a stage with no answers.
 - Only its author deletes a note. Withdrawing an invitation removes the notes about that person.
 - A client who is disabled or made a manager is no longer waited for, and their answers still count.
+- A client is "worth a call" if the latest comparison has them as a critic, in a lower group, or silent in a round that has closed. A note written since that round opened moves them to the end of the list.

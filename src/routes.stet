@@ -7,6 +7,7 @@ import ./answers
 import ./clients
 import ./comparison
 import ./notes
+import ./overview
 import ./people
 import ./reset
 import ./results
@@ -27,6 +28,7 @@ pub fn add(edit router: backend.Router) {
   clients.add_routes(edit router)
   comparison.add_routes(edit router)
   notes.add_routes(edit router)
+  overview.add_routes(edit router)
   people.add_routes(edit router)
   reset.add_routes(edit router)
   results.add_routes(edit router)

@@ -3,7 +3,7 @@ import ../../src/comparison { Comparison }
 import ./story
 import ./waterfall { Waterfall }
 
-pub view ExplanationCard(compared: Comparison) {
+pub view ExplanationCard(compared: Comparison, children: view()) {
   var is_in_points = false
   live bridge = if @is_in_points { compared.points } else { compared.bridge }
 
@@ -33,5 +33,6 @@ pub view ExplanationCard(compared: Comparison) {
         "The Net Promoter Score is fans minus critics as a percentage of all answers, so even a neutral moves it by coming or going."
       </small>
     }
+    children()
   </section>
 }

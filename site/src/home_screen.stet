@@ -2,9 +2,10 @@
 import ../../src/account
 import ./client_home { ClientHome }
 import ./layout { Shell }
+import ./manager_home { ManagerHome }
 
 view Home() at "/" in Shell {
   live me = await Server.account.me()
 
-  if @me.role is :client { <ClientHome name={@me.name}/> } else { <a href="/rounds">"Rounds"</a> }
+  if @me.role is :client { <ClientHome name={@me.name}/> } else { <ManagerHome/> }
 }

@@ -1,0 +1,82 @@
+// A manager's first screen.
+import ../../src/overview { FollowUp }
+import ../../src/results { Summary }
+import ./explanation_card { ExplanationCard }
+import ./marks { ClientLink, MoveChips, RoundStatus }
+import ./round_forms { OpenRoundButton }
+
+pub view ManagerHome() {
+  live loaded = Server.overview.show()
+
+  <title>"Overview"</title>
+
+  shown = @loaded else return
+  open = shown.summaries.first_where(summary => summary.round.is_open)
+
+  <header><h1>"Overview"</h1><OpenRoundButton is_offered={open is none}/></header>
+  if open is some(summary) {
+    <Progress summary={summary} waiting_count={shown.waiting_count}/>
+  }
+  if shown.compared is some(compared) {
+    <div class="chart-and-aside">
+      <ExplanationCard compared={compared}>
+        <a href="/compare">"See who is behind each part"</a>
+      </ExplanationCard>
+      <FollowUps follow_ups={shown.follow_ups} round_name={compared.later.name}/>
+    </div>
+  } else {
+    <FirstSteps/>
+  }
+}
+
+view Progress(summary: Summary, waiting_count: Int) {
+  live answered = summary.tally.total()
+  live asked = @answered + waiting_count
+
+  <section class="card open-round">
+    <hgroup><h2>{summary.round.name}</h2><p><RoundStatus round={summary.round}/></p></hgroup>
+    <label>
+      <span>"{@answered} of {@asked.with_noun("client has", "clients have")} answered"</span>
+      <progress value={@answered} max={max(1, @asked)}/>
+    </label>
+    <a class="button" href="/rounds/{summary.round.id}">"See the answers"</a>
+  </section>
+}
+
+view FollowUps(follow_ups: List<FollowUp>, round_name: Str) {
+  <section class="card stack">
+    <hgroup>
+      <h2>"Worth a call ({follow_ups.size})"</h2>
+      <p>"Critics in {round_name}, and those who slipped or went silent."</p>
+    </hgroup>
+    if follow_ups.is_empty() { <p class="empty">"Nobody"</p> }
+    <ul class="list follow-ups">
+      for follow_up in follow_ups key follow_up.client.id {
+        <li>
+          <ClientLink client={follow_up.client}/>
+          if follow_up.is_noted { <span class="badge success">"Noted"</span> }
+          <MoveChips move={follow_up.move}/>
+        </li>
+      }
+    </ul>
+  </section>
+}
+
+view FirstSteps() {
+  <ol class="columns first-steps">
+    <li class="card stack">
+      <h2><a href="/clients">"Invite your clients"</a></h2>
+      <p class="muted">"Each gets an account, and sees only their own answers."</p>
+    </li>
+    <li class="card stack">
+      <h2>"Open a round each quarter"</h2>
+      <p class="muted">"Clients say from 0 to 10 how likely they are to recommend you."</p>
+    </li>
+    <li class="card stack">
+      <h2>"See why the score moved"</h2>
+      <p class="muted">
+        "From the second round on, each change is split into changed minds, new voices and silence."
+      </p>
+    </li>
+  </ol>
+}

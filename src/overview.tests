@@ -1,0 +1,44 @@
+import test_tabs { css }
+import server/scenarios
+import ./account { signed_in }
+import ./main { play }
+import ./notes
+import ./people { id_of }
+import ./sample { sample_firm }
+
+test "a critic is worth a call even if they always were one, and a steady neutral isn't" {
+  expect is_worth_a_call(Move { before: 2, after: 5 }, false)
+  expect not is_worth_a_call(Move { before: 8, after: 7 }, false)
+  expect not is_worth_a_call(Move { before: 9 }, may_still_answer: true)
+}
+
+test "a new firm is shown how to begin" with scenarios, test_tabs {
+  play(() => {
+    tab = signed_in("admin").open_tab("/")
+    expect tab.is_visible("Invite your clients")
+    tab.click("Open a round")
+    tab.click("Open the round")
+    tab.click("Overview")
+    expect tab.is_visible("0 of 0 clients have answered")
+  })
+}
+
+test "the overview follows the open round, and explains the last closed one"
+    with scenarios, test_tabs {
+  play(() => {
+    tab = sample_firm(leave_last_open: true).open_tab("/")
+    expect tab.is_visible("5 of 8 clients have answered")
+    expect tab.is_visible("The score rose by 4, from −1 to +3")
+  })
+}
+
+test "those who fell or went silent are worth a call, until there's a note"
+    with scenarios, test_tabs {
+  play(() => {
+    manager = sample_firm()
+    manager.send(Server.notes.add(id_of(manager, "Di"), "She's on leave"))
+    tab = manager.open_tab("/")
+    expect tab.texts(css(".follow-ups a")) == ["Bo", "Ed", "Flo", "Hal", "Di"]
+    expect tab.texts(css(".follow-ups li:has(.badge) a")) == ["Di"]
+  })
+}
