@@ -27,6 +27,7 @@ main.flow > * + * { margin-top: 1.25rem }
 .went_silent { --tone: light-dark(#b4568f, #e592c4) }
 .changed_minds { --tone: light-dark(#5a54d6, #9d99f7) }
 .new_voices { --tone: light-dark(#1585b8, #5cc0ec) }
+.total { --tone: light-dark(#3b4157, #aab1c9) }
 
 /* Clients aren't shown how their answers are sorted. */
 .for-client :is(.fan, .neutral, .critic) { --tone: var(--primary-text) }

@@ -42,3 +42,17 @@ test "those who fell or went silent are worth a call, until there's a note"
     expect tab.texts(css(".follow-ups li:has(.badge) a")) == ["Di"]
   })
 }
+
+test "the trend has each closed round's score, to scale" with scenarios, test_tabs {
+  play(() => {
+    tab = sample_firm(leave_last_open: true).open_tab("/")
+    expect tab.texts(css(".trend .axis a")) == ["Q1", "Q2"]
+    expect tab.texts(css(".trend text")) == ["−1", "+3"]
+
+    // The 200 pixels below the margin of 16 run from 4 fans down to 3 critics.
+    expect tab.attribute(css(".trend text", text: "−1"), "y")?.starts_with("158.8") == true
+    expect tab.attribute(css(`.trend [data-tip="Fans: 4"]`), "y") == "16"
+    expect tab.attribute(css(`.trend [data-tip="Critics: 3"]`), "height")?.starts_with("85.7")
+      == true
+  })
+}

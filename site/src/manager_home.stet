@@ -4,6 +4,7 @@ import ../../src/results { Summary }
 import ./explanation_card { ExplanationCard }
 import ./marks { ClientLink, MoveChips, RoundStatus }
 import ./round_forms { OpenRoundButton }
+import ./trend_chart { TrendCard }
 
 pub view ManagerHome() {
   live loaded = Server.overview.show()
@@ -27,6 +28,10 @@ pub view ManagerHome() {
   } else {
     <FirstSteps/>
   }
+
+  closed = shown.summaries.filter(summary => not summary.round.is_open)
+
+  if not closed.is_empty() { <TrendCard summaries={closed}/> }
 }
 
 view Progress(summary: Summary, waiting_count: Int) {

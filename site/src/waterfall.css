@@ -1,4 +1,3 @@
-.total { --tone: light-dark(#3b4157, #aab1c9) }
 .zero, .joint { stroke: var(--input) }
 .joint { stroke-dasharray: 3 3 }
 .figure { font-size: 1.15rem; font-weight: 700 }
