@@ -39,3 +39,4 @@
 - Only its author deletes a note. Withdrawing an invitation removes the notes about that person.
 - A client who is disabled or made a manager is no longer waited for, and their answers still count.
 - A client is "worth a call" if the latest comparison has them as a critic, in a lower group, or silent in a round that has closed. A note written since that round opened moves them to the end of the list.
+- Opening a round mails each client who has accepted their invitation. A manager can remind those who haven't answered, at most once in 24 hours.

@@ -65,15 +65,14 @@ pub fn ratings_in(db: State, manager: Staff, round_id: Int) -> Ratings {
   ratings
 }
 
-// The ids of the current clients who haven't answered a round.
+// Gives their ids.
 pub fn yet_to_answer(db: State, manager: Staff, accounts: Members, round_id: Int) -> List<Text> {
-  everyone(db, manager, accounts)
-    .filter(member => is_current_client(member) and not db.answers.has((round_id, member.id)))
-    .map(member => member.id)
+  everyone(db, manager, accounts).filter(it => is_awaited(db, it, round_id)).map(it => it.id)
 }
 
-pub fn is_current_client(member: Member) -> Bool {
-  member.role < Role.manager.rank() and not member.disabled
+pub fn is_awaited(db: State, member: Member, round_id: Int) -> Bool {
+  is_current_client = member.role < Role.manager.rank() and not member.disabled
+  is_current_client and not db.answers.has((round_id, member.id))
 }
 
 // Otherwise the firm could move its own score.

@@ -2,9 +2,11 @@
 import calls { Edit }
 import fields
 import unicode
-import server/backend { Now, Staff, Tx }
+import server/backend { After, Now, Staff, Tx }
 import server/jobs
 import ./access
+import ./account_mail
+import ./round_mail
 import ./state { database, State }
 
 pub type RoundName = state.RoundName
@@ -27,7 +29,7 @@ pub fn oldest_first(db: State, now: Moment) -> List<Round> {
   db.rounds.all().map(row => shown(row.key(), row.value(), now))
 }
 
-export mutation open(_: Staff, edit db: State, edit tx: Tx, plan: Plan) -> Int {
+export mutation open(manager: Staff, edit db: State, edit tx: Tx, plan: Plan) -> Int {
   if db.unclosed_count() > 0 {
     fail calls.invalid("Another round is still open. Close it before you open a new one.")
   }
@@ -42,6 +44,7 @@ export mutation open(_: Staff, edit db: State, edit tx: Tx, plan: Plan) -> Int {
     closes_at: plan.closes_at,
   })
 
+  _ = round_mail.ask_those_yet_to_answer(db, edit tx, manager, id, is_reminder: false)
   id
 }
 
@@ -67,6 +70,33 @@ export mutation close(_: Staff, edit db: State, edit tx: Tx, id: Int) {
   saved = access.round(db, id)
   if saved.is_open(tx.now) {
     db.rounds.put(id, state.Round { ..saved, closes_at: tx.now, is_closed: true })
+  }
+}
+
+// Returns how many clients will get a mail. Checking the mail settings needs a port, which a
+// transaction can't use, so Reminder's `save` is the transaction.
+export mutation remind(_: Staff, id: Int) -> After<Reminder, Int> {
+  account_mail.check_can_send()
+  After(Reminder { round_id: id })
+}
+
+data Reminder { round_id: Int }
+
+Reminder is backend.Change {
+  fn save(self, manager: Staff, edit db: State, edit tx: Tx) -> Int {
+    saved = access.round(db, @round_id)
+    if not saved.is_open(tx.now) { fail calls.invalid("This round has closed.") }
+    if saved.reminded_at is some(last) and tx.now - last < 24h {
+      fail calls.invalid("They were reminded less than a day ago.")
+    }
+
+    count = round_mail.ask_those_yet_to_answer(db, edit tx, manager, @round_id, is_reminder: true)
+    if count == 0 {
+      fail calls.invalid("Everyone who has accepted their invitation has answered.")
+    }
+
+    db.rounds.put(@round_id, state.Round { ..saved, reminded_at: tx.now })
+    count
   }
 }
 

@@ -11,6 +11,7 @@ import ./overview
 import ./people
 import ./reset
 import ./results
+import ./round_mail
 import ./rounds
 import ./state { database }
 
@@ -35,6 +36,7 @@ pub fn add(edit router: backend.Router) {
   rounds.add_routes(edit router)
   backend.add_sign_out(edit router, database)
   router.background(() => account_mail.send_links(database))
+  router.background(() => round_mail.send_queued())
   router.background(() => rounds.close_each_on_time())
 }
 

@@ -18,7 +18,13 @@ pub data Profile { name: UserName, company: Company = "" }
 pub type RoundName = Text
   where not it.is_blank() and it.char_count() <= 30, "Enter a name of up to 30 characters."
 
-pub data Round { name: RoundName, opened_at: Moment, closes_at: Moment, is_closed: Bool = false }
+pub data Round {
+  name: RoundName,
+  opened_at: Moment,
+  closes_at: Moment,
+  is_closed: Bool = false,
+  reminded_at: Moment? = none,
+}
 
 // A job marks a round as closed when its time comes. It may run late, so the time counts too.
 pub fn Round.is_open(self, now: Moment) -> Bool { not @is_closed and now < @closes_at }

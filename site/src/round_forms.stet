@@ -33,7 +33,9 @@ view NewRoundDialog(on.close) {
       }
     >
       <h2>"New round"</h2>
-      <p class="muted">"Clients can give an answer, and change it, until the round closes."</p>
+      <p class="muted">
+        "Your clients will get an email. They can answer, and change their answer, until the round closes."
+      </p>
       <Field label="Name" name="name" value="Q{(@today.month + 2) / 3} {@today.year}" required/>
       <Field
         label="Closing time"

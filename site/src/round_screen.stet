@@ -1,9 +1,11 @@
 // One round's results.
 import locale
 import extra/data_table { DataTable, FilterOption }
+import widgets/toasts
 import ../../share/score { Group, group_of, Rating, Tally }
 import ../../src/clients { Client }
 import ../../src/results { Response }
+import ../../src/rounds
 import ./layout { Shell }
 import ./marks { ClientLink, RatingChip, RoundStatus, signed }
 import ./round_actions { RoundActions }
@@ -18,12 +20,12 @@ view RoundScreen(id: Int) at "/rounds/{id}" in Shell {
     <div class="row"><RoundActions found={@found}/></div>
   </header>
   <Figures tally={@found.summary.tally}/>
-  <div class="columns">
-    <section class="card stack wide">
+  <div class.chart-and-aside={@round.is_open}>
+    <section class="card stack">
       <h2>"How they rated us"</h2>
       <Spread ratings={@found.responses.map(response => response.rating)}/>
     </section>
-    if @round.is_open { <Waiting waiting={@found.waiting}/> }
+    if @round.is_open { <Waiting round_id={id} waiting={@found.waiting}/> }
   </div>
   <Responses responses={@found.responses}/>
 }
@@ -77,9 +79,24 @@ view Spread(ratings: List<Rating>) {
   </figure>
 }
 
-view Waiting(waiting: List<Client>) {
+view Waiting(round_id: Int, waiting: List<Client>) {
+  action remind() {
+    skip if running
+
+    count = await Server.rounds.remind(round_id)
+    toasts.show(
+      "A reminder is on its way to {count.with_noun("client", "clients")}.",
+      kind: :success,
+    )
+  }
+
   <section class="card stack">
-    <h2>"Yet to answer ({waiting.size})"</h2>
+    <div class="row">
+      <h2>"Yet to answer ({waiting.size})"</h2>
+      if not waiting.is_empty() {
+        <button class="small end" on.click={remind()}>"Remind them"</button>
+      }
+    </div>
     if waiting.is_empty() { <p class="empty">"There's nobody left to wait for."</p> }
     <ul class="list waiting">
       for client in waiting.sorted_by(it => it.name) { <li><ClientLink client={client}/></li> }

@@ -1,0 +1,53 @@
+import test_tabs
+import server/scenarios { Checkpoint, checkpoint, last_as_reply, wait }
+import ./account { signed_in }
+import ./answers { answer }
+import ./main { play }
+import ./people { invited, joined }
+import ./rounds { open_round }
+
+// Gives how many mails each person has been sent.
+fn mail_counts(since: Checkpoint, names: [Str]) -> List<Int> {
+  wait(1m)
+  names.map(name => Int(since.outgoing_calls("MAIL {name}@example.com").size))
+}
+
+test "opening a round mails each client who can answer it" with scenarios {
+  play(() => {
+    (manager, _, (_, former_id)) = (signed_in("admin"), joined("ann"), invited("former"))
+    manager.send(Server.people.set_disabled(former_id, true))
+    manager.send(Server.people.invite("New", "", "new@example.com", :client))
+    wait(1m)
+
+    since = checkpoint()
+    _ = open_round(manager, "Q1")
+    expect mail_counts(since, ["ann", "former", "new", "admin"]) == [1, 0, 0, 0]
+    text = last_as_reply(since.outgoing_calls("MAIL ann@example.com")).body
+    expect text.contains("https://app.example")
+      and text.contains("Q1 until March 15, 2027, at 09:01 UTC")
+  })
+}
+
+test "a reminder goes only to those who haven't answered, and at most once a day"
+    with scenarios, test_tabs {
+  play(() => {
+    (manager, ann, _) = (signed_in("admin"), joined("ann"), joined("bo"))
+    round = open_round(manager, "Q1")
+    answer(ann, round, 9)
+    wait(1m)
+
+    (since, tab) = (checkpoint(), manager.open_tab("/rounds/{round}"))
+    tab.click("Remind them")
+    expect tab.is_visible("A reminder is on its way to 1 client.")
+    tab.click("Remind them")
+    expect tab.is_visible("They were reminded less than a day ago.")
+    tab.close()
+    expect mail_counts(since, ["ann", "bo"]) == [0, 1]
+
+    wait(24h)
+    expect manager.send(Server.rounds.remind(round)) == 1
+    manager.send(Server.rounds.close(round))
+    expect manager.send(Server.rounds.remind(round)) fails e
+      and e.message == "This round has closed."
+  })
+}
