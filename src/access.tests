@@ -1,5 +1,5 @@
 import server/access_test { Customer }
-import server/scenarios { anonymous }
+import server/scenarios { anonymous, wait }
 import server/two_worlds
 import ./account { signed_in }
 import ./answers { answer, first_answer }
@@ -78,13 +78,16 @@ fn set_up_users(name: Str) -> Customer {
   expect signed_out.post("/_calls/sign_out", "").status() == 204
   ((clerk, _), (leaver, leaver_id)) =
     (invited("clerk-{name}", :manager), invited("left-{name}", :manager))
+
+  wait(25h)  // Reminders go out at most once a day.
+  _ = admin.send(Server.rounds.remind(1))
   answer(user, 1, 9, "A comment from {name}")
   Customer {
     people: [user],
     staff: [copy admin, copy clerk],  // They may see every user's data.
     staff_only: [
       "/_calls/clients/*", "/_calls/comparison/*", "/_calls/notes/*", "/_calls/overview/*",
-      "/_calls/people/*", "/_calls/results/*", "/_calls/rounds/*",
+      "/_calls/people/*", "/_calls/results/*", "/_calls/rounds/*", "/answers.csv",
     ],
     refused: [(signed_out, "/_calls/account/me"), (clerk, only_for_admins)],
     leavers: [(leaver, admin.new_call(Server.people.set_disabled(leaver_id, true)))],

@@ -38,7 +38,7 @@ export query of_round(manager: Staff, request: Request, now: Now, id: Int) -> Re
   })
 }
 
-fn responses_to(db: State, manager: Staff, round_id: Int) -> List<Response> {
+pub fn responses_to(db: State, manager: Staff, round_id: Int) -> List<Response> {
   access.answers_in(db, manager, round_id).map((client_id, answer) => Response {
     client: clients.named(db, manager, client_id),
     rating: answer.rating,

@@ -6,6 +6,7 @@ import ./account_mail
 import ./answers
 import ./clients
 import ./comparison
+import ./download
 import ./notes
 import ./overview
 import ./people
@@ -34,6 +35,7 @@ pub fn add(edit router: backend.Router) {
   reset.add_routes(edit router)
   results.add_routes(edit router)
   rounds.add_routes(edit router)
+  download.add_route(edit router)
   backend.add_sign_out(edit router, database)
   router.background(() => account_mail.send_links(database))
   router.background(() => round_mail.send_queued())

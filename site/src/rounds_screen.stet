@@ -1,5 +1,6 @@
 // Every round, with its score.
 import fields
+import icons { Icon }
 import extra/data_table
 import ../../share/score { Tally }
 import ../../src/results { Summary }
@@ -47,6 +48,11 @@ view RoundsScreen() at "/rounds" in Shell {
   <title>"Rounds"</title>
   <header>
     <hgroup><h1>"Rounds"</h1><p>"A round's score is its fans minus its critics."</p></hgroup>
+    if not @summaries.is_empty() {
+      <a class="button" href="/answers.csv" rel="external">
+        <Icon name={icons.download}/>"Download answers"
+      </a>
+    }
     <OpenRoundButton is_offered={not @summaries.any(it => it.round.is_open)}/>
   </header>
   <div class="card stack">
