@@ -7,12 +7,13 @@
   --font-size: 15px;
 }
 
-body { background: var(--sidebar) }
+html, body { background: var(--sidebar) }
 .shell > header { background: var(--card) }
 main.flow { max-width: 76rem }
 main.for-client { max-width: 50rem }
 main.flow > * + * { margin-top: 1.25rem }
 .columns { --gap: 1.25rem }
+.stats.card > div { padding-top: 0; border: 0 }
 
 .chart-and-aside { display: grid; grid-template-columns: minmax(0, 1fr); gap: 1.25rem }
 @media (min-width: 64rem) {
@@ -22,7 +23,7 @@ main.flow > * + * { margin-top: 1.25rem }
 
 /* A class that names a group or a part gives its color to whatever is drawn with --tone. */
 .fan { --tone: light-dark(#0b7d62, #4cc9a4) }
-.neutral { --tone: light-dark(#9a6a00, #e3b852) }
+.neutral { --tone: #e6b547; --on-tone: #3a2a00; --tone-text: light-dark(#805800, #e6b547) }
 .critic { --tone: light-dark(#c53c3c, #f58a84) }
 .went_silent { --tone: light-dark(#b4568f, #e592c4) }
 .changed_minds { --tone: light-dark(#5a54d6, #9d99f7) }
@@ -30,12 +31,15 @@ main.flow > * + * { margin-top: 1.25rem }
 .total { --tone: light-dark(#3b4157, #aab1c9) }
 
 /* Clients aren't shown how their answers are sorted. */
-.for-client :is(.fan, .neutral, .critic) { --tone: var(--primary-text) }
+.for-client :is(.fan, .neutral, .critic) {
+  --tone: var(--primary-text); --on-tone: initial; --tone-text: initial;
+}
 
 .rating {
   display: inline-grid; flex: none; place-items: center; width: 1.75rem; height: 1.75rem;
-  border-radius: 7px; background: color-mix(in srgb, var(--tone) 14%, var(--card));
-  color: color-mix(in srgb, var(--tone) 85%, var(--foreground)); font-size: .85rem; font-weight: 700;
+  border-radius: 7px; background: color-mix(in srgb, var(--tone) 16%, var(--card));
+  color: color-mix(in srgb, var(--tone-text, var(--tone)) 85%, var(--foreground));
+  font-size: .85rem; font-weight: 700;
 }
 .chips { display: inline-flex; align-items: center; gap: .25rem; color: var(--muted-foreground) }
 .rating.unanswered { border: 1px dashed var(--input); background: none; color: var(--muted-foreground) }
@@ -44,12 +48,13 @@ main.flow > * + * { margin-top: 1.25rem }
 .client a { color: inherit; font-weight: 550; text-decoration: none }
 .client a:hover { text-decoration: underline }
 
+.status { white-space: normal }
 .headline { font-size: 1.4rem }
 .change { font-variant-numeric: tabular-nums }
 
 .group-bar { display: flex; gap: 2px; min-width: 10rem; overflow: hidden; border-radius: 6px }
 .group-bar > span {
-  flex-basis: 0; min-width: fit-content; background: var(--tone); color: var(--card);
+  flex-basis: 0; min-width: fit-content; background: var(--tone); color: var(--on-tone, var(--card));
   font-size: .78rem; font-weight: 600; line-height: 1.7; text-align: center;
 }
 

@@ -25,8 +25,8 @@ view ClientsScreen() at "/clients" in Shell {
   live columns = [
     data_table.column("client.name", "Client", also_shows: ["client.company"]),
     data_table.column("ratings", "Recent rounds, oldest first", has_data: false),
-    data_table.column("latest", "Latest rating"),
-    data_table.column("standing", "Status", filter: true),
+    data_table.column("latest", "Latest rating", cell_class: "wide-only"),
+    data_table.column("standing", "Status", filter: true, cell_class: "card-top"),
   ]
   live table =
     data_table.table(rows_for(@roster), row => row.client.id, @columns, default_sort: "client.name")

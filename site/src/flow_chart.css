@@ -4,6 +4,7 @@ path { fill: var(--tone); opacity: .6 }
 path:hover { opacity: .9 }
 .steady { opacity: .18 }
 .steady, .absent { --tone: var(--input) }
+figure text { font-size: 14px }
 .heading { font-weight: 600 }
 .earlier .lane { text-anchor: end }
 .later .lane { text-anchor: start }

@@ -61,7 +61,7 @@ view HistoryChart(entries: List<Entry>) {
           <line class="trail" x1="{x(i)}%" y1={y(rating)} x2="{x(i + 1)}%" y2={y(next.rating)}/>
         }
         <circle class={group_of(rating).name} cx="{x(i)}%" cy={y(rating)} r="14"/>
-        <text class="point" x="{x(i)}%" y={y(rating)}>"{rating}"</text>
+        <text class="point {group_of(rating).name}" x="{x(i)}%" y={y(rating)}>"{rating}"</text>
       }
     </svg>
     <div class="axis">

@@ -71,8 +71,10 @@ view Brand() {
   <a class="brand" href="/"><Icon name={icons.chart_candlestick}/>"Why the Score Moved"</a>
 }
 
-// Goes around what a visitor sees, and around errors.
-pub view Doorway(children: view()) in Layout {
+// Goes around what a visitor sees.
+pub view VisitorLayout(children: view()) in Layout { <Doorway>children()</Doorway> }
+
+pub view Doorway(children: view()) {
   <main class="doorway stack">
     <Brand/>
     children()

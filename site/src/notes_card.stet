@@ -21,7 +21,7 @@ pub view NotesCard(client_id: Str, written: List<Note>) {
           required
         />
       </div>
-      <footer><button class="primary">"Add note"</button></footer>
+      <button class="primary">"Add note"</button>
     </form>
     <ul class="list notes">
       for note in written { <NoteRow client_id={client_id} note={note}/> }
@@ -32,7 +32,7 @@ pub view NotesCard(client_id: Str, written: List<Note>) {
 view NoteRow(client_id: Str, note: Note) {
   <li>
     <div>
-      <p class="comment">{note.text}</p>
+      <p class="comment note">{note.text}</p>
       <small>"{note.author}, " <RelativeTime at={note.written_at} is_past={true}/></small>
     </div>
     if note.may_delete {

@@ -1,1 +1,1 @@
-.waiting { max-height: 11rem; overflow-y: auto }
+.waiting { max-height: 10.5rem; overflow-y: auto }

@@ -107,17 +107,22 @@ view Waiting(round_id: Int, waiting: List<Client>) {
 view Responses(responses: List<Response>) {
   live columns = [
     data_table.column("client.name", "Client", width: 260, also_shows: ["client.company"]),
-    data_table.column("rating", "Rating", width: 100),
+    data_table.column("rating", "Rating", width: 100, cell_class: "card-top"),
     data_table.column(
       "group",
       "Group",
       options: Group.all.map(group => FilterOption { value: group.name, label: group.label }),
       width: 120,
+      cell_class: "wide-only",
     ),
     data_table.column("comment", "Reason", sortable: false, cell_class: "wrap"),
   ]
-  live table =
-    data_table.table(responses, it => it.client.id, @columns, default_sort: "rating,client.name")
+  live table = data_table.table(
+    responses.sorted_by(it => it.client.name),
+    it => it.client.id,
+    @columns,
+    default_sort: "rating",
+  )
 
   <section class="card stack">
     <h2>"Answers"</h2>
