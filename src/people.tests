@@ -1,5 +1,5 @@
 import test_tabs { open_tab }
-import server/scenarios { TestClient, anonymous, checkpoint }
+import server/scenarios { TestClient, anonymous, checkpoint, wait }
 import ./account { mailed_code, signed_in }
 import ./main { play }
 import ./people
@@ -93,5 +93,17 @@ test "an invitation can be withdrawn until it's accepted" with scenarios, test_t
     tab.click("Withdraw invitation")
     expect not tab.is_visible("ann@example.com")
     expect admin.send(Server.people.withdraw(bo_id)) fails _
+  })
+}
+
+test "someone whose invitation has expired can be sent a new link" with scenarios, test_tabs {
+  play(() => {
+    signed_in("admin").send(Server.people.invite("Ann", "", "ann@example.com", :client))
+    wait(8 * 24h)
+    (tab, since) = (signed_in("admin").open_tab("/people"), checkpoint())
+    tab.click("Change ann@example.com")
+    tab.click("Send a new link")
+    anonymous().send(Server.reset.set_password(mailed_code("ann", since), "a-password"))
+    expect signed_in("ann").send(Server.account.me()).name == "Ann"
   })
 }

@@ -2,6 +2,7 @@
 import icons { Icon }
 import extra/data_table { DataTable }
 import widgets/menus { Menu, MenuItem }
+import widgets/toasts
 import ../../src/account
 import ../../src/people { Person }
 import ../../src/roles { Role }
@@ -54,6 +55,15 @@ view PeopleScreen() at "/people" in Shell {
 view PersonMenu(person: Person, is_admin: Bool, on.edit) {
   live is_disabled = person.standing is :disabled
 
+  action invite_again() {
+    skip if running
+
+    await Server.people.invite(
+      person.details.name, person.details.company, person.email, person.role,
+    )
+    toasts.show("A new link is on its way.", kind: :success)
+  }
+
   if not person.may_edit { return }
   <Menu class="ghost icon small" aria-label="Change {person.email}">
     view label() { <Icon name={icons.ellipsis}/> }
@@ -66,6 +76,7 @@ view PersonMenu(person: Person, is_admin: Bool, on.edit) {
         if @is_disabled { "Enable" } else { "Disable" }
       </MenuItem>
       if person.standing is :invited {
+        <MenuItem on.click={invite_again()}>"Send a new link"</MenuItem>
         <MenuItem on.click={Server.people.withdraw(person.id)}>"Withdraw invitation"</MenuItem>
       }
     }
