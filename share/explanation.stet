@@ -32,9 +32,21 @@ pub fn Move.part(self) -> Part? {
 }
 
 // How much this client moved the score, from -2 to 2.
-pub fn Move.effect(self) -> Int { weight(@after) - weight(@before) }
+pub fn Move.effect(self) -> Int {
+  // Nobody is blamed for a fall when their rating didn't drop, or moves the score from no part.
+  claim if @before is some(was) and @after is some(now) and now >= was { result >= 0 }
+  claim if @part() is none { result == 0 }
+
+  weight(@after) - weight(@before)
+}
 
 fn weight(answer: Rating?) -> Int {
+  claim result == match answer {
+    some(9..=10) => 1
+    some(0..=6) => -1
+    else => 0
+  }
+
   if answer is some(rating) { group_of(rating).weight } else { 0 }
 }
 

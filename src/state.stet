@@ -72,8 +72,7 @@ pub const store_options: saved_state.Options = saved_state.Options {
   members: members.Options {
     token_transport: :cookie,
     names: :confirmed_emails,
-    // So that an admin who leaves can be removed by another. Any admin can then demote or disable
-    // the rest, so say that in your README.
+    // So that an admin who leaves can be removed by another.
     top_role: Role.admin.rank(),
   },
 }
@@ -83,7 +82,7 @@ pub State is saved_state.Stored {
   keeps_jobs = true
   staff_role = Role.manager.rank()  // The lowest rank for an export that takes `Staff`.
 
-  // This runs after every change, whichever mutation, job or sign-up made it. If a rule is broken,
+  // This runs after every change, whichever mutation or job made it. If a rule is broken,
   // nothing is saved. `stet prove` shows that no change can break one that has `proved require`.
   fn rules(before: State, after: State, edit tx: saved_state.Tx) {
     // A new table won't compile until it's listed here. Give it a rule, or write `name: _`.
@@ -101,7 +100,8 @@ pub State is saved_state.Stored {
     proved require kept_one_at_a_time
 
     stays_closed = rounds.all_changes(before.rounds, (_, old_round, new_round) => {
-      old_round?.is_open(tx.now) != false or new_round?.is_closed != false
+      was_closed = old_round is some(round) and (round.is_closed or round.closes_at <= tx.now)
+      not was_closed or new_round?.is_closed != false
     })
 
     kept_stays_closed = tx.keeps_rule("a closed round never opens again", stays_closed)
