@@ -35,7 +35,7 @@ view HistoryRow(entry: Entry) {
         <p class="comment">{answer.comment}</p>
       }
     </div>
-    <small class="muted">
+    <small class="muted wide-only">
       if entry.round.is_open {
         "Still open"
       } else {
