@@ -1,9 +1,11 @@
 import test_tabs { css }
 import server/scenarios
 import ./account { signed_in }
+import ./answers { answer }
 import ./main { play }
 import ./notes
-import ./people { id_of }
+import ./people { id_of, invited, joined }
+import ./rounds { open_round }
 import ./sample { sample_firm }
 
 test "a critic is worth a call even if they always were one, and a steady neutral isn't" {
@@ -54,5 +56,36 @@ test "the trend has each closed round's score, to scale" with scenarios, test_ta
     expect tab.attribute(css(`.trend [data-tip="Fans: 4"]`), "y") == "16"
     expect tab.attribute(css(`.trend [data-tip="Critics: 3"]`), "height")?.starts_with("85.7")
       == true
+  })
+}
+
+test "a note from before the latest round doesn't count as following it up" with scenarios {
+  play(() => {
+    (manager, (ann, ann_id)) = (signed_in("admin"), invited("ann"))
+    first = open_round(manager, "Q1")
+    manager.send(Server.notes.add(ann_id, "All is well"))
+    manager.send(Server.rounds.close(first))
+    scenarios.wait(1h)
+    answer(ann, open_round(manager, "Q2"), 1)
+    expect manager.send(Server.overview.show()).follow_ups is [FollowUp { is_noted: false, .. }]
+  })
+}
+
+test "after years of rounds, the charts and the list of clients show the latest"
+    with scenarios, test_tabs {
+  play(() => {
+    (manager, ann) = (signed_in("admin"), joined("ann"))
+    for number in 1..=9 {
+      round = open_round(manager, "R{number}")
+      answer(ann, round, number)
+      manager.send(Server.rounds.close(round))
+    }
+
+    (tab, anns_tab) = (manager.open_tab("/"), ann.open_tab("/"))
+    expect tab.texts(css(".trend .axis a")).join(" ") == "R2 R3 R4 R5 R6 R7 R8 R9"
+    tab.click("Clients")
+    expect tab.texts(css(".chips")) == ["4 5 6 7 8 9"]
+    expect anns_tab.texts(css(".point")).join(" ") == "2 3 4 5 6 7 8 9"
+    expect anns_tab.count(css(".history li")) == 9
   })
 }

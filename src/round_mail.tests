@@ -1,5 +1,5 @@
 import test_tabs
-import server/scenarios { Checkpoint, checkpoint, last_as_reply, wait }
+import server/scenarios { Checkpoint, checkpoint, kill, last_as_reply, start, wait }
 import ./account { signed_in }
 import ./answers { answer }
 import ./main { play }
@@ -49,5 +49,25 @@ test "a reminder goes only to those who haven't answered, and at most once a day
     manager.send(Server.rounds.close(round))
     expect manager.send(Server.rounds.remind(round)) fails e
       and e.message == "This round has closed."
+  })
+}
+
+test "a round opens while mail is broken, and its mail later goes only to those it could help"
+    with scenarios {
+  play(() => {
+    (manager, ann, _) = (signed_in("admin"), joined("ann"), joined("bo"))
+    wait(1m)
+    kill()
+    start(["MAIL_FROM=nobody"])
+    (since, round) = (checkpoint(), open_round(manager, "Q1"))
+    expect manager.send(Server.rounds.remind(round)) fails e
+      and e.message.contains("can't send email")
+
+    answer(ann, round, 9)
+    is_closed = each(false, true)
+    if is_closed { manager.send(Server.rounds.close(round)) }
+    kill()
+    start(["MAIL_FROM=app@example.com"])
+    expect mail_counts(since, ["ann", "bo"]) == [0, if is_closed { 0 } else { 1 }]
   })
 }
