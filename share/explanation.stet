@@ -1,5 +1,5 @@
 // Why the score moved between two rounds.
-import ./score { group_of, Rating, Tally }
+import ./score { group_of, is_nps, Rating, Tally }
 
 // A round's answers, by client id.
 pub type Ratings = Map<Text, Rating>
@@ -136,7 +136,14 @@ fn pair_up(earlier: Ratings, later: Ratings) -> Map<Text, Move> {
 // the new voices. Rounding the score at each stage, and not the steps, keeps the sum exact.
 pub fn in_points(moves: [Move]) -> Bridge {
   claim adds_up(result)
+  claim are_points_of(result, moves)
 
+  // A part with nobody in it is never blamed.
+  claim every part: Part {
+    if every move in moves { move.part() != part } { result.step(part) == 0 }
+  }
+
+  proof empty_parts_change_nothing(moves)
   stayers = moves.filter(move => move.before is not none and move.after is not none)
   start = Tally.of(moves.filter_map(move => move.before)).points()
   stayers_before = Tally.of(stayers.filter_map(move => move.before)).points()
@@ -170,6 +177,23 @@ spec fn are_paired(moves: Map<Text, Move>, earlier: Ratings, later: Ratings) -> 
   }
 }
 
+// The ends are the two rounds' NPS, and the stages between are the NPS of those who answered both.
+pub spec fn are_points_of(points: Bridge, moves: [Move]) -> Bool {
+  both = moves.filter(move => move.before is not none and move.after is not none)
+  is_nps_of(points.start, moves.filter_map(move => move.before))
+    and is_nps_of(points.start + points.went_silent, both.filter_map(move => move.before))
+    and is_nps_of(points.end - points.new_voices, both.filter_map(move => move.after))
+    and is_nps_of(points.end, moves.filter_map(move => move.after))
+}
+
+spec fn is_nps_of(points: Int, ratings: [Rating]) -> Bool {
+  is_nps(
+    points,
+    ratings.count(rating => rating >= 9) - ratings.count(rating => rating <= 6),
+    ratings.size,
+  )
+}
+
 proof fn parts_add_up(moves: [Move]) {
   claim effect_of(moves, :went_silent)
       + effect_of(moves, :changed_minds)
@@ -177,4 +201,25 @@ proof fn parts_add_up(moves: [Move]) {
     == moves.sum(move => move.effect())
 
   if moves.size > 0 { parts_add_up(moves[..moves.size - 1]) }
+}
+
+proof fn empty_parts_change_nothing(moves: [Move]) {
+  spec both = moves.filter(move => move.before is not none and move.after is not none)
+  spec were = both.filter_map(move => move.before)
+  spec are = both.filter_map(move => move.after)
+  claim if every move in moves { move.part() != :went_silent } {
+    were == moves.filter_map(move => move.before)
+  }
+
+  claim if every move in moves { move.part() != :changed_minds } {
+    were.size == are.size
+      and were.count(rating => rating >= 9) == are.count(rating => rating >= 9)
+      and were.count(rating => rating <= 6) == are.count(rating => rating <= 6)
+  }
+
+  claim if every move in moves { move.part() != :new_voices } {
+    are == moves.filter_map(move => move.after)
+  }
+
+  if moves.size > 0 { empty_parts_change_nothing(moves[..moves.size - 1]) }
 }

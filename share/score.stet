@@ -52,7 +52,26 @@ pub fn Tally.score(self) -> Int { @fans - @critics }
 // The Net Promoter Score, which is the score as a percentage of the answers. A half is rounded away
 // from zero, so that fans and critics are treated alike. With no answers it's 0.
 pub fn Tally.points(self) -> Int {
+  claim is_nps(result, @fans - @critics, @fans + @neutrals + @critics)
+
+  // It's never off the scale, or on the wrong side of zero.
+  claim -100 <= result <= 100
+  claim if @fans >= @critics { result >= 0 }
+  claim if @fans <= @critics { result <= 0 }
+
   if @total() == 0 { return 0 }
   size = (200 * @score().abs() + @total()) / (2 * @total())
   if @score() < 0 { -size } else { size }
+}
+
+// Whether `points` is the whole number nearest to 100 * score / answers. Of two that are as near,
+// it has to be the one further from zero.
+pub spec fn is_nps(points: Int, score: Int, answers: Int) -> Bool {
+  if answers == 0 { return points == 0 }
+  twice_the_error = 2 * (points * answers - 100 * score)
+  if score >= 0 {
+    -answers < twice_the_error <= answers
+  } else {
+    -answers <= twice_the_error < answers
+  }
 }
