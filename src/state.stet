@@ -107,6 +107,16 @@ pub State is saved_state.Stored {
     kept_stays_closed = tx.keeps_rule("a closed round never opens again", stays_closed)
     proved require kept_stays_closed
 
+    // One whose time has passed may still have to be marked as closed.
+    only_renamed = rounds.all_changes(before.rounds, (_, old_round, new_round) => {
+      (some(was), some(now)) = (old_round, new_round) else return true
+      was_open = not was.is_closed and tx.now < was.closes_at
+      was_open or now == Round { ..was, name: now.name, is_closed: true }
+    })
+
+    kept_only_renamed = tx.keeps_rule("only a closed round's name changes", only_renamed)
+    proved require kept_only_renamed
+
     // The job that closes a round on time has no user.
     closes_on_time = rounds.all_changes(before.rounds, (_, old_round, new_round) => {
       due = old_round else return false

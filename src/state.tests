@@ -60,6 +60,22 @@ test "a closed round never opens again" {
   expect reopening == rule
 }
 
+test "only a closed round's name changes, whether it was closed by hand or its time has passed" {
+  (id, at) = each((1, Moment.epoch()), (2, deadline))
+  closed = Round { ..unclosed_round(), is_closed: true }
+  expect broken_rule("mia", at, db => db.rounds.put(id, Round { ..closed, name: "Spring" })) is none
+
+  edited = each(
+    Round { ..closed, opened_at: Moment.epoch() + 1h },
+    Round { ..closed, closes_at: deadline - 1h },
+    Round { ..closed, closes_at: deadline + 1h },
+    Round { ..closed, reminded_at: deadline },
+  )
+
+  expect broken_rule("mia", at, db => db.rounds.put(id, edited))
+    == "only a closed round's name changes"
+}
+
 test "only a manager runs the rounds, apart from closing one on time" {
   rule = "only a manager runs the rounds"
   expect broken_rule("mia", db => set_closed(edit db, 2, true)) is none
