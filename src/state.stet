@@ -86,7 +86,7 @@ pub State is saved_state.Stored {
   // nothing is saved. `stet prove` shows that no change can break one that has `proved require`.
   fn rules(before: State, after: State, edit tx: saved_state.Tx) {
     // A new table won't compile until it's listed here. Give it a rule, or write `name: _`.
-    State { profiles, rounds, last_round_id: _, answers, notes } = after
+    State { profiles, rounds, last_round_id, answers, notes } = after
     is_manager = tx.role >= Role.manager.rank()
 
     only_own_profile = profiles.all_changes(before.profiles, (id, _, _) => id == tx.user_id)
@@ -98,6 +98,16 @@ pub State is saved_state.Stored {
     one_at_a_time = after.unclosed_count() <= max(1, before.unclosed_count())
     kept_one_at_a_time = tx.keeps_rule("only one round is open at a time", one_at_a_time)
     proved require kept_one_at_a_time
+
+    // The counter is past every round that there has been, even one that was deleted, so long as
+    // it never falls. `invariants` keeps it up with the rounds that are added.
+    numbers_rise = last_round_id >= before.last_round_id
+      and rounds.all_changes(before.rounds, (id, old_round, _) => {
+        old_round is not none or id > before.last_round_id
+      })
+
+    kept_numbers_rise = tx.keeps_rule("round numbers only rise", numbers_rise)
+    proved require kept_numbers_rise
 
     stays_closed = rounds.all_changes(before.rounds, (_, old_round, new_round) => {
       was_closed = old_round is some(round) and (round.is_closed or round.closes_at <= tx.now)
@@ -147,5 +157,18 @@ pub State is saved_state.Stored {
 
     kept_answered_rounds = tx.keeps_rule("a round with answers isn't deleted", answered_rounds_stay)
     proved require kept_answered_rounds
+  }
+
+  // This runs after `rules`. A new release also runs it on all the rows that it finds, and doesn't
+  // start if one is broken.
+  fn invariants(before: State, after: State, edit checks: saved_state.Checks) {
+    State { rounds, last_round_id, .. } = after
+
+    are_counted = rounds.all_changes(
+      before.rounds,
+      (id, old_round, _) => old_round is not none or id <= last_round_id,
+    )
+    kept_are_counted = checks.keeps_rule("no round's number is past the counter", are_counted)
+    proved require kept_are_counted
   }
 }

@@ -3,9 +3,10 @@
 
 const deadline = Moment.epoch() + 48h
 
-// Round 1 was closed early, and round 2 is open until the deadline. Ann answered both.
+// Round 1 was closed early, and round 2 is open until the deadline. Ann answered both. There was a
+// round 3, which has been deleted.
 fn sample_state() -> State {
-  var sample = State { last_round_id: 2 }
+  var sample = State { last_round_id: 3 }
   sample.rounds.insert(1, Round { ..unclosed_round(), is_closed: true })
   sample.rounds.insert(2, unclosed_round())
   for round_id in [1, 2] { put_answer(edit sample, round_id, "ann", rating: 9) }
@@ -42,8 +43,28 @@ test "only a manager can set someone else's name" {
 }
 
 test "only one round is open at a time" {
-  expect broken_rule("mia", db => db.rounds.put(3, unclosed_round()))
-    == "only one round is open at a time"
+  opening = broken_rule("mia", db => {
+    db.rounds.put(4, unclosed_round())
+    db.last_round_id = 4
+  })
+
+  expect opening == "only one round is open at a time"
+}
+
+// It's closed, since another is open.
+fn add_round(edit db: State, id: Int, counter: Int) {
+  db.rounds.insert(id, Round { ..unclosed_round(), is_closed: true })
+  db.last_round_id = counter
+}
+
+test "round numbers only rise, so a deleted round never comes back" {
+  rule = "round numbers only rise"
+  expect broken_rule("mia", db => add_round(edit db, 4, counter: 4)) is none
+  expect broken_rule("mia", db => add_round(edit db, 3, counter: each(3, 4))) == rule
+  expect broken_rule("mia", db => add_round(edit db, 0, counter: 4)) == rule
+  expect broken_rule("mia", db => { db.last_round_id = 2 }) == rule
+  expect broken_rule("mia", db => add_round(edit db, 4, counter: 3))
+    == "no round's number is past the counter"
 }
 
 test "a closed round never opens again" {
