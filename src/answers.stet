@@ -33,6 +33,7 @@ export mutation give(
   change: Edit<Answer?>,
 ) -> Answer? {
   access.check_may_answer(tx.role)
+  if not db.profiles.has(tx.user_id) { panic("every account has a profile") }
   if not access.round(db, round_id).is_open(tx.now) {
     fail calls.invalid("This round has closed, so that answer wasn't saved.")
   }

@@ -124,6 +124,7 @@ Invitation is backend.Change {
 // Removes someone who hasn't accepted, which ends their link and frees their address.
 export mutation withdraw(staff: Staff, edit db: State, edit tx: Tx, id: Text) {
   members.withdraw_invitation(edit tx, id, members.as_staff(staff), database)
+  if db.has_answered(id) { panic("nobody can answer before they've accepted") }
   db.profiles.remove(id)
   _ = db.notes.remove_range(:under(id))
 }

@@ -1,10 +1,13 @@
 import test_tabs { open_tab }
 import server/scenarios { TestClient, anonymous, checkpoint, wait }
 import ./account { mailed_code, signed_in }
+import ./answers { answer }
 import ./main { play }
 import ./people
 import ./reset
+import ./results
 import ./roles { Role }
+import ./rounds { open_round }
 
 // Returns someone whom the admin has invited, and their account's id.
 pub fn invited(name: Str, role: Role = :client, company: Str = "") -> (TestClient, Text) {
@@ -93,6 +96,21 @@ test "an invitation can be withdrawn until it's accepted" with scenarios, test_t
     tab.click("Withdraw invitation")
     expect not tab.is_visible("ann@example.com")
     expect admin.send(Server.people.withdraw(bo_id)) fails _
+  })
+}
+
+test "a client who has answered can't be withdrawn, even once they're disabled" with scenarios {
+  play(() => {
+    (admin, (ann, ann_id)) = (signed_in("admin"), invited("Ann"))
+    round = open_round(admin, "Q1")
+    answer(ann, round, 9)
+    if each(false, true) { admin.send(Server.people.set_disabled(ann_id, true)) }
+
+    // Inviting her again mustn't make her an invitee.
+    inviting = Server.people.invite("Ann", "", "ann@example.com", :client)
+    expect admin.post_call(inviting).status() == 409
+    expect admin.post_call(Server.people.withdraw(ann_id)).status() == 409
+    expect admin.send(Server.results.of_round(round)).responses.map(it => it.client.name) == ["Ann"]
   })
 }
 

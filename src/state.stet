@@ -63,6 +63,22 @@ pub type State {
 
 pub fn State.unclosed_count(self) -> Int { @rounds.count_by(it => it.is_closed, false) }
 
+pub fn State.has_answered(self, client_id: Str) -> Bool {
+  @rounds.all().keys().any(round_id => @answers.has((round_id, client_id)))
+}
+
+// What the queries' proofs rest on. It's true of a new State, and `invariants` shows that every
+// change keeps it so.
+pub spec fn State.is_valid(self) -> Bool {
+  every key: (Int, Text) {
+    if @answers.row(key) is some(answer) {
+      @rounds.row(key.0) is not none and @profiles.row(key.1) is not none and answer.owner == key.1
+    }
+  }
+}
+
+pub proof fn new_state_is_valid() { claim State {}.is_valid() }
+
 pub State is store.Tables
 
 pub const database = saved_state.Database<State>.new()
@@ -150,19 +166,12 @@ pub State is saved_state.Stored {
     kept_only_own_answers =
       tx.keeps_rule("only its client gives an answer, and nobody deletes it", only_own_answers)
     proved require kept_only_own_answers
-
-    answered_rounds_stay = rounds.all_changes(before.rounds, (id, _, round) => {
-      round is not none or answers.count_under(id) == 0
-    })
-
-    kept_answered_rounds = tx.keeps_rule("a round with answers isn't deleted", answered_rounds_stay)
-    proved require kept_answered_rounds
   }
 
   // This runs after `rules`. A new release also runs it on all the rows that it finds, and doesn't
   // start if one is broken.
   fn invariants(before: State, after: State, edit checks: saved_state.Checks) {
-    State { rounds, last_round_id, .. } = after
+    State { profiles, rounds, last_round_id, answers, .. } = after
 
     are_counted = rounds.all_changes(
       before.rounds,
@@ -170,5 +179,30 @@ pub State is saved_state.Stored {
     )
     kept_are_counted = checks.keeps_rule("no round's number is past the counter", are_counted)
     proved require kept_are_counted
+
+    are_filed = answers.all_changes(before.answers, (key, _, answer) => {
+      saved = answer else return true
+      rounds.has(key.0) and profiles.has(key.1) and saved.owner == key.1
+    })
+
+    kept_are_filed = checks.keeps_rule("an answer has a round, and its client a profile", are_filed)
+    proved require kept_are_filed
+
+    answered_rounds_stay = rounds.all_changes(before.rounds, (id, _, round) => {
+      round is not none or answers.count_under(id) == 0
+    })
+
+    kept_answered_rounds =
+      checks.keeps_rule("a round with answers isn't deleted", answered_rounds_stay)
+    proved require kept_answered_rounds
+
+    profiles_stay = profiles.all_changes(before.profiles, (id, _, profile) => {
+      profile is not none or not after.has_answered(id)
+    })
+
+    kept_profiles_stay = checks.keeps_rule("whoever has answered keeps a profile", profiles_stay)
+    proved require kept_profiles_stay
+
+    proved require if before.is_valid() and checks.have_passed() { after.is_valid() }
   }
 }

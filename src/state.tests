@@ -7,6 +7,7 @@ const deadline = Moment.epoch() + 48h
 // round 3, which has been deleted.
 fn sample_state() -> State {
   var sample = State { last_round_id: 3 }
+  for id in ["ann", "bo", "mia"] { sample.profiles.insert(id, Profile { name: "Someone" }) }
   sample.rounds.insert(1, Round { ..unclosed_round(), is_closed: true })
   sample.rounds.insert(2, unclosed_round())
   for round_id in [1, 2] { put_answer(edit sample, round_id, "ann", rating: 9) }
@@ -123,6 +124,14 @@ test "only its client gives an answer, and nobody deletes it" {
 
 test "a round with answers isn't deleted" {
   expect broken_rule("mia", db => db.rounds.remove(1)) == "a round with answers isn't deleted"
+}
+
+test "whoever has answered keeps a profile" {
+  rule = "whoever has answered keeps a profile"
+  expect broken_rule("mia", db => db.profiles.remove("bo")) is none
+  expect broken_rule(each("mia", "ann"), db => db.profiles.remove("ann")) == rule
+  expect broken_rule("stranger", db => put_answer(edit db, 2, "stranger"))
+    == "an answer has a round, and its client a profile"
 }
 
 test "only a manager keeps notes" {
