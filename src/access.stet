@@ -89,6 +89,6 @@ pub fn notes_about(db: State, _manager: Staff, client_id: Str) -> List<(Text, No
   })
 }
 
-pub fn may_delete_note(db: State, manager: Staff, client_id: Str, id: Str) -> Bool {
-  db.notes.get((client_id, id))?.owner == manager.id
+pub fn may_delete_note(db: State, user_id: Str, client_id: Str, id: Str) -> Bool {
+  db.notes.get((client_id, id))?.owner == user_id
 }

@@ -16,19 +16,19 @@ export query about(manager: Staff, db: State, client_id: Text) -> List<Note> {
     text: saved.text,
     author: access.profile(db, manager, saved.author_id).name,
     written_at: saved.written_at,
-    may_delete: access.may_delete_note(db, manager, client_id, id),
+    may_delete: access.may_delete_note(db, manager.id, client_id, id),
   })
 }
 
 export mutation add(manager: Staff, edit db: State, edit tx: Tx, client_id: Text, text: NoteText) {
-  client = access.member(tx.members, manager, client_id)
-  note = state.Note { text, author_id: manager.id, written_at: tx.now }
-  db.notes.insert((client.id, tx.new_id()), Private(manager.id, note))
+  _ = access.profile(db, manager, client_id)
+  note = state.Note { text, author_id: tx.user_id, written_at: tx.now }
+  db.notes.insert((client_id, tx.new_id()), Private(tx.user_id, note))
 }
 
-export mutation delete(manager: Staff, edit db: State, client_id: Text, id: Text) {
+export mutation delete(_: Staff, edit db: State, edit tx: Tx, client_id: Text, id: Text) {
   if not db.notes.has((client_id, id)) { return }
-  if not access.may_delete_note(db, manager, client_id, id) {
+  if not access.may_delete_note(db, tx.user_id, client_id, id) {
     fail calls.forbidden("Only its author can delete a note.")
   }
 

@@ -2,7 +2,7 @@ import test_tabs { css }
 import server/scenarios
 import ./account { signed_in }
 import ./main { play }
-import ./people { invited }
+import ./people { id_of, invited }
 
 test "managers share their notes on a client, and each deletes only their own"
     with scenarios, test_tabs {
@@ -24,5 +24,23 @@ test "managers share their notes on a client, and each deletes only their own"
     tab.click("Delete it")
     [left] = mia.send(Server.notes.about(ann_id)) else panic("one should be left")
     expect mia.send(Server.notes.delete(ann_id, left.id)) fails e and e.kind is :forbidden
+  })
+}
+
+test "not even an admin deletes another's note, except by withdrawing the invitation that it's about"
+    with scenarios {
+  play(() => {
+    (admin, (mia, _), (_, bo_id)) = (signed_in("admin"), invited("mia", :manager), invited("bo"))
+    admin.send(Server.people.invite("Ann", "", "ann@example.com", :client))
+    ann_id = id_of(admin, "ann")
+    mia.send(Server.notes.add(ann_id, "Hasn't accepted"))
+    mia.send(Server.notes.add(bo_id, "Called"))
+    [about_bo] = mia.send(Server.notes.about(bo_id)) else panic("there should be one")
+    expect admin.send(Server.notes.delete(bo_id, about_bo.id)) fails e and e.kind is :forbidden
+
+    admin.send(Server.people.withdraw(ann_id))
+    expect mia.send(Server.notes.about(ann_id)).is_empty()
+    expect mia.send(Server.notes.about(bo_id)) == [about_bo]
+    expect mia.send(Server.notes.add(ann_id, "Too late")) fails e and e.kind is :not_found
   })
 }

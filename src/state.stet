@@ -111,6 +111,16 @@ pub State is saved_state.Stored {
     notes_are_untouched = notes.all_changes(before.notes, (_, _, _) => false)
     tx.guard_rule("only a manager keeps notes", is_manager or notes_are_untouched)
 
+    only_own_notes = notes.all_changes(before.notes, (key, old_note, new_note) => {
+      goes_with_profile = new_note is none and not profiles.has(key.0)
+      was_own = old_note is none or old_note?.owner == tx.user_id
+      is_own = new_note is none or new_note?.owner == tx.user_id
+      goes_with_profile or (was_own and is_own)
+    })
+
+    kept_only_own_notes = tx.keeps_rule("only its author writes or deletes a note", only_own_notes)
+    proved require kept_only_own_notes
+
     one_at_a_time = after.unclosed_count() <= max(1, before.unclosed_count())
     kept_one_at_a_time = tx.keeps_rule("only one round is open at a time", one_at_a_time)
     proved require kept_one_at_a_time
@@ -171,7 +181,7 @@ pub State is saved_state.Stored {
   // This runs after `rules`. A new release also runs it on all the rows that it finds, and doesn't
   // start if one is broken.
   fn invariants(before: State, after: State, edit checks: saved_state.Checks) {
-    State { profiles, rounds, last_round_id, answers, .. } = after
+    State { profiles, rounds, last_round_id, answers, notes } = after
 
     are_counted = rounds.all_changes(
       before.rounds,
@@ -202,6 +212,18 @@ pub State is saved_state.Stored {
 
     kept_profiles_stay = checks.keeps_rule("whoever has answered keeps a profile", profiles_stay)
     proved require kept_profiles_stay
+
+    // Any manager may remove a note whose person has no profile, so none is ever left like that.
+    have_subjects = notes.all_changes(
+      before.notes,
+      (key, _, note) => note is none or profiles.has(key.0),
+    )
+      and profiles.all_changes(before.profiles, (id, _, profile) => {
+        profile is not none or notes.count_under(id) == 0
+      })
+
+    kept_have_subjects = checks.keeps_rule("a note is about someone with a profile", have_subjects)
+    proved require kept_have_subjects
 
     proved require if before.is_valid() and checks.have_passed() { after.is_valid() }
   }

@@ -4,13 +4,17 @@
 const deadline = Moment.epoch() + 48h
 
 // Round 1 was closed early, and round 2 is open until the deadline. Ann answered both. There was a
-// round 3, which has been deleted.
+// round 3, which has been deleted. Mia has written a note about Cy.
 fn sample_state() -> State {
   var sample = State { last_round_id: 3 }
-  for id in ["ann", "bo", "mia"] { sample.profiles.insert(id, Profile { name: "Someone" }) }
+  for id in ["ann", "bo", "cy", "max", "mia"] {
+    sample.profiles.insert(id, Profile { name: "Someone" })
+  }
+
   sample.rounds.insert(1, Round { ..unclosed_round(), is_closed: true })
   sample.rounds.insert(2, unclosed_round())
   for round_id in [1, 2] { put_answer(edit sample, round_id, "ann", rating: 9) }
+  put_note(edit sample, "cy", author: "mia")
   sample
 }
 
@@ -19,13 +23,18 @@ fn put_answer(edit db: State, round_id: Int, client: Str, rating: Rating = 0, ow
   db.answers.put((round_id, client), Private(owner else client, answer))
 }
 
+fn put_note(edit db: State, about: Str, author: Str, text: NoteText = "Called") {
+  note = Note { text, author_id: author, written_at: Moment.epoch() }
+  db.notes.put((about, "1"), Private(author, note))
+}
+
 fn unclosed_round() -> Round {
   Round { name: "Q", opened_at: Moment.epoch(), closes_at: deadline }
 }
 
-// Returns the rule that `user_id` would break by this edit. Mia is the only manager.
+// Returns the rule that `user_id` would break by this edit. Mia and Max are the managers.
 fn broken_rule(user_id: Str, at: Moment = Moment.epoch(), make_edit: fn(edit State)) -> Text? {
-  role = if user_id == "mia" { Role.manager } else { Role.client }
+  role = if user_id is "mia" | "max" { Role.manager } else { Role.client }
   before = sample_state()
   var after = copy before, tx = saved_state.fake_tx(user_id, at, role.rank())
   make_edit(edit after)
@@ -135,7 +144,28 @@ test "whoever has answered keeps a profile" {
 }
 
 test "only a manager keeps notes" {
-  note = Private("mia", Note { text: "Called", author_id: "mia", written_at: Moment.epoch() })
-  expect broken_rule("mia", db => db.notes.put(("ann", "1"), note)) is none
-  expect broken_rule("ann", db => db.notes.put(("ann", "1"), note)) == "only a manager keeps notes"
+  expect broken_rule("mia", db => put_note(edit db, "ann", author: "mia")) is none
+  expect broken_rule("ann", db => put_note(edit db, "ann", author: "ann"))
+    == "only a manager keeps notes"
+}
+
+test "only its author writes or deletes a note" {
+  rule = "only its author writes or deletes a note"
+  expect broken_rule("mia", db => db.notes.remove(("cy", "1"))) is none
+  expect broken_rule("max", db => db.notes.remove(("cy", "1"))) == rule
+  expect broken_rule("max", db => put_note(edit db, "cy", author: each("max", "mia"), "Edited"))
+    == rule
+  expect broken_rule("mia", db => put_note(edit db, each("ann", "cy"), author: "max")) == rule
+}
+
+test "the notes about someone go with their profile, whoever wrote them" {
+  withdrawing = broken_rule("max", db => {
+    db.profiles.remove("cy")
+    db.notes.remove(("cy", "1"))
+  })
+
+  expect withdrawing is none
+  rule = "a note is about someone with a profile"
+  expect broken_rule("max", db => db.profiles.remove("cy")) == rule
+  expect broken_rule("max", db => put_note(edit db, "stranger", author: "max")) == rule
 }
