@@ -106,10 +106,21 @@ pub State is saved_state.Stored {
     is_manager = tx.role >= Role.manager.rank()
 
     only_own_profile = profiles.all_changes(before.profiles, (id, _, _) => id == tx.user_id)
-    tx.guard_rule("only a manager can set someone else's name", is_manager or only_own_profile)
+    kept_names =
+      tx.keeps_rule("only a manager can set someone else's name", is_manager or only_own_profile)
+    proved require kept_names
+
+    // Otherwise any manager could be rid of the notes about a client by removing their profile.
+    go_with_accounts = profiles.all_changes(before.profiles, (id, _, profile) => {
+      profile is not none or tx.members.get(id) is none
+    })
+
+    // A proof doesn't know what the library does to an account, so this one is only checked.
+    tx.guard_rule("a profile is only removed with its account", go_with_accounts)
 
     notes_are_untouched = notes.all_changes(before.notes, (_, _, _) => false)
-    tx.guard_rule("only a manager keeps notes", is_manager or notes_are_untouched)
+    kept_notes = tx.keeps_rule("only a manager keeps notes", is_manager or notes_are_untouched)
+    proved require kept_notes
 
     only_own_notes = notes.all_changes(before.notes, (key, old_note, new_note) => {
       goes_with_profile = new_note is none and not profiles.has(key.0)
@@ -159,7 +170,8 @@ pub State is saved_state.Stored {
       due.closes_at <= tx.now and new_round == Round { ..due, is_closed: true }
     })
 
-    tx.guard_rule("only a manager runs the rounds", is_manager or closes_on_time)
+    kept_rounds = tx.keeps_rule("only a manager runs the rounds", is_manager or closes_on_time)
+    proved require kept_rounds
 
     only_while_open = answers.all_changes(before.answers, (key, _, _) => {
       before.rounds.get(key.0) is some(round) and not round.is_closed and tx.now < round.closes_at

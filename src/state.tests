@@ -52,6 +52,16 @@ test "only a manager can set someone else's name" {
   expect broken_rule("bo", db => db.profiles.put("ann", Profile { name: "Ann" })) is not none
 }
 
+test "a profile is only removed with its account" {
+  var before = State {}, tx = saved_state.fake_tx("mia", Moment.epoch(), Role.manager.rank())
+  account = members.add_account(edit tx, "di@example.com", members.no_password(), database)
+  before.profiles.insert(account.id, Profile { name: "Di" })
+  var after = copy before
+  after.profiles.remove(account.id)
+  saved_state.run_rules(before, after, edit tx)
+  expect tx.broken_rule.map(rule => "{rule.text()}") == "a profile is only removed with its account"
+}
+
 test "only one round is open at a time" {
   opening = broken_rule("mia", db => {
     db.rounds.put(4, unclosed_round())
@@ -112,6 +122,11 @@ test "only a manager runs the rounds, apart from closing one on time" {
   expect broken_rule("mia", db => set_closed(edit db, 2, true)) is none
   expect broken_rule("", at: deadline, db => set_closed(edit db, 2, true)) is none
   expect broken_rule(each("", "ann"), db => set_closed(edit db, 2, true)) == rule
+
+  renamed = Round { ..unclosed_round(), name: "Mine", is_closed: true }
+  expect broken_rule("ann", at: deadline, db => db.rounds.put(2, renamed)) == rule
+  expect broken_rule("ann", db => add_round(edit db, 4, counter: 4)) == rule
+  expect broken_rule("ann", db => db.rounds.remove(2)) == rule
 }
 
 test "a closed round's answers never change" {
