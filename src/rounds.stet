@@ -110,9 +110,17 @@ export mutation delete(_: Staff, edit db: State, id: Int) {
 }
 
 fn check_name_is_free(db: State, id: Int, name: Str) {
+  claim if succeeds {
+    every other_id: Int {
+      if other_id != id and db.rounds.row(other_id) is some(other) {
+        unicode.name_key(other.name) != unicode.name_key(name)
+      }
+    }
+  }
+
   wanted = unicode.name_key(name)
-  for other in db.rounds.all() {
-    if other.key() != id and unicode.name_key(other.value().name) == wanted {
+  for (other_id, other) in db.rounds.all().to_list() {
+    if other_id != id and unicode.name_key(other.name) == wanted {
       fail calls.invalid("Another round has that name.", field: "name")
     }
   }

@@ -1,5 +1,6 @@
 // What the server saves, and the rules that it follows. Rows are held in memory, and each change is
 // synced to a log on disk before the reply is sent.
+import unicode
 import server/members
 import server/private_rows { Private }
 import server/saved_state
@@ -135,6 +136,16 @@ pub State is saved_state.Stored {
     one_at_a_time = after.unclosed_count() <= max(1, before.unclosed_count())
     kept_one_at_a_time = tx.keeps_rule("only one round is open at a time", one_at_a_time)
     proved require kept_one_at_a_time
+
+    names_differ = rounds.all_changes(before.rounds, (id, old_round, new_round) => {
+      round = new_round else return true
+      old_round?.name == round.name or rounds.all().to_list().all(((other_id, other)) => {
+        other_id == id or unicode.name_key(other.name) != unicode.name_key(round.name)
+      })
+    })
+
+    kept_names_differ = tx.keeps_rule("no two rounds have the same name", names_differ)
+    proved require kept_names_differ
 
     // The counter is past every round that there has been, even one that was deleted, so long as
     // it never falls. `invariants` keeps it up with the rounds that are added.

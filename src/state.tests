@@ -11,7 +11,7 @@ fn sample_state() -> State {
     sample.profiles.insert(id, Profile { name: "Someone" })
   }
 
-  sample.rounds.insert(1, Round { ..unclosed_round(), is_closed: true })
+  sample.rounds.insert(1, Round { ..unclosed_round(), name: "Q1", is_closed: true })
   sample.rounds.insert(2, unclosed_round())
   for round_id in [1, 2] { put_answer(edit sample, round_id, "ann", rating: 9) }
   put_note(edit sample, "cy", author: "mia")
@@ -29,7 +29,7 @@ fn put_note(edit db: State, about: Str, author: Str, text: NoteText = "Called") 
 }
 
 fn unclosed_round() -> Round {
-  Round { name: "Q", opened_at: Moment.epoch(), closes_at: deadline }
+  Round { name: "Q2", opened_at: Moment.epoch(), closes_at: deadline }
 }
 
 // Returns the rule that `user_id` would break by this edit. Mia and Max are the managers.
@@ -72,8 +72,8 @@ test "only one round is open at a time" {
 }
 
 // It's closed, since another is open.
-fn add_round(edit db: State, id: Int, counter: Int) {
-  db.rounds.insert(id, Round { ..unclosed_round(), is_closed: true })
+fn add_round(edit db: State, id: Int, counter: Int, name: RoundName = "New") {
+  db.rounds.insert(id, Round { ..unclosed_round(), name, is_closed: true })
   db.last_round_id = counter
 }
 
@@ -85,6 +85,14 @@ test "round numbers only rise, so a deleted round never comes back" {
   expect broken_rule("mia", db => { db.last_round_id = 2 }) == rule
   expect broken_rule("mia", db => add_round(edit db, 4, counter: 3))
     == "no round's number is past the counter"
+}
+
+test "no two rounds have the same name" {
+  (rule, name) = ("no two rounds have the same name", each("Q1", " q1"))
+  expect broken_rule("mia", db => add_round(edit db, 4, counter: 4, name)) == rule
+  expect broken_rule("mia", db => db.rounds.put(2, Round { ..unclosed_round(), name })) == rule
+  expect broken_rule("mia", db => db.rounds.put(2, Round { ..unclosed_round(), name: "q2" }))
+    is none
 }
 
 test "a closed round never opens again" {
@@ -103,7 +111,7 @@ test "a closed round never opens again" {
 
 test "only a closed round's name changes, whether it was closed by hand or its time has passed" {
   (id, at) = each((1, Moment.epoch()), (2, deadline))
-  closed = Round { ..unclosed_round(), is_closed: true }
+  closed = Round { ..unclosed_round(), name: "Q{id}", is_closed: true }
   expect broken_rule("mia", at, db => db.rounds.put(id, Round { ..closed, name: "Spring" })) is none
 
   edited = each(
