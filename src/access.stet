@@ -51,15 +51,42 @@ pub fn answer_by(db: State, manager: Staff, round_id: Int, client_id: Str) -> An
   read_answer(User.of_staff(manager), try db.answers.get((round_id, client_id)))
 }
 
+// What the store holds, whoever is asking. Only a claim can call this.
+pub spec fn saved_answer(db: State, round_id: Int, client_id: Text) -> Answer? {
+  stored = try db.answers.row((round_id, client_id))
+  stored.read(private_rows.read_as(stored.owner))
+}
+
 // By client id.
 pub fn answers_in(db: State, manager: Staff, round_id: Int) -> Map<Text, Answer> {
+  claim every id: Text { result.get(id) == saved_answer(db, round_id, id) }
+
   user = User.of_staff(manager)
-  Map.of(db.answers.all().under(round_id).values(), stored => {
-    (stored.owner, read_answer(user, stored) else panic("a manager may read every answer"))
-  })
+  rows = db.answers.all().under(round_id).to_list()
+  prove every (key, stored) in rows {
+    key.0 == round_id and identical(db.answers.row((round_id, key.1)), some(stored))
+  }
+
+  prove every id: Text {
+    if db.answers.row((round_id, id)) is not none {
+      any row in rows { row.0.1 == id }
+    }
+  }
+
+  var answers = Map<Text, Answer>()
+  for at, (key, stored) in rows {
+    invariant every id, answer in answers { saved_answer(db, round_id, id) == answer }
+    invariant every i in 0..at { answers.has(rows[i].0.1) }
+
+    answers[key.1] = read_answer(user, stored) else panic("a manager may read every answer")
+  }
+
+  answers
 }
 
 pub fn ratings_in(db: State, manager: Staff, round_id: Int) -> Ratings {
+  claim every id: Text { result.get(id) == saved_answer(db, round_id, id)?.rating }
+
   var ratings: Ratings = Map()
   for client_id, answer in answers_in(db, manager, round_id) { ratings[client_id] = answer.rating }
   ratings
