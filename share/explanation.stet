@@ -33,6 +33,8 @@ pub fn Move.part(self) -> Part? {
 
 // How much this client moved the score, from -2 to 2.
 pub fn Move.effect(self) -> Int {
+  claim result == weight(@after) - weight(@before)
+
   // Nobody is blamed for a fall when their rating didn't drop, or moves the score from no part.
   claim if @before is some(was) and @after is some(now) and now >= was { result >= 0 }
   claim if @part() is none { result == 0 }
@@ -80,6 +82,9 @@ pub fn explain(earlier: Ratings, later: Ratings) -> Explanation {
       == result.moves.values().sum(move => if move.part() == part { move.effect() } else { 0 })
   }
 
+  // The figures can be worked out from the moves alone, which is what a manager is shown.
+  claim is_bridge_of(result.bridge, result.moves.values())
+
   moves = pair_up(earlier, later)
   all_moves = moves.values()
   proof parts_add_up(all_moves)
@@ -102,6 +107,7 @@ fn pair_up(earlier: Ratings, later: Ratings) -> Map<Text, Move> {
   claim are_paired(result, earlier, later)
   claim result.values().sum(move => move.effect())
     == score_of(later.entry_list()) - score_of(earlier.entry_list())
+  claim result.values().sum(move => weight(move.before)) == score_of(earlier.entry_list())
 
   var moves = Map<Text, Move>()
   for client, rating in earlier {
@@ -109,6 +115,8 @@ fn pair_up(earlier: Ratings, later: Ratings) -> Map<Text, Move> {
     invariant every id, move in moves { move == Move { before: earlier.get(id) } }
     invariant moves.values().sum(move => move.effect())
       == score_of(_rest.entry_list()) - score_of(earlier.entry_list())
+    invariant moves.values().sum(move => weight(move.before))
+      == score_of(earlier.entry_list()) - score_of(_rest.entry_list())
 
     moves[client] = Move { before: rating }
   }
@@ -124,6 +132,7 @@ fn pair_up(earlier: Ratings, later: Ratings) -> Map<Text, Move> {
       == score_of(later.entry_list())
         - score_of(_rest.entry_list())
         - score_of(earlier.entry_list())
+    invariant moves.values().sum(move => weight(move.before)) == score_of(earlier.entry_list())
 
     moves[client] = Move { before: earlier.get(client), after: rating }
   }
@@ -165,7 +174,7 @@ spec fn score_of(answers: [MapEntry<Text, Rating>]) -> Int {
   answers.count(answer => answer.value >= 9) - answers.count(answer => answer.value <= 6)
 }
 
-spec fn adds_up(bridge: Bridge) -> Bool {
+pub spec fn adds_up(bridge: Bridge) -> Bool {
   bridge.went_silent + bridge.changed_minds + bridge.new_voices == bridge.end - bridge.start
 }
 
@@ -175,6 +184,18 @@ spec fn are_paired(moves: Map<Text, Move>, earlier: Ratings, later: Ratings) -> 
       and moves.get(client)?.before == earlier.get(client)
       and moves.get(client)?.after == later.get(client)
   }
+}
+
+pub spec fn is_bridge_of(bridge: Bridge, moves: [Move]) -> Bool {
+  bridge.start == moves.sum(move => weight(move.before))
+    and bridge.went_silent == share_of(moves, :went_silent)
+    and bridge.changed_minds == share_of(moves, :changed_minds)
+    and bridge.new_voices == share_of(moves, :new_voices)
+    and bridge.end == moves.sum(move => weight(move.after))
+}
+
+spec fn share_of(moves: [Move], part: Part) -> Int {
+  moves.sum(move => if move.part() == part { move.effect() } else { 0 })
 }
 
 // The ends are the two rounds' NPS, and the stages between are the NPS of those who answered both.
@@ -199,6 +220,8 @@ proof fn parts_add_up(moves: [Move]) {
       + effect_of(moves, :changed_minds)
       + effect_of(moves, :new_voices)
     == moves.sum(move => move.effect())
+  claim moves.sum(move => move.effect())
+    == moves.sum(move => weight(move.after)) - moves.sum(move => weight(move.before))
 
   if moves.size > 0 { parts_add_up(moves[..moves.size - 1]) }
 }

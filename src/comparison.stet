@@ -1,7 +1,9 @@
 // Comparing two rounds. share/explanation.stet does the arithmetic.
 import calls
 import server/backend { Now, Staff }
-import ../share/explanation { Bridge, explain, in_points, Move }
+import ../share/explanation {
+  adds_up, are_points_of, Bridge, explain, in_points, is_bridge_of, Move,
+}
 import ./access
 import ./clients { Client }
 import ./rounds { Round }
@@ -23,6 +25,25 @@ pub data Comparison {
 // The ids may come in either order. If one is left out, this compares the last two closed rounds,
 // or the first two while the second is open. It gives none until there are two.
 export query between(manager: Staff, db: State, now: Now, from: Int?, to: Int?) -> Comparison? {
+  // It compares the rounds that were asked for, with the older first.
+  claim if succeeds and result is some(compared) {
+    are_chosen(db, now, from, to, compared.earlier.id, compared.later.id)
+  }
+
+  // It lists each client who answered either of them once, with the ratings that they gave.
+  claim if succeeds and result is some(compared) { lists_each_client_once(db, compared) }
+
+  // Every figure comes from just those ratings, and the parts add up.
+  claim if succeeds and result is some(Comparison { bridge, points, movers, .. }) {
+    is_bridge_of(bridge, movers.map(mover => mover.move))
+      and adds_up(bridge)
+      and are_points_of(points, movers.map(mover => mover.move))
+      and adds_up(points)
+  }
+
+  // Any two rounds can be compared.
+  claim if db.is_valid() and are_two_rounds(db, from, to) { succeeds and result is not none }
+
   (earlier, later) = try choose_rounds(db, now, from, to)
   explained =
     explain(access.ratings_in(db, manager, earlier.id), access.ratings_in(db, manager, later.id))
@@ -47,6 +68,12 @@ export query between(manager: Staff, db: State, now: Now, from: Int?, to: Int?) 
 }
 
 fn choose_rounds(db: State, now: Moment, from: Int?, to: Int?) -> (Round, Round)? {
+  claim if succeeds and result is some((earlier, later)) {
+    are_chosen(db, now, from, to, earlier.id, later.id)
+  }
+
+  claim if are_two_rounds(db, from, to) { succeeds and result is not none }
+
   if from is some(one) and to is some(other) {
     if one == other {
       fail calls.invalid("Choose two different rounds to compare.")
@@ -57,6 +84,17 @@ fn choose_rounds(db: State, now: Moment, from: Int?, to: Int?) -> (Round, Round)
 
   var candidates = rounds.oldest_first(db, now)
   if candidates.size > 2 { candidates.retain(round => not round.is_open) }
+  prove every round in candidates { is_candidate(db, now, round.id) or candidates.size < 2 }
+  prove every id: Int {
+    if is_candidate(db, now, id) {
+      any round in candidates { round.id == id }
+    }
+  }
+
+  prove every j in 0..candidates.size {
+    every i in 0..j { candidates[i].id < candidates[j].id }
+  }
+
   later = try candidates.pop()
   (try candidates.pop(), later)
 }
@@ -66,4 +104,46 @@ fn has_answered_before(db: State, manager: Staff, round_id: Int, client_id: Str)
     .before(round_id)
     .keys()
     .any(id => access.answer_by(db, manager, id, client_id) is not none)
+}
+
+// ## What the claims mean
+
+spec fn are_two_rounds(db: State, from: Int?, to: Int?) -> Bool {
+  (some(one), some(other)) = (from, to) else return false
+  one != other and db.rounds.row(one) is not none and db.rounds.row(other) is not none
+}
+
+spec fn are_chosen(db: State, now: Moment, from: Int?, to: Int?, earlier: Int, later: Int) -> Bool {
+  if earlier >= later { return false }
+  if from is some(one) and to is some(other) {
+    return (earlier, later) == (one, other) or (earlier, later) == (other, one)
+  }
+
+  // From the earlier one on, they're the only two candidates.
+  every id: Int {
+    if id >= earlier { is_candidate(db, now, id) == (id == earlier or id == later) }
+  }
+}
+
+spec fn is_candidate(db: State, now: Moment, id: Int) -> Bool {
+  round = db.rounds.row(id) else return false
+  round.is_closed or round.closes_at <= now or db.rounds.entries().size == 2
+}
+
+spec fn lists_each_client_once(db: State, compared: Comparison) -> Bool {
+  compared.movers.all_distinct(mover => mover.client.id)
+    and every mover in compared.movers {
+      mover.move == saved_move(db, compared, mover.client.id) and mover.move != Move {}
+    }
+    and every id: Text {
+      saved_move(db, compared, id) == Move {}
+        or any mover in compared.movers { mover.client.id == id }
+    }
+}
+
+spec fn saved_move(db: State, compared: Comparison, client_id: Text) -> Move {
+  Move {
+    before: access.saved_answer(db, compared.earlier.id, client_id)?.rating,
+    after: access.saved_answer(db, compared.later.id, client_id)?.rating,
+  }
 }

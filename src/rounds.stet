@@ -26,7 +26,20 @@ fn shown(id: Int, saved: state.Round, now: Moment) -> Round {
 pub fn with_id(db: State, now: Moment, id: Int) -> Round { shown(id, access.round(db, id), now) }
 
 pub fn oldest_first(db: State, now: Moment) -> List<Round> {
-  db.rounds.all().map(row => shown(row.key(), row.value(), now))
+  claim every round in result {
+    db.rounds.row(round.id) is some(saved)
+      and round.is_open == (not saved.is_closed and now < saved.closes_at)
+  }
+
+  claim every id: Int {
+    db.rounds.row(id) is none or any round in result { round.id == id }
+  }
+
+  claim every j in 0..result.size {
+    every i in 0..j { result[i].id < result[j].id }
+  }
+
+  db.rounds.all().to_list().map(((id, saved)) => shown(id, saved, now))
 }
 
 export mutation open(manager: Staff, edit db: State, edit tx: Tx, plan: Plan) -> Int {
