@@ -41,7 +41,8 @@ export query between(manager: Staff, db: State, now: Now, from: Int?, to: Int?) 
       and adds_up(points)
   }
 
-  // Any two rounds can be compared.
+  // Any two rounds can be compared, and the usual two never fail.
+  claim if db.is_valid() and (from is none or to is none) { succeeds }
   claim if db.is_valid() and are_two_rounds(db, from, to) { succeeds and result is not none }
 
   (earlier, later) = try choose_rounds(db, now, from, to)

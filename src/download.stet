@@ -16,6 +16,8 @@ pub fn add_route(edit router: backend.Router) {
 }
 
 fn all_answers(db: State, manager: Staff) -> csv.Writer {
+  claim if db.is_valid() { succeeds }
+
   var sheet = csv.Writer.for_people(',', [:words, :words, :words, :general, :words, :words])
   sheet.write_row(["Round", "Client", "Company", "Rating", "Group", "Reason"])
   for (id, round) in db.rounds.all().to_list() {

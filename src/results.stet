@@ -39,6 +39,8 @@ export query of_round(manager: Staff, request: Request, now: Now, id: Int) -> Re
 }
 
 pub fn responses_to(db: State, manager: Staff, round_id: Int) -> List<Response> {
+  claim if db.is_valid() { succeeds }
+
   access.answers_in(db, manager, round_id).map((client_id, answer) => Response {
     client: clients.named(db, manager, client_id),
     rating: answer.rating,
