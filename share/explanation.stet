@@ -33,7 +33,7 @@ pub fn Move.part(self) -> Part? {
 
 // How much this client moved the score, from -2 to 2.
 pub fn Move.effect(self) -> Int {
-  claim result == weight(@after) - weight(@before)
+  claim result == worth(@after) - worth(@before)
 
   // Nobody is blamed for a fall when their rating didn't drop, or moves the score from no part.
   claim if @before is some(was) and @after is some(now) and now >= was { result >= 0 }
@@ -43,11 +43,7 @@ pub fn Move.effect(self) -> Int {
 }
 
 fn weight(answer: Rating?) -> Int {
-  claim result == match answer {
-    some(9..=10) => 1
-    some(0..=6) => -1
-    else => 0
-  }
+  claim result == worth(answer)
 
   if answer is some(rating) { group_of(rating).weight } else { 0 }
 }
@@ -107,7 +103,7 @@ fn pair_up(earlier: Ratings, later: Ratings) -> Map<Text, Move> {
   claim are_paired(result, earlier, later)
   claim result.values().sum(move => move.effect())
     == score_of(later.entry_list()) - score_of(earlier.entry_list())
-  claim result.values().sum(move => weight(move.before)) == score_of(earlier.entry_list())
+  claim result.values().sum(move => worth(move.before)) == score_of(earlier.entry_list())
 
   var moves = Map<Text, Move>()
   for client, rating in earlier {
@@ -115,7 +111,7 @@ fn pair_up(earlier: Ratings, later: Ratings) -> Map<Text, Move> {
     invariant every id, move in moves { move == Move { before: earlier.get(id) } }
     invariant moves.values().sum(move => move.effect())
       == score_of(_rest.entry_list()) - score_of(earlier.entry_list())
-    invariant moves.values().sum(move => weight(move.before))
+    invariant moves.values().sum(move => worth(move.before))
       == score_of(earlier.entry_list()) - score_of(_rest.entry_list())
 
     moves[client] = Move { before: rating }
@@ -132,7 +128,7 @@ fn pair_up(earlier: Ratings, later: Ratings) -> Map<Text, Move> {
       == score_of(later.entry_list())
         - score_of(_rest.entry_list())
         - score_of(earlier.entry_list())
-    invariant moves.values().sum(move => weight(move.before)) == score_of(earlier.entry_list())
+    invariant moves.values().sum(move => worth(move.before)) == score_of(earlier.entry_list())
 
     moves[client] = Move { before: earlier.get(client), after: rating }
   }
@@ -168,7 +164,16 @@ pub fn in_points(moves: [Move]) -> Bridge {
 }
 
 // ## What the claims mean
-// These come from the rules, and share no code with what they check.
+// These come from the rules. The only code that they call is Move's, whose claims say exactly what
+// it returns.
+
+spec fn worth(answer: Rating?) -> Int {
+  match answer {
+    some(9..=10) => 1
+    some(0..=6) => -1
+    else => 0
+  }
+}
 
 spec fn score_of(answers: [MapEntry<Text, Rating>]) -> Int {
   answers.count(answer => answer.value >= 9) - answers.count(answer => answer.value <= 6)
@@ -187,11 +192,11 @@ spec fn are_paired(moves: Map<Text, Move>, earlier: Ratings, later: Ratings) -> 
 }
 
 pub spec fn is_bridge_of(bridge: Bridge, moves: [Move]) -> Bool {
-  bridge.start == moves.sum(move => weight(move.before))
+  bridge.start == moves.sum(move => worth(move.before))
     and bridge.went_silent == share_of(moves, :went_silent)
     and bridge.changed_minds == share_of(moves, :changed_minds)
     and bridge.new_voices == share_of(moves, :new_voices)
-    and bridge.end == moves.sum(move => weight(move.after))
+    and bridge.end == moves.sum(move => worth(move.after))
 }
 
 spec fn share_of(moves: [Move], part: Part) -> Int {
@@ -221,7 +226,7 @@ proof fn parts_add_up(moves: [Move]) {
       + effect_of(moves, :new_voices)
     == moves.sum(move => move.effect())
   claim moves.sum(move => move.effect())
-    == moves.sum(move => weight(move.after)) - moves.sum(move => weight(move.before))
+    == moves.sum(move => worth(move.after)) - moves.sum(move => worth(move.before))
 
   if moves.size > 0 { parts_add_up(moves[..moves.size - 1]) }
 }

@@ -14,6 +14,9 @@ pub table Role.rank(self) -> Int {
   :admin   => 5
 }
 
+// The rules and the code both tell managers from clients by rank, and a new account's is 0.
+claim Role.client.rank() == 0 and 0 < Role.manager.rank() < Role.admin.rank()
+
 pub fn with_rank(rank: Int) -> Role {
   Role.all.filter(role => role.rank() <= rank).max_by(role => role.rank()) else :client
 }
