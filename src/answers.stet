@@ -20,6 +20,18 @@ pub data Entry { round: Round, answer: Answer? }
 
 // Has every round, with the oldest first.
 export query mine(user: User, db: State, now: Now) -> List<Entry> {
+  // It has just what they said in each.
+  claim if db.is_valid() {
+    succeeds and every entry in result {
+      entry.answer?.rating == access.saved_answer(db, entry.round.id, user.id)?.rating
+        and entry.answer?.comment == access.saved_answer(db, entry.round.id, user.id)?.comment
+    }
+  }
+
+  claim succeeds and every id: Int {
+    db.rounds.row(id) is none or any entry in result { entry.round.id == id }
+  }
+
   rounds.oldest_first(db, now)
     .map(round => Entry { round, answer: access.own_answer(db, user, round.id).map(shown) })
 }
@@ -32,6 +44,19 @@ export mutation give(
   round_id: Int,
   change: Edit<Answer?>,
 ) -> Answer? {
+  // A server that refused every answer would keep the store's rules too. This one accepts a
+  // client's in any open round, unless they've changed it meanwhile, and saves what they said.
+  spec is_open = (old db).rounds.row(round_id) is some(round)
+    and not round.is_closed
+    and old tx.now < round.closes_at
+  spec was = access.own_answer(old db, user, round_id).map(shown)
+  claim if is_open and old tx.role == 0 and change.over(was) returns some(wanted) {
+    succeeds
+      and access.saved_answer(db, round_id, tx.user_id) is some(kept)
+      and kept.rating == wanted.rating
+      and kept.comment == wanted.comment
+  }
+
   access.check_may_answer(tx.role)
   if not db.profiles.has(tx.user_id) { panic("every account has a profile") }
   if not access.round(db, round_id).is_open(tx.now) {
