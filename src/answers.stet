@@ -70,22 +70,3 @@ export mutation give(
   db.answers.put((round_id, tx.user_id), Private(tx.user_id, saved))
   answer
 }
-
-// Nothing calls this. It proves that what a client reads is the same whether or not someone else
-// has answered, and whatever they said.
-pub fn hides_other_answers(
-  edit db: State,
-  user: User,
-  now: Now,
-  round_id: Int,
-  other_id: Text,
-  secret: state.Answer,
-) -> Bool fails nothing {
-  claim result
-
-  if other_id == user.id { return true }
-  before = mine(user, db, now) catch _ { return false }
-  db.answers.put((round_id, other_id), Private(other_id, secret))
-  after = mine(user, db, now) catch _ { return false }
-  after == before
-}
