@@ -35,8 +35,11 @@ test "a client can't tell whether another has answered, or what they said" with 
 
 test "a client can't tell that there's a note about them" with scenarios {
   set_time_limit(5m)
+  (has_round, is_closed) = each((false, false), (true, false), (true, true))
   two_worlds.run(play, worlds => {
     (admin, (ann, ann_id)) = (signed_in("admin"), invited("ann"))
+    if has_round { answer(ann, open_round(admin, "Q1"), 3) }
+    if is_closed { admin.send(Server.rounds.close(1)) }
     _ = worlds.secretly(
       owner: admin,
       outsiders: [ann, anonymous()],
