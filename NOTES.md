@@ -17,7 +17,7 @@
 
 1. A client sees only their own answers, and can't find out what anyone else said or whether they answered.
 2. Once a round has closed, no answer in it is added, changed or removed.
-3. A closed round never opens again.
+3. A closed round never opens again. It can be renamed, or deleted if nobody answered it, and nothing else about it changes.
 4. The three parts of an explanation add up exactly to the change in fans minus critics.
 5. No client is counted in two parts.
 6. Only a client can answer, only in their own name, and they have one answer in each round.
@@ -25,6 +25,9 @@
 8. Only one round is open at a time.
 9. Only a manager opens, edits or deletes a round, or closes one early.
 10. A client never sees the managers' notes.
+11. Only its author deletes a note, except that withdrawing an invitation removes the notes about that person.
+12. Round numbers only rise and are never used twice, so the lower number is the older round.
+13. Whoever has answered keeps a profile.
 
 ## Other rules
 
@@ -32,11 +35,10 @@
 - A client whose answer moved within one group, as from 9 to 10, is in none of the three parts.
 - A round closes by itself at its closing time, which has to be in the future when it's set.
 - Answers aren't anonymous, and the form tells clients so.
-- No two rounds have the same name. A closed round can be renamed, and nothing else about it changes.
+- No two rounds have the same name.
 - A client's history begins at their first answer. Clients aren't shown the groups or the firm's score.
 - A comparison runs from the older round to the newer. It starts with the last two closed rounds, and an open round can be chosen, with a warning that its answers aren't all in.
-- In NPS points, the silent are taken away first, then the rest change their minds, and then new voices are added. The score is rounded to a whole point at each stage, and is 0 at a stage with no answers.
-- Only its author deletes a note. Withdrawing an invitation removes the notes about that person.
+- In NPS points, the silent are taken away first, then the rest change their minds, and then new voices are added. The score is rounded to a whole point at each stage, with a half going away from zero, and is 0 at a stage with no answers.
 - A client who is disabled or made a manager is no longer waited for, and their answers still count.
 - A client is "worth a call" if the latest comparison has them as a critic, in a lower group, or silent in a round that has closed. A note written since that round opened moves them to the end of the list.
 - Opening a round mails each client who has accepted their invitation. A manager can remind those who haven't answered, at most once in 24 hours.

@@ -15,28 +15,41 @@ Sign in at http://127.0.0.1:8080, invite some clients, and open a round. `SMTP=l
 
 ## What's proved, and what's tested
 
-| Rule | How it's known |
-|-|-|
-| The three parts add up exactly to the change in fans minus critics | Proved for any two sets of ratings. Fetching the ratings, and drawing the result, are only tested |
-| No client is counted in two parts, and each is in the right one | Proved in the same way |
-| In NPS points, the rounded parts add up to the change that's shown | Proved. That each figure is the right percentage is only tested |
-| No answer in a closed round is added, changed or removed, and no edit reopens the round | Proved for every change that the server can make |
-| An answer is saved only by its own client, and never by a manager | Proved for every change |
-| No answer is deleted, and nor is a round that has one | Proved for every change |
-| A round never opens while another is open | Proved for every change |
-| Only its client or a manager can read a saved answer | Proved of one function, and the compiler checks that no other looks inside an answer. That each query passes it the real caller is only tested |
-| A client can't tell whether anyone else has answered | Proved for the query that gives their history, and tested for the other routes |
-| Only managers run rounds and write notes | Checked on every change, and tested |
-| Clients can't see the notes | Only tested |
+**Proved of a comparison,** from the saved answers to what the query returns (src/comparison.stet and share/):
+- Any two rounds can be compared, and it takes the two that were asked for, with the older first. Any pair that it chooses by itself is the last two closed rounds, or the only two. That it finds such a pair is only tested.
+- It lists each client who answered either round once, with the ratings that they gave, and nobody else. Each is in the right part, and none is in two. Their names, comments and "Returning" marks are only tested.
+- Its ends are the two rounds' fans minus critics, each part is the sum of its own clients, and the parts add up exactly to the change.
+- In NPS points, its ends are the two rounds' NPS, and the stages between are the NPS of those who answered both, each rounded to the nearest point. The parts add up, and one with nobody in it is 0.
 
-That a valid answer is accepted is only tested, as are the mail, the accounts and everything on the page. The proofs take Stet's store on trust.
+**Proved for every change that the server can make,** and checked again before each is saved (src/state.stet):
+- No answer in a closed round is added, changed or removed. Nothing but its name changes in the round itself, and it never reopens.
+- An answer is saved only by its own client, and never by a manager. No answer is deleted, and nor is a round that has one.
+- A new round's number is higher than any before it, even a deleted round's.
+- A round never opens while another is open, and is never given another's name.
+- Only a manager opens, edits or deletes a round, closes one early, writes a note or sets someone else's name.
+- Only its author changes or deletes a note, except that the notes about a person all go when their profile does. That the name shown on a note is its author's is only tested.
+
+**Proved of what a client gets** (src/answers.stet, src/privacy.stet and src/access.stet):
+- Their answer to an open round is accepted and saved as they gave it, unless they've changed it meanwhile on another device. Their history has every round, with just what they said in it.
+- Nobody else's answer, and no note, makes any difference to their history, their account's details, or the reply or refusal when they answer. The other routes, such as signing in, are only tested for leaks, and nothing covers how long a reply takes.
+- Only its client or a manager can read a saved answer. That's proved of one function, and the compiler checks that no other looks inside an answer.
+
+**Checked at run time,** on every change:
+- Whoever has answered keeps a profile. It's proved that no change saves anything else, but only because answering and withdrawing each test for it first, and panic. That they never need to is only tested. Given the rule, it's proved that a missing profile never fails a round's list of responses, a comparison or the spreadsheet.
+- A profile is only removed with its account.
+
+A new release also checks the rows that it finds, and won't start if an answer lacks its round or its client's profile, a note is about someone with no profile, or a round's number is past the counter.
+
+**Only tested** are that a client is refused the managers' queries, what's in the summaries, the overview and the spreadsheet, that a manager's valid changes are accepted, the mail, the accounts, and everything on the page, including the charts. src/model.tests plays generated rounds on the server, and compares the histories, tallies, comparisons and spreadsheet with a plain list of answers.
+
+The proofs take Stet's store and its sign-in on trust, and say nothing of a call that panics, which saves nothing.
 
 Nothing stops a manager from inviting a second address of their own and answering from it, though it would be listed under Clients. Any admin can demote or disable any other.
 
 ## Reading the code
 
 - share/explanation.stet splits a change into its parts, and is the place to start.
-- src/state.stet has the saved data and its rules, and src/access.stet says who may see what. The rest of src/ is what the page calls.
+- src/state.stet has the saved data and its rules, and src/access.stet says who may see what. src/privacy.stet is a proof, and the rest of src/ is what the page calls.
 - site/src/ is the page, which starts in app.stet.
 - src/sample.tests has the small firm whose figures the page's tests read back.
 
