@@ -125,3 +125,18 @@ test "someone whose invitation has expired can be sent a new link" with scenario
     expect signed_in("ann").send(Server.account.me()).name == "Ann"
   })
 }
+
+test "a new link that's asked for late doesn't bring back a withdrawn invitation"
+    with scenarios, test_tabs {
+  play(() => {
+    admin = signed_in("admin")
+    admin.send(Server.people.invite("Eve", "", "eve@example.com", :manager))
+    tab = admin.open_tab("/people")
+    tab.click("Change eve@example.com")
+    tab.set_network(:late_request(5s))
+    tab.click("Send a new link")
+    admin.send(Server.people.withdraw(id_of(admin, "eve")))
+    wait(15s)
+    expect admin.send(Server.people.list()).map(it => it.email) == ["admin@example.com"]
+  })
+}
