@@ -1,4 +1,4 @@
-import test_tabs { open_tab }
+import test_tabs { BrowserTab, open_tab }
 import server/scenarios { TestClient, anonymous, checkpoint, wait }
 import ./account { mailed_code, signed_in }
 import ./answers { answer }
@@ -138,5 +138,58 @@ test "a new link that's asked for late doesn't bring back a withdrawn invitation
     admin.send(Server.people.withdraw(id_of(admin, "eve")))
     wait(15s)
     expect admin.send(Server.people.list()).map(it => it.email) == ["admin@example.com"]
+  })
+}
+
+// ## Two admins at once
+
+// What the menu offers for a manager who has been invited.
+table Choice  | label: Str {
+  make_client | "Make client"
+  make_admin  | "Make admin"
+  disable     | "Disable"
+  send_link   | "Send a new link"
+  withdraw    | "Withdraw invitation"
+}
+
+// A plain model of an invitee's row. It's none once they've been withdrawn.
+data Row { name: Text, role: Role, standing: Standing }
+
+fn row_after(choice: Choice, before: Row?) -> Row? {
+  row = try before
+  match choice {
+    :make_client => Row { ..row, role: :client }
+    :make_admin => Row { ..row, role: :admin }
+    :disable => Row { ..row, standing: :disabled }
+    :send_link => row
+    :withdraw => none
+  }
+}
+
+fn choose(tab: BrowserTab, email: Str, choice: Choice) {
+  tab.click("Change {email}")
+  tab.click(choice.label)
+}
+
+test "a choice that arrives late does only what it says, whatever was done meanwhile"
+    with scenarios, test_tabs {
+  set_time_limit(5m)
+  (late, meanwhile) = (Choice.all[each(0..Choice.all.size)], Choice.all[each(0..Choice.all.size)])
+  play(() => {
+    (admin, (al, _)) = (signed_in("admin"), invited("al", :admin))
+    admin.send(Server.people.invite("Eve", "", "eve@example.com", :manager))
+    (slow_tab, other_tab) = (admin.open_tab("/people"), al.open_tab("/people"))
+    slow_tab.set_network(:late_request(5s))
+    choose(slow_tab, "eve@example.com", late)
+
+    renaming = Edit.of(Details { name: "Eve", company: "" }, Details { name: "Eva", company: "" })
+    _ = al.send(Server.people.change_details(id_of(al, "eve"), renaming))
+    choose(other_tab, "eve@example.com", meanwhile)
+    wait(10s)
+
+    renamed = Row { name: "Eva", role: :manager, standing: :invited }
+    eve = al.send(Server.people.list()).first_where(it => it.email == "eve@example.com")
+    expect eve.map(it => Row { name: it.details.name, role: it.role, standing: it.standing })
+      == row_after(late, row_after(meanwhile, renamed))
   })
 }
