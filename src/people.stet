@@ -121,6 +121,25 @@ Invitation is backend.Change {
   }
 }
 
+// Takes only the id, since the page's copy of their name and role may be out of date.
+export mutation send_new_link(_: Staff, id: Text) -> After<NewLink, ()> {
+  account_mail.check_can_send()
+  After(NewLink { id })
+}
+
+data NewLink { id: Text }
+
+NewLink is backend.Change {
+  fn save(self, staff: Staff, edit _db: State, edit tx: Tx) {
+    member = access.member(tx.members, staff, @id)
+    if standing_of(member) is not :invited {
+      fail calls.invalid("They've already accepted their invitation, or have been disabled.")
+    }
+
+    _ = password_reset.invite(edit tx, member.name, members.as_staff(staff), database)
+  }
+}
+
 // Removes someone who hasn't accepted, which ends their link and frees their address.
 export mutation withdraw(staff: Staff, edit db: State, edit tx: Tx, id: Text) {
   members.withdraw_invitation(edit tx, id, members.as_staff(staff), database)

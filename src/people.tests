@@ -126,6 +126,17 @@ test "someone whose invitation has expired can be sent a new link" with scenario
   })
 }
 
+test "a manager sends a new link only to a client who hasn't accepted" with scenarios {
+  play(() => {
+    (admin, (mia, _), (_, ann_id)) = (signed_in("admin"), invited("mia", :manager), invited("ann"))
+    admin.send(Server.people.invite("Bo", "", "bo@example.com", :client))
+    admin.send(Server.people.invite("Eve", "", "eve@example.com", :manager))
+    mia.send(Server.people.send_new_link(id_of(mia, "bo")))
+    expect mia.send(Server.people.send_new_link(ann_id)) fails e and e.message.contains("accepted")
+    expect mia.send(Server.people.send_new_link(id_of(mia, "eve"))) fails e and e.kind is :forbidden
+  })
+}
+
 test "a new link that's asked for late doesn't bring back a withdrawn invitation"
     with scenarios, test_tabs {
   play(() => {

@@ -55,12 +55,10 @@ view PeopleScreen() at "/people" in Shell {
 view PersonMenu(person: Person, is_admin: Bool, on.edit) {
   live is_disabled = person.standing is :disabled
 
-  action invite_again() {
+  action send_new_link() {
     skip if running
 
-    await Server.people.invite(
-      person.details.name, person.details.company, person.email, person.role,
-    )
+    await Server.people.send_new_link(person.id)
     toasts.show("A new link is on its way.", kind: :success)
   }
 
@@ -76,7 +74,7 @@ view PersonMenu(person: Person, is_admin: Bool, on.edit) {
         if @is_disabled { "Enable" } else { "Disable" }
       </MenuItem>
       if person.standing is :invited {
-        <MenuItem on.click={invite_again()}>"Send a new link"</MenuItem>
+        <MenuItem on.click={send_new_link()}>"Send a new link"</MenuItem>
         <MenuItem on.click={Server.people.withdraw(person.id)}>"Withdraw invitation"</MenuItem>
       }
     }
