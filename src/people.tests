@@ -3,6 +3,7 @@ import server/scenarios { TestClient, anonymous, checkpoint, wait }
 import ./account { mailed_code, signed_in }
 import ./answers { answer }
 import ./main { play }
+import ./notes
 import ./people
 import ./reset
 import ./results
@@ -149,6 +150,23 @@ test "a new link that's asked for late doesn't bring back a withdrawn invitation
     admin.send(Server.people.withdraw(id_of(admin, "eve")))
     wait(15s)
     expect admin.send(Server.people.list()).map(it => it.email) == ["admin@example.com"]
+  })
+}
+
+test "one slip in a person's menu doesn't show them every answer, or delete the notes about them"
+    with scenarios, test_tabs {
+  play(() => {
+    (admin, ann) = (signed_in("admin"), joined("ann"))
+    admin.send(Server.people.invite("Bo", "", "bo@example.com", :client))
+    bo_id = id_of(admin, "bo")
+    admin.send(Server.notes.add(bo_id, "Wants a call first"))
+
+    tab = admin.open_tab("/people")
+    (name, slip) = each(("ann", "Make manager"), ("bo", "Withdraw invitation"))
+    tab.click("Change {name}@example.com")
+    tab.click(slip)
+    expect ann.get("/answers.csv").status() == 403
+    expect admin.send(Server.notes.about(bo_id)).size == 1
   })
 }
 
