@@ -43,4 +43,5 @@
 - A client is "worth a call" if the latest comparison has them as a critic, in a lower group, or silent in a round that has closed. A note written since that round opened moves them to the end of the list.
 - Opening a round mails each client who has accepted their invitation. A manager can remind those who haven't answered, at most once in 24 hours.
 - An invitation's link works for a week, and a manager can send a new one from People. That changes nothing else about the person.
+- The page asks before it changes a role, withdraws an invitation, closes a round or deletes anything.
 - A chart over time shows the last eight rounds, and the list of clients the last six.

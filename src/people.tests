@@ -1,4 +1,4 @@
-import test_tabs { BrowserTab, open_tab }
+import test_tabs { BrowserTab, css, open_tab }
 import server/scenarios { TestClient, anonymous, checkpoint, wait }
 import ./account { mailed_code, signed_in }
 import ./answers { answer }
@@ -43,6 +43,7 @@ test "an admin invites someone as a manager, demotes them, and disables them"
     expect ann.send(Server.people.list()).size == 2
     office.click("Change ann@example.com")
     office.click("Make client")
+    office.click("Yes, make client")
     expect ann.send(Server.people.list()) fails e and e.kind is :forbidden
     office.click("Change ann@example.com")
     office.click("Disable")
@@ -95,6 +96,8 @@ test "an invitation can be withdrawn until it's accepted" with scenarios, test_t
     tab = admin.open_tab("/people")
     tab.click("Change ann@example.com")
     tab.click("Withdraw invitation")
+    expect tab.has_text(css("dialog"), "notes about them will be deleted")
+    tab.click("Withdraw it")
     expect not tab.is_visible("ann@example.com")
     expect admin.send(Server.people.withdraw(bo_id)) fails _
   })
@@ -173,12 +176,12 @@ test "one slip in a person's menu doesn't show them every answer, or delete the 
 // ## Two admins at once
 
 // What the menu offers for a manager who has been invited.
-table Choice  | label: Str {
-  make_client | "Make client"
-  make_admin  | "Make admin"
-  disable     | "Disable"
-  send_link   | "Send a new link"
-  withdraw    | "Withdraw invitation"
+table Choice  | label: Str            | confirmation: Str? {
+  make_client | "Make client"         | "Yes, make client"
+  make_admin  | "Make admin"          | "Yes, make admin"
+  disable     | "Disable"             | none
+  send_link   | "Send a new link"     | none
+  withdraw    | "Withdraw invitation" | "Withdraw it"
 }
 
 // A plain model of an invitee's row. It's none once they've been withdrawn.
@@ -198,6 +201,7 @@ fn row_after(choice: Choice, before: Row?) -> Row? {
 fn choose(tab: BrowserTab, email: Str, choice: Choice) {
   tab.click("Change {email}")
   tab.click(choice.label)
+  if choice.confirmation is some(label) { tab.click(label) }
 }
 
 test "a choice that arrives late does only what it says, whatever was done meanwhile"

@@ -41,6 +41,7 @@ test "no single click changes a role, closes a round or deletes anything"
     labels = tab.texts(css(controls))
     expect labels.size >= 2
     tab.click(css(controls, text: labels[each(0..labels.size)]))
+    if tab.is_visible("Cancel") { tab.click("Cancel") }
     expect lasting(admin) == before
   })
 }

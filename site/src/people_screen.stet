@@ -1,6 +1,7 @@
 // The managers' list of accounts. For a client the query is refused, and they get the error page.
 import icons { Icon }
 import extra/data_table { DataTable }
+import widgets/dialog
 import widgets/menus { Menu, MenuItem }
 import widgets/toasts
 import ../../src/account
@@ -62,21 +63,46 @@ view PersonMenu(person: Person, is_admin: Bool, on.edit) {
     toasts.show("A new link is on its way.", kind: :success)
   }
 
+  action set_role(role: Role) {
+    skip if running
+
+    (question, detail) = ("Change the role of {person.email}?", warning_for(role))
+    if await dialog.confirm(question, detail: detail, accept: "Yes, make {role.name}") {
+      await Server.people.set_role(person.id, role)
+    }
+  }
+
+  action withdraw() {
+    skip if running
+
+    question = "Withdraw the invitation to {person.email}?"
+    detail = "Their link will stop working, and every manager's notes about them will be deleted."
+    if await dialog.confirm(question, detail: detail, accept: "Withdraw it", is_destructive: true) {
+      await Server.people.withdraw(person.id)
+    }
+  }
+
   if not person.may_edit { return }
   <Menu class="ghost icon small" aria-label="Change {person.email}">
     view label() { <Icon name={icons.ellipsis}/> }
     <MenuItem on.click={on.edit()}>"Edit details"</MenuItem>
     if person.may_change {
       for role in Role.all.filter(it => is_admin and it != person.role) key role {
-        <MenuItem on.click={Server.people.set_role(person.id, role)}>"Make {role.name}"</MenuItem>
+        <MenuItem on.click={set_role(role)}>"Make {role.name}"</MenuItem>
       }
       <MenuItem on.click={Server.people.set_disabled(person.id, not @is_disabled)}>
         if @is_disabled { "Enable" } else { "Disable" }
       </MenuItem>
       if person.standing is :invited {
         <MenuItem on.click={send_new_link()}>"Send a new link"</MenuItem>
-        <MenuItem on.click={Server.people.withdraw(person.id)}>"Withdraw invitation"</MenuItem>
+        <MenuItem on.click={withdraw()}>"Withdraw invitation"</MenuItem>
       }
     }
   </Menu>
+}
+
+table warning_for(role: Role) -> Str {
+  :client => "They'll be able to answer a round, and their answers will count toward the score."
+  :manager => "They'll be able to read every client's answers, and all the notes, even any about them."
+  :admin => "They'll be able to read every answer and note, and to demote or disable you."
 }
