@@ -1,6 +1,6 @@
 import tasks
 import test_tabs { css }
-import server/scenarios { TestClient, kill, start, wait }
+import server/scenarios { TestClient, kill, move_clock, start, wait }
 import ./account { signed_in }
 import ./answers { answer }
 import ./main { play }
@@ -30,6 +30,16 @@ test "the next round can open once the last has closed by itself, under a new na
     expect open_round(manager, "Q2") fails e and e.message.starts_with("Another round is still")
     wait(61m)
     expect open_round(manager, " q1") fails e and e.message == "Another round has that name."
+    expect open_round(manager, "Q2") == 2
+  })
+}
+
+test "the next round can open as soon as the last is shown as closed" with scenarios {
+  play(() => {
+    manager = signed_in("admin")
+    _ = open_round(manager, "Q1")
+    move_clock(337h)  // This gets ahead of the job that marks it as closed.
+    expect all_rounds(manager) is [Round { is_open: false, .. }]
     expect open_round(manager, "Q2") == 2
   })
 }
