@@ -1,6 +1,6 @@
 // Plays generated rounds on the real server, and compares what it then shows with a plain list of
 // who said what. The figures here are worked out from NOTES.md, with none of the app's arithmetic.
-import server/scenarios { TestClient, kill, start, wait }
+import server/scenarios { TestClient, kill, move_clock, start, wait }
 import ../share/explanation { Bridge, Move }
 import ../share/score { Rating, Tally }
 import ./account { signed_in }
@@ -12,7 +12,7 @@ import ./results
 import ./rounds { open_round, Plan }
 
 type Person = ann | bo | cy | di
-type Ending = by_hand | on_time | while_down
+type Ending = by_hand | on_time | ahead_of_the_job | while_down
 
 // Someone who is in `answers` twice has changed their answer.
 type Answers = List<(Person, Rating)> where it.size <= 6
@@ -69,11 +69,11 @@ fn end_round(manager: TestClient, id: Int, ending: Ending) {
   match ending {
     :by_hand => manager.send(Server.rounds.close(id))
     :on_time => wait(11m)
+    :ahead_of_the_job => move_clock(11m)
     :while_down => {
       kill()
       wait(10m)
       start([])
-      wait(1m)  // The job that closes it has to run before the next can open.
     }
   }
 }
