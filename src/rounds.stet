@@ -43,11 +43,14 @@ pub fn oldest_first(db: State, now: Moment) -> List<Round> {
 }
 
 export mutation open(manager: Staff, edit db: State, edit tx: Tx, plan: Plan) -> Int {
+  // The job that marks the last round as closed may be late.
+  last_id = db.last_round_id
+  if db.rounds.has(last_id) { close_on_time(edit db, edit tx, last_id) }
   if db.unclosed_count() > 0 {
     fail calls.invalid("Another round is still open. Close it before you open a new one.")
   }
 
-  id = db.last_round_id + 1
+  id = last_id + 1
   check_name_is_free(db, id, plan.name)
   check_is_ahead(plan.closes_at, tx.now)
   db.last_round_id = id
