@@ -136,3 +136,13 @@ test "the ribbons join each group to where its clients went" with scenarios, tes
     expect anns_ribbon.starts_with("M110 203.5 C200 203.5 200 57.5 290 57.5 V85")
   })
 }
+
+test "a ribbon's count can be read with only a keyboard" with scenarios, test_tabs {
+  play(() => {
+    tab = sample_firm().open_tab("/compare")
+    tab.focus("NPS")
+    for _ in 0..3 { tab.press("tab") }
+    scenarios.wait(1s)
+    expect tab.texts(css("[role=tooltip]")) == ["Fans → No answer: 2"]
+  })
+}
