@@ -39,15 +39,19 @@ pub view FlowChart(compared: Comparison) {
   }
 
   <figure class="flow-chart">
-    <svg viewBox="0 0 400 310" role="img" aria-label="Where each group's clients went">
+    <svg viewBox="0 0 400 310" role="group" aria-label="Where each group's clients went">
       for ribbon in @ribbons key (ribbon.from, ribbon.to) {
         Ribbon { from, to, count, part } = ribbon
         left = y(from, clients_in(@ribbons, it => (it.from, it.to) < (from, to)))
         right = y(to, clients_in(@ribbons, it => (it.to, it.from) < (to, from)))
+        label = "{lane_name(from)} → {lane_name(to)}: {count}"
         <path
           class={part?.name else "steady"}
           d={outline(left, right, F64(count) * @client_height)}
-          data-tip="{lane_name(from)} → {lane_name(to)}: {count}"
+          role="img"
+          aria-label={label}
+          data-tip={label}
+          tabindex="0"
         />
       }
       for is_later in [false, true] {
