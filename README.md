@@ -29,6 +29,8 @@ Sign in at http://127.0.0.1:8080, invite some clients, and open a round. `SMTP=l
 - Only a manager opens, edits or deletes a round, closes one early, writes a note or sets someone else's name.
 - Only its author changes or deletes a note, except that the notes about a person all go when their profile does. That the name shown on a note is its author's is only tested.
 
+**Proved of the rounds** (src/rounds.stet): a manager's Close does close the round, and a round that has just been opened is the only open one.
+
 **Proved of what a client gets** (src/answers.stet, src/privacy.stet and src/access.stet):
 - Their answer to an open round is accepted and saved as they gave it, unless they've changed it meanwhile on another device. Their history has every round, with just what they said in it.
 - Nobody else's answer, and no note, makes any difference to their history, their account's details, or the reply or refusal when they answer. The other routes, such as signing in, are only tested for leaks, and nothing covers how long a reply takes.

@@ -43,6 +43,13 @@ pub fn oldest_first(db: State, now: Moment) -> List<Round> {
 }
 
 export mutation open(manager: Staff, edit db: State, edit tx: Tx, plan: Plan) -> Int {
+  // The new round is then the only one that isn't closed.
+  claim if succeeds {
+    every other: Int {
+      (db.rounds.row(other)?.is_closed == false) == (other == result)
+    }
+  }
+
   // The job that marks the last round as closed may be late.
   last_id = db.last_round_id
   if db.rounds.has(last_id) { close_on_time(edit db, edit tx, last_id) }
@@ -83,6 +90,11 @@ export mutation change(_: Staff, edit db: State, edit tx: Tx, id: Int, change: E
 }
 
 export mutation close(_: Staff, edit db: State, edit tx: Tx, id: Int) {
+  // The store's rules keep a closed round's answers, which is no use unless this closes it.
+  claim if (old db).rounds.row(id) is not none {
+    succeeds and db.rounds.row(id) is some(round) and (round.is_closed or round.closes_at <= tx.now)
+  }
+
   saved = access.round(db, id)
   if saved.is_open(tx.now) {
     db.rounds.put(id, state.Round { ..saved, closes_at: tx.now, is_closed: true })

@@ -62,7 +62,14 @@ pub type State {
   pub notes: store.Table<(Text, Text), Private<Note>> = store.Table(),
 }
 
-pub fn State.unclosed_count(self) -> Int { @rounds.count_by(it => it.is_closed, false) }
+pub fn State.unclosed_count(self) -> Int {
+  // Opening a round and the rule that checks it both go by this index, so it mustn't miss one.
+  claim if result == 0 {
+    every id: Int { @rounds.row(id)?.is_closed != false }
+  }
+
+  @rounds.count_by(it => it.is_closed, false)
+}
 
 pub fn State.has_answered(self, client_id: Str) -> Bool {
   @rounds.all().keys().any(round_id => @answers.has((round_id, client_id)))

@@ -102,7 +102,7 @@ view PersonMenu(person: Person, is_admin: Bool, on.edit) {
 }
 
 table warning_for(role: Role) -> Str {
-  :client => "They'll be able to answer a round, and their answers will count toward the score."
+  :client  => "They'll be able to answer a round, and their answers will count toward the score."
   :manager => "They'll be able to read every client's answers, and all the notes, even any about them."
-  :admin => "They'll be able to read every answer and note, and to demote or disable you."
+  :admin   => "They'll be able to read every answer and note, and to demote or disable you."
 }
