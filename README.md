@@ -39,6 +39,7 @@ Sign in at http://127.0.0.1:8080, invite some clients, and open a round. `SMTP=l
 **Checked at run time,** on every change:
 - Whoever has answered keeps a profile. It's proved that no change saves anything else, but only because answering and withdrawing each test for it first, and panic. That they never need to is only tested. Given the rule, it's proved that a missing profile never fails a round's list of responses, a comparison or the spreadsheet.
 - A profile is only removed with its account.
+- Only an admin makes someone a manager or an admin.
 
 A new release also checks the rows that it finds, and won't start if an answer lacks its round or its client's profile, a note is about someone with no profile, or a round's number is past the counter.
 

@@ -53,10 +53,11 @@ test "an admin invites someone as a manager, demotes them, and disables them"
 
 test "a manager can't give a role, or change their equals or an admin" with scenarios {
   play(() => {
-    ((ann, _), _) = (invited("ann", :manager), invited("bo", :manager))
+    ((ann, _), _, (_, di_id)) = (invited("ann", :manager), invited("bo", :manager), invited("di"))
+    expect ann.post_call(Server.people.set_role(di_id, :manager)).status() == 403
     inviting = Server.people.invite("cy", "", "cy@example.com", :manager)
     expect ann.send(inviting) fails e and e.kind is :forbidden
-    for person in ann.send(Server.people.list()) {
+    for person in ann.send(Server.people.list()).filter(it => it.id != di_id) {
       expect ann.send(Server.people.set_disabled(person.id, true)) fails e and e.kind is :forbidden
     }
   })

@@ -113,6 +113,11 @@ pub State is saved_state.Stored {
     State { profiles, rounds, last_round_id, answers, notes } = after
     is_manager = tx.role >= Role.manager.rank()
 
+    // Who may read the answers goes by role, and the library would let a manager give their own.
+    gives_no_rank = tx.members.new_roles().all(given => given.role == Role.client.rank())
+    is_admin = tx.role >= Role.admin.rank()
+    tx.guard_rule("only an admin makes a manager or an admin", is_admin or gives_no_rank)
+
     only_own_profile = profiles.all_changes(before.profiles, (id, _, _) => id == tx.user_id)
     kept_names =
       tx.keeps_rule("only a manager can set someone else's name", is_manager or only_own_profile)

@@ -52,6 +52,16 @@ test "only a manager can set someone else's name" {
   expect broken_rule("bo", db => db.profiles.put("ann", Profile { name: "Ann" })) is not none
 }
 
+test "only an admin makes a manager or an admin" {
+  (giver, given) =
+    (each(Role.client, Role.manager, Role.admin), each(Role.client, Role.manager, Role.admin))
+  var tx = saved_state.fake_tx("mia", Moment.epoch(), giver.rank())
+  account = members.add_account(edit tx, "di@example.com", members.no_password(), database)
+  members.set_role(edit tx, account.id, given.rank(), members.allowed_by_app(), database)
+  saved_state.run_rules(State {}, State {}, edit tx)
+  expect (tx.broken_rule is none) == (giver is :admin or given is :client)
+}
+
 test "a profile is only removed with its account" {
   var before = State {}, tx = saved_state.fake_tx("mia", Moment.epoch(), Role.manager.rank())
   account = members.add_account(edit tx, "di@example.com", members.no_password(), database)
