@@ -34,7 +34,7 @@ Sign in at http://127.0.0.1:8080, invite some clients, and open a round. `SMTP=l
 **Proved of what a client gets** (src/answers.stet, src/privacy.stet and src/access.stet):
 - Their answer to an open round is accepted and saved as they gave it, unless they've changed it meanwhile on another device. Their history has every round, with just what they said in it.
 - Nobody else's answer, and no note, makes any difference to their history, their account's details, or the reply or refusal when they answer. The other routes, such as signing in, are only tested for leaks, and nothing covers how long a reply takes.
-- Only its client or a manager can read a saved answer. That's proved of one function, and the compiler checks that no other looks inside an answer.
+- Only its client or a manager can read a saved answer, and only a manager a note. That's proved of one function for each, and the compiler checks that no other looks inside them. It doesn't hide that they exist: a new route that gave that away would only be caught by the tests.
 
 **Checked at run time,** on every change:
 - Whoever has answered keeps a profile. It's proved that no change saves anything else, but only because answering and withdrawing each test for it first, and panic. That they never need to is only tested. Given the rule, it's proved that a missing profile never fails a round's list of responses, a comparison or the spreadsheet.

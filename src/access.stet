@@ -107,12 +107,19 @@ pub fn check_may_answer(role: Int) {
   if role >= Role.manager.rank() { fail calls.forbidden("Only clients can answer a round.") }
 }
 
-// Gives each note with its id, and the newest first. This is the only way to look inside one.
-pub fn notes_about(db: State, _manager: Staff, client_id: Str) -> List<(Text, Note)> {
+// This is the only way to look inside a note, as main.stet claims.
+pub fn read_note(user: User, stored: Private<Note>) -> Note? {
+  claim (result is not none) == (user.role >= Role.manager.rank())
+
+  if user.role < Role.manager.rank() { return none }
+  stored.read(private_rows.read_as(stored.owner))
+}
+
+// Gives each note with its id, and the newest first.
+pub fn notes_about(db: State, manager: Staff, client_id: Str) -> List<(Text, Note)> {
+  user = User.of_staff(manager)
   db.notes.all().under(client_id).reversed().map(row => {
-    stored = row.value()
-    note = stored.read(private_rows.read_as(stored.owner)) else panic("that's its owner")
-    (row.key().1, copy note)
+    (row.key().1, read_note(user, row.value()) else panic("a manager may read every note"))
   })
 }
 

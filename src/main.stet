@@ -19,7 +19,7 @@ import ./routes
 import ./state { database }
 
 // No other code can look inside a private row.
-claim never uses private_rows.read_as except [access.read_answer, access.notes_about]
+claim never uses private_rows.read_as except [access.read_answer, access.read_note]
 
 fn main() {
   system.private_file_modes()  // so that this machine's other users can't read what it saves
