@@ -29,7 +29,9 @@ Sign in at http://127.0.0.1:8080, invite some clients, and open a round. `SMTP=l
 - Only a manager opens, edits or deletes a round, closes one early, writes a note or sets someone else's name.
 - Only its author changes or deletes a note, except that the notes about a person all go when their profile does. That the name shown on a note is its author's is only tested.
 
-**Proved of the rounds** (src/rounds.stet): a manager's Close does close the round, and a round that has just been opened is the only open one.
+**Proved of the rounds** (src/rounds.stet and src/results.stet):
+- A manager's Close does close the round, and a round that has just been opened is the only open one.
+- A round's list of responses has each client who answered once, with their rating and reason. That the round's screen and the spreadsheet show that list is only tested.
 
 **Proved of what a client gets** (src/answers.stet, src/privacy.stet and src/access.stet):
 - Their answer to an open round is accepted and saved as they gave it, unless they've changed it meanwhile on another device. Their history has every round, with just what they said in it.

@@ -41,6 +41,22 @@ export query of_round(manager: Staff, request: Request, now: Now, id: Int) -> Re
 pub fn responses_to(db: State, manager: Staff, round_id: Int) -> List<Response> {
   claim if db.is_valid() { succeeds }
 
+  // It lists each client who answered once, with what they said.
+  claim if succeeds { result.all_distinct(response => response.client.id) }
+  claim if succeeds {
+    every response in result {
+      access.saved_answer(db, round_id, response.client.id) is some(saved)
+        and (response.rating, response.comment) == (saved.rating, saved.comment)
+    }
+  }
+
+  claim if succeeds {
+    every id: Text {
+      access.saved_answer(db, round_id, id) is none
+        or any response in result { response.client.id == id }
+    }
+  }
+
   access.answers_in(db, manager, round_id).map((client_id, answer) => Response {
     client: clients.named(db, manager, client_id),
     rating: answer.rating,
