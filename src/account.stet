@@ -7,7 +7,8 @@ import ./state { database, State }
 pub data Me { name: Text, role: Role }
 
 export query me(user: User, db: State) -> Me {
-  Me { name: db.profiles.get(user.id)?.name else "", role: roles.with_rank(user.role) }
+  profile = db.profiles.get(user.id) else panic("every account has a profile")
+  Me { name: profile.name, role: roles.with_rank(user.role) }
 }
 
 export mutation sign_in(edit session: Session, email: Text, password: Password) by anyone {

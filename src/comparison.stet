@@ -54,7 +54,7 @@ export query between(manager: Staff, db: State, now: Now, from: Int?, to: Int?) 
     Mover {
       client: clients.named(db, manager, id),
       move,
-      comment: access.answer_by(db, manager, last_heard, id)?.comment else "",
+      comment: comment_by(db, manager, last_heard, id),
       is_returning: move.before is none and has_answered_before(db, manager, later.id, id),
     }
   })
@@ -98,6 +98,10 @@ fn choose_rounds(db: State, now: Moment, from: Int?, to: Int?) -> (Round, Round)
 
   later = try candidates.pop()
   (try candidates.pop(), later)
+}
+
+fn comment_by(db: State, manager: Staff, round_id: Int, client_id: Str) -> Text {
+  access.answer_by(db, manager, round_id, client_id)?.comment else panic("they answered that round")
 }
 
 fn has_answered_before(db: State, manager: Staff, round_id: Int, client_id: Str) -> Bool {
