@@ -4,7 +4,14 @@
 
 - **Is "fans minus critics" a count of people, or a percentage?** The brief's words are a count, so that's the score. The usual Net Promoter Score (NPS) divides it by the number of answers, so a comparison can be shown in those points too.
 - **Does each account manager have clients of their own?** The brief speaks of one firm, so all managers share its clients and its rounds.
-- **Is a client "new" if they skipped a round and came back?** A comparison looks only at its two rounds, so they are. They're marked as returning.
+- **Is a client "new" if they skipped a round and came back?** A comparison looks only at its two rounds, so they are. They're marked as returning. So is a client who joined between the two rounds and has never missed one, though the mark could be kept for those who have.
+- **Are managers trusted not to shape the score?** One can invite a second address of their own and answer from it, or disable a critic, who then counts as silent. They can also rename a client or a closed round, which changes whose or which quarter's an old answer appears to be. Each could be left to admins instead.
+- **Should a closed round that nobody answered be kept?** It can be deleted, in case it was a mistake. That also erases a quarter in which everyone went silent. Deleting could be allowed only while it's open.
+- **Should invitations end when whoever sent them is disabled?** They don't, so an admin who has invited a second address of their own can come back by it. For now, look through People when someone leaves.
+- **Should one admin be above the others?** Any admin can demote or disable any other, so that one who leaves can be removed. One stolen account can thus lock out the rest, until the server is restarted with a new ADMIN_EMAIL.
+- **Should a client ever be made a manager?** An admin can do that, after a warning. They then read every answer and the notes about themselves, and drop off Clients while their answers still count. It could be refused for anyone who has answered.
+- **Should notes outlast a withdrawn invitation?** They're deleted, after a warning, even if it's only withdrawn to correct the address.
+- **What's the NPS of nobody?** A comparison takes it as 0. So if two rounds of +100 have no client in common, the parts are −100 for the silent and +100 for new voices. The chart could offer only the count then.
 
 ## Who may do what
 

@@ -45,11 +45,11 @@ Sign in at http://127.0.0.1:8080, invite some clients, and open a round. `SMTP=l
 
 A new release also checks the rows that it finds, and won't start if an answer lacks its round or its client's profile, a note is about someone with no profile, or a round's number is past the counter.
 
-**Only tested** are that a client is refused the managers' queries, what's in the summaries, the overview and the spreadsheet, that a manager's valid changes are accepted, the mail, the accounts, and everything on the page, including the charts. src/model.tests plays generated rounds on the server, and compares the histories, tallies, comparisons and spreadsheet with a plain list of answers.
+**Only tested** are that a client is refused the managers' queries, what's in the summaries, the overview and the spreadsheet, that a manager's valid changes other than Close are accepted, the mail, the accounts, and everything on the page, including the charts. src/model.tests plays generated rounds on the server, and compares the histories, tallies, comparisons and spreadsheet with a plain list of answers.
 
 The proofs take Stet's store and its sign-in on trust, and say nothing of a call that panics, which saves nothing.
 
-Nothing stops a manager from inviting a second address of their own and answering from it, though it would be listed under Clients. Any admin can demote or disable any other.
+The rules are about accounts, and not the people behind them, so nothing stops a manager from answering from a second address. NOTES.md's open questions list what else they permit.
 
 ## Reading the code
 
