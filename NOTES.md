@@ -2,15 +2,9 @@
 
 ## Open questions
 
-- **Is "fans minus critics" a count of people, or a percentage?** The brief's words are a count, so that's the score. The usual Net Promoter Score (NPS) divides it by the number of answers, so a comparison can be shown in those points too.
-- **Does each account manager have clients of their own?** The brief speaks of one firm, so all managers share its clients and its rounds.
 - **Is a client "new" if they skipped a round and came back?** A comparison looks only at its two rounds, so they are. They're marked as returning. So is a client who joined between the two rounds and has never missed one, though the mark could be kept for those who have.
-- **Are managers trusted not to shape the score?** One can invite a second address of their own and answer from it, or disable a critic, who then counts as silent. They can also rename a client or a closed round, which changes whose or which quarter's an old answer appears to be. Each could be left to admins instead.
-- **Should a closed round that nobody answered be kept?** It can be deleted, in case it was a mistake. That also erases a quarter in which everyone went silent. Deleting could be allowed only while it's open.
 - **Should invitations end when whoever sent them is disabled?** They don't, so an admin who has invited a second address of their own can come back by it. For now, look through People when someone leaves.
-- **Should one admin be above the others?** Any admin can demote or disable any other, so that one who leaves can be removed. One stolen account can thus lock out the rest, until the server is restarted with a new ADMIN_EMAIL.
 - **Should a client ever be made a manager?** An admin can do that, after a warning. They then read every answer and the notes about themselves, and drop off Clients while their answers still count. It could be refused for anyone who has answered.
-- **Should notes outlast a withdrawn invitation?** They're deleted, after a warning, even if it's only withdrawn to correct the address.
 - **What's the NPS of nobody?** A comparison takes it as 0. So if two rounds of +100 have no client in common, the parts are −100 for the silent and +100 for new voices. The chart could offer only the count then.
 
 ## Who may do what
@@ -19,6 +13,8 @@
 - **A client** answers the open round, changes that answer while the round is open, and sees their own history.
 - **A manager** invites clients, opens and closes rounds, reads every answer, compares rounds, and keeps notes on clients.
 - **An admin** is a manager who also gives out roles.
+
+All managers share the clients and the rounds. They're trusted to invite, disable and rename, though each of those can shape the score. Admins are equals, so any can demote or disable any other.
 
 ## Rules that always hold
 
@@ -38,10 +34,12 @@
 
 ## Other rules
 
+- The score is a count of fans minus critics. The Net Promoter Score (NPS), which is that as a percentage of the answers, is a second view.
 - A fan answered 9 or 10, a neutral 7 or 8, and a critic 0 to 6.
 - A client whose answer moved within one group, as from 9 to 10, is in none of the three parts.
 - A round closes by itself at its closing time, which has to be in the future when it's set.
 - Answers aren't anonymous, and the form tells clients so.
+- A closed round with no answers may be deleted, even if everyone went silent in it.
 - No two rounds have the same name.
 - A client's history begins at their first answer. Clients aren't shown the groups or the firm's score.
 - A comparison runs from the older round to the newer. It starts with the last two closed rounds, and an open round can be chosen, with a warning that its answers aren't all in.
@@ -50,5 +48,6 @@
 - A client is "worth a call" if the latest comparison has them as a critic, in a lower group, or silent in a round that has closed. A note written since that round opened moves them to the end of the list.
 - Opening a round mails each client who has accepted their invitation. A manager can remind those who haven't answered, at most once in 24 hours.
 - An invitation's link works for a week, and a manager can send a new one from People. That changes nothing else about the person.
+- Withdrawing an invitation deletes the notes about that person.
 - The page asks before it changes a role, withdraws an invitation, closes a round or deletes anything.
 - A chart over time shows the last eight rounds, and the list of clients the last six.

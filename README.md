@@ -49,7 +49,7 @@ A new release also checks the rows that it finds, and won't start if an answer l
 
 The proofs take Stet's store and its sign-in on trust, and say nothing of a call that panics, which saves nothing.
 
-The rules are about accounts, and not the people behind them, so nothing stops a manager from answering from a second address. NOTES.md's open questions list what else they permit.
+The rules are about accounts, and not the people behind them, so nothing stops a manager from answering from a second address.
 
 ## Reading the code
 
