@@ -15,7 +15,7 @@ fn invite(staff: TestClient, name: Str, role: Role) -> Text {
 // Returns the role that they get in with, or none if the link doesn't work.
 fn follow_link(name: Str, code: Str) -> Role? {
   reply = anonymous().post_call(Server.reset.set_password(code, "a-password"))
-  if reply.status() == 403 { return none }
+  if reply.body.contains("This link has been used or has expired.") { return none }
   signed_in(name).send(Server.account.me()).role
 }
 
@@ -54,4 +54,97 @@ test "an admin who is removed can't come back by an invitation" with scenarios {
     admin.send(Server.people.send_new_link(y_id))
     expect follow_link("y", mailed_code("y", since)) == :manager
   })
+}
+
+// ## A plain model of the accounts
+
+type Name = ann | bo | cy | di
+type Step = invite(Role) | follow_link | set_role(Role) | disable | enable | withdraw
+type Steps = List<(Name, Step)> where 20 <= it.size <= 30
+
+data Account {
+  role: Role,
+  has_accepted: Bool = false,
+  is_disabled: Bool = false,
+  has_link: Bool = true,
+}
+
+type Accounts = Map<Name, Account>
+
+// Returns whether the step is allowed.
+fn take_in_model(edit accounts: Accounts, name: Name, step: Step) -> Bool {
+  if not accounts.has(name) and step is :invite(role) { accounts[name] = Account { role } }
+  was = copy accounts.get(name) else return false
+  match step {
+    :invite(_) if was.has_accepted or was.is_disabled => return false
+    :follow_link if not was.has_link => return false
+    :withdraw if was.has_accepted => return false
+    :invite(role) | :set_role(role) => accounts[name] = Account { ..was, role }
+    :follow_link => accounts[name] = Account { ..was, has_accepted: true, has_link: false }
+    :disable => accounts[name] = Account { ..was, is_disabled: true, has_link: false }
+    :enable => accounts[name] = Account { ..was, is_disabled: false }
+    :withdraw => accounts.retain((other, _) => other != name)
+  }
+
+  is_removed = accounts.get(name)?.role != :admin or (step is :disable and not was.is_disabled)
+  if was.role is :admin and is_removed {
+    for other in Name.all {
+      if accounts.get(other) is some(it) and it.role is not :client and not it.has_accepted {
+        accounts[other] = Account { ..it, is_disabled: true, has_link: false }
+      }
+    }
+  }
+
+  // The invitation that removes an admin isn't an earlier one.
+  if step is :invite(role) { accounts[name] = Account { ..was, role, has_link: true } }
+  true
+}
+
+// `codes` has the last link that each was mailed.
+fn take_on_server(admin: TestClient, edit codes: Map<Name, Text>, name: Name, step: Step) -> Bool {
+  (email, since) = ("{name.name}@example.com", checkpoint())
+  id = admin.send(Server.people.list()).first_where(it => it.email == email)?.id else "nobody"
+  reply = admin.post_call(match step {
+    :follow_link => return follow_link(name.name, codes.get(name) else "") is not none
+    :invite(role) => Server.people.invite(name.name, "", email, role)
+    :set_role(role) => Server.people.set_role(id, role)
+    :disable => Server.people.set_disabled(id, true)
+    :enable => Server.people.set_disabled(id, false)
+    :withdraw => Server.people.withdraw(id)
+  })
+
+  expect reply.status() < 500
+  if reply.status() == 200 and step is :invite(_) { codes[name] = mailed_code(name.name, since) }
+  reply.status() == 200
+}
+
+fn check_against_model(steps: [(Name, Step)]) {
+  admin = signed_in("admin")
+  var accounts: Accounts = Map(), codes = Map<Name, Text>()
+  for (name, step) in steps + Name.all.map(it => (it, Step.follow_link)) {
+    expect take_on_server(admin, edit codes, name, step) == take_in_model(edit accounts, name, step)
+    listed = admin.send(Server.people.list())
+    expect listed[1..].map(it => (Text(it.details.name), it.role, it.standing is :disabled))
+      == accounts.map((who, it) => (Text(who.name), it.role, it.is_disabled))
+  }
+}
+
+test "each way of removing an admin ends the invitations, and nothing else does" with scenarios {
+  set_time_limit(5m)
+  first = each(Step.enable, Step.follow_link, Step.disable, Step.set_role(:manager))
+  role = each(Role.client, Role.manager, Role.admin)
+  last = each(Step.invite(role), Step.set_role(role), Step.disable, Step.withdraw)
+  play(() => check_against_model([
+    (:ann, :invite(:admin)),
+    (:ann, first),
+    (:bo, :invite(:manager)),
+    (:cy, :invite(role)),
+    (:ann, last),
+  ]))
+}
+
+test "the accounts agree with a plain model" (first_roles: [Role; 4], steps: Steps) with scenarios {
+  set_time_limit(5m)
+  invitations = Name.all.map(name => (name, Step.invite(first_roles[Int(name)])))
+  play(() => check_against_model(invitations + steps))
 }
