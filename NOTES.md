@@ -3,7 +3,6 @@
 ## Open questions
 
 - **Is a client "new" if they skipped a round and came back?** A comparison looks only at its two rounds, so they are. They're marked as returning. So is a client who joined between the two rounds and has never missed one, though the mark could be kept for those who have.
-- **Should invitations end when whoever sent them is disabled?** They don't, so an admin who has invited a second address of their own can come back by it. For now, look through People when someone leaves.
 - **Should a client ever be made a manager?** An admin can do that, after a warning. They then read every answer and the notes about themselves, and drop off Clients while their answers still count. It could be refused for anyone who has answered.
 - **What's the NPS of nobody?** A comparison takes it as 0. So if two rounds of +100 have no client in common, the parts are −100 for the silent and +100 for new voices. The chart could offer only the count then.
 
@@ -31,6 +30,7 @@ All managers share the clients and the rounds. They're trusted to invite, disabl
 11. Only its author deletes a note, except that withdrawing an invitation removes the notes about that person.
 12. Round numbers only rise and are never used twice, so the lower number is the older round.
 13. Whoever has answered keeps a profile.
+14. Once an admin is removed, no earlier invitation lets anyone new in as a manager or an admin, unless a remaining admin allows it.
 
 ## Other rules
 
@@ -48,6 +48,9 @@ All managers share the clients and the rounds. They're trusted to invite, disabl
 - A client is "worth a call" if the latest comparison has them as a critic, in a lower group, or silent in a round that has closed. A note written since that round opened moves them to the end of the list.
 - Opening a round mails each client who has accepted their invitation. A manager can remind those who haven't answered, at most once in 24 hours.
 - An invitation's link works for a week, and a manager can send a new one from People. That changes nothing else about the person.
+- When an admin is disabled or loses that role, the same change disables every manager and admin who hasn't accepted their invitation, whoever invited them. Clients' invitations stay. An admin can enable them again, and send a new link.
+- The page names those people and asks first. Anyone who is invited while it's asking is disabled too, so that an admin can't put off their own removal by inviting people.
+- That also goes for an admin who hasn't accepted yet, including one whose invitation is withdrawn or sent again in a lower role. That new invitation stays.
 - Withdrawing an invitation deletes the notes about that person.
 - The page asks before it changes a role, withdraws an invitation, closes a round or deletes anything.
 - A chart over time shows the last eight rounds, and the list of clients the last six.

@@ -13,6 +13,12 @@ Sign in at http://127.0.0.1:8080, invite some clients, and open a round. `SMTP=l
 
 `stet test` runs the tests, which need Node 22.15 or later, and `stet prove` the proofs. Run `stet accept` after changing a saved type.
 
+## When an admin leaves
+
+Disable them in People, or give them another role. That also disables every manager and admin who hasn't accepted their invitation. Enable the ones that you know, and send each a new link.
+
+Then **look through People for a second account that was accepted earlier.** The program can't know who is behind an address.
+
 ## What's proved, and what's tested
 
 **Proved of a comparison,** from the saved answers to what the query returns (src/comparison.stet and share/):

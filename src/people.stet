@@ -117,6 +117,10 @@ Invitation is backend.Change {
     if @role is not :client { roles.check_at_least(staff.role, :admin) }
     member = password_reset.invite(edit tx, @email, members.as_staff(staff), database)
     members.set_role(edit tx, member.id, @role.rank(), members.as_staff(staff), database)
+    if is_admin(member) and @role is not :admin {
+      disable_invited_staff(staff, edit tx, just_invited: member.id)
+    }
+
     db.profiles.put(member.id, Profile { name: @name, company: @company })
   }
 }
@@ -142,7 +146,9 @@ NewLink is backend.Change {
 
 // Removes someone who hasn't accepted, which ends their link and frees their address.
 export mutation withdraw(staff: Staff, edit db: State, edit tx: Tx, id: Text) {
+  member = access.member(tx.members, staff, id)
   members.withdraw_invitation(edit tx, id, members.as_staff(staff), database)
+  if is_admin(member) { disable_invited_staff(staff, edit tx) }
   if db.has_answered(id) { panic("nobody can answer before they've accepted") }
   db.profiles.remove(id)
   _ = db.notes.remove_range(:under(id))
@@ -150,7 +156,9 @@ export mutation withdraw(staff: Staff, edit db: State, edit tx: Tx, id: Text) {
 
 export mutation set_role(staff: Staff, edit _db: State, edit tx: Tx, id: Text, role: Role) {
   roles.check_at_least(staff.role, :admin)
+  member = access.member(tx.members, staff, id)
   members.set_role(edit tx, id, role.rank(), members.as_staff(staff), database)
+  if is_admin(member) and role is not :admin { disable_invited_staff(staff, edit tx) }
 }
 
 // For someone who has left. They're signed out and can't sign in, and their rows stay.
@@ -162,8 +170,23 @@ export mutation set_disabled(
   is_disabled: Bool,
 ) {
   if is_disabled {
+    member = access.member(tx.members, staff, id)
     members.disable(edit tx, id, members.as_staff(staff), database)
+    if is_admin(member) and not member.disabled { disable_invited_staff(staff, edit tx) }
   } else {
     members.enable(edit tx, id, members.as_staff(staff), database)
+  }
+}
+
+fn is_admin(member: Member) -> Bool { roles.with_rank(member.role) is :admin }
+
+// Goes with any change that removes an admin, who could otherwise come back by a second address.
+// It doesn't matter who sent an invitation, since they may have raised its role afterward.
+fn disable_invited_staff(staff: Staff, edit tx: Tx, just_invited: Str? = none) {
+  invitees = tx.members.list().items.filter(it => standing_of(it) is :invited)
+  for invitee in invitees {
+    if invitee.role >= Role.manager.rank() and invitee.id != just_invited {
+      members.disable(edit tx, invitee.id, members.as_staff(staff), database)
+    }
   }
 }

@@ -1,4 +1,6 @@
 // Who can come to be a manager or an admin.
+import tasks
+import test_tabs { css }
 import server/scenarios { Checkpoint, TestClient, anonymous, checkpoint, wait }
 import ./account { mailed_code, signed_in }
 import ./main { play }
@@ -53,6 +55,82 @@ test "an admin who is removed can't come back by an invitation" with scenarios {
     admin.send(Server.people.set_disabled(y_id, false))
     admin.send(Server.people.send_new_link(y_id))
     expect follow_link("y", mailed_code("y", since)) == :manager
+  })
+}
+
+test "an invitee who races an admin's removal has either got in before it, or is kept out"
+    with scenarios {
+  play(() => {
+    (admin, (lee, lee_id)) = (signed_in("admin"), invited("lee", :admin))
+    code = invite(lee, "x", :admin)
+    simulate(only: [], () => {
+      replies = tasks.map_index(3, i => match i {
+        0 => anonymous().post_call(Server.reset.set_password(code, "a-password"))
+        1 => lee.post_call(Server.people.invite("y", "", "y@example.com", :admin))
+        else => admin.post_call(Server.people.set_disabled(lee_id, true))
+      })
+
+      expect disabled_names(admin).has("x") == (replies[0].status() != 200)
+      expect disabled_names(admin).has("y") == (replies[1].status() == 200)
+      expect not admin.send(Server.people.list()).any(it => it.standing is :invited)
+    })
+  })
+}
+
+test "the page names whoever would be disabled with an admin, and asks first"
+    with scenarios, test_tabs {
+  (name, choice, yes, named, disabled) = each(
+    ("lee", "Disable", "Disable them all", "x (x@example.com), y (y@example.com)", "lee x y"),
+    ("lee", "Make manager", "Yes, make manager", "x (x@example.com), y (y@example.com)", "x y"),
+    ("x", "Make manager", "Yes, make manager", "x (x@example.com), y (y@example.com)", "x y"),
+    ("x", "Make client", "Yes, make client", "y (y@example.com)", "y"),
+    ("x", "Withdraw invitation", "Withdraw it", "y (y@example.com)", "y"),
+  )
+
+  play(() => {
+    (admin, (lee, _)) = (signed_in("admin"), invited("lee", :admin))
+    _ = (invite(lee, "x", :admin), invite(admin, "y", :manager), invite(lee, "z", :client))
+    tab = admin.open_tab("/people")
+    for reply in ["Cancel", yes] {
+      tab.click("Change {name}@example.com")
+      tab.click(choice)
+      expect tab.has_text(css("dialog"), "hasn't accepted their invitation: {named}. An admin")
+      expect disabled_names(admin).is_empty()
+      tab.click(reply)
+    }
+
+    expect disabled_names(admin).join(" ") == disabled
+  })
+}
+
+test "the page also asks before an admin is invited again in a lower role"
+    with scenarios, test_tabs {
+  play(() => {
+    admin = signed_in("admin")
+    _ = (invite(admin, "x", :admin), invite(admin, "y", :manager))
+    tab = admin.open_tab("/clients")
+    tab.click("Invite a client")
+    tab.type("Their name", "x")
+    tab.type("Their email", "X@example.com")
+    for reply in ["Cancel", "Yes, make client"] {
+      tab.click("Invite")
+      expect tab.screen().contains("hasn't accepted their invitation: y (y@example.com). An admin")
+      expect disabled_names(admin).is_empty()
+      tab.click(reply)
+    }
+
+    expect disabled_names(admin) == ["y"]
+  })
+}
+
+test "the page names nobody if it isn't an admin who is disabled" with scenarios, test_tabs {
+  play(() => {
+    (admin, _) = (signed_in("admin"), invited("mia", :manager))
+    _ = invite(admin, "y", :manager)
+    tab = admin.open_tab("/people")
+    tab.click("Change mia@example.com")
+    tab.click("Disable")
+    expect disabled_names(admin) == ["mia"]
   })
 }
 

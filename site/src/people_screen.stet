@@ -7,6 +7,7 @@ import widgets/toasts
 import ../../src/account
 import ../../src/people { Person }
 import ../../src/roles { Role }
+import ./admin_removal
 import ./layout { Shell }
 import ./marks { StandingBadge }
 import ./person_forms { DetailsDialog, InviteButton }
@@ -40,6 +41,7 @@ view PeopleScreen() at "/people" in Shell {
           "standing" => <StandingBadge standing={person.standing}/>
           "actions" => <PersonMenu
             person={person}
+            everyone={@everyone}
             is_admin={@is_admin}
             on.edit={@edited_id = person.id}
           />
@@ -53,9 +55,7 @@ view PeopleScreen() at "/people" in Shell {
   }
 }
 
-view PersonMenu(person: Person, is_admin: Bool, on.edit) {
-  live is_disabled = person.standing is :disabled
-
+view PersonMenu(person: Person, everyone: List<Person>, is_admin: Bool, on.edit) {
   action send_new_link() {
     skip if running
 
@@ -66,9 +66,19 @@ view PersonMenu(person: Person, is_admin: Bool, on.edit) {
   action set_role(role: Role) {
     skip if running
 
-    (question, detail) = ("Change the role of {person.email}?", warning_for(role))
+    question = "Change the role of {person.email}?"
+    others = admin_removal.warning(everyone, person, becomes_manager: role is :manager) else ""
+    detail = "{warning_for(role)} {others}"
     if await dialog.confirm(question, detail: detail, accept: "Yes, make {role.name}") {
       await Server.people.set_role(person.id, role)
+    }
+  }
+
+  action disable() {
+    skip if running
+
+    if await admin_removal.confirm("Disable {person.email}?", "Disable them all", everyone, person) {
+      await Server.people.set_disabled(person.id, true)
     }
   }
 
@@ -76,7 +86,8 @@ view PersonMenu(person: Person, is_admin: Bool, on.edit) {
     skip if running
 
     question = "Withdraw the invitation to {person.email}?"
-    detail = "Their link will stop working, and every manager's notes about them will be deleted."
+    others = admin_removal.warning(everyone, person) else ""
+    detail = "Their link will stop working, and every manager's notes about them will be deleted. {others}"
     if await dialog.confirm(question, detail: detail, accept: "Withdraw it", is_destructive: true) {
       await Server.people.withdraw(person.id)
     }
@@ -90,9 +101,11 @@ view PersonMenu(person: Person, is_admin: Bool, on.edit) {
       for role in Role.all.filter(it => is_admin and it != person.role) key role {
         <MenuItem on.click={set_role(role)}>"Make {role.name}"</MenuItem>
       }
-      <MenuItem on.click={Server.people.set_disabled(person.id, not @is_disabled)}>
-        if @is_disabled { "Enable" } else { "Disable" }
-      </MenuItem>
+      if person.standing is :disabled {
+        <MenuItem on.click={Server.people.set_disabled(person.id, false)}>"Enable"</MenuItem>
+      } else {
+        <MenuItem on.click={disable()}>"Disable"</MenuItem>
+      }
       if person.standing is :invited {
         <MenuItem on.click={send_new_link()}>"Send a new link"</MenuItem>
         <MenuItem on.click={withdraw()}>"Withdraw invitation"</MenuItem>

@@ -3,8 +3,9 @@ import editing { Draft }
 import icons { Icon }
 import widgets/dialog
 import widgets/toasts
-import ../../src/people { Details }
+import ../../src/people { Company, Details, UserName }
 import ../../src/roles { Role }
+import ./admin_removal
 import ./layout { Field }
 
 pub view InviteButton(label: Str, roles: List<Role> = [:client]) {
@@ -18,7 +19,8 @@ pub view InviteButton(label: Str, roles: List<Role> = [:client]) {
       // The dialog stays open, since clients are usually invited several at a time.
       <form
         on.submit={
-          await Server.people.invite(form)
+          is_sent = await invite(form)
+          if not is_sent { return }
           form.reset()
           toasts.show("The invitation is on its way.", kind: :success)
           Window.focus("invitee-name")
@@ -47,6 +49,19 @@ pub view InviteButton(label: Str, roles: List<Role> = [:client]) {
       </form>
     </dialog.Dialog>
   }
+}
+
+// Returns false if they think better of it. Inviting an admin again in another role removes an admin.
+fn invite(name: UserName, company: Company, email: Text, role: Role) -> Bool {
+  everyone = await Server.people.list()
+  earlier = everyone.first_where(it => it.standing is :invited and it.email.equals_no_case_ascii(email))
+  if role is not :admin and earlier is some(invitee) {
+    question = "Change the role of {invitee.email}?"
+    if not await admin_removal.confirm(question, "Yes, make {role.name}", everyone, invitee) { return false }
+  }
+
+  await Server.people.invite(name, company, email, role)
+  true
 }
 
 pub view DetailsDialog(id: Str, details: Details, on.close) {
