@@ -3,9 +3,12 @@ import tasks
 import test_tabs { css }
 import server/scenarios { Checkpoint, TestClient, anonymous, checkpoint, wait }
 import ./account { mailed_code, signed_in }
+import ./answers { answer }
 import ./main { play }
+import ./notes
 import ./people { id_of, invited }
 import ./reset
+import ./rounds { open_round }
 
 // Returns the code in their link.
 fn invite(staff: TestClient, name: Str, role: Role) -> Text {
@@ -131,6 +134,35 @@ test "the page names nobody if it isn't an admin who is disabled" with scenarios
     tab.click("Change mia@example.com")
     tab.click("Disable")
     expect disabled_names(admin) == ["mia"]
+  })
+}
+
+// ## Promoting a client
+
+test "a client who has an answer or a note needs a separate account to be a manager"
+    with scenarios {
+  role = each(Role.manager, Role.admin)
+  play(() => {
+    (admin, (ann, ann_id), (cy, cy_id)) = (signed_in("admin"), invited("ann"), invited("cy"))
+    answer(ann, open_round(admin, "Q1"), 9)
+    bo_code = invite(admin, "bo", :client)
+    admin.send(Server.notes.add(id_of(admin, "bo"), "Wants a call first"))
+
+    before = admin.send(Server.people.list())
+    for promotion in [
+      Server.people.set_role(ann_id, role),
+      Server.people.set_role(id_of(admin, "bo"), role),
+      Server.people.invite("Anna", "", "ann@example.com", role),
+      Server.people.invite("Robert", "", "Bo@example.com", role),
+    ] {
+      expect admin.send(promotion) fails e and e.message.contains("need a separate account")
+    }
+
+    expect admin.send(Server.people.list()) == before
+    expect follow_link("bo", bo_code) == :client
+
+    admin.send(Server.people.set_role(cy_id, role))
+    expect cy.send(Server.account.me()).role == role
   })
 }
 
