@@ -116,7 +116,7 @@ Invitation is backend.Change {
   fn save(self, staff: Staff, edit db: State, edit tx: Tx) {
     if @role is not :client { roles.check_at_least(staff.role, :admin) }
     member = password_reset.invite(edit tx, @email, members.as_staff(staff), database)
-    members.set_role(edit tx, member.id, @role.rank(), members.as_staff(staff), database)
+    give_role(staff, db, edit tx, member.id, @role)
     if is_admin(member) and @role is not :admin {
       disable_invited_staff(staff, edit tx, just_invited: member.id)
     }
@@ -154,11 +154,22 @@ export mutation withdraw(staff: Staff, edit db: State, edit tx: Tx, id: Text) {
   _ = db.notes.remove_range(:under(id))
 }
 
-export mutation set_role(staff: Staff, edit _db: State, edit tx: Tx, id: Text, role: Role) {
+export mutation set_role(staff: Staff, edit db: State, edit tx: Tx, id: Text, role: Role) {
   roles.check_at_least(staff.role, :admin)
   member = access.member(tx.members, staff, id)
-  members.set_role(edit tx, id, role.rank(), members.as_staff(staff), database)
+  give_role(staff, db, edit tx, id, role)
   if is_admin(member) and role is not :admin { disable_invited_staff(staff, edit tx) }
+}
+
+// This is the only way to change a role, as main.stet claims.
+pub fn give_role(staff: Staff, db: State, edit tx: Tx, id: Text, role: Role) {
+  spec was_client = (old tx).members.get(id)?.role == Role.client.rank()
+  claim if succeeds and db.is_valid() and was_client and role is not :client {
+    every round_id: Int { db.answers.row((round_id, id)) is none }
+      and every note_id: Text { db.notes.row((id, note_id)) is none }
+  }
+
+  members.set_role(edit tx, id, role.rank(), members.as_staff(staff), database)
 }
 
 // For someone who has left. They're signed out and can't sign in, and their rows stay.

@@ -169,7 +169,17 @@ test "a client who has an answer or a note needs a separate account to be a mana
 // ## A plain model of the accounts
 
 type Name = ann | bo | cy | di
-type Step = invite(Role) | follow_link | set_role(Role) | disable | enable | withdraw
+
+type Step =
+  | invite(Role)
+  | follow_link
+  | set_role(Role)
+  | disable
+  | enable
+  | withdraw
+  | answer
+  | write_note
+
 type Steps = List<(Name, Step)> where 20 <= it.size <= 30
 
 data Account {
@@ -177,6 +187,7 @@ data Account {
   has_accepted: Bool = false,
   is_disabled: Bool = false,
   has_link: Bool = true,
+  has_answer_or_note: Bool = false,
 }
 
 type Accounts = Map<Name, Account>
@@ -189,6 +200,10 @@ fn take_in_model(edit accounts: Accounts, name: Name, step: Step) -> Bool {
     :invite(_) if was.has_accepted or was.is_disabled => return false
     :follow_link if not was.has_link => return false
     :withdraw if was.has_accepted => return false
+    :answer if was.role is not :client or not was.has_accepted or was.is_disabled => return false
+    :invite(role) | :set_role(role)
+      if was.role is :client and role is not :client and was.has_answer_or_note => return false
+    :answer | :write_note => accounts[name] = Account { ..was, has_answer_or_note: true }
     :invite(role) | :set_role(role) => accounts[name] = Account { ..was, role }
     :follow_link => accounts[name] = Account { ..was, has_accepted: true, has_link: false }
     :disable => accounts[name] = Account { ..was, is_disabled: true, has_link: false }
@@ -216,6 +231,8 @@ fn take_on_server(admin: TestClient, edit codes: Map<Name, Text>, name: Name, st
   id = admin.send(Server.people.list()).first_where(it => it.email == email)?.id else "nobody"
   reply = admin.post_call(match step {
     :follow_link => return follow_link(name.name, codes.get(name) else "") is not none
+    :answer => return try_answering(name.name)
+    :write_note => Server.notes.add(id, "Called")
     :invite(role) => Server.people.invite(name.name, "", email, role)
     :set_role(role) => Server.people.set_role(id, role)
     :disable => Server.people.set_disabled(id, true)
@@ -228,8 +245,20 @@ fn take_on_server(admin: TestClient, edit codes: Map<Name, Text>, name: Name, st
   reply.status() == 200
 }
 
+fn try_answering(name: Str) -> Bool {
+  signing_in = Server.account.sign_in("{name}@example.com", "a-password")
+  if anonymous().post_call(signing_in).status() != 200 { return false }
+  answer(signed_in(name), 1, 5) catch refusal {
+    expect refusal.message == "Only clients can answer a round."
+    return false
+  }
+
+  true
+}
+
 fn check_against_model(steps: [(Name, Step)]) {
   admin = signed_in("admin")
+  _ = open_round(admin, "Q1")
   var accounts: Accounts = Map(), codes = Map<Name, Text>()
   for (name, step) in steps + Name.all.map(it => (it, Step.follow_link)) {
     expect take_on_server(admin, edit codes, name, step) == take_in_model(edit accounts, name, step)
@@ -250,6 +279,20 @@ test "each way of removing an admin ends the invitations, and nothing else does"
     (:bo, :invite(:manager)),
     (:cy, :invite(role)),
     (:ann, last),
+  ]))
+}
+
+test "an answer or a note stops a client's promotion, and no other change of role" with scenarios {
+  set_time_limit(5m)
+  (from, to) = (Role.all[each(0..Role.all.size)], Role.all[each(0..Role.all.size)])
+  play(() => check_against_model([
+    (:ann, :invite(from)),
+    (:ann, :follow_link),
+    (:ann, :answer),
+    (:ann, :set_role(to)),
+    (:bo, :invite(from)),
+    (:bo, :write_note),
+    (:bo, each(Step.invite(to), Step.set_role(to))),
   ]))
 }
 
