@@ -3,7 +3,6 @@
 ## Open questions
 
 - **Is a client "new" if they skipped a round and came back?** A comparison looks only at its two rounds, so they are. They're marked as returning. So is a client who joined between the two rounds and has never missed one, though the mark could be kept for those who have.
-- **Should a client ever be made a manager?** An admin can do that, after a warning. They then read every answer and the notes about themselves, and drop off Clients while their answers still count. It could be refused for anyone who has answered.
 - **What's the NPS of nobody?** A comparison takes it as 0. So if two rounds of +100 have no client in common, the parts are −100 for the silent and +100 for new voices. The chart could offer only the count then.
 
 ## Who may do what
@@ -31,6 +30,7 @@ All managers share the clients and the rounds. They're trusted to invite, disabl
 12. Round numbers only rise and are never used twice, so the lower number is the older round.
 13. Whoever has answered keeps a profile.
 14. Once an admin is removed, no earlier invitation lets anyone new in as a manager or an admin, unless a remaining admin allows it.
+15. A client who has an answer, or is the subject of a note, never becomes a manager or an admin.
 
 ## Other rules
 
@@ -44,7 +44,8 @@ All managers share the clients and the rounds. They're trusted to invite, disabl
 - A client's history begins at their first answer. Clients aren't shown the groups or the firm's score.
 - A comparison runs from the older round to the newer. It starts with the last two closed rounds, and an open round can be chosen, with a warning that its answers aren't all in.
 - In NPS points, the silent are taken away first, then the rest change their minds, and then new voices are added. The score is rounded to a whole point at each stage, with a half going away from zero, and is 0 at a stage with no answers.
-- A client who is disabled or made a manager is no longer waited for, and their answers still count.
+- A client who is disabled or made a manager is no longer waited for, and any answers that they gave still count.
+- A client who can't be promoted needs a separate account, and the refusal says so. Anyone who is a manager or an admin already can still be given either role, whatever answers or notes they have.
 - A client is "worth a call" if the latest comparison has them as a critic, in a lower group, or silent in a round that has closed. A note written since that round opened moves them to the end of the list.
 - Opening a round mails each client who has accepted their invitation. A manager can remind those who haven't answered, at most once in 24 hours.
 - An invitation's link works for a week, and a manager can send a new one from People. That changes nothing else about the person.

@@ -107,6 +107,16 @@ pub fn check_may_answer(role: Int) {
   if role >= Role.manager.rank() { fail calls.forbidden("Only clients can answer a round.") }
 }
 
+// Otherwise they'd read the notes about themselves, or leave Clients while their answers count.
+pub fn check_may_become(db: State, member: Member, role: Role) {
+  is_promotion = member.role < Role.manager.rank() and role is not :client
+  if is_promotion and (db.has_answered(member.id) or db.notes.count_under(member.id) > 0) {
+    fail calls.invalid(
+      "This client has answered a round or is the subject of a note, so they need a separate account to be a manager or an admin."
+    )
+  }
+}
+
 // This is the only way to look inside a note, as main.stet claims.
 pub fn read_note(user: User, stored: Private<Note>) -> Note? {
   claim (result is not none) == (user.role >= Role.manager.rank())

@@ -2,8 +2,14 @@
 import server/scenarios
 import ./people { joined }  // so that stet eval has it
 
-// Starts the server and runs a scene. Put any settings that the server needs here, as in "LIMIT=5".
-pub fn play(scene: fn()) {
+// Starts the server and runs a scene.
+pub fn play(scene: fn()) { with_settings(settings => scenarios.run(main, settings: settings, scene)) }
+
+// For a test that has a main of its own.
+pub fn serve() -> u8 { main() }
+
+// Put any settings that the server needs here, as in "LIMIT=5".
+pub fn with_settings(run: fn([Str])) {
   settings: [Str] = [
     "ADMIN_EMAIL=admin@example.com",
     "ADMIN_PASSWORD=a-password",
@@ -12,5 +18,5 @@ pub fn play(scene: fn()) {
     "SITE_URL=https://app.example",
   ]
 
-  scenarios.run(main, settings: settings, scene)
+  run(settings)
 }

@@ -6,7 +6,7 @@ import ../share/score { Rating, Tally }
 import ./account { signed_in }
 import ./answers { answer, ratings_of }
 import ./comparison { Comparison }
-import ./main { play }
+import ./older_release { play }
 import ./people { invited }
 import ./results
 import ./rounds { open_round, Plan }
@@ -49,7 +49,7 @@ test "the server agrees with a plain list of answers" (quarters: Quarters, is_la
 
     // Their answers still count.
     manager.send(Server.people.set_disabled(accounts[0].1, true))
-    manager.send(Server.people.set_role(accounts[1].1, :manager))
+    older_release.promote(accounts[1].1)
 
     expect manager.send(Server.results.summaries()).map(it => it.tally)
       == played.map(round => round.tally(Person.all))

@@ -115,6 +115,9 @@ data Invitation { name: UserName, company: Company, email: Text, role: Role }
 Invitation is backend.Change {
   fn save(self, staff: Staff, edit db: State, edit tx: Tx) {
     if @role is not :client { roles.check_at_least(staff.role, :admin) }
+
+    // For someone who has accepted, the library would only say that the address is taken.
+    if tx.members.by_name(@email) is some(known) { access.check_may_become(db, known, @role) }
     member = password_reset.invite(edit tx, @email, members.as_staff(staff), database)
     give_role(staff, db, edit tx, member.id, @role)
     if is_admin(member) and @role is not :admin {
@@ -169,6 +172,7 @@ pub fn give_role(staff: Staff, db: State, edit tx: Tx, id: Text, role: Role) {
       and every note_id: Text { db.notes.row((id, note_id)) is none }
   }
 
+  access.check_may_become(db, access.member(tx.members, staff, id), role)
   members.set_role(edit tx, id, role.rank(), members.as_staff(staff), database)
 }
 

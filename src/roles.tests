@@ -6,6 +6,7 @@ import ./account { mailed_code, signed_in }
 import ./answers { answer }
 import ./main { play }
 import ./notes
+import ./older_release
 import ./people { id_of, invited }
 import ./reset
 import ./rounds { open_round }
@@ -163,6 +164,35 @@ test "a client who has an answer or a note needs a separate account to be a mana
 
     admin.send(Server.people.set_role(cy_id, role))
     expect cy.send(Server.account.me()).role == role
+  })
+}
+
+test "the page says why a client can't be made a manager" with scenarios, test_tabs {
+  play(() => {
+    (admin, (ann, _)) = (signed_in("admin"), invited("ann"))
+    answer(ann, open_round(admin, "Q1"), 9)
+    tab = admin.open_tab("/people")
+    tab.click("Change ann@example.com")
+    tab.click("Make manager")
+    tab.click("Yes, make manager")
+    expect tab.screen().contains("they need a separate account")
+  })
+}
+
+test "someone whom an older release promoted keeps their role" with scenarios {
+  older_release.play(() => {
+    (admin, (ann, ann_id)) = (signed_in("admin"), invited("ann"))
+    answer(ann, open_round(admin, "Q1"), 9)
+    admin.send(Server.notes.add(ann_id, "Called"))
+    older_release.promote(ann_id)
+
+    expect ann.send(Server.account.me()).role is :manager
+    expect ann.send(Server.notes.about(ann_id)).size == 1
+    for role in [Role.admin, Role.manager, Role.client] {
+      admin.send(Server.people.set_role(ann_id, role))
+    }
+
+    expect admin.send(Server.people.set_role(ann_id, :manager)) fails e and e.kind is :invalid
   })
 }
 

@@ -116,6 +116,6 @@ view PersonMenu(person: Person, everyone: List<Person>, is_admin: Bool, on.edit)
 
 table warning_for(role: Role) -> Str {
   :client  => "They'll be able to answer a round, and their answers will count toward the score."
-  :manager => "They'll be able to read every client's answers, and all the notes, even any about them."
+  :manager => "They'll be able to read every client's answers, and all the notes."
   :admin   => "They'll be able to read every answer and note, and to demote or disable you."
 }
