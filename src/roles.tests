@@ -3,7 +3,7 @@ import tasks
 import test_tabs { css }
 import server/scenarios { Checkpoint, TestClient, anonymous, checkpoint, wait }
 import ./account { mailed_code, signed_in }
-import ./answers { answer }
+import ./answers { answer, first_answer }
 import ./main { play }
 import ./notes
 import ./older_release
@@ -176,6 +176,21 @@ test "the page says why a client can't be made a manager" with scenarios, test_t
     tab.click("Make manager")
     tab.click("Yes, make manager")
     expect tab.screen().contains("they need a separate account")
+  })
+}
+
+test "of a client's first answer and their promotion, only one is saved" with scenarios {
+  play(() => {
+    (admin, (ann, ann_id)) = (signed_in("admin"), invited("ann"))
+    round = open_round(admin, "Q1")
+    simulate(only: [], () => {
+      replies = tasks.map_index(2, i => match i {
+        0 => admin.post_call(Server.people.set_role(ann_id, :manager))
+        else => ann.post_call(first_answer(round, 9))
+      })
+
+      expect (replies[0].status(), replies[1].status()) is (200, 403) | (400, 200)
+    })
   })
 }
 
