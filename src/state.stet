@@ -203,6 +203,14 @@ pub State is saved_state.Stored {
     kept_only_while_open = tx.keeps_rule("a closed round's answers never change", only_while_open)
     proved require kept_only_while_open
 
+    // `tx.role` is from when the request began, and they may have been promoted since.
+    not_promoted = answers.all_changes(before.answers, (key, _, _) => {
+      not (tx.members.get(key.1) is some(member) and member.role >= Role.manager.rank())
+    })
+
+    kept_not_promoted = tx.keeps_rule("no answer is saved for a manager", not_promoted)
+    proved require kept_not_promoted
+
     // An answer that's being deleted has no owner afterward, so this rules that out too.
     only_own_answers = answers.all_changes(before.answers, (key, _, answer) => {
       not is_manager and key.1 == tx.user_id and answer?.owner == tx.user_id

@@ -164,6 +164,17 @@ test "only its client gives an answer, and nobody deletes it" {
   expect broken_rule("ann", db => db.answers.remove((2, "ann"))) == rule
 }
 
+test "no answer is saved for a manager" {
+  var before = sample_state(), tx = saved_state.fake_tx("mia", Moment.epoch(), Role.admin.rank())
+  id = members.add_account(edit tx, "di@example.com", members.no_password(), database).id
+  members.set_role(edit tx, id, Role.manager.rank(), members.allowed_by_app(), database)
+  before.profiles.insert(id, Profile { name: "Di" })
+  var after = copy before
+  put_answer(edit after, 2, id)
+  saved_state.run_rules(before, after, edit tx)
+  expect tx.broken_rule.map(rule => "{rule.text()}") == "no answer is saved for a manager"
+}
+
 test "a round with answers isn't deleted" {
   expect broken_rule("mia", db => db.rounds.remove(1)) == "a round with answers isn't deleted"
 }
