@@ -1,6 +1,6 @@
 // Who may see what. Queries and mutations get their rows from these functions.
 import calls
-import server/backend { Staff, User }
+import server/backend { Staff, Tx, User }
 import server/members { Member, Members }
 import server/private_rows { Private }
 import ../share/explanation { Ratings }
@@ -103,8 +103,10 @@ pub fn is_awaited(db: State, member: Member, round_id: Int) -> Bool {
 }
 
 // Otherwise the firm could move its own score.
-pub fn check_may_answer(role: Int) {
-  if role >= Role.manager.rank() { fail calls.forbidden("Only clients can answer a round.") }
+pub fn check_may_answer(tx: Tx) {
+  // They may have been promoted while the answer was on its way.
+  is_promoted = tx.members.get(tx.user_id) is some(caller) and caller.role >= Role.manager.rank()
+  if is_promoted or tx.role >= Role.manager.rank() { fail calls.forbidden("Only clients can answer a round.") }
 }
 
 // Otherwise they'd read the notes about themselves, or leave Clients while their answers count.

@@ -50,14 +50,15 @@ export mutation give(
     and not round.is_closed
     and old tx.now < round.closes_at
   spec was = access.own_answer(old db, user, round_id).map(shown)
-  claim if is_open and old tx.role == 0 and change.over(was) returns some(wanted) {
+  spec is_client = old tx.role == 0 and (old tx).members.get(old tx.user_id)?.role == 0
+  claim if is_open and is_client and change.over(was) returns some(wanted) {
     succeeds
       and access.saved_answer(db, round_id, tx.user_id) is some(kept)
       and kept.rating == wanted.rating
       and kept.comment == wanted.comment
   }
 
-  access.check_may_answer(tx.role)
+  access.check_may_answer(tx)
   if not db.profiles.has(tx.user_id) { panic("every account has a profile") }
   if not access.round(db, round_id).is_open(tx.now) {
     fail calls.invalid("This round has closed, so that answer wasn't saved.")
