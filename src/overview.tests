@@ -1,12 +1,12 @@
 import test_tabs { css }
-import server/scenarios
+import server/scenarios { TestClient }
 import ./account { signed_in }
 import ./answers { answer }
 import ./main { play }
 import ./notes
 import ./people { id_of, invited, joined }
 import ./rounds { open_round }
-import ./sample { sample_firm }
+import ./sample { play_round, sample_firm }
 
 test "a critic is worth a call even if they always were one, and a steady neutral isn't" {
   expect is_worth_a_call(Move { before: 2, after: 5 }, false)
@@ -42,6 +42,48 @@ test "those who fell or went silent are worth a call, until there's a note"
     tab = manager.open_tab("/")
     expect tab.texts(css(".follow-ups a")) == ["Bo", "Ed", "Flo", "Hal", "Di"]
     expect tab.texts(css(".follow-ups li:has(.badge) a")) == ["Di"]
+  })
+}
+
+// Gives the text of each row.
+fn worth_a_call(manager: TestClient) -> List<Text> {
+  tab = manager.open_tab("/")
+  rows = tab.texts(css(".follow-ups li"))
+  tab.close()
+  rows
+}
+
+test "each client is judged on the open round if they've answered it, and the lowest come first"
+    with scenarios, test_tabs {
+  play(() => {
+    manager = signed_in("admin")
+    for name in ["A", "B", "C", "D", "E", "F"] { _ = joined(name) }
+    play_round(manager, "Q1", [("A", 9), ("C", 10), ("D", 10), ("E", 3), ("F", 5)])
+    play_round(manager, "Q2", [("A", 8), ("B", 2), ("C", 10), ("E", 3), ("F", 5)])
+    manager.send(Server.people.set_disabled(id_of(manager, "E"), true))
+    expect worth_a_call(manager) == ["B Q2 – → 2", "F Q2 5 → 5", "A Q2 9 → 8", "D Q2 10 → –"]
+
+    third = open_round(manager, "Q3")
+    answer(signed_in("C"), third, 0, "We are leaving")
+    answer(signed_in("F"), third, 9)
+    expect worth_a_call(manager) == ["C Q3 10 → 0", "B Q2 – → 2", "A Q2 9 → 8", "D Q2 10 → –"]
+
+    manager.send(Server.notes.add(id_of(manager, "C"), "Called"))
+    expect worth_a_call(manager) == ["B Q2 – → 2", "A Q2 9 → 8", "D Q2 10 → –", "C Noted Q3 10 → 0"]
+  })
+}
+
+test "a critic is worth a call from the very first round" with scenarios, test_tabs {
+  play(() => {
+    manager = signed_in("admin")
+    first = open_round(manager, "Q1")
+    answer(joined("A"), first, 6)
+    answer(joined("B"), first, 7)
+    expect worth_a_call(manager) == ["A Q1 – → 6"]
+    manager.send(Server.rounds.close(first))
+    expect worth_a_call(manager) == ["A Q1 – → 6"]
+    _ = open_round(manager, "Q2")
+    expect worth_a_call(manager) == ["A Q1 – → 6"]
   })
 }
 

@@ -13,9 +13,9 @@
 import server/scenarios { TestClient }
 import ../share/score { Rating }
 import ./account { signed_in }
-import ./answers { first_answer }
+import ./answers { answer, first_answer }
 import ./people { invited }
-import ./rounds { open_round }
+import ./rounds { open_round, RoundName }
 
 const sample_ratings: List<(Text, List<Rating?>)> = [
   ("Ann", [9, 3, 10]),
@@ -43,4 +43,11 @@ pub fn sample_firm(leave_last_open: Bool = false) -> TestClient {
   }
 
   manager
+}
+
+// For a firm of a test's own. Opens a round, in which those clients answer, and closes it.
+pub fn play_round(manager: TestClient, name: RoundName, ratings: [(Str, Rating)]) {
+  round = open_round(manager, name)
+  for (client, rating) in ratings { answer(signed_in(client), round, rating) }
+  manager.send(Server.rounds.close(round))
 }
