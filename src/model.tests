@@ -6,7 +6,9 @@ import ../share/score { Rating, Tally }
 import ./account { signed_in }
 import ./answers { answer, ratings_of }
 import ./comparison { Comparison }
+import ./notes
 import ./older_release { play }
+import ./overview
 import ./people { invited }
 import ./results
 import ./rounds { open_round, Plan }
@@ -16,10 +18,10 @@ type Ending = by_hand | on_time | ahead_of_the_job | while_down
 
 // Someone who is in `answers` twice has changed their answer.
 type Answers = List<(Person, Rating)> where it.size <= 6
-data Quarter { follows_a_mistake: Bool, answers: Answers, ending: Ending }
+data Quarter { follows_a_mistake: Bool, answers: Answers, noted: Person?, ending: Ending }
 type Quarters = List<Quarter> where 2 <= it.size <= 4
 
-data Played { id: Int, answers: Answers }
+data Played { id: Int, answers: Answers, noted: Person? }
 
 test "the server agrees with a plain list of answers" (quarters: Quarters, is_last_open: Bool)
     with scenarios {
@@ -38,8 +40,17 @@ test "the server agrees with a plain list of answers" (quarters: Quarters, is_la
         answer(clients[Int(person)], id, rating, "In {id}")
       }
 
-      if i + 1 < quarters.size or not is_last_open { end_round(manager, id, quarter.ending) }
-      played.push(Played { id, answers: quarter.answers })
+      if quarter.noted is some(person) {
+        manager.send(Server.notes.add(accounts[Int(person)].1, "Called"))
+        wait(1s)  // So that the next round opens after it.
+      }
+
+      played.push(Played { id, answers: quarter.answers, noted: quarter.noted })
+      check_calls(manager, Person.all, played, is_last_open: true)
+      if i + 1 < quarters.size or not is_last_open {
+        end_round(manager, id, quarter.ending)
+        check_calls(manager, Person.all, played, is_last_open: false)
+      }
     }
 
     for person in Person.all {
@@ -47,9 +58,10 @@ test "the server agrees with a plain list of answers" (quarters: Quarters, is_la
         == played.map(round => round.said(person).map(it => Int(it)))
     }
 
-    // Their answers still count.
+    // Their answers still count, though they're no longer worth a call.
     manager.send(Server.people.set_disabled(accounts[0].1, true))
     older_release.promote(accounts[1].1)
+    check_calls(manager, Person.all[2..], played, is_last_open)
 
     expect manager.send(Server.results.summaries()).map(it => it.tally)
       == played.map(round => round.tally(Person.all))
@@ -99,6 +111,28 @@ fn check_comparison(compared: Comparison, earlier: Played, later: Played, all_be
 
   listed = compared.movers.sorted_by(it => it.client.name[..])
   expect listed.map(it => (it.client.name, it.move, it.comment, it.is_returning)) == expected
+}
+
+fn check_calls(manager: TestClient, current: [Person], played: [Played], is_last_open: Bool) {
+  var expected = List<(Text, Move, Bool)>()
+  for person in current {
+    var until_judged = copy played
+    if is_last_open and played.last()?.said(person) is none { _ = until_judged.pop() }
+    judged = until_judged.pop() else continue
+    move = Move { before: until_judged.last()?.said(person), after: judged.said(person) }
+    if (move.before, move.after) is (_, some(0..=6))
+        | (some(9..=10), some(7..=8))
+        | (some(_), none) {
+      is_noted = played.any(round => round.id >= judged.id and round.noted == person)
+      expected.push((person.name, move, is_noted))
+    }
+  }
+
+  // They're in order of name, and each sort is stable.
+  expected.sort_by(it => it.1.after.map(rating => Int(rating)) else 11)
+  expected.sort_by(it => it.2)
+  listed = manager.send(Server.overview.show()).follow_ups
+  expect listed.map(it => (it.client.name, it.move, it.is_noted)) == expected
 }
 
 fn Played.said(self, person: Person) -> Rating? {
