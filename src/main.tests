@@ -3,7 +3,9 @@ import server/scenarios
 import ./people { joined }  // so that stet eval has it
 
 // Starts the server and runs a scene.
-pub fn play(scene: fn()) { with_settings(settings => scenarios.run(main, settings: settings, scene)) }
+pub fn play(scene: fn()) {
+  with_settings(settings => scenarios.run(main, settings: settings, scene))
+}
 
 // For a test that has a main of its own.
 pub fn serve() -> u8 { main() }

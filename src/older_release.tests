@@ -8,7 +8,9 @@ import ./roles { Role }
 import ./state { database, Profile }
 
 // Plays a scene that may call `promote`.
-pub fn play(scene: fn()) { app.with_settings(settings => scenarios.run(main, settings: settings, scene)) }
+pub fn play(scene: fn()) {
+  app.with_settings(settings => scenarios.run(main, settings: settings, scene))
+}
 
 // Restarts the server, with that client as a manager.
 pub fn promote(client_id: Str) {
@@ -19,10 +21,22 @@ pub fn promote(client_id: Str) {
 fn main() -> u8 {
   if Env.get("PROMOTED") is some(id) {
     with saved_state.Store = database.open(state.store_options) {
-      members.add_admin_from_env_with("PROMOTER", "ADMIN_PASSWORD", database, Role.admin.rank(), (draft, admin) => {
-        draft.state.profiles.insert(admin.id, Profile { name: "Promoter" })
-        members.set_role(edit draft.tx, id, Role.manager.rank(), members.allowed_by_app(), database)
-      })
+      members.add_admin_from_env_with(
+        "PROMOTER",
+        "ADMIN_PASSWORD",
+        database,
+        Role.admin.rank(),
+        (draft, admin) => {
+          draft.state.profiles.insert(admin.id, Profile { name: "Promoter" })
+          members.set_role(
+            edit draft.tx,
+            id,
+            Role.manager.rank(),
+            members.allowed_by_app(),
+            database,
+          )
+        },
+      )
     }
   }
 

@@ -77,7 +77,12 @@ view PersonMenu(person: Person, everyone: List<Person>, is_admin: Bool, on.edit)
   action disable() {
     skip if running
 
-    if await admin_removal.confirm("Disable {person.email}?", "Disable them all", everyone, person) {
+    if await admin_removal.confirm(
+      "Disable {person.email}?",
+      "Disable them all",
+      everyone,
+      person,
+    ) {
       await Server.people.set_disabled(person.id, true)
     }
   }
@@ -87,7 +92,8 @@ view PersonMenu(person: Person, everyone: List<Person>, is_admin: Bool, on.edit)
 
     question = "Withdraw the invitation to {person.email}?"
     others = admin_removal.warning(everyone, person) else ""
-    detail = "Their link will stop working, and every manager's notes about them will be deleted. {others}"
+    detail =
+      "Their link will stop working, and every manager's notes about them will be deleted. {others}"
     if await dialog.confirm(question, detail: detail, accept: "Withdraw it", is_destructive: true) {
       await Server.people.withdraw(person.id)
     }

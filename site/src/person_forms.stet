@@ -51,13 +51,17 @@ pub view InviteButton(label: Str, roles: List<Role> = [:client]) {
   }
 }
 
-// Returns false if they think better of it. Inviting an admin again in another role removes an admin.
+// Returns false if they think better of it. Inviting an admin again in another role removes an
+// admin.
 fn invite(name: UserName, company: Company, email: Text, role: Role) -> Bool {
   everyone = await Server.people.list()
-  earlier = everyone.first_where(it => it.standing is :invited and it.email.equals_no_case_ascii(email))
+  earlier =
+    everyone.first_where(it => it.standing is :invited and it.email.equals_no_case_ascii(email))
   if role is not :admin and earlier is some(invitee) {
     question = "Change the role of {invitee.email}?"
-    if not await admin_removal.confirm(question, "Yes, make {role.name}", everyone, invitee) { return false }
+    if not await admin_removal.confirm(question, "Yes, make {role.name}", everyone, invitee) {
+      return false
+    }
   }
 
   await Server.people.invite(name, company, email, role)
