@@ -31,6 +31,7 @@ All managers share the clients and the rounds. They're trusted to invite, disabl
 13. Whoever has answered keeps a profile.
 14. Once an admin is removed, no earlier invitation lets anyone new in as a manager or an admin, unless a remaining admin allows it.
 15. A client who has an answer, or is the subject of a note, never becomes a manager or an admin.
+16. A current client whose answer in the open round is a critic's is always worth a call.
 
 ## Other rules
 
@@ -46,7 +47,8 @@ All managers share the clients and the rounds. They're trusted to invite, disabl
 - In NPS points, the silent are taken away first, then the rest change their minds, and then new voices are added. The score is rounded to a whole point at each stage, with a half going away from zero, and is 0 at a stage with no answers.
 - A client who is disabled or made a manager is no longer waited for, and any answers that they gave still count.
 - A client who can't be promoted needs a separate account, and the refusal says so. Anyone who is a manager or an admin already can still be given either role, whatever answers or notes they have.
-- A client is "worth a call" if the latest comparison has them as a critic, in a lower group, or silent in a round that has closed. A note written since that round opened moves them to the end of the list.
+- A current client is judged on the open round if they've answered it, and otherwise on the last closed round. They're "worth a call" if they're a critic there, or if, against the round just before it, they're in a lower group or went silent. The list shows the round that each is judged on.
+- In that list, those with a note written since that round opened come last. In each half the lowest rating comes first, the silent follow all ratings, and ties go by name, ignoring case and accents.
 - Opening a round mails each client who has accepted their invitation. A manager can remind those who haven't answered, at most once in 24 hours.
 - An invitation's link works for a week, and a manager can send a new one from People. That changes nothing else about the person.
 - When an admin is disabled or loses that role, the same change disables every manager and admin who hasn't accepted their invitation, whoever invited them. Clients' invitations stay. An admin can enable them again, and send a new link.

@@ -98,15 +98,20 @@ pub fn yet_to_answer(db: State, manager: Staff, accounts: Members, round_id: Int
 }
 
 pub fn is_awaited(db: State, member: Member, round_id: Int) -> Bool {
-  is_current_client = member.role < Role.manager.rank() and not member.disabled
-  is_current_client and not db.answers.has((round_id, member.id))
+  is_current_client(member) and not db.answers.has((round_id, member.id))
+}
+
+pub fn is_current_client(member: Member) -> Bool {
+  member.role < Role.manager.rank() and not member.disabled
 }
 
 // Otherwise the firm could move its own score.
 pub fn check_may_answer(tx: Tx) {
   // They may have been promoted while the answer was on its way.
   is_promoted = tx.members.get(tx.user_id) is some(caller) and caller.role >= Role.manager.rank()
-  if is_promoted or tx.role >= Role.manager.rank() { fail calls.forbidden("Only clients can answer a round.") }
+  if is_promoted or tx.role >= Role.manager.rank() {
+    fail calls.forbidden("Only clients can answer a round.")
+  }
 }
 
 // Otherwise they'd read the notes about themselves, or leave Clients while their answers count.

@@ -114,7 +114,7 @@ fn check_comparison(compared: Comparison, earlier: Played, later: Played, all_be
 }
 
 fn check_calls(manager: TestClient, current: [Person], played: [Played], is_last_open: Bool) {
-  var expected = List<(Text, Move, Bool)>()
+  var expected = List<(Text, Int, Move, Bool)>()
   for person in current {
     var until_judged = copy played
     if is_last_open and played.last()?.said(person) is none { _ = until_judged.pop() }
@@ -124,15 +124,15 @@ fn check_calls(manager: TestClient, current: [Person], played: [Played], is_last
         | (some(9..=10), some(7..=8))
         | (some(_), none) {
       is_noted = played.any(round => round.id >= judged.id and round.noted == person)
-      expected.push((person.name, move, is_noted))
+      expected.push((person.name, judged.id, move, is_noted))
     }
   }
 
   // They're in order of name, and each sort is stable.
-  expected.sort_by(it => it.1.after.map(rating => Int(rating)) else 11)
-  expected.sort_by(it => it.2)
+  expected.sort_by(((_, _, move, _)) => move.after.map(rating => Int(rating)) else 11)
+  expected.sort_by(((_, _, _, is_noted)) => is_noted)
   listed = manager.send(Server.overview.show()).follow_ups
-  expect listed.map(it => (it.client.name, it.move, it.is_noted)) == expected
+  expect listed.map(it => (it.client.name, it.round.id, it.move, it.is_noted)) == expected
 }
 
 fn Played.said(self, person: Person) -> Rating? {

@@ -1,15 +1,20 @@
 // What a manager sees first.
+import extra/text_order
 import server/backend { Now, Request, Staff }
+import server/members { Member }
 import ../share/explanation { Move }
-import ../share/score { group_of }
+import ../share/score { group_of, Rating }
 import ./access
 import ./clients { Client }
 import ./comparison { Comparison }
 import ./results { Summary }
+import ./roles { Role }
+import ./rounds { Round }
 import ./state { database, State }
 
-// `is_noted` says that a manager has written a note about them since the later round opened.
-pub data FollowUp { client: Client, move: Move, is_noted: Bool }
+// A client who is worth a call. They're judged on `round`, and `move` is from the one just before
+// it. `is_noted` says that a manager has written a note about them since `round` opened.
+pub data FollowUp { client: Client, round: Round, move: Move, is_noted: Bool }
 
 // `waiting_count` is how many current clients haven't answered the latest round.
 pub data Overview {
@@ -25,24 +30,102 @@ export query show(manager: Staff, request: Request, now: Now) -> Overview {
     summaries = results.summaries(manager, db, now)
     compared = comparison.between(manager, db, now, none, none)
     waiting = summaries.last().map(it => access.yet_to_answer(db, manager, accounts, it.round.id))
-    follow_ups = compared.map(it => follow_ups_after(db, manager, it)) else []
+    follow_ups = follow_ups_among(db, manager, now, access.everyone(db, manager, accounts))
     Overview { summaries, waiting_count: waiting?.size else 0, compared, follow_ups }
   })
 }
 
-// Those with no note come first, and then those who cost the score most.
-fn follow_ups_after(db: State, manager: Staff, compared: Comparison) -> List<FollowUp> {
-  compared.movers
-    .filter(mover => is_worth_a_call(mover.move, compared.later.is_open))
-    .map(mover => {
-      written = access.notes_about(db, manager, mover.client.id)
-      is_noted = written.any(((_, note)) => note.written_at >= compared.later.opened_at)
-      FollowUp { client: mover.client, move: mover.move, is_noted }
-    })
-    .sorted_by(it => (it.is_noted, it.move.effect(), it.client.name[..]))
+// Those with a note come last. In each half the lowest rating is first, and the silent are last.
+fn follow_ups_among(db: State, manager: Staff, now: Moment, everyone: [Member]) -> List<FollowUp> {
+  require manager.role >= Role.manager.rank()
+
+  claim if every member in everyone { db.profiles.row(member.id) is not none } { succeeds }
+
+  // A current client who is a critic in the open round is always listed.
+  claim every member in everyone {
+    if succeeds
+        and member.role == 0
+        and not member.disabled
+        and is_open_critic(db, now, member.id) {
+      any listed in result { listed.client.id == member.id }
+    }
+  }
+
+  // Only current clients are listed.
+  claim if succeeds {
+    every listed in result {
+      any member in everyone {
+        member.id == listed.client.id and member.role <= 0 and not member.disabled
+      }
+    }
+  }
+
+  all_rounds = rounds.oldest_first(db, now)
+  prove every id: Text {
+    if is_open_critic(db, now, id) {
+      all_rounds.last() is some(newest) and is_critic_in(db, newest.id, id)
+    }
+  }
+
+  var found = List<FollowUp>()
+  for member in everyone {
+    if not access.is_current_client(member) { continue }
+    if follow_up_for(db, manager, all_rounds, member.id) is some(follow_up) {
+      found.push(follow_up)
+    }
+  }
+
+  found.sorted_by(it => (it.is_noted, rank(it.move.after), text_order.sort_key(it.client.name)))
 }
 
-fn is_worth_a_call(move: Move, may_still_answer: Bool) -> Bool {
-  rating = move.after else return not may_still_answer
+fn follow_up_for(db: State, manager: Staff, all_rounds: [Round], id: Text) -> FollowUp? {
+  claim if succeeds
+      and manager.role >= Role.manager.rank()
+      and all_rounds.last() is some(newest)
+      and is_critic_in(db, newest.id, id) {
+    result?.client.id == id
+  }
+
+  at = try all_rounds.find_last_where(it => not it.is_open or db.answers.has((it.id, id)))
+  round = all_rounds[at]
+  move = Move {
+    before: if at > 0 {
+      access.answer_by(db, manager, all_rounds[at - 1].id, id)?.rating
+    } else {
+      none
+    },
+    after: access.answer_by(db, manager, round.id, id)?.rating,
+  }
+
+  if not is_worth_a_call(move) { return none }
+  written = access.notes_about(db, manager, id)
+  is_noted = written.any(((_, note)) => note.written_at >= round.opened_at)
+  FollowUp { client: clients.named(db, manager, id), round, move, is_noted }
+}
+
+fn is_worth_a_call(move: Move) -> Bool {
+  rating = move.after else return move.before is not none
   group_of(rating) is :critic or move.effect() < 0
+}
+
+// Silence follows every rating.
+fn rank(answer: Rating?) -> Int {
+  if answer is some(rating) { rating } else { 11 }
+}
+
+// ## What the claims mean
+
+// Only the newest round can be open.
+spec fn is_open_critic(db: State, now: Moment, client_id: Text) -> Bool {
+  any id: Int {
+    db.rounds.row(id) is some(round)
+      and not round.is_closed
+      and now < round.closes_at
+      and is_critic_in(db, id, client_id)
+      and every newer: Int { newer <= id or db.rounds.row(newer) is none }
+  }
+}
+
+spec fn is_critic_in(db: State, round_id: Int, client_id: Text) -> Bool {
+  access.saved_answer(db, round_id, client_id)?.rating is some(0..=6)
 }

@@ -1,17 +1,47 @@
+import calls { Edit }
 import test_tabs { css }
 import server/scenarios { TestClient }
 import ./account { signed_in }
 import ./answers { answer }
 import ./main { play }
 import ./notes
-import ./people { id_of, invited, joined }
+import ./people { Details, id_of, invited, joined }
 import ./rounds { open_round }
 import ./sample { play_round, sample_firm }
 
 test "a critic is worth a call even if they always were one, and a steady neutral isn't" {
-  expect is_worth_a_call(Move { before: 2, after: 5 }, false)
-  expect not is_worth_a_call(Move { before: 8, after: 7 }, false)
-  expect not is_worth_a_call(Move { before: 9 }, may_still_answer: true)
+  expect is_worth_a_call(Move { before: 2, after: 5 })
+  expect not is_worth_a_call(Move { before: 8, after: 7 })
+}
+
+test "a client isn't silent until the round has closed, or for longer than one round"
+    with scenarios, test_tabs {
+  play(() => {
+    (manager, _) = (signed_in("admin"), joined("A"))
+    play_round(manager, "Q1", [("A", 9)])
+    second = open_round(manager, "Q2")
+    expect worth_a_call(manager).is_empty()
+    manager.send(Server.rounds.close(second))
+    expect worth_a_call(manager) == ["A Q2 9 → –"]
+    play_round(manager, "Q3", [])
+    expect worth_a_call(manager).is_empty()
+  })
+}
+
+test "ties go by name, whatever its case or accents" with scenarios {
+  play(() => {
+    manager = signed_in("admin")
+    round = open_round(manager, "Q1")
+    for i, name in ["Zoe", "Émile", "de Vries", "Ann"] {
+      (client, id) = invited("c{i}")
+      renaming = Edit.of(Details { name: "c{i}", company: "" }, Details { name, company: "" })
+      _ = manager.send(Server.people.change_details(id, renaming))
+      answer(client, round, 3)
+    }
+
+    expect manager.send(Server.overview.show()).follow_ups.map(it => it.client.name)
+      == ["Ann", "de Vries", "Émile", "Zoe"]
+  })
 }
 
 test "a new firm is shown how to begin" with scenarios, test_tabs {
@@ -40,7 +70,7 @@ test "those who fell or went silent are worth a call, until there's a note"
     manager = sample_firm()
     manager.send(Server.notes.add(id_of(manager, "Di"), "She's on leave"))
     tab = manager.open_tab("/")
-    expect tab.texts(css(".follow-ups a")) == ["Bo", "Ed", "Flo", "Hal", "Di"]
+    expect tab.texts(css(".follow-ups a")) == ["Flo", "Bo", "Ed", "Hal", "Di"]
     expect tab.texts(css(".follow-ups li:has(.badge) a")) == ["Di"]
   })
 }

@@ -23,9 +23,10 @@ pub view ManagerHome() {
       <ExplanationCard compared={compared}>
         <a href="/compare">"See who is behind each part"</a>
       </ExplanationCard>
-      <FollowUps follow_ups={shown.follow_ups} round_name={compared.later.name}/>
+      <FollowUps follow_ups={shown.follow_ups}/>
     </div>
   } else {
+    if not shown.summaries.is_empty() { <FollowUps follow_ups={shown.follow_ups}/> }
     <FirstSteps/>
   }
 
@@ -48,11 +49,11 @@ view Progress(summary: Summary, waiting_count: Int) {
   </section>
 }
 
-view FollowUps(follow_ups: List<FollowUp>, round_name: Str) {
+view FollowUps(follow_ups: List<FollowUp>) {
   <section class="card stack">
     <hgroup>
       <h2>"Worth a call ({follow_ups.size})"</h2>
-      <p>"Critics in {round_name}, and those who slipped or went silent."</p>
+      <p>"Critics, and those who slipped or went silent."</p>
     </hgroup>
     if follow_ups.is_empty() { <p class="empty">"Nobody"</p> }
     <ul class="list follow-ups">
@@ -60,6 +61,7 @@ view FollowUps(follow_ups: List<FollowUp>, round_name: Str) {
         <li>
           <ClientLink client={follow_up.client}/>
           if follow_up.is_noted { <span class="badge success">"Noted"</span> }
+          <small class="muted">{follow_up.round.name}</small>
           <MoveChips move={follow_up.move}/>
         </li>
       }
