@@ -5,7 +5,7 @@ import ./answers { answer }
 import ./main { play }
 import ./people { joined }
 import ./rounds { open_round }
-import ./sample { sample_firm }
+import ./sample { firm_of_fans, sample_firm }
 
 test "any two rounds can be compared, and the older always comes first" with scenarios {
   play(() => {
@@ -119,6 +119,32 @@ test "the chart can be in NPS points, whose rounded parts still add up" with sce
 
     // The three who answered both rounds went from 33 to 67.
     expect tab.texts(css(".waterfall .figure")) == ["+50", "−17", "+34", "−47", "+20"]
+  })
+}
+
+test "rounds with no client in common have only the count, even if NPS was showing"
+    with scenarios, test_tabs {
+  play(() => {
+    tab = firm_of_fans().open_tab("/compare?from=3&to=4")
+    tab.click("NPS")
+    expect tab.texts(css(".waterfall .figure")) == ["+100", "0", "0", "0", "+100"]
+    expect not tab.screen().contains("There's no NPS")
+
+    tab.type("To", "Q5")
+    tab.type("From", "Q4")
+    expect tab.texts(css(".waterfall .figure")) == ["+2", "−2", "0", "0", "0"]
+    expect tab.is_visible("The score fell by 2, from +2 to 0")
+    expect tab.is_visible(
+      "There's no NPS for this comparison, since no client answered both Q4 and Q5."
+    )
+    expect tab.is_disabled("NPS") and tab.attribute("Fans − critics", "aria-pressed") == "true"
+
+    tab.type("From", "Q1")
+    tab.type("To", "Q2")
+    expect tab.texts(css(".waterfall .figure")) == ["+1", "−1", "0", "+1", "+1"]
+    expect tab.is_visible(
+      "There's no NPS for this comparison, since no client answered both Q1 and Q2."
+    )
   })
 }
 

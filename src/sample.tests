@@ -51,3 +51,15 @@ pub fn play_round(manager: TestClient, name: RoundName, ratings: [(Str, Rating)]
   for (client, rating) in ratings { answer(signed_in(client), round, rating) }
   manager.send(Server.rounds.close(round))
 }
+
+// A firm whose clients come and go, and always give 10. Returns a manager.
+pub fn firm_of_fans() -> TestClient {
+  manager = signed_in("admin")
+  for name in ["A", "B", "C"] { _ = invited(name) }
+  play_round(manager, "Q1", [("A", 10)])
+  play_round(manager, "Q2", [("B", 10)])
+  play_round(manager, "Q3", [("C", 10)])
+  play_round(manager, "Q4", [("A", 10), ("C", 10)])
+  play_round(manager, "Q5", [])
+  manager
+}
