@@ -65,9 +65,9 @@ pub fn Tally.points(self) -> Int {
 }
 
 // Whether `points` is the whole number nearest to 100 * score / answers. Of two that are as near,
-// it has to be the one further from zero.
+// it has to be the one further from zero. No number is the NPS of nobody.
 pub spec fn is_nps(points: Int, score: Int, answers: Int) -> Bool {
-  if answers == 0 { return points == 0 }
+  if answers == 0 { return false }
   twice_the_error = 2 * (points * answers - 100 * score)
   if score >= 0 {
     -answers < twice_the_error <= answers
