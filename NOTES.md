@@ -3,7 +3,6 @@
 ## Open questions
 
 - **Is a client "new" if they skipped a round and came back?** A comparison looks only at its two rounds, so they are. They're marked as returning. So is a client who joined between the two rounds and has never missed one, though the mark could be kept for those who have.
-- **What's the NPS of nobody?** A comparison takes it as 0. So if two rounds of +100 have no client in common, the parts are −100 for the silent and +100 for new voices. The chart could offer only the count then.
 
 ## Who may do what
 
@@ -44,7 +43,8 @@ All managers share the clients and the rounds. They're trusted to invite, disabl
 - No two rounds have the same name.
 - A client's history begins at their first answer. Clients aren't shown the groups or the firm's score.
 - A comparison runs from the older round to the newer. It starts with the last two closed rounds, and an open round can be chosen, with a warning that its answers aren't all in.
-- In NPS points, the silent are taken away first, then the rest change their minds, and then new voices are added. The score is rounded to a whole point at each stage, with a half going away from zero, and is 0 at a stage with no answers.
+- In NPS points, the silent are taken away first, then the rest change their minds, and then new voices are added. The score is rounded to a whole point at each stage, with a half going away from zero.
+- There's no NPS of no answers. So when no client answered both rounds, a comparison gives only the count, and the page says why.
 - A client who is disabled or made a manager is no longer waited for, and any answers that they gave still count.
 - A client who can't be promoted needs a separate account, and the refusal says so. Anyone who is a manager or an admin already can still be given either role, whatever answers or notes they have.
 - A current client is judged on the open round if they've answered it, and otherwise on the last closed round. They're "worth a call" if they're a critic there, or if, against the round just before it, they're in a lower group or went silent. The list shows the round that each is judged on.

@@ -139,21 +139,23 @@ fn pair_up(earlier: Ratings, later: Ratings) -> Map<Text, Move> {
 // The same steps in NPS points. Those are a percentage, so a client's share of them depends on who
 // else answered. This takes away the silent, then lets the rest change their minds, and then adds
 // the new voices. Rounding the score at each stage, and not the steps, keeps the sum exact.
-pub fn in_points(moves: [Move]) -> Bridge {
-  claim adds_up(result)
-  claim are_points_of(result, moves)
+pub fn in_points(moves: [Move]) -> Bridge? {
+  claim (result is not none) == has_stayer(moves)
+  claim if result is some(points) { adds_up(points) and are_points_of(points, moves) }
 
   // A part with nobody in it is never blamed.
   claim every part: Part {
-    if every move in moves { move.part() != part } { result.step(part) == 0 }
+    if result is some(points) and every move in moves { move.part() != part } {
+      points.step(part) == 0
+    }
   }
 
   proof empty_parts_change_nothing(moves)
   stayers = moves.filter(move => move.before is not none and move.after is not none)
-  start = Tally.of(moves.filter_map(move => move.before)).points()
-  stayers_before = Tally.of(stayers.filter_map(move => move.before)).points()
-  stayers_after = Tally.of(stayers.filter_map(move => move.after)).points()
-  end = Tally.of(moves.filter_map(move => move.after)).points()
+  start = try Tally.of(moves.filter_map(move => move.before)).points()
+  stayers_before = try Tally.of(stayers.filter_map(move => move.before)).points()
+  stayers_after = try Tally.of(stayers.filter_map(move => move.after)).points()
+  end = try Tally.of(moves.filter_map(move => move.after)).points()
   Bridge {
     start,
     went_silent: stayers_before - start,
@@ -201,6 +203,11 @@ pub spec fn is_bridge_of(bridge: Bridge, moves: [Move]) -> Bool {
 
 spec fn share_of(moves: [Move], part: Part) -> Int {
   moves.sum(move => if move.part() == part { move.effect() } else { 0 })
+}
+
+// Whether any client answered both rounds.
+pub spec fn has_stayer(moves: [Move]) -> Bool {
+  any move in moves { move.before is not none and move.after is not none }
 }
 
 // The ends are the two rounds' NPS, and the stages between are the NPS of those who answered both.

@@ -23,13 +23,13 @@ test "in points, a new neutral dilutes the score" {
     == Bridge { start: 100, went_silent: 0, changed_minds: 0, new_voices: -50, end: 50 }
 }
 
-test "in points, rounds with nobody in common pass through zero" {
-  expect in_points([Move { before: 9 }, Move { after: 0 }])
-    == Bridge { start: 100, went_silent: -100, changed_minds: 0, new_voices: -100, end: -100 }
+test "in points, rounds with nobody in common can't be compared" {
+  expect in_points([Move { before: 9 }, Move { after: 0 }]) is none
 }
 
 test "in points, a part with nobody in it is never blamed" (moves: List<Move>) {
+  points = in_points(moves) else return
   for part in Part.all {
-    if not moves.any(move => move.part() == part) { expect in_points(moves).step(part) == 0 }
+    if not moves.any(move => move.part() == part) { expect points.step(part) == 0 }
   }
 }

@@ -50,16 +50,17 @@ pub fn Tally.total(self) -> Int { @fans + @neutrals + @critics }
 pub fn Tally.score(self) -> Int { @fans - @critics }
 
 // The Net Promoter Score, which is the score as a percentage of the answers. A half is rounded away
-// from zero, so that fans and critics are treated alike. With no answers it's 0.
-pub fn Tally.points(self) -> Int {
-  claim is_nps(result, @fans - @critics, @fans + @neutrals + @critics)
+// from zero, so that fans and critics are treated alike. With no answers there's none.
+pub fn Tally.points(self) -> Int? {
+  claim (result is none) == (@fans + @neutrals + @critics == 0)
+  claim if result is some(nps) { is_nps(nps, @fans - @critics, @fans + @neutrals + @critics) }
 
   // It's never off the scale, or on the wrong side of zero.
-  claim -100 <= result <= 100
-  claim if @fans >= @critics { result >= 0 }
-  claim if @fans <= @critics { result <= 0 }
+  claim if result is some(nps) { -100 <= nps <= 100 }
+  claim if result is some(nps) and @fans >= @critics { nps >= 0 }
+  claim if result is some(nps) and @fans <= @critics { nps <= 0 }
 
-  if @total() == 0 { return 0 }
+  if @total() == 0 { return none }
   size = (200 * @score().abs() + @total()) / (2 * @total())
   if @score() < 0 { -size } else { size }
 }

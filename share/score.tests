@@ -8,5 +8,5 @@ test "points are rounded to the nearest, and alike in both directions" {
   expect Tally { fans: 1, critics: 2 }.points() == -33
   expect Tally { fans: 1, neutrals: 7 }.points() == 13
   expect Tally { critics: 1, neutrals: 7 }.points() == -13
-  expect Tally {}.points() == 0
+  expect Tally {}.points() is none
 }

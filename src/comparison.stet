@@ -2,7 +2,7 @@
 import calls
 import server/backend { Now, Staff }
 import ../share/explanation {
-  adds_up, are_points_of, Bridge, explain, in_points, is_bridge_of, Move,
+  adds_up, are_points_of, Bridge, explain, has_stayer, in_points, is_bridge_of, Move,
 }
 import ./access
 import ./clients { Client }
@@ -13,12 +13,12 @@ import ./state { State }
 // `is_returning` marks a new voice who has answered some other round before.
 pub data Mover { client: Client, move: Move, comment: Text, is_returning: Bool }
 
-// `bridge` counts clients, and `points` is the same in NPS points.
+// `bridge` counts clients, and `points` is the same in NPS points, if any client answered both.
 pub data Comparison {
   earlier: Round,
   later: Round,
   bridge: Bridge,
-  points: Bridge,
+  points: Bridge?,
   movers: List<Mover>,
 }
 
@@ -37,8 +37,10 @@ export query between(manager: Staff, db: State, now: Now, from: Int?, to: Int?) 
   claim if succeeds and result is some(Comparison { bridge, points, movers, .. }) {
     is_bridge_of(bridge, movers.map(mover => mover.move))
       and adds_up(bridge)
-      and are_points_of(points, movers.map(mover => mover.move))
-      and adds_up(points)
+      and (points is not none) == has_stayer(movers.map(mover => mover.move))
+      and if points is some(nps) {
+        are_points_of(nps, movers.map(mover => mover.move)) and adds_up(nps)
+      }
   }
 
   // Any two rounds can be compared, and the usual two never fail.

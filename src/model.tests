@@ -99,7 +99,8 @@ fn check_comparison(compared: Comparison, earlier: Played, later: Played, all_be
     later.tally(Person.all),
   ]
   expect compared.bridge == bridge_through(stages.map(it => Int(it.fans) - it.critics))
-  expect compared.points == bridge_through(stages.map(nps))
+  expect compared.points
+    == if stayers.is_empty() { none } else { some(bridge_through(stages.map(nps))) }
 
   expected = Person.all.filter_map(person => {
     move = Move { before: earlier.said(person), after: later.said(person) }
@@ -150,7 +151,6 @@ fn Played.tally(self, among: [Person]) -> Tally {
 
 fn nps(tally: Tally) -> Int {
   count = tally.fans + tally.neutrals + tally.critics
-  if count == 0 { return 0 }
   (100.0 * (F64(tally.fans) - F64(tally.critics)) / F64(count)).round().to_int()
     else panic("it's a percentage")
 }

@@ -4,8 +4,10 @@ import ./story
 import ./waterfall { Waterfall }
 
 pub view ExplanationCard(compared: Comparison, children: view()) {
-  var is_in_points = false
-  live bridge = if @is_in_points { compared.points } else { compared.bridge }
+  var wants_points = false
+  live points = if @wants_points { compared.points } else { none }
+  live is_in_points = @points is not none
+  live bridge = @points else compared.bridge
 
   <section class="card stack">
     <div class="row">
@@ -16,10 +18,16 @@ pub view ExplanationCard(compared: Comparison, children: view()) {
         <p>{story.main_reason(@bridge)}</p>
       </hgroup>
       <div class="segmented end" role="group" aria-label="Measure">
-        <button aria-pressed={not @is_in_points} on.click={@is_in_points = false}>
+        <button aria-pressed={not @is_in_points} on.click={@wants_points = false}>
           "Fans − critics"
         </button>
-        <button aria-pressed={@is_in_points} on.click={@is_in_points = true}>"NPS"</button>
+        <button
+          aria-pressed={@is_in_points}
+          disabled={compared.points is none}
+          on.click={@wants_points = true}
+        >
+          "NPS"
+        </button>
       </div>
     </div>
     if compared.later.is_open {
@@ -31,6 +39,10 @@ pub view ExplanationCard(compared: Comparison, children: view()) {
     if @is_in_points {
       <small class="muted">
         "The Net Promoter Score is fans minus critics as a percentage of all answers, so even a neutral moves it by coming or going."
+      </small>
+    } else if compared.points is none {
+      <small class="muted">
+        "There's no NPS for this comparison, since no client answered both {compared.earlier.name} and {compared.later.name}."
       </small>
     }
     children()

@@ -35,7 +35,7 @@ view Figures(tally: Tally) {
     <div>
       <dt>"Fans minus critics"</dt>
       <dd>{signed(tally.score())}</dd>
-      if tally.total() > 0 { <dd>"NPS {signed(tally.points())}"</dd> }
+      if tally.points() is some(points) { <dd>"NPS {signed(points)}"</dd> }
     </div>
     for group in Group.all {
       <div>

@@ -27,7 +27,7 @@ fn rows_for(summaries: [Summary]) -> List<RoundRow> {
       } else {
         none
       },
-      points: if tally.total() > 0 { tally.points() } else { none },
+      points: tally.points(),
     }
   })
 }
