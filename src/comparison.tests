@@ -96,6 +96,15 @@ test "each client is listed once, in their own part, with what they did to the s
   })
 }
 
+test "a client who joined between the two rounds isn't marked as returning"
+    with scenarios, test_tabs {
+  play(() => {
+    tab = firm_of_fans().open_tab("/compare?from=2&to=4")
+    expect tab.texts(css(".part.new_voices a")) == ["A", "C"]
+    expect tab.texts(css("li:has(.badge) a")) == ["A"]
+  })
+}
+
 test "a long list is folded, but all of it is counted" with scenarios, test_tabs {
   play(() => {
     manager = signed_in("admin")
