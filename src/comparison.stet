@@ -6,6 +6,7 @@ import ../share/explanation {
 }
 import ./access
 import ./clients { Client }
+import ./roles { Role }
 import ./rounds { Round }
 import ./state { State }
 
@@ -32,6 +33,14 @@ export query between(manager: Staff, db: State, now: Now, from: Int?, to: Int?) 
 
   // It lists each client who answered either of them once, with the ratings that they gave.
   claim if succeeds and result is some(compared) { lists_each_client_once(db, compared) }
+
+  // A new voice is marked as returning just if they answered a round that's older than both.
+  claim if succeeds and manager.role >= Role.manager.rank() and result is some(compared) {
+    every mover in compared.movers {
+      mover.is_returning
+        == (mover.move.before is none and has_older_answer(db, compared, mover.client.id))
+    }
+  }
 
   // Every figure comes from just those ratings, and the parts add up.
   claim if succeeds and result is some(Comparison { bridge, points, movers, .. }) {
@@ -152,5 +161,14 @@ spec fn saved_move(db: State, compared: Comparison, client_id: Text) -> Move {
   Move {
     before: access.saved_answer(db, compared.earlier.id, client_id)?.rating,
     after: access.saved_answer(db, compared.later.id, client_id)?.rating,
+  }
+}
+
+spec fn has_older_answer(db: State, compared: Comparison, client_id: Text) -> Bool {
+  any id: Int {
+    id < compared.earlier.id
+      and id < compared.later.id
+      and db.rounds.row(id) is not none
+      and db.answers.row((id, client_id)) is not none
   }
 }

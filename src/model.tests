@@ -68,10 +68,10 @@ test "the server agrees with a plain list of answers" (quarters: Quarters, is_la
     sheet = manager.get("/answers.csv").body.lines().map(line => line.replace("\"", ""))
     expect sheet[1..].sorted() == sheet_rows(played)
     for i, later in played {
-      for earlier in played[..i] {
+      for j, earlier in played[..i] {
         compared = manager.send(Server.comparison.between(earlier.id, later.id))
         expect manager.send(Server.comparison.between(later.id, earlier.id)) == compared
-        check_comparison(compared else panic("both exist"), earlier, later, played[..i])
+        check_comparison(compared else panic("both exist"), earlier, later, played[..j])
       }
     }
   })
@@ -90,7 +90,7 @@ fn end_round(manager: TestClient, id: Int, ending: Ending) {
   }
 }
 
-fn check_comparison(compared: Comparison, earlier: Played, later: Played, all_before: [Played]) {
+fn check_comparison(compared: Comparison, earlier: Played, later: Played, older: [Played]) {
   stayers = Person.all.filter(it => earlier.said(it) is not none and later.said(it) is not none)
   stages = [
     earlier.tally(Person.all),
@@ -106,7 +106,7 @@ fn check_comparison(compared: Comparison, earlier: Played, later: Played, all_be
     move = Move { before: earlier.said(person), after: later.said(person) }
     if move == Move {} { return none }
     comment: Text = "In {if move.after is none { earlier.id } else { later.id }}"
-    is_returning = move.before is none and all_before.any(round => round.said(person) is not none)
+    is_returning = move.before is none and older.any(round => round.said(person) is not none)
     some((Text(person.name), move, comment, is_returning))
   })
 
