@@ -1,9 +1,5 @@
 # Notes
 
-## Open questions
-
-- **Is a client "new" if they skipped a round and came back?** A comparison looks only at its two rounds, so they are. They're marked as returning. So is a client who joined between the two rounds and has never missed one, though the mark could be kept for those who have.
-
 ## Who may do what
 
 - **A visitor** can sign in, or ask for a link to choose a password. Nobody can join uninvited.
@@ -37,6 +33,7 @@ All managers share the clients and the rounds. They're trusted to invite, disabl
 - The score is a count of fans minus critics. The Net Promoter Score (NPS), which is that as a percentage of the answers, is a second view.
 - A fan answered 9 or 10, a neutral 7 or 8, and a critic 0 to 6.
 - A client whose answer moved within one group, as from 9 to 10, is in none of the three parts.
+- A client who skipped the older of two rounds is a new voice in the newer. They're marked as returning only if they answered some round older than both.
 - A round closes by itself at its closing time, which has to be in the future when it's set.
 - Answers aren't anonymous, and the form tells clients so.
 - A closed round with no answers may be deleted, even if everyone went silent in it.

@@ -6,12 +6,11 @@ import ../share/explanation {
 }
 import ./access
 import ./clients { Client }
-import ./roles { Role }
 import ./rounds { Round }
 import ./state { State }
 
 // A client who answered either round. `comment` came with the later of their answers, and
-// `is_returning` marks a new voice who has answered some other round before.
+// `is_returning` marks a new voice who answered a round that's older than both.
 pub data Mover { client: Client, move: Move, comment: Text, is_returning: Bool }
 
 // `bridge` counts clients, and `points` is the same in NPS points, if any client answered both.
@@ -35,10 +34,11 @@ export query between(manager: Staff, db: State, now: Now, from: Int?, to: Int?) 
   claim if succeeds and result is some(compared) { lists_each_client_once(db, compared) }
 
   // A new voice is marked as returning just if they answered a round that's older than both.
-  claim if succeeds and manager.role >= Role.manager.rank() and result is some(compared) {
+  claim if succeeds and result is some(compared) {
     every mover in compared.movers {
       mover.is_returning
-        == (mover.move.before is none and has_older_answer(db, compared, mover.client.id))
+        == (mover.move.before is none
+          and has_older_answer(db, compared.earlier.id, mover.client.id))
     }
   }
 
@@ -66,9 +66,14 @@ export query between(manager: Staff, db: State, now: Now, from: Int?, to: Int?) 
       client: clients.named(db, manager, id),
       move,
       comment: comment_by(db, manager, last_heard, id),
-      is_returning: move.before is none and has_answered_before(db, manager, later.id, id),
+      is_returning: move.before is none and has_answered_before(db, earlier.id, id),
     }
   })
+
+  prove every i in 0..movers.size {
+    movers[i].is_returning
+      == (movers[i].move.before is none and has_older_answer(db, earlier.id, movers[i].client.id))
+  }
 
   Comparison {
     earlier,
@@ -115,11 +120,10 @@ fn comment_by(db: State, manager: Staff, round_id: Int, client_id: Str) -> Text 
   access.answer_by(db, manager, round_id, client_id)?.comment else panic("they answered that round")
 }
 
-fn has_answered_before(db: State, manager: Staff, round_id: Int, client_id: Str) -> Bool {
-  db.rounds.all()
-    .before(round_id)
-    .keys()
-    .any(id => access.answer_by(db, manager, id, client_id) is not none)
+fn has_answered_before(db: State, round_id: Int, client_id: Text) -> Bool {
+  claim result == has_older_answer(db, round_id, client_id)
+
+  db.rounds.all().before(round_id).keys().any(id => db.answers.has((id, client_id)))
 }
 
 // ## What the claims mean
@@ -164,11 +168,8 @@ spec fn saved_move(db: State, compared: Comparison, client_id: Text) -> Move {
   }
 }
 
-spec fn has_older_answer(db: State, compared: Comparison, client_id: Text) -> Bool {
+spec fn has_older_answer(db: State, round_id: Int, client_id: Text) -> Bool {
   any id: Int {
-    id < compared.earlier.id
-      and id < compared.later.id
-      and db.rounds.row(id) is not none
-      and db.answers.row((id, client_id)) is not none
+    id < round_id and db.rounds.row(id) is not none and db.answers.row((id, client_id)) is not none
   }
 }
