@@ -61,12 +61,6 @@ fn follow_ups_among(db: State, manager: Staff, now: Moment, everyone: [Member]) 
   }
 
   all_rounds = rounds.oldest_first(db, now)
-  prove every id: Text {
-    if is_open_critic(db, now, id) {
-      all_rounds.last() is some(newest) and is_critic_in(db, newest.id, id)
-    }
-  }
-
   var found = List<FollowUp>()
   for member in everyone {
     if not access.is_current_client(member) { continue }
