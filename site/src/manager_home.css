@@ -5,6 +5,8 @@ progress { width: 100% }
 
 .follow-ups { max-height: 21rem; overflow-y: auto }
 .follow-ups li { flex-wrap: nowrap }
+.judged { display: grid; flex: none; justify-items: end }
+.judged small { max-width: 6rem; text-align: end; white-space: normal; overflow-wrap: anywhere }
 
 .first-steps { padding: 0; list-style: none; counter-reset: step; align-items: stretch }
 .first-steps li { margin: 0; --gap: .5rem }

@@ -61,8 +61,10 @@ view FollowUps(follow_ups: List<FollowUp>) {
         <li>
           <ClientLink client={follow_up.client}/>
           if follow_up.is_noted { <span class="badge success">"Noted"</span> }
-          <small class="muted">{follow_up.round.name}</small>
-          <MoveChips move={follow_up.move}/>
+          <div class="judged">
+            <small class="muted">{follow_up.round.name}</small>
+            <MoveChips move={follow_up.move}/>
+          </div>
         </li>
       }
     </ul>
