@@ -23,13 +23,13 @@ Then **look through People for a second account that was accepted earlier.** The
 
 **Proved of a comparison,** from the saved answers to what the query returns (src/comparison.stet and share/):
 - Any two rounds can be compared, and it takes the two that were asked for, with the older first. Any pair that it chooses by itself is the last two closed rounds, or the only two. That it finds such a pair is only tested.
-- It lists each client who answered either round once, with the ratings that they gave, and nobody else. Each is in the right part, and none is in two. Their names, comments and "Returning" marks are only tested.
+- It lists each client who answered either round once, with the ratings that they gave, and nobody else. Each is in the right part, and none is in two. A new voice is marked "Returning" just if they answered a round older than both. Their names and comments are only tested.
 - Its ends are the two rounds' fans minus critics, each part is the sum of its own clients, and the parts add up exactly to the change.
-- In NPS points, its ends are the two rounds' NPS, and the stages between are the NPS of those who answered both, each rounded to the nearest point. The parts add up, and one with nobody in it is 0.
+- It has an NPS just if some client answered both rounds. In those points, its ends are the two rounds' NPS, and the stages between are the NPS of those who answered both, each rounded to the nearest point. The parts add up, and one with nobody in it is 0.
 
 **Proved for every change that the server can make,** and checked again before each is saved (src/state.stet):
 - No answer in a closed round is added, changed or removed. Nothing but its name changes in the round itself, and it never reopens.
-- An answer is saved only by its own client, and never by a manager. No answer is deleted, and nor is a round that has one.
+- An answer is saved only by its own client, and never by a manager, even one who was promoted while it was on its way. No answer is deleted, and nor is a round that has one.
 - A new round's number is higher than any before it, even a deleted round's.
 - A round never opens while another is open, and is never given another's name.
 - Only a manager opens, edits or deletes a round, closes one early, writes a note or sets someone else's name.
@@ -38,6 +38,12 @@ Then **look through People for a second account that was accepted earlier.** The
 **Proved of the rounds** (src/rounds.stet and src/results.stet):
 - A manager's Close does close the round, and a round that has just been opened is the only open one.
 - A round's list of responses has each client who answered once, with their rating and reason. That the round's screen and the spreadsheet show that list is only tested.
+
+**Proved of roles** (src/people.stet):
+- A client who has an answer, or is the subject of a note, is never made a manager or an admin. That's proved of one function, and the compiler checks that no other changes a role. That other changes of role are accepted is only tested.
+
+**Proved of "Worth a call",** from the list of accounts that it's given (src/overview.stet):
+- While the newest round is open, each current client who is a critic in it is listed. Nobody is listed who is disabled, or isn't a client. Reading the accounts, who else is listed, their order and the round shown beside each are only tested.
 
 **Proved of what a client gets** (src/answers.stet, src/privacy.stet and src/access.stet):
 - Their answer to an open round is accepted and saved as they gave it, unless they've changed it meanwhile on another device. Their history has every round, with just what they said in it.
@@ -51,7 +57,7 @@ Then **look through People for a second account that was accepted earlier.** The
 
 A new release also checks the rows that it finds, and won't start if an answer lacks its round or its client's profile, a note is about someone with no profile, or a round's number is past the counter.
 
-**Only tested** are that a client is refused the managers' queries, what's in the summaries, the overview and the spreadsheet, that a manager's valid changes other than Close are accepted, the mail, the accounts, and everything on the page, including the charts. src/model.tests plays generated rounds on the server, and compares the histories, tallies, comparisons and spreadsheet with a plain list of answers.
+**Only tested** are that a client is refused the managers' queries, what's in the summaries, the rest of the overview and the spreadsheet, that a manager's valid changes other than Close are accepted, the mail, that removing an admin disables the invited managers and admins, the rest of the accounts, and everything on the page, including the charts. src/model.tests plays generated rounds on the server, and compares the histories, tallies, comparisons, who is worth a call and the spreadsheet with a plain list of answers. src/roles.tests does the same for generated changes to accounts.
 
 The proofs take Stet's store and its sign-in on trust, and say nothing of a call that panics, which saves nothing.
 
