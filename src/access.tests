@@ -6,6 +6,7 @@ import ./answers { answer, first_answer }
 import ./main { play }
 import ./notes
 import ./people { invited, joined }
+import ./roles { Role }
 import ./rounds { open_round }
 
 // This fails if a client can see or change what's another's, or use what's only for managers. It
@@ -81,6 +82,10 @@ fn set_up_users(name: Str) -> Customer {
   expect signed_out.post("/_calls/sign_out", "").status() == 204
   ((clerk, _), (leaver, leaver_id)) =
     (invited("clerk-{name}", :manager), invited("left-{name}", :manager))
+
+  // The user can't be promoted once they've answered, so this tries the higher roles on another.
+  (_, recruit_id) = invited("recruit-{name}")
+  for role in [Role.admin, Role.manager] { admin.send(Server.people.set_role(recruit_id, role)) }
 
   wait(25h)  // Reminders go out at most once a day.
   _ = admin.send(Server.rounds.remind(1))
