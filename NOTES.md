@@ -4,10 +4,10 @@
 
 - **A visitor** can sign in, or ask for a link to choose a password. Nobody can join uninvited.
 - **A client** answers the open round, changes that answer while the round is open, and sees their own history.
-- **A manager** invites clients, opens and closes rounds, reads every answer, compares rounds, and keeps notes on clients.
+- **A manager** invites clients, opens and closes rounds, reads every answer, compares rounds, keeps notes on clients, and renames, merges and assigns companies.
 - **An admin** is a manager who also gives out roles.
 
-All managers share the clients and the rounds. They're trusted to invite, disable and rename, though each of those can shape the score. Admins are equals, so any can demote or disable any other.
+All managers share the clients, the companies and the rounds, whoever the account manager is. They're trusted to invite, disable and rename, though each of those can shape the score. Admins are equals, so any can demote or disable any other.
 
 ## Rules that always hold
 
@@ -27,6 +27,12 @@ All managers share the clients and the rounds. They're trusted to invite, disabl
 14. Once an admin is removed, no earlier invitation lets anyone new in as a manager or an admin, unless a remaining admin allows it.
 15. A client who has an answer, or is the subject of a note, never becomes a manager or an admin.
 16. A current client whose answer in the open round is a critic's is always worth a call.
+17. Everyone who answered either round is in exactly one row of the firm's table by company. Each row's parts add up to its change, and each column adds up to the firm's figure.
+18. Renaming, merging or assigning a company, or moving a client to another, changes no answer and none of the firm's figures.
+19. A client sees nothing of the companies, their figures or their account managers, and rule 1 goes for colleagues too.
+20. A narrowed comparison comes from just the clients that it's narrowed to. The firm's figures never stand in for it.
+21. A company exists just while a client, even an invited or disabled one, or anyone who has answered, belongs to it.
+22. An account manager is a manager or an admin who has accepted and isn't disabled.
 
 ## Other rules
 
@@ -52,5 +58,21 @@ All managers share the clients and the rounds. They're trusted to invite, disabl
 - The page names those people and asks first. Anyone who is invited while it's asking is disabled too, so that an admin can't put off their own removal by inviting people.
 - That also goes for an admin who hasn't accepted yet, including one whose invitation is withdrawn or sent again in a lower role. That new invitation stays.
 - Withdrawing an invitation deletes the notes about that person.
-- The page asks before it changes a role, withdraws an invitation, closes a round or deletes anything.
+- The page asks before it changes a role, withdraws an invitation, closes a round, merges two companies or deletes anything.
 - A chart over time shows the last eight rounds, and the list of clients the last six.
+
+## Companies
+
+- A client's company is typed, and the forms suggest existing ones. Names that differ only in case or outer spaces are one company. Accents and inner spaces count.
+- A company keeps the spelling that it began with, less any outer spaces, until it's renamed. In older data, that's its earliest client's spelling, and it starts unassigned.
+- Those with a blank company fall under "No company", which isn't a company. Typing those words makes an ordinary company of that name.
+- All of a person's answers count for their present company, so a correction also corrects old comparisons.
+- Companies lists each with its account manager, its current clients, and its score and answers in the last closed round. Invited clients are current, and disabled ones aren't, though its page lists both.
+- A company has no score in a round that nobody there answered. The list says so, and its chart has a gap.
+- A company can't be renamed to a blank. A new name goes to everyone who had the old one, even a manager.
+- Renaming a company to another's name merges the two, after asking. The other keeps its spelling and its account manager, or takes this one's if it has none. If the name has changed hands since the page asked, nothing is saved.
+- A company has one account manager, or none. When they're disabled or made a client, their companies become unassigned, and stay so if they come back.
+- A company's addresses outlast a renaming. Once it's merged away or has ceased to exist, they say that there's no such company. One that later has the same name is a new company, and is unassigned.
+- Compare's table has a row for each company where someone answered either round, always in counts. The biggest fall is first, ties go by name, ignoring case and accents, and "No company" is last. The total and the spreadsheet cover all of its pages.
+- A comparison can be narrowed to one row, to one account manager's companies, or to "Unassigned", which includes "No company". The choice is in the address, and stays when the rounds are changed. If none of those clients answered either round, the page says so.
+- "Worth a call" shows each client's account manager. It starts with everyone on each visit, and can be switched to one's own companies, in the same order.
