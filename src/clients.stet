@@ -15,7 +15,7 @@ pub Client is fields.Fields
 
 pub fn named(db: State, manager: Staff, id: Str) -> Client {
   profile = access.profile(db, manager, id)
-  Client { id, name: profile.name, company: profile.company }
+  Client { id, name: profile.name, company: db.spelling_of(profile.company) }
 }
 
 // How many rounds the list shows for each client.

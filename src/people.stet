@@ -11,11 +11,12 @@ import server/members { Member }
 import server/password_reset
 import ./access
 import ./account_mail
+import ./company_upkeep
 import ./roles { Role }
 import ./state { database, Profile, State }
 
 pub type UserName = state.UserName
-pub type Company = state.Company
+pub type CompanyName = state.CompanyName
 
 // If the role went to whoever joined first, a stranger could take over a new server. If no admin
 // can sign in, a new ADMIN_EMAIL adds another, who can then disable the old ones.
@@ -31,13 +32,13 @@ pub fn add_first_admin() {
   )
 }
 
-pub data Details { name: UserName, company: Company }
+pub data Details { name: UserName, company: CompanyName }
 
 pub Details is fields.Fields
 
 fn details_of(db: State, staff: Staff, id: Str) -> Details {
   Profile { name, company } = access.profile(db, staff, id)
-  Details { name, company }
+  Details { name, company: db.spelling_of(company) }
 }
 
 pub type Standing = active | invited | disabled
@@ -91,9 +92,9 @@ export mutation change_details(
     fail calls.forbidden("Only an admin can edit another manager's details.")
   }
 
-  details = change.over(details_of(db, staff, id))
-  db.profiles.put(id, Profile { name: details.name, company: details.company })
-  details
+  Details { name, company } = change.over(details_of(db, staff, id))
+  company_upkeep.save_profile(edit db, edit tx, id, Profile { name, company })
+  details_of(db, staff, id)
 }
 
 // Adds a member, and mails them a link. Until they've used it, inviting them again sends a new one.
@@ -102,7 +103,7 @@ export mutation change_details(
 export mutation invite(
   _: Staff,
   name: UserName,
-  company: Company,
+  company: CompanyName,
   email: Text,
   role: Role,
 ) -> After<Invitation, ()> {
@@ -110,7 +111,7 @@ export mutation invite(
   After(Invitation { name, company, email, role })
 }
 
-data Invitation { name: UserName, company: Company, email: Text, role: Role }
+data Invitation { name: UserName, company: CompanyName, email: Text, role: Role }
 
 Invitation is backend.Change {
   fn save(self, staff: Staff, edit db: State, edit tx: Tx) {
@@ -124,7 +125,8 @@ Invitation is backend.Change {
       disable_invited_staff(staff, edit tx, just_invited: member.id)
     }
 
-    db.profiles.put(member.id, Profile { name: @name, company: @company })
+    profile = Profile { name: @name, company: @company }
+    company_upkeep.save_profile(edit db, edit tx, member.id, profile)
   }
 }
 
@@ -153,7 +155,7 @@ export mutation withdraw(staff: Staff, edit db: State, edit tx: Tx, id: Text) {
   members.withdraw_invitation(edit tx, id, members.as_staff(staff), database)
   if is_admin(member) { disable_invited_staff(staff, edit tx) }
   if db.has_answered(id) { panic("nobody can answer before they've accepted") }
-  db.profiles.remove(id)
+  company_upkeep.remove_profile(edit db, tx, id)
   _ = db.notes.remove_range(:under(id))
 }
 
@@ -161,6 +163,7 @@ export mutation set_role(staff: Staff, edit db: State, edit tx: Tx, id: Text, ro
   roles.check_at_least(staff.role, :admin)
   member = access.member(tx.members, staff, id)
   give_role(staff, db, edit tx, id, role)
+  company_upkeep.follow_account(edit db, edit tx, id)
   if is_admin(member) and role is not :admin { disable_invited_staff(staff, edit tx) }
 }
 

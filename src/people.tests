@@ -2,6 +2,7 @@ import test_tabs { BrowserTab, css, open_tab }
 import server/scenarios { TestClient, anonymous, checkpoint, wait }
 import ./account { mailed_code, signed_in }
 import ./answers { answer }
+import ./clients
 import ./main { play }
 import ./notes
 import ./people
@@ -24,6 +25,12 @@ pub fn id_of(staff: TestClient, name: Str) -> Text {
   everyone = staff.send(Server.people.list())
   copy (everyone.first_where(it => it.email == "{name.lower_ascii()}@example.com")
     else panic("not listed")).id
+}
+
+pub fn move_to(staff: TestClient, name: Str, company: CompanyName) {
+  id = id_of(staff, name)
+  was = staff.send(Server.clients.one(id)).person.details
+  _ = staff.send(Server.people.change_details(id, Edit.of(was, Details { ..was, company })))
 }
 
 test "an admin invites someone as a manager, demotes them, and disables them"

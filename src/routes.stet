@@ -5,6 +5,7 @@ import ./account
 import ./account_mail
 import ./answers
 import ./clients
+import ./companies
 import ./comparison
 import ./download
 import ./notes
@@ -28,6 +29,7 @@ pub fn add(edit router: backend.Router) {
   account.add_routes(edit router)
   answers.add_routes(edit router)
   clients.add_routes(edit router)
+  companies.add_routes(edit router)
   comparison.add_routes(edit router)
   notes.add_routes(edit router)
   overview.add_routes(edit router)

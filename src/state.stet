@@ -1,7 +1,7 @@
 // What the server saves, and the rules that it follows. Rows are held in memory, and each change is
 // synced to a log on disk before the reply is sent.
 import unicode
-import server/members
+import server/members { Members }
 import server/private_rows { Private }
 import server/saved_state
 import server/store
@@ -12,9 +12,28 @@ import ./roles { Role }
 pub type UserName = Text
   where not it.is_blank() and it.char_count() <= 100, "Enter a name of up to 100 characters."
 
-pub type Company = Text where it.char_count() <= 100, "Enter a company of up to 100 characters."
+pub type CompanyName = Text where it.char_count() <= 100, "Enter a company of up to 100 characters."
 
-pub data Profile { name: UserName, company: Company = "" }
+// `company` is as it was typed, and may be blank. To show it, use `State.spelling_of`.
+pub data Profile { name: UserName, company: CompanyName = "" }
+
+pub data ProfileIndexes { company: store.Index<Text> }
+
+pub ProfileIndexes is store.Indexes<Text, Profile> {
+  fn add_keys(edit self, _id: Text, profile: Profile) {
+    @company.add(unicode.name_key(profile.company))
+  }
+}
+
+pub data Company { name: CompanyName }
+
+pub data CompanyIndexes { name: store.Index<Text> }
+
+pub CompanyIndexes is store.Indexes<Text, Company> {
+  fn add_keys(edit self, _id: Text, company: Company) {
+    @name.add_unique(unicode.name_key(company.name))
+  }
+}
 
 pub type RoundName = Text
   where not it.is_blank() and it.char_count() <= 30, "Enter a name of up to 30 characters."
@@ -49,7 +68,11 @@ pub type NoteText = Text
 pub data Note { text: NoteText, author_id: Text, written_at: Moment }
 
 pub type State {
-  pub profiles: store.Table<Text, Profile> = store.Table(),  // by user id
+  // By user id.
+  pub profiles: store.Table<Text, Profile, store.InMemory, ProfileIndexes> = store.Table(),
+
+  // By an id that outlasts a renaming. company_upkeep.stet keeps them in step with the people.
+  pub companies: store.Table<Text, Company, store.InMemory, CompanyIndexes> = store.Table(),
 
   // Rounds are numbered as they open, and a number is never used twice.
   pub rounds: store.Table<Int, Round, store.InMemory, RoundIndexes> = store.Table(),
@@ -73,6 +96,31 @@ pub fn State.unclosed_count(self) -> Int {
 
 pub fn State.has_answered(self, client_id: Str) -> Bool {
   @rounds.all().keys().any(round_id => @answers.has((round_id, client_id)))
+}
+
+// Gives its id too.
+pub fn State.company_named(self, name: Str) -> (Text, Company)? {
+  @companies.find(it => it.name, unicode.name_key(name))
+}
+
+// What's typed for a manager needn't be any company's name.
+pub fn State.spelling_of(self, name: CompanyName) -> CompanyName {
+  if @company_named(name) is some((_, company)) { company.name } else { trimmed(name) }
+}
+
+pub fn trimmed(name: CompanyName) -> CompanyName { Text(unicode.trim(name)) }
+
+// The earliest of those who make a company of that name exist. They're its clients, and anyone
+// else there who has answered.
+pub fn State.first_person_at(self, accounts: Members, name: Str) -> Profile? {
+  key = unicode.name_key(name)
+  if key.is_empty() { return none }
+  for row in @profiles.all_with_key(it => it.company, key) {
+    is_client = accounts.get(row.key())?.role == Role.client.rank()
+    if is_client or @has_answered(row.key()) { return row.value() }
+  }
+
+  none
 }
 
 // What the queries' proofs rest on. It's true of a new State, and `invariants` shows that every
@@ -110,7 +158,7 @@ pub State is saved_state.Stored {
   // nothing is saved. `stet prove` shows that no change can break one that has `proved require`.
   fn rules(before: State, after: State, edit tx: saved_state.Tx) {
     // A new table won't compile until it's listed here. Give it a rule, or write `name: _`.
-    State { profiles, rounds, last_round_id, answers, notes } = after
+    State { profiles, companies: _, rounds, last_round_id, answers, notes } = after
     is_manager = tx.role >= Role.manager.rank()
 
     // Who may read the answers goes by role, and the library would let a manager give their own.
@@ -130,6 +178,11 @@ pub State is saved_state.Stored {
 
     // A proof doesn't know what the library does to an account, so this one is only checked.
     tx.guard_rule("a profile is only removed with its account", go_with_accounts)
+
+    tx.guard_rule(
+      "a company exists just while someone belongs to it",
+      companies_follow_people(before, after, tx.members),
+    )
 
     notes_are_untouched = notes.all_changes(before.notes, (_, _, _) => false)
     kept_notes = tx.keeps_rule("only a manager keeps notes", is_manager or notes_are_untouched)
@@ -224,7 +277,7 @@ pub State is saved_state.Stored {
   // This runs after `rules`. A new release also runs it on all the rows that it finds, and doesn't
   // start if one is broken.
   fn invariants(before: State, after: State, edit checks: saved_state.Checks) {
-    State { profiles, rounds, last_round_id, answers, notes } = after
+    State { profiles, companies: _, rounds, last_round_id, answers, notes } = after
 
     are_counted = rounds.all_changes(
       before.rounds,
@@ -270,4 +323,21 @@ pub State is saved_state.Stored {
 
     proved require if before.is_valid() and checks.have_passed() { after.is_valid() }
   }
+}
+
+// Looks at each name that a change has touched, by way of a company, a profile or a role.
+fn companies_follow_people(before: State, after: State, accounts: Members) -> Bool {
+  after.companies.all_changes(before.companies, (_, was, now) => {
+    is_in_step(after, accounts, was?.name) and is_in_step(after, accounts, now?.name)
+  })
+    and after.profiles.all_changes(before.profiles, (_, was, now) => {
+      is_in_step(after, accounts, was?.company) and is_in_step(after, accounts, now?.company)
+    })
+    and accounts.new_roles()
+      .all(it => is_in_step(after, accounts, after.profiles.get(it.id)?.company))
+}
+
+fn is_in_step(db: State, accounts: Members, touched: CompanyName?) -> Bool {
+  name = touched else return true
+  (db.company_named(name) is none) == (db.first_person_at(accounts, name) is none)
 }

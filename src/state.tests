@@ -213,3 +213,17 @@ test "the notes about someone go with their profile, whoever wrote them" {
   expect broken_rule("max", db => db.profiles.remove("cy")) == rule
   expect broken_rule("max", db => put_note(edit db, "stranger", author: "max")) == rule
 }
+
+test "a company exists just while someone belongs to it" {
+  (rule, ann) =
+    ("a company exists just while someone belongs to it", Profile { name: "Ann", company: "acme" })
+  expect broken_rule("mia", db => db.profiles.put("ann", ann)) == rule
+  expect broken_rule("mia", db => db.companies.put("1", Company { name: each("Acme", "") })) == rule
+
+  joining = broken_rule("mia", db => {
+    db.profiles.put("ann", ann)
+    db.companies.put("1", Company { name: "Acme" })
+  })
+
+  expect joining is none
+}

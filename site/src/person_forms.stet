@@ -3,7 +3,7 @@ import editing { Draft }
 import icons { Icon }
 import widgets/dialog
 import widgets/toasts
-import ../../src/people { Company, Details, UserName }
+import ../../src/people { CompanyName, Details, UserName }
 import ../../src/roles { Role }
 import ./admin_removal
 import ./layout { Field }
@@ -53,7 +53,7 @@ pub view InviteButton(label: Str, roles: List<Role> = [:client]) {
 
 // Returns false if they think better of it. Inviting an admin again in another role removes an
 // admin.
-fn invite(name: UserName, company: Company, email: Text, role: Role) -> Bool {
+fn invite(name: UserName, company: CompanyName, email: Text, role: Role) -> Bool {
   everyone = await Server.people.list()
   earlier =
     everyone.first_where(it => it.standing is :invited and it.email.equals_no_case_ascii(email))

@@ -1,0 +1,94 @@
+import unicode
+import server/scenarios { TestClient, kill, start }
+import ./account { signed_in }
+import ./answers { answer }
+import ./clients
+import ./companies
+import ./main { play }
+import ./older_release
+import ./people { id_of, invited, move_to }
+import ./rounds { open_round }
+import ./state { CompanyName }
+
+pub fn company_names(staff: TestClient) -> List<Text> {
+  staff.send(Server.companies.list()).map(it => Text(it.name))
+}
+
+fn clients_companies(staff: TestClient) -> List<Text> {
+  staff.send(Server.clients.list()).clients.map(it => it.client.company)
+}
+
+test "trimming a name leaves it the same company's" (name: CompanyName) {
+  expect unicode.name_key(trimmed(name)) == unicode.name_key(name)
+  expect trimmed(name).is_empty() == unicode.name_key(name).is_empty()
+}
+
+test "names that differ only in case or outer spaces are one company, which keeps its spelling"
+    with scenarios {
+  play(() => {
+    (admin, _) = (signed_in("admin"), invited("ann", company: " École "))
+    (bo, _) = invited("bo", company: "\u{a0}éCOLE")
+    _ = (invited("cy", company: "Ecole"), invited("di", company: " \u{a0}"))
+    expect company_names(admin).sorted() == ["Ecole", "École"]
+    expect clients_companies(admin) == ["École", "École", "Ecole", ""]
+
+    move_to(admin, "ann", "")
+    move_to(admin, "bo", "ÉCOLE")
+    answer(bo, open_round(admin, "Q1"), 9)
+    expect admin.send(Server.people.list()).map(it => Text(it.details.company))
+      == ["", "", "École", "Ecole", ""]
+    expect admin.get("/answers.csv").body.lines()[1] == "Q1,bo,École,9,Fan,"
+  })
+}
+
+test "a company exists while it has a client, even an invited or disabled one" with scenarios {
+  play(() => {
+    (admin, (_, mia_id)) = (signed_in("admin"), invited("mia", :manager, company: "ACME"))
+    expect company_names(admin).is_empty()
+
+    admin.send(Server.people.invite("Bo", "Acme", "bo@example.com", :client))
+    admin.send(Server.people.set_disabled(id_of(admin, "bo"), true))
+    expect company_names(admin) == ["Acme"]
+    admin.send(Server.people.withdraw(id_of(admin, "bo")))
+    expect company_names(admin).is_empty()
+
+    admin.send(Server.people.set_role(mia_id, :client))
+    expect company_names(admin) == ["ACME"]
+    admin.send(Server.people.set_role(mia_id, :manager))
+    expect company_names(admin).is_empty()
+
+    for name in ["Birch", "Cole"] {
+      admin.send(Server.people.invite("Cy", name, "cy@example.com", :client))
+      expect company_names(admin) == [name]
+    }
+
+    admin.send(Server.people.invite("Cy", "Cole", "cy@example.com", :manager))
+    expect company_names(admin).is_empty()
+  })
+}
+
+test "a manager who has answered keeps their company in being" with scenarios {
+  older_release.play(() => {
+    (admin, (ann, ann_id)) = (signed_in("admin"), invited("ann", company: "Acme"))
+    answer(ann, open_round(admin, "Q1"), 9)
+    older_release.promote(ann_id)
+    expect company_names(admin) == ["Acme"]
+    move_to(admin, "ann", "Birch")
+    expect company_names(admin) == ["Birch"]
+  })
+}
+
+test "older data opens with one spelling for each company, which then stays" with scenarios {
+  older_release.play_with_typed_companies([" Acme", "ACME ", " ", "birch", "Birch"], () => {
+    admin = signed_in("admin")
+    expect clients_companies(admin) == ["Acme", "Acme", "", "birch", "birch"]
+    expect company_names(admin) == ["Acme", "birch"]
+
+    found = admin.send(Server.companies.list())
+    earliest = admin.send(Server.clients.list()).clients[0].client
+    admin.send(Server.people.withdraw(earliest.id))
+    kill()
+    start(["TYPED="])
+    expect admin.send(Server.companies.list()) == found
+  })
+}
