@@ -5,11 +5,16 @@ import server/members { Member, Members }
 import server/private_rows { Private }
 import ../share/explanation { Ratings }
 import ./roles { Role }
-import ./state { Answer, Note, Profile, Round, State }
+import ./state { Answer, Company, Note, Profile, Round, State }
 
 // Only managers may know who the firm's clients are.
 pub fn profile(db: State, _manager: Staff, id: Str) -> Profile {
   db.profiles.get(id) else fail calls.not_found("There's no such person.")
+}
+
+pub fn company(db: State, _manager: Staff, id: Str) -> Company {
+  db.companies.get(id)
+    else fail calls.not_found("There's no such company. It may have been merged, or lost its last client.")
 }
 
 pub fn member(accounts: Members, _manager: Staff, id: Str) -> Member {

@@ -1,7 +1,7 @@
 // Nobody adds or deletes a company. Each comes and goes with the people who belong to it.
 import server/backend { Tx }
 import server/rules
-import ./state { Company, database, Profile, State, trimmed }
+import ./state { Company, database, may_be_account_manager, Profile, State, trimmed }
 
 // Call this once the account has the role that it's to have.
 pub fn save_profile(edit db: State, edit tx: Tx, id: Text, profile: Profile) {
@@ -17,11 +17,16 @@ pub fn remove_profile(edit db: State, tx: Tx, id: Text) {
   remove_if_empty(edit db, tx, left)
 }
 
-// Goes with any change to someone's role.
+// Goes with disabling someone, and with any change to their role.
 pub fn follow_account(edit db: State, edit tx: Tx, id: Text) {
   profile = db.profiles.get(id) else panic("every account has a profile")
   remove_if_empty(edit db, tx, profile.company)
   add_if_missing(edit db, edit tx, profile.company)
+
+  if may_be_account_manager(tx.members.get(id)) { return }
+  for (company_id, company) in db.companies.all().to_list() {
+    if company.manager_id == id { db.companies.put(company_id, Company { ..company, manager_id: none }) }
+  }
 }
 
 // An older release saved only the name in each profile.

@@ -182,7 +182,7 @@ pub fn give_role(staff: Staff, db: State, edit tx: Tx, id: Text, role: Role) {
 // For someone who has left. They're signed out and can't sign in, and their rows stay.
 export mutation set_disabled(
   staff: Staff,
-  edit _db: State,
+  edit db: State,
   edit tx: Tx,
   id: Text,
   is_disabled: Bool,
@@ -190,6 +190,7 @@ export mutation set_disabled(
   if is_disabled {
     member = access.member(tx.members, staff, id)
     members.disable(edit tx, id, members.as_staff(staff), database)
+    company_upkeep.follow_account(edit db, edit tx, id)
     if is_admin(member) and not member.disabled { disable_invited_staff(staff, edit tx) }
   } else {
     members.enable(edit tx, id, members.as_staff(staff), database)

@@ -14,6 +14,7 @@ import server/scenarios { TestClient }
 import ../share/score { Rating }
 import ./account { signed_in }
 import ./answers { answer, first_answer }
+import ./companies { give_to }
 import ./people { invited }
 import ./rounds { open_round, RoundName }
 
@@ -62,4 +63,23 @@ pub fn firm_of_fans() -> TestClient {
   play_round(manager, "Q4", [("A", 10), ("C", 10)])
   play_round(manager, "Q5", [])
   manager
+}
+
+// A firm with two closed rounds. Returns Mia, who is the account manager of Birch and Cole.
+//
+//     Acme: Ann 9 → 3, Bo 10 → –, Cy – → 6        Dune: Jo, who hasn't answered
+//     Birch: Di 5 → 9, Ed 8 → 7, Flo – → 10       No company: Ivy 4 → 8
+//     Cole: Gus 9 → –, Hal – → 10
+pub fn firm_with_companies() -> TestClient {
+  typed: List<(Text, Text)> = [
+    ("Ann", "Acme"), ("Bo", "Acme"), ("Cy", " ACME "), ("Di", "Birch"), ("Ed", "Birch"),
+    ("Flo", "Birch"), ("Gus", "Cole"), ("Hal", "Cole"), ("Ivy", ""), ("Jo", "Dune"),
+  ]
+
+  for (name, company) in typed { _ = invited(name, company: company) }
+  (mia, _) = invited("Mia", :manager)
+  for company in ["Birch", "Cole"] { give_to(mia, company, "Mia") }
+  play_round(mia, "Q1", [("Ann", 9), ("Bo", 10), ("Di", 5), ("Ed", 8), ("Gus", 9), ("Ivy", 4)])
+  play_round(mia, "Q2", [("Ann", 3), ("Cy", 6), ("Di", 9), ("Ed", 7), ("Flo", 10), ("Hal", 10), ("Ivy", 8)])
+  mia
 }

@@ -1,7 +1,7 @@
 // What the server saves, and the rules that it follows. Rows are held in memory, and each change is
 // synced to a log on disk before the reply is sent.
 import unicode
-import server/members { Members }
+import server/members { Member, Members }
 import server/private_rows { Private }
 import server/saved_state
 import server/store
@@ -25,7 +25,11 @@ pub ProfileIndexes is store.Indexes<Text, Profile> {
   }
 }
 
-pub data Company { name: CompanyName }
+pub data Company { name: CompanyName, manager_id: Text? = none }
+
+pub fn may_be_account_manager(member: Member?) -> Bool {
+  member is some(it) and it.role >= Role.manager.rank() and not it.invited and not it.disabled
+}
 
 pub data CompanyIndexes { name: store.Index<Text> }
 
@@ -158,7 +162,7 @@ pub State is saved_state.Stored {
   // nothing is saved. `stet prove` shows that no change can break one that has `proved require`.
   fn rules(before: State, after: State, edit tx: saved_state.Tx) {
     // A new table won't compile until it's listed here. Give it a rule, or write `name: _`.
-    State { profiles, companies: _, rounds, last_round_id, answers, notes } = after
+    State { profiles, companies, rounds, last_round_id, answers, notes } = after
     is_manager = tx.role >= Role.manager.rank()
 
     // Who may read the answers goes by role, and the library would let a manager give their own.
@@ -183,6 +187,24 @@ pub State is saved_state.Stored {
       "a company exists just while someone belongs to it",
       companies_follow_people(before, after, tx.members),
     )
+
+    // The change that finds an older release's companies has no user.
+    are_only_found = companies.all_changes(before.companies, (_, old_company, new_company) => {
+      old_company is none and new_company?.manager_id is none
+    })
+
+    kept_companies = tx.keeps_rule(
+      "only a manager renames, merges or assigns a company",
+      is_manager or are_only_found,
+    )
+    proved require kept_companies
+
+    // Nobody else can assign a company, or change an account's role or standing.
+    if is_manager {
+      manager_ids = companies.all().values().filter_map(company => company.manager_id)
+      are_fit = manager_ids.all(id => may_be_account_manager(tx.members.get(id)))
+      tx.guard_rule("an account manager is an active manager or admin", are_fit)
+    }
 
     notes_are_untouched = notes.all_changes(before.notes, (_, _, _) => false)
     kept_notes = tx.keeps_rule("only a manager keeps notes", is_manager or notes_are_untouched)

@@ -4,7 +4,8 @@
 const deadline = Moment.epoch() + 48h
 
 // Round 1 was closed early, and round 2 is open until the deadline. Ann answered both. There was a
-// round 3, which has been deleted. Mia has written a note about Cy.
+// round 3, which has been deleted. Mia has written a note about Cy. Di answered round 1, and is at
+// Dune.
 fn sample_state() -> State {
   var sample = State { last_round_id: 3 }
   for id in ["ann", "bo", "cy", "max", "mia"] {
@@ -15,6 +16,9 @@ fn sample_state() -> State {
   sample.rounds.insert(2, unclosed_round())
   for round_id in [1, 2] { put_answer(edit sample, round_id, "ann", rating: 9) }
   put_note(edit sample, "cy", author: "mia")
+  sample.profiles.insert("di", Profile { name: "Di", company: "Dune" })
+  sample.companies.insert("dune", Company { name: "Dune" })
+  put_answer(edit sample, 1, "di")
   sample
 }
 
@@ -226,4 +230,20 @@ test "a company exists just while someone belongs to it" {
   })
 
   expect joining is none
+}
+
+test "only a manager renames, merges or assigns a company" {
+  rule = "only a manager renames, merges or assigns a company"
+  expect broken_rule("mia", db => db.companies.put("dune", Company { name: "DUNE" })) is none
+  edited = each(Company { name: "DUNE" }, Company { name: "Dune", manager_id: "mia" })
+  expect broken_rule(each("di", ""), db => db.companies.put("dune", edited)) == rule
+}
+
+test "an account manager is an active manager or admin" {
+  var after = sample_state(), tx = saved_state.fake_tx("mia", Moment.epoch(), Role.manager.rank())
+  client = members.add_account(edit tx, "ed@example.com", members.no_password(), database)
+  after.companies.put("dune", Company { name: "Dune", manager_id: each(client.id, "nobody") })
+  saved_state.run_rules(sample_state(), after, edit tx)
+  expect tx.broken_rule.map(rule => "{rule.text()}")
+    == "an account manager is an active manager or admin"
 }

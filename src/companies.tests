@@ -1,0 +1,94 @@
+import tasks
+import server/scenarios { TestClient }
+import ./account { signed_in }
+import ./main { play }
+import ./people { id_of, invited, move_to }
+import ./sample { firm_with_companies }
+
+pub fn company_called(staff: TestClient, name: Str) -> Company {
+  staff.send(Server.companies.list()).first_where(it => it.name == name) else panic("not listed")
+}
+
+pub fn give_to(staff: TestClient, company: Str, manager: Str?) {
+  was = company_called(staff, company)
+  change = Edit.of(was.manager?.id, manager.map(name => id_of(staff, name)))
+  _ = staff.send(Server.companies.assign(was.id, change))
+}
+
+// Each company, with any account manager in brackets.
+pub fn assignments(staff: TestClient) -> Text {
+  listed = staff.send(Server.companies.list())
+  listed.map(it => "{it.name}{it.manager.map(manager => " ({manager.name})") else ""}").join(", ")
+}
+
+// ## Account managers
+
+test "a company can only be given to a manager or an admin who has accepted and isn't disabled"
+    with scenarios {
+  play(() => {
+    (mia, admin, (_, lee_id)) =
+      (firm_with_companies(), signed_in("admin"), invited("Lee", :manager))
+    admin.send(Server.people.invite("Max", "", "max@example.com", :manager))
+    admin.send(Server.people.set_disabled(lee_id, true))
+    for name in ["Ann", "Max", "Lee"] {
+      expect give_to(mia, "Acme", name) fails e and e.kind is :invalid
+    }
+
+    expect assignments(mia) == "Acme, Birch (Mia), Cole (Mia), Dune"
+    give_to(mia, "Birch", "Admin")
+    give_to(mia, "Cole", none)
+    expect assignments(mia) == "Acme, Birch (Admin), Cole, Dune"
+  })
+}
+
+test "an account manager who is disabled or made a client loses their companies for good"
+    with scenarios {
+  play(() => {
+    (_, admin) = (firm_with_companies(), signed_in("admin"))
+    id = id_of(admin, "Mia")
+    give_to(admin, "Dune", "Admin")
+    admin.send(Server.people.set_role(id, :admin))
+    admin.send(Server.people.set_role(id, :manager))
+    expect assignments(admin) == "Acme, Birch (Mia), Cole (Mia), Dune (Admin)"
+
+    (leaving, returning) = each(
+      (Server.people.set_disabled(id, true), Server.people.set_disabled(id, false)),
+      (Server.people.set_role(id, :client), Server.people.set_role(id, :manager)),
+    )
+
+    for step in [leaving, returning] {
+      admin.send(step)
+      expect assignments(admin) == "Acme, Birch, Cole, Dune (Admin)"
+    }
+  })
+}
+
+test "a company that ceases to exist loses its account manager" with scenarios {
+  play(() => {
+    mia = firm_with_companies()
+    give_to(mia, "Dune", "Mia")
+    move_to(mia, "Jo", "DUNE")
+    expect assignments(mia) == "Acme, Birch (Mia), Cole (Mia), Dune (Mia)"
+    move_to(mia, "Jo", "Acme")
+    move_to(mia, "Jo", "Dune")
+    expect assignments(mia) == "Acme, Birch (Mia), Cole (Mia), Dune"
+  })
+}
+
+test "a company that's given to someone just as they're disabled ends up unassigned"
+    with scenarios {
+  play(() => {
+    (admin, (_, mia_id), _) =
+      (signed_in("admin"), invited("Mia", :manager), invited("Ann", company: "Acme"))
+    giving = Server.companies.assign(company_called(admin, "Acme").id, Edit.of(none, some(mia_id)))
+    simulate(only: [], () => {
+      replies = tasks.map_index(2, i => match i {
+        0 => admin.post_call(giving)
+        else => admin.post_call(Server.people.set_disabled(mia_id, true))
+      })
+
+      expect (replies[0].status(), replies[1].status()) is (200 | 400, 200)
+      expect assignments(admin) == "Acme"
+    })
+  })
+}
