@@ -1,10 +1,11 @@
 // What managers do with companies.
 import calls { Edit }
+import unicode
 import extra/text_order
 import server/backend { Request, Staff, Tx }
 import ./access
 import ./people { Person }
-import ./state { database, may_be_account_manager, State }
+import ./state { database, may_be_account_manager, State, trimmed }
 
 pub type CompanyName = state.CompanyName
 
@@ -54,4 +55,42 @@ export mutation assign(
 
   db.companies.put(id, state.Company { ..saved, manager_id })
   manager_id
+}
+
+// The company that this one would be merged into, if it were given that name.
+export query namesake(_: Staff, db: State, id: Text, name: Text) -> Company? {
+  (other_id, other) = try db.company_named(name)
+  if other_id == id { none } else { shown(db, other_id, other) }
+}
+
+// A merge can't be undone, so `merge_into` has to be the id of the namesake that they agreed to.
+export mutation rename(
+  staff: Staff,
+  edit db: State,
+  id: Text,
+  merge_into: Text?,
+  change: Edit<CompanyName>,
+) -> CompanyName {
+  saved = access.company(db, staff, id)
+  var name = trimmed(change.over(saved.name))
+  if name.is_empty() { fail calls.invalid("Enter a name for the company.") }
+  if namesake(staff, db, id, name)?.id != merge_into {
+    fail calls.invalid("Another company has just taken or given up that name. Try again.")
+  }
+
+  if merge_into is some(other_id) {
+    var other = access.company(db, staff, other_id)
+    if other.manager_id is none { other.manager_id = saved.manager_id }
+    name = other.name
+    db.companies.remove(id)
+    db.companies.put(other_id, other)
+  } else {
+    db.companies.put(id, state.Company { ..saved, name })
+  }
+
+  for person_id in db.profiles.all_with_key(it => it.company, unicode.name_key(saved.name)).keys() {
+    _ = db.profiles.update(person_id, profile => { profile.company = name })
+  }
+
+  name
 }

@@ -1,6 +1,7 @@
 import tasks
 import server/scenarios { TestClient }
 import ./account { signed_in }
+import ./company_upkeep { clients_companies }
 import ./main { play }
 import ./people { id_of, invited, move_to }
 import ./sample { firm_with_companies }
@@ -13,6 +14,13 @@ pub fn give_to(staff: TestClient, company: Str, manager: Str?) {
   was = company_called(staff, company)
   change = Edit.of(was.manager?.id, manager.map(name => id_of(staff, name)))
   _ = staff.send(Server.companies.assign(was.id, change))
+}
+
+// Agrees to any merge.
+pub fn rename_to(staff: TestClient, company: Str, name: CompanyName) {
+  was = company_called(staff, company)
+  other = staff.send(Server.companies.namesake(was.id, name))
+  _ = staff.send(Server.companies.rename(was.id, other?.id, Edit.of(was.name, name)))
 }
 
 // Each company, with any account manager in brackets.
@@ -89,6 +97,74 @@ test "a company that's given to someone just as they're disabled ends up unassig
 
       expect (replies[0].status(), replies[1].status()) is (200 | 400, 200)
       expect assignments(admin) == "Acme"
+    })
+  })
+}
+
+// ## Renaming and merging
+
+test "a company that's renamed keeps its clients and its account manager" with scenarios {
+  play(() => {
+    mia = firm_with_companies()
+    id = company_called(mia, "Birch").id
+    rename_to(mia, "Birch", "BIRCH")
+    expect assignments(mia) == "Acme, BIRCH (Mia), Cole (Mia), Dune"
+    rename_to(mia, "BIRCH", " Beech ")
+    expect rename_to(mia, "Beech", each("", " ", "\u{a0}")) fails e and e.kind is :invalid
+    expect assignments(mia) == "Acme, Beech (Mia), Cole (Mia), Dune"
+    expect company_called(mia, "Beech").id == id
+    expect clients_companies(mia).join(",") == "Acme,Acme,Acme,Beech,Beech,Beech,Cole,Cole,,Dune"
+  })
+}
+
+test "in a merge the other company keeps its spelling, and its account manager if it has one"
+    with scenarios {
+  (company, name, expected) = each(
+    ("Cole", "acme", "Acme (Mia), Birch (Mia), Dune (Admin)"),
+    ("Cole", " DUNE", "Acme, Birch (Mia), Dune (Admin)"),
+    ("Acme", "cole", "Birch (Mia), Cole (Mia), Dune (Admin)"),
+  )
+
+  play(() => {
+    mia = firm_with_companies()
+    give_to(mia, "Dune", "Admin")
+    rename_to(mia, company, name)
+    expect assignments(mia) == expected
+  })
+}
+
+test "no merge is made but the one that was agreed to" with scenarios {
+  play(() => {
+    mia = firm_with_companies()
+    (cole, dune) = (company_called(mia, "Cole"), company_called(mia, "Dune"))
+    tries: List<(CompanyName, Text?)> = [
+      ("Acme", none),
+      ("Acme", dune.id),
+      ("Elm", dune.id),
+      ("COLE", cole.id),
+    ]
+    for (name, agreed) in tries {
+      renaming = Server.companies.rename(cole.id, agreed, Edit.of(cole.name, name))
+      expect mia.send(renaming) fails e and e.kind is :invalid
+    }
+
+    expect assignments(mia) == "Acme, Birch (Mia), Cole (Mia), Dune"
+  })
+}
+
+test "of two companies that are given one name at once, only one gets it" with scenarios {
+  play(() => {
+    admin = signed_in("admin")
+    _ = (invited("Ann", company: "Acme"), invited("Bo", company: "Birch"))
+    both = admin.send(Server.companies.list())
+    simulate(only: [], () => {
+      replies = tasks.map_index(2, i => {
+        admin.post_call(Server.companies.rename(both[i].id, none, Edit.of(both[i].name, "Elm")))
+      })
+
+      expect (replies[0].status(), replies[1].status()) is (200, 400) | (400, 200)
+      expect assignments(admin)
+        == if replies[0].status() == 200 { "Birch, Elm" } else { "Acme, Elm" }
     })
   })
 }

@@ -14,7 +14,7 @@ pub fn company_names(staff: TestClient) -> List<Text> {
   staff.send(Server.companies.list()).map(it => Text(it.name))
 }
 
-fn clients_companies(staff: TestClient) -> List<Text> {
+pub fn clients_companies(staff: TestClient) -> List<Text> {
   staff.send(Server.clients.list()).clients.map(it => it.client.company)
 }
 
