@@ -13,8 +13,9 @@ pub fn profile(db: State, _manager: Staff, id: Str) -> Profile {
 }
 
 pub fn company(db: State, _manager: Staff, id: Str) -> Company {
-  db.companies.get(id)
-    else fail calls.not_found("There's no such company. It may have been merged, or lost its last client.")
+  db.companies.get(id) else fail calls.not_found(
+    "There's no such company. It may have been merged, or lost its last client."
+  )
 }
 
 pub fn member(accounts: Members, _manager: Staff, id: Str) -> Member {

@@ -1,6 +1,7 @@
 // What managers see of each client.
 import fields
 import server/backend { Now, Request, Staff }
+import server/members { Member }
 import ../share/score { Rating }
 import ./access
 import ./answers { Entry }
@@ -28,19 +29,23 @@ pub data Roster { rounds: List<Round>, clients: List<Listed> }
 
 export query list(manager: Staff, request: Request, now: Now) -> Roster {
   accounts = database.members()
-  database.read(request, db => {
-    all_rounds = rounds.oldest_first(db, now)
-    recent = all_rounds[max(0, all_rounds.size - recent_count)..]
-    members =
-      access.everyone(db, manager, accounts).filter(it => roles.with_rank(it.role) is :client)
-    clients = members.map(member => Listed {
-      client: named(db, manager, member.id),
-      standing: people.standing_of(member),
-      ratings: recent.map(round => access.answer_by(db, manager, round.id, member.id)?.rating),
-    })
+  database.read(
+    request,
+    db => roster_among(db, manager, now, access.everyone(db, manager, accounts)),
+  )
+}
 
-    Roster { rounds: recent, clients }
+pub fn roster_among(db: State, manager: Staff, now: Moment, everyone: [Member]) -> Roster {
+  all_rounds = rounds.oldest_first(db, now)
+  recent = all_rounds[max(0, all_rounds.size - recent_count)..]
+  members = everyone.filter(it => roles.with_rank(it.role) is :client)
+  clients = members.map(member => Listed {
+    client: named(db, manager, member.id),
+    standing: people.standing_of(member),
+    ratings: recent.map(round => access.answer_by(db, manager, round.id, member.id)?.rating),
   })
+
+  Roster { rounds: recent, clients }
 }
 
 // `entries` has every round, with the oldest first.

@@ -1,6 +1,5 @@
 // What managers do with companies.
 import calls { Edit }
-import unicode
 import extra/text_order
 import server/backend { Request, Staff, Tx }
 import ./access
@@ -20,6 +19,10 @@ fn shown(db: State, id: Text, saved: state.Company) -> Company {
   })
 
   Company { id, name: saved.name, manager }
+}
+
+pub fn with_id(db: State, staff: Staff, id: Text) -> Company {
+  shown(db, id, access.company(db, staff, id))
 }
 
 // In order of name.
@@ -88,7 +91,7 @@ export mutation rename(
     db.companies.put(id, state.Company { ..saved, name })
   }
 
-  for person_id in db.profiles.all_with_key(it => it.company, unicode.name_key(saved.name)).keys() {
+  for person_id in db.people_at(saved.name) {
     _ = db.profiles.update(person_id, profile => { profile.company = name })
   }
 

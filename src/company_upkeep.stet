@@ -25,7 +25,9 @@ pub fn follow_account(edit db: State, edit tx: Tx, id: Text) {
 
   if may_be_account_manager(tx.members.get(id)) { return }
   for (company_id, company) in db.companies.all().to_list() {
-    if company.manager_id == id { db.companies.put(company_id, Company { ..company, manager_id: none }) }
+    if company.manager_id == id {
+      db.companies.put(company_id, Company { ..company, manager_id: none })
+    }
   }
 }
 

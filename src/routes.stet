@@ -6,6 +6,7 @@ import ./account_mail
 import ./answers
 import ./clients
 import ./companies
+import ./company_scores
 import ./comparison
 import ./download
 import ./notes
@@ -30,6 +31,7 @@ pub fn add(edit router: backend.Router) {
   answers.add_routes(edit router)
   clients.add_routes(edit router)
   companies.add_routes(edit router)
+  company_scores.add_routes(edit router)
   comparison.add_routes(edit router)
   notes.add_routes(edit router)
   overview.add_routes(edit router)

@@ -80,6 +80,8 @@ pub fn firm_with_companies() -> TestClient {
   (mia, _) = invited("Mia", :manager)
   for company in ["Birch", "Cole"] { give_to(mia, company, "Mia") }
   play_round(mia, "Q1", [("Ann", 9), ("Bo", 10), ("Di", 5), ("Ed", 8), ("Gus", 9), ("Ivy", 4)])
-  play_round(mia, "Q2", [("Ann", 3), ("Cy", 6), ("Di", 9), ("Ed", 7), ("Flo", 10), ("Hal", 10), ("Ivy", 8)])
+  play_round(mia, "Q2", [
+    ("Ann", 3), ("Cy", 6), ("Di", 9), ("Ed", 7), ("Flo", 10), ("Hal", 10), ("Ivy", 8),
+  ])
   mia
 }

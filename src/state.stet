@@ -107,6 +107,17 @@ pub fn State.company_named(self, name: Str) -> (Text, Company)? {
   @companies.find(it => it.name, unicode.name_key(name))
 }
 
+// It's none for someone who falls under "No company".
+pub fn State.company_id_of(self, person_id: Str) -> Text? {
+  (id, _) = try @company_named(try @profiles.get(person_id)?.company)
+  id
+}
+
+// Gives their ids.
+pub fn State.people_at(self, name: Str) -> List<Text> {
+  @profiles.all_with_key(it => it.company, unicode.name_key(name)).keys()
+}
+
 // What's typed for a manager needn't be any company's name.
 pub fn State.spelling_of(self, name: CompanyName) -> CompanyName {
   if @company_named(name) is some((_, company)) { company.name } else { trimmed(name) }

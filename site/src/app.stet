@@ -6,6 +6,8 @@ import ./layout { Doorway, Layout }
 import ./account_screen
 import ./client_screen
 import ./clients_screen
+import ./companies_screen
+import ./company_screen
 import ./compare_screen
 import ./home_screen
 import ./people_screen

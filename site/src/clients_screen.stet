@@ -22,6 +22,15 @@ fn rows_for(roster: Roster) -> List<ClientRow> {
 
 view ClientsScreen() at "/clients" in Shell {
   live roster = await Server.clients.list()
+
+  <title>"Clients"</title>
+  <header><h1>"Clients"</h1><InviteButton label="Invite a client"/></header>
+  <div class="card stack">
+    <ClientTable roster={@roster} label="All clients" empty="Nobody has been invited yet."/>
+  </div>
+}
+
+pub view ClientTable(roster: Roster, label: Str, empty: Str) {
   live columns = [
     data_table.column("client.name", "Client", also_shows: ["client.company"]),
     data_table.column("ratings", "Recent rounds, oldest first", has_data: false),
@@ -29,22 +38,18 @@ view ClientsScreen() at "/clients" in Shell {
     data_table.column("standing", "Status", filter: true, cell_class: "card-top"),
   ]
   live table =
-    data_table.table(rows_for(@roster), row => row.client.id, @columns, default_sort: "client.name")
+    data_table.table(rows_for(roster), row => row.client.id, @columns, default_sort: "client.name")
 
-  <title>"Clients"</title>
-  <header><h1>"Clients"</h1><InviteButton label="Invite a client"/></header>
-  <div class="card stack">
-    <DataTable table={@table} label="All clients" empty="Nobody has been invited yet.">
-      view cell(row, field) {
-        match field {
-          "client.name" => <ClientLink client={row.client}/>
-          "ratings" => <RecentRatings roster={@roster} position={row.position}/>
-          "standing" => <StandingBadge standing={row.standing}/>
-          else => "{@table.cell_text(row, field)}"
-        }
+  <DataTable table={@table} label={label} empty={empty}>
+    view cell(row, field) {
+      match field {
+        "client.name" => <ClientLink client={row.client}/>
+        "ratings" => <RecentRatings roster={roster} position={row.position}/>
+        "standing" => <StandingBadge standing={row.standing}/>
+        else => "{@table.cell_text(row, field)}"
       }
-    </DataTable>
-  </div>
+    }
+  </DataTable>
 }
 
 view RecentRatings(roster: Roster, position: Int) {

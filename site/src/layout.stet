@@ -41,6 +41,7 @@ pub view Shell(children: view()) in Layout {
           <NavLink section=""><Icon name={icons.gauge}/>"Overview"</NavLink>
           <NavLink section="compare"><Icon name={icons.git_compare_arrows}/>"Compare"</NavLink>
           <NavLink section="rounds"><Icon name={icons.calendar_range}/>"Rounds"</NavLink>
+          <NavLink section="companies"><Icon name={icons.building_2}/>"Companies"</NavLink>
           <NavLink section="clients"><Icon name={icons.users}/>"Clients"</NavLink>
           <NavLink section="people"><Icon name={icons.key_round}/>"People"</NavLink>
         </nav>

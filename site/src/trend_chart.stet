@@ -1,4 +1,5 @@
 // The score over time. Each round has its fans above the line and its critics below.
+import ../../share/score { Tally }
 import ../../src/results { Summary }
 import ./marks { signed }
 
@@ -8,8 +9,8 @@ const charted_rounds = 8
 const plot_height = 200.0
 const margin = 16.0
 
-// `summaries` has the oldest round first.
-pub view TrendCard(summaries: List<Summary>) {
+// `summaries` has the oldest round first. With `leaves_gaps`, a round with no answers has no score.
+pub view TrendCard(summaries: List<Summary>, leaves_gaps: Bool = false) {
   live recent = summaries[max(0, summaries.size - charted_rounds)..].list()
   live most_fans = max(1, @recent.map(it => it.tally.fans).max() else 0)
   live most_critics = @recent.map(it => it.tally.critics).max() else 0
@@ -18,6 +19,7 @@ pub view TrendCard(summaries: List<Summary>) {
   fn x(position: Int) -> F64 { (F64(position) + 0.5) * @slot }
   fn length(clients: Int) -> F64 { plot_height * F64(clients) / F64(@most_fans + @most_critics) }
   fn y(level: Int) -> F64 { margin + length(@most_fans - level) }
+  fn is_gap(tally: Tally) -> Bool { leaves_gaps and tally.total() == 0 }
 
   <section class="card stack trend">
     <div class="row">
@@ -55,7 +57,8 @@ pub view TrendCard(summaries: List<Summary>) {
         <line class="zero" x1="0" x2="100%" y1={y(0)} y2={y(0)}/>
         for i, Summary { round, tally } in @recent key round.id {
           level = y(tally.score())
-          if @recent.get(i + 1) is some(next) {
+          if is_gap(tally) { continue }
+          if @recent.get(i + 1) is some(next) and not is_gap(next.tally) {
             <line
               class="total"
               x1="{x(i)}%"
@@ -69,8 +72,11 @@ pub view TrendCard(summaries: List<Summary>) {
         }
       </svg>
       <div class="axis">
-        for Summary { round, .. } in @recent key round.id {
-          <a href="/rounds/{round.id}">{round.name}</a>
+        for Summary { round, tally } in @recent key round.id {
+          <a href="/rounds/{round.id}">
+            {round.name}
+            if is_gap(tally) { <small>"No answers"</small> }
+          </a>
         }
       </div>
     </figure>
