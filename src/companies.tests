@@ -1,4 +1,5 @@
 import tasks
+import test_tabs { css }
 import server/scenarios { TestClient }
 import ./account { signed_in }
 import ./company_upkeep { clients_companies }
@@ -166,5 +167,61 @@ test "of two companies that are given one name at once, only one gets it" with s
       expect assignments(admin)
         == if replies[0].status() == 200 { "Birch, Elm" } else { "Acme, Elm" }
     })
+  })
+}
+
+// ## Through the page
+
+test "a manager gives a company an account manager, or none" with scenarios, test_tabs {
+  play(() => {
+    mia = firm_with_companies()
+    signed_in("admin").send(Server.people.invite("Max", "", "max@example.com", :manager))
+    tab = mia.open_tab("/companies/{company_called(mia, "Acme").id}")
+    for (choice, name) in [("Admin (admin@example.com)", "Admin"), ("Unassigned", "Unassigned")] {
+      tab.click("Assign")
+      expect tab.count(css("dialog option")) == 3
+      tab.type("Account manager", choice)
+      tab.click("Save")
+      expect tab.is_visible("Account manager: {name}")
+    }
+  })
+}
+
+test "the page renames a company, though not to a blank" with scenarios, test_tabs {
+  play(() => {
+    mia = firm_with_companies()
+    tab = mia.open_tab("/companies/{company_called(mia, "Birch").id}")
+    for name in ["BIRCH", "Beech"] {
+      tab.click("Rename")
+      tab.type("Name", " ")
+      tab.click("Save")
+      expect tab.is_visible("Enter a name for the company.")
+      tab.type("Name", name)
+      tab.click("Save")
+      expect tab.texts(css("h1")) == [name] and tab.is_visible("Account manager: Mia")
+    }
+  })
+}
+
+test "the page asks before a merge, and then shows the company that's left"
+    with scenarios, test_tabs {
+  play(() => {
+    mia = firm_with_companies()
+    address: Text = "/companies/{company_called(mia, "Cole").id}"
+    tab = mia.open_tab(address)
+    tab.click("Rename")
+    tab.type("Name", "acme")
+    tab.click("Save")
+    expect tab.is_visible("Merge Cole into Acme?") and tab.screen().contains("which will be Mia's")
+    tab.click(css(".confirm button", text: "Cancel"))
+    expect assignments(mia) == "Acme, Birch (Mia), Cole (Mia), Dune"
+
+    tab.click("Save")
+    tab.click("Merge them")
+    expect tab.texts(css("h1")) == ["Acme"] and tab.is_visible("Account manager: Mia")
+    expect tab.texts(css("tbody a")) == ["Ann", "Bo", "Cy", "Gus", "Hal"]
+    expect not tab.screen().contains("There's no such company.")
+    tab.visit(address)
+    expect tab.screen().contains("There's no such company.")
   })
 }
