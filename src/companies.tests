@@ -225,3 +225,37 @@ test "the page asks before a merge, and then shows the company that's left"
     expect tab.screen().contains("There's no such company.")
   })
 }
+
+test "the forms suggest the companies that exist, and take a new one too"
+    with scenarios, test_tabs {
+  play(() => {
+    mia = firm_with_companies()
+    tab = mia.open_tab("/clients")
+    tab.click("Invite a client")
+    tab.type("Their name", "Kit")
+    tab.type("Their email", "kit@example.com")
+    tab.type("Their company", " C")
+    expect tab.texts(css("[role=option]")) == ["Cole", "Acme", "Birch"]
+    tab.click(css("[role=option]", text: "Cole"))
+    tab.click("Invite")
+    expect tab.value("Their company") == ""
+
+    tab.visit("/clients/{id_of(mia, "Kit")}")
+    expect tab.is_visible("Cole · kit@example.com")
+    tab.click("Edit details")
+    tab.type("Their company", "x".repeat(101))
+    tab.click("Save")
+    expect tab.is_visible("Enter a company of up to 100 characters.")
+    tab.type("Their company", "du")
+    tab.click(css("[role=option]", text: "Dune"))
+    tab.click("Save")
+    expect tab.is_visible("Dune · kit@example.com")
+
+    for (typed, shown) in [("birch ", "Birch"), ("Elm", "Elm")] {
+      tab.click("Edit details")
+      tab.type("Their company", typed)
+      tab.press("enter")
+      expect tab.is_visible("{shown} · kit@example.com") and tab.count(css("dialog")) == 0
+    }
+  })
+}

@@ -1,27 +1,33 @@
 // The dialogs that invite someone and correct their details.
 import editing { Draft }
 import icons { Icon }
+import widgets/combobox { Combobox }
 import widgets/dialog
 import widgets/toasts
+import ../../src/companies
 import ../../src/people { CompanyName, Details, UserName }
 import ../../src/roles { Role }
 import ./admin_removal
 import ./layout { Field }
+import ./suggestions
 
 pub view InviteButton(label: Str, roles: List<Role> = [:client]) {
   var is_asking = false
+  var company = ""
 
-  <button class="primary" on.click={@is_asking = true}>
+  <button class="primary" on.click={(@is_asking, @company) = (true, "")}>
     <Icon name={icons.user_plus}/>{label}
   </button>
   if @is_asking {
     <dialog.Dialog aria-label="New invitation" on.close={@is_asking = false}>
       // The dialog stays open, since clients are usually invited several at a time.
+      // allow(unchecked-edit): The fields start blank, and only the suggestions are saved values.
       <form
         on.submit={
           is_sent = await invite(form)
           if not is_sent { return }
           form.reset()
+          @company = ""
           toasts.show("The invitation is on its way.", kind: :success)
           Window.focus("invitee-name")
         }
@@ -29,7 +35,7 @@ pub view InviteButton(label: Str, roles: List<Role> = [:client]) {
         <h2>"New invitation"</h2>
         <p class="muted">"They'll get an email with a link to choose a password."</p>
         <Field label="Their name" id="invitee-name" name="name" required autocomplete="off"/>
-        <Field label="Their company" name="company" autocomplete="off"/>
+        <CompanyField name="company" typed={@company} on.type={@company = value}/>
         <Field label="Their email" name="email" type="email" required autocomplete="off"/>
         <label>
           "Their role"
@@ -82,11 +88,36 @@ pub view DetailsDialog(id: Str, details: Details, on.close) {
     >
       <h2>"Their details"</h2>
       <Field label="Their name" value={edit @draft.name} required/>
-      <Field label="Their company" value={edit @draft.company}/>
+      <CompanyField
+        typed={@draft.company.text()}
+        form-part={edit @draft.company}
+        on.type={editing.enter(edit @draft.company, value)}
+      />
       <footer>
         <button type="button" on.click={on.close()}>"Cancel"</button>
         <button class="primary">"Save"</button>
       </footer>
     </form>
   </dialog.Dialog>
+}
+
+// Takes any name, and suggests those that exist.
+view CompanyField(typed: Str, on.type: Text, ...Combobox) {
+  live existing = Server.companies.list()
+  live names = (@existing else []).map(company => Text(company.name))
+
+  <div>
+    <label for="their-company">"Their company"</label>
+    <Combobox
+      id="their-company"
+      text={typed}
+      options={suggestions.among(@names, typed, name => name)}
+      no_options=""
+      on.input={on.type(value)}
+      on.pick={on.type(value)}
+      ...
+    >
+      view row(name) { {name} }
+    </Combobox>
+  </div>
 }
