@@ -1,4 +1,5 @@
 // Why the score moved between two rounds.
+import fields
 import ./score { group_of, is_nps, Rating, Tally }
 
 // A round's answers, by client id.
@@ -51,6 +52,8 @@ fn weight(answer: Rating?) -> Int {
 // The steps from one round's score to the other's.
 pub data Bridge { start: Int, went_silent: Int, changed_minds: Int, new_voices: Int, end: Int }
 
+pub Bridge is fields.Fields
+
 pub fn Bridge.change(self) -> Int { @end - @start }
 
 pub fn Bridge.step(self, part: Part) -> Int {
@@ -58,6 +61,21 @@ pub fn Bridge.step(self, part: Part) -> Int {
     :went_silent => @went_silent
     :changed_minds => @changed_minds
     :new_voices => @new_voices
+  }
+}
+
+pub fn Bridge.of_nobody() -> Bridge {
+  Bridge { start: 0, went_silent: 0, changed_minds: 0, new_voices: 0, end: 0 }
+}
+
+// Counts one more client.
+pub fn Bridge.plus(self, move: Move) -> Bridge {
+  Bridge {
+    start: @start + weight(move.before),
+    went_silent: @went_silent + effect_of([move], :went_silent),
+    changed_minds: @changed_minds + effect_of([move], :changed_minds),
+    new_voices: @new_voices + effect_of([move], :new_voices),
+    end: @end + weight(move.after),
   }
 }
 

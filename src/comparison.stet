@@ -5,13 +5,14 @@ import ../share/explanation {
   adds_up, are_points_of, Bridge, explain, has_stayer, in_points, is_bridge_of, Move,
 }
 import ./access
+import ./by_company { CompanyRow }
 import ./clients { Client }
 import ./rounds { Round }
 import ./state { State }
 
 // A client who answered either round. `comment` came with the later of their answers, and
 // `is_returning` marks a new voice who answered a round that's older than both.
-pub data Mover { client: Client, move: Move, comment: Text, is_returning: Bool }
+pub data Mover { client: Client, company_id: Text?, move: Move, comment: Text, is_returning: Bool }
 
 // `bridge` counts clients, and `points` is the same in NPS points, if any client answered both.
 pub data Comparison {
@@ -20,6 +21,7 @@ pub data Comparison {
   bridge: Bridge,
   points: Bridge?,
   movers: List<Mover>,
+  company_rows: List<CompanyRow>,
 }
 
 // The ids may come in either order. If one is left out, this compares the last two closed rounds,
@@ -64,6 +66,7 @@ export query between(manager: Staff, db: State, now: Now, from: Int?, to: Int?) 
     last_heard = if move.after is none { earlier.id } else { later.id }
     Mover {
       client: clients.named(db, manager, id),
+      company_id: db.company_id_of(id),
       move,
       comment: comment_by(db, manager, last_heard, id),
       is_returning: move.before is none and has_answered_before(db, earlier.id, id),
@@ -80,6 +83,7 @@ export query between(manager: Staff, db: State, now: Now, from: Int?, to: Int?) 
     later,
     bridge: explained.bridge,
     points: in_points(explained.moves.values()),
+    company_rows: by_company.rows_for(movers),
     movers,
   }
 }

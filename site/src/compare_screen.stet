@@ -3,6 +3,7 @@ import router
 import ../../src/comparison { Comparison }
 import ../../src/results
 import ../../src/rounds { Round }
+import ./company_table { CompanyTable }
 import ./explanation_card { ExplanationCard }
 import ./flow_chart { FlowChart }
 import ./layout { Shell }
@@ -45,6 +46,7 @@ view CompareScreen(from: Int? = none, to: Int? = none) at "/compare" in Shell {
         <FlowChart compared={compared}/>
       </section>
     </div>
+    <CompanyTable compared={compared}/>
     <Movers compared={compared}/>
   } else {
     <p class="empty">"Once there are two rounds, you'll see here why the score moved."</p>
