@@ -2,8 +2,9 @@
 import calls
 import server/backend { Now, Staff }
 import ../share/explanation {
-  adds_up, are_points_of, Bridge, explain, has_stayer, in_points, is_bridge_of, Move,
+  adds_up, are_points_of, Bridge, explain, has_stayer, in_points, is_bridge_of, Move, Ratings,
 }
+import ../share/scope { Scope }
 import ./access
 import ./by_company { CompanyRow }
 import ./clients { Client }
@@ -16,6 +17,8 @@ pub data Mover { client: Client, company_id: Text?, move: Move, comment: Text, i
 
 // `bridge` counts clients, and `points` is the same in NPS points, if any client answered both.
 pub data Comparison {
+  scope: Scope,
+  scope_name: Text,
   earlier: Round,
   later: Round,
   bridge: Bridge,
@@ -26,7 +29,14 @@ pub data Comparison {
 
 // The ids may come in either order. If one is left out, this compares the last two closed rounds,
 // or the first two while the second is open. It gives none until there are two.
-export query between(manager: Staff, db: State, now: Now, from: Int?, to: Int?) -> Comparison? {
+export query between(
+  manager: Staff,
+  db: State,
+  now: Now,
+  from: Int?,
+  to: Int?,
+  scope: Scope = :firm,
+) -> Comparison? {
   // It compares the rounds that were asked for, with the older first.
   claim if succeeds and result is some(compared) {
     are_chosen(db, now, from, to, compared.earlier.id, compared.later.id)
@@ -58,9 +68,12 @@ export query between(manager: Staff, db: State, now: Now, from: Int?, to: Int?) 
   claim if db.is_valid() and (from is none or to is none) { succeeds }
   claim if db.is_valid() and are_two_rounds(db, from, to) { succeeds and result is not none }
 
+  scope_name = name_of(db, manager, scope)
   (earlier, later) = try choose_rounds(db, now, from, to)
-  explained =
-    explain(access.ratings_in(db, manager, earlier.id), access.ratings_in(db, manager, later.id))
+  explained = explain(
+    ratings_within(db, manager, scope, earlier.id),
+    ratings_within(db, manager, scope, later.id),
+  )
 
   movers = explained.moves.map((id, move) => {
     last_heard = if move.after is none { earlier.id } else { later.id }
@@ -79,12 +92,41 @@ export query between(manager: Staff, db: State, now: Now, from: Int?, to: Int?) 
   }
 
   Comparison {
+    scope,
+    scope_name,
     earlier,
     later,
     bridge: explained.bridge,
     points: in_points(explained.moves.values()),
     company_rows: by_company.rows_for(movers),
     movers,
+  }
+}
+
+// Fails if there's no such company or person.
+fn name_of(db: State, manager: Staff, scope: Scope) -> Text {
+  match scope {
+    :firm => "The whole firm"
+    :company(id) => access.company(db, manager, id).name
+    :no_company => "No company"
+    :manager(id) => "{access.profile(db, manager, id).name}'s companies"
+    :unassigned => "Unassigned"
+  }
+}
+
+fn ratings_within(db: State, manager: Staff, scope: Scope, round_id: Int) -> Ratings {
+  var ratings = access.ratings_in(db, manager, round_id)
+  ratings.retain((client_id, _) => is_within(db, scope, client_id))
+  ratings
+}
+
+fn is_within(db: State, scope: Scope, client_id: Text) -> Bool {
+  match scope {
+    :firm => true
+    :company(id) => db.company_id_of(client_id) == id
+    :no_company => db.company_id_of(client_id) is none
+    :manager(id) => db.manager_id_of(client_id) == id
+    :unassigned => db.manager_id_of(client_id) is none
   }
 }
 

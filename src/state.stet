@@ -113,6 +113,12 @@ pub fn State.company_id_of(self, person_id: Str) -> Text? {
   id
 }
 
+// Gives the id of their company's account manager.
+pub fn State.manager_id_of(self, person_id: Str) -> Text? {
+  (_, company) = try @company_named(try @profiles.get(person_id)?.company)
+  company.manager_id
+}
+
 // Gives their ids.
 pub fn State.people_at(self, name: Str) -> List<Text> {
   @profiles.all_with_key(it => it.company, unicode.name_key(name)).keys()
