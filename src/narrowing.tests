@@ -1,13 +1,15 @@
 // Comparisons of just some of the clients.
+import test_tabs { BrowserTab, css }
 import server/scenarios { TestClient }
 import ../share/explanation { Bridge }
 import ../share/scope { Scope }
 import ./account { signed_in }
+import ./by_company { table_rows }
 import ./companies { company_called, rename_to }
 import ./comparison { Comparison }
 import ./main { play }
 import ./people { id_of }
-import ./sample { firm_with_companies }
+import ./sample { firm_with_companies, play_round }
 
 fn narrowed(manager: TestClient, scope: Scope) -> Comparison {
   manager.send(Server.comparison.between(1, 2, scope: scope)) else panic("both rounds exist")
@@ -55,5 +57,91 @@ test "once the only account manager has gone, the unassigned are the whole firm"
     admin.send(Server.people.set_disabled(id, false))
     expect figures(narrowed(admin, :unassigned).bridge) == (1, -2, 1, 1, 1)
     expect narrowed(admin, :manager(id)).movers.is_empty()
+  })
+}
+
+// ## Through the page
+
+pub fn narrow_to(tab: BrowserTab, label: Str) {
+  tab.type("Narrow to", label)
+  tab.press("enter")
+}
+
+test "a row of the table narrows the whole page, through a reload and a change of rounds"
+    with scenarios, test_tabs {
+  play(() => {
+    mia = firm_with_companies()
+    play_round(mia, "Q3", [("Ann", 8), ("Di", 0)])
+    tab = mia.open_tab("/compare?from=1&to=2")
+    tab.click(css(".by-company a", text: "Acme"))
+    tab.reload()
+    expect tab.is_visible("Narrowed to Acme")
+      and tab.is_visible("The score fell by 4, from +2 to −2")
+    expect tab.texts(css(".mover a")) == ["Bo", "Ann", "Cy"] and tab.count(css(".steady")) == 0
+    expect tab.texts(css(".earlier .lane")) == ["Fans 2", "No answer 1"]
+    expect table_rows(tab) == ["Acme +2 −1 −2 −1 −2 −4", "Total +2 −1 −2 −1 −2 −4"]
+    tab.click("NPS")
+    expect tab.texts(css(".waterfall .figure")) == ["+100", "0", "−200", "0", "−100"]
+
+    tab.type("To", "Q3")
+    expect tab.is_visible("Narrowed to Acme")
+    expect table_rows(tab) == ["Acme +2 −1 −1 0 0 −2", "Total +2 −1 −1 0 0 −2"]
+    tab.click("Show the whole firm")
+    expect tab.address() == "/compare?from=1&to=3" and tab.count(css(".narrowed")) == 0
+    tab.click(css(".by-company a", text: "No company"))
+    expect tab.is_visible("Narrowed to No company") and tab.texts(css(".mover a")) == ["Ivy"]
+  })
+}
+
+test "the picker narrows to an account manager, the unassigned or a company"
+    with scenarios, test_tabs {
+  play(() => {
+    tab = firm_with_companies().open_tab("/compare")
+    tab.click("Narrow to")
+    expect tab.texts(css("[role=option] span")).join(", ")
+      == "Admin's companies, Mia's companies, Unassigned, No company, Acme, Birch, Cole, Dune"
+
+    narrow_to(tab, "unas")
+    expect tab.is_visible("Narrowed to Unassigned, which includes clients with no company")
+    expect tab.texts(css(".waterfall .figure")) == ["+1", "−1", "−1", "−1", "−2"]
+
+    narrow_to(tab, "mia")
+    expect tab.is_visible("Narrowed to Mia's companies")
+    expect table_rows(tab)
+      == ["Cole +1 −1 0 +1 +1 0", "Birch −1 0 +2 +1 +2 +3", "Total 0 −1 +2 +2 +3 +3"]
+    tab.click("NPS")
+    expect tab.texts(css(".waterfall .figure")) == ["0", "−50", "+100", "+25", "+75"]
+
+    narrow_to(tab, "cole")
+    expect tab.texts(css(".waterfall .figure")) == ["+1", "−1", "0", "+1", "+1"]
+    expect tab.is_disabled("NPS")
+  })
+}
+
+test "the page says so if nobody there answered, and shows no figures" with scenarios, test_tabs {
+  play(() => {
+    tab = firm_with_companies().open_tab("/companies")
+    tab.click("Dune")
+    tab.click("Compare its rounds")
+    expect tab.is_visible("Narrowed to Dune")
+      and tab.is_visible("Nobody there answered either Q1 or Q2.")
+    expect tab.count(css(".waterfall, .by-company, .part")) == 0
+  })
+}
+
+test "the page says so if the company has gone, even while it's being looked at"
+    with scenarios, test_tabs {
+  play(() => {
+    mia = firm_with_companies()
+    tab = mia.open_tab("/compare")
+    narrow_to(tab, "Cole")
+    saved = tab.address()
+    rename_to(mia, "Cole", "acme")
+    scenarios.wait(5s)
+    expect tab.screen().contains("There's no such company.") and tab.count(css(".waterfall")) == 0
+
+    other = mia.open_tab(each(saved, "/compare?only=%20", "/compare?from=x&only=unasigned"))
+    expect other.screen().contains("There's no such company.")
+      and other.count(css(".waterfall")) == 0
   })
 }

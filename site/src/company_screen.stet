@@ -1,4 +1,5 @@
 // One company, with its clients and its score over time.
+import ../../share/scope { Scope }
 import ../../src/companies
 import ../../src/company_scores
 import ./clients_screen { ClientTable }
@@ -22,6 +23,9 @@ view CompanyScreen(id: Text) at "/companies/{id}" in Shell {
     <div class="row">
       <button on.click={@is_renaming = true}>"Rename"</button>
       <button on.click={@is_assigning = true}>"Assign"</button>
+      <a class="button primary" href="/compare?only={Scope.company(id).code()}">
+        "Compare its rounds"
+      </a>
     </div>
   </header>
   if @record.summaries.any(summary => summary.tally.total() > 0) {

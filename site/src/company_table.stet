@@ -1,12 +1,18 @@
 // A comparison's figures for each company, and their total.
 import extra/data_table
 import ../../share/explanation { Bridge, Part }
+import ../../share/scope { Scope }
 import ../../src/by_company { CompanyRow }
 import ../../src/comparison { Comparison }
 import ./marks { Change, signed }
+import ./narrowing { narrowed_address }
 
 fn figure_column(field: Str, label: Str) -> data_table.Column {
   data_table.column(field, label, numeric: true, has_data: false)
+}
+
+fn scope_of(row: CompanyRow) -> Scope {
+  if row.company_id is some(id) { :company(id) } else { :no_company }
 }
 
 pub view CompanyTable(compared: Comparison) {
@@ -31,7 +37,9 @@ pub view CompanyTable(compared: Comparison) {
             <data_table.TableRow table={@table} index={index} row={row}>
               view cell(record, field) {
                 if field == "name" {
-                  {record.name}
+                  <a class="row-link" href={narrowed_address(compared, scope_of(record))}>
+                    {record.name}
+                  </a>
                 } else {
                   <Figure bridge={record.bridge} field={field}/>
                 }

@@ -1,5 +1,6 @@
 // Why the score moved between two rounds.
 import router
+import ../../share/scope { Scope }
 import ../../src/comparison { Comparison }
 import ../../src/results
 import ../../src/rounds { Round }
@@ -8,13 +9,16 @@ import ./explanation_card { ExplanationCard }
 import ./flow_chart { FlowChart }
 import ./layout { Shell }
 import ./movers { Movers }
+import ./narrowing { compare_address, ScopeNotice, ScopePicker }
 
-view CompareScreen(from: Int? = none, to: Int? = none) at "/compare" in Shell {
-  live found = await Server.comparison.between(from, to)
+view CompareScreen(from: Int? = none, to: Int? = none, only: Text = "") at "/compare" in Shell {
+  live found = await Server.comparison.between(from, to, scope: Scope.with_code(only))
   live summaries = await Server.results.summaries()
   live choices = @summaries.map(summary => summary.round)
 
-  fn compare(one: Int, other: Int) { router.push("/compare?from={one}&to={other}") }
+  fn compare(one: Int, other: Int) {
+    router.push(compare_address(one, other, Scope.with_code(only)))
+  }
 
   <title>"Compare rounds"</title>
   <header>
@@ -35,10 +39,18 @@ view CompareScreen(from: Int? = none, to: Int? = none) at "/compare" in Shell {
           other={earlier.id}
           on.pick={compare(earlier.id, value)}
         />
+        <ScopePicker on.pick={router.push(compare_address(earlier.id, later.id, value))}/>
       </div>
     }
   </header>
   if @found is some(compared) {
+    <ScopeNotice compared={compared}/>
+    if compared.scope is not :firm and compared.movers.is_empty() {
+      <p class="empty">
+        "Nobody there answered either {compared.earlier.name} or {compared.later.name}."
+      </p>
+      return
+    }
     <div class="chart-and-aside">
       <ExplanationCard compared={compared}/>
       <section class="card stack">
@@ -46,7 +58,10 @@ view CompareScreen(from: Int? = none, to: Int? = none) at "/compare" in Shell {
         <FlowChart compared={compared}/>
       </section>
     </div>
-    <CompanyTable compared={compared}/>
+    <CompanyTable
+      key={(compared.scope.code(), compared.earlier.id, compared.later.id)}
+      compared={compared}
+    />
     <Movers compared={compared}/>
   } else {
     <p class="empty">"Once there are two rounds, you'll see here why the score moved."</p>
