@@ -39,7 +39,7 @@ pub fn add(edit router: backend.Router) {
   reset.add_routes(edit router)
   results.add_routes(edit router)
   rounds.add_routes(edit router)
-  download.add_route(edit router)
+  download.add_routes(edit router)
   backend.add_sign_out(edit router, database)
   router.background(() => account_mail.send_links(database))
   router.background(() => round_mail.send_queued())

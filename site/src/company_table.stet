@@ -1,4 +1,5 @@
 // A comparison's figures for each company, and their total.
+import icons { Icon }
 import extra/data_table
 import ../../share/explanation { Bridge, Part }
 import ../../share/scope { Scope }
@@ -26,10 +27,19 @@ pub view CompanyTable(compared: Comparison) {
   live total = CompanyRow { company_id: none, name: "Total", bridge: compared.bridge }
 
   <section class="card stack by-company">
-    <hgroup>
-      <h2>"By company"</h2>
-      <p>"Fans minus critics, with the biggest fall first."</p>
-    </hgroup>
+    <div class="row">
+      <hgroup>
+        <h2>"By company"</h2>
+        <p>"Fans minus critics, with the biggest fall first."</p>
+      </hgroup>
+      <a
+        class="button end"
+        href="/by-company.csv?from={compared.earlier.id}&to={compared.later.id}&only={compared.scope.code()}"
+        rel="external"
+      >
+        <Icon name={icons.download}/>"Download the table"
+      </a>
+    </div>
     <data_table.Table table={@table} label="By company">
       view body() {
         <data_table.Rows table={@table}>
