@@ -10,15 +10,14 @@ pub type CompanyName = state.CompanyName
 
 pub data AccountManager { id: Text, name: Text }
 
+pub fn account_manager(db: State, id: Text) -> AccountManager {
+  AccountManager { id, name: db.profiles.get(id)?.name else panic("every account has a profile") }
+}
+
 pub data Company { key id: Text, name: CompanyName, manager: AccountManager? }
 
 fn shown(db: State, id: Text, saved: state.Company) -> Company {
-  manager = saved.manager_id.map(manager_id => AccountManager {
-    id: manager_id,
-    name: db.profiles.get(manager_id)?.name else panic("every account has a profile"),
-  })
-
-  Company { id, name: saved.name, manager }
+  Company { id, name: saved.name, manager: saved.manager_id.map(it => account_manager(db, it)) }
 }
 
 pub fn with_id(db: State, staff: Staff, id: Text) -> Company {

@@ -6,6 +6,7 @@ import ../share/explanation { Move }
 import ../share/score { group_of, Rating }
 import ./access
 import ./clients { Client }
+import ./companies { AccountManager }
 import ./comparison { Comparison }
 import ./results { Summary }
 import ./roles { Role }
@@ -13,8 +14,16 @@ import ./rounds { Round }
 import ./state { database, State }
 
 // A client who is worth a call. They're judged on `round`, and `move` is from the one just before
-// it. `is_noted` says that a manager has written a note about them since `round` opened.
-pub data FollowUp { client: Client, round: Round, move: Move, is_noted: Bool }
+// it. `is_noted` says that a manager has written a note about them since `round` opened, and
+// `is_mine` that whoever is asking is their account manager.
+pub data FollowUp {
+  client: Client,
+  round: Round,
+  move: Move,
+  is_noted: Bool,
+  account_manager: AccountManager?,
+  is_mine: Bool,
+}
 
 // `waiting_count` is how many current clients haven't answered the latest round.
 pub data Overview {
@@ -94,7 +103,16 @@ fn follow_up_for(db: State, manager: Staff, all_rounds: [Round], id: Text) -> Fo
   if not is_worth_a_call(move) { return none }
   written = access.notes_about(db, manager, id)
   is_noted = written.any(((_, note)) => note.written_at >= round.opened_at)
-  FollowUp { client: clients.named(db, manager, id), round, move, is_noted }
+  account_manager = db.manager_id_of(id).map(it => companies.account_manager(db, it))
+  is_mine = account_manager?.id == manager.id
+  FollowUp {
+    client: clients.named(db, manager, id),
+    round,
+    move,
+    is_noted,
+    account_manager,
+    is_mine,
+  }
 }
 
 fn is_worth_a_call(move: Move) -> Bool {

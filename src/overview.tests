@@ -3,11 +3,12 @@ import test_tabs { css }
 import server/scenarios { TestClient }
 import ./account { signed_in }
 import ./answers { answer }
+import ./companies { give_to }
 import ./main { play }
 import ./notes
 import ./people { Details, id_of, invited, joined }
 import ./rounds { open_round }
-import ./sample { play_round, sample_firm }
+import ./sample { firm_with_companies, play_round, sample_firm }
 
 test "a critic is worth a call even if they always were one, and a steady neutral isn't" {
   expect is_worth_a_call(Move { before: 2, after: 5 })
@@ -22,7 +23,7 @@ test "a client isn't silent until the round has closed, or for longer than one r
     second = open_round(manager, "Q2")
     expect worth_a_call(manager).is_empty()
     manager.send(Server.rounds.close(second))
-    expect worth_a_call(manager) == ["A Q2 9 → –"]
+    expect worth_a_call(manager) == ["A Unassigned Q2 9 → –"]
     play_round(manager, "Q3", [])
     expect worth_a_call(manager).is_empty()
   })
@@ -91,15 +92,30 @@ test "each client is judged on the open round if they've answered it, and the lo
     play_round(manager, "Q1", [("A", 9), ("C", 10), ("D", 10), ("E", 3), ("F", 5)])
     play_round(manager, "Q2", [("A", 8), ("B", 2), ("C", 10), ("E", 3), ("F", 5)])
     manager.send(Server.people.set_disabled(id_of(manager, "E"), true))
-    expect worth_a_call(manager) == ["B Q2 – → 2", "F Q2 5 → 5", "A Q2 9 → 8", "D Q2 10 → –"]
+    expect worth_a_call(manager) == [
+      "B Unassigned Q2 – → 2",
+      "F Unassigned Q2 5 → 5",
+      "A Unassigned Q2 9 → 8",
+      "D Unassigned Q2 10 → –",
+    ]
 
     third = open_round(manager, "Q3")
     answer(signed_in("C"), third, 0, "We are leaving")
     answer(signed_in("F"), third, 9)
-    expect worth_a_call(manager) == ["C Q3 10 → 0", "B Q2 – → 2", "A Q2 9 → 8", "D Q2 10 → –"]
+    expect worth_a_call(manager) == [
+      "C Unassigned Q3 10 → 0",
+      "B Unassigned Q2 – → 2",
+      "A Unassigned Q2 9 → 8",
+      "D Unassigned Q2 10 → –",
+    ]
 
     manager.send(Server.notes.add(id_of(manager, "C"), "Called"))
-    expect worth_a_call(manager) == ["B Q2 – → 2", "A Q2 9 → 8", "D Q2 10 → –", "C Noted Q3 10 → 0"]
+    expect worth_a_call(manager) == [
+      "B Unassigned Q2 – → 2",
+      "A Unassigned Q2 9 → 8",
+      "D Unassigned Q2 10 → –",
+      "C Unassigned Noted Q3 10 → 0",
+    ]
   })
 }
 
@@ -109,11 +125,31 @@ test "a critic is worth a call from the very first round" with scenarios, test_t
     first = open_round(manager, "Q1")
     answer(joined("A"), first, 6)
     answer(joined("B"), first, 7)
-    expect worth_a_call(manager) == ["A Q1 – → 6"]
+    expect worth_a_call(manager) == ["A Unassigned Q1 – → 6"]
     manager.send(Server.rounds.close(first))
-    expect worth_a_call(manager) == ["A Q1 – → 6"]
+    expect worth_a_call(manager) == ["A Unassigned Q1 – → 6"]
     _ = open_round(manager, "Q2")
-    expect worth_a_call(manager) == ["A Q1 – → 6"]
+    expect worth_a_call(manager) == ["A Unassigned Q1 – → 6"]
+  })
+}
+
+test "each call has its account manager, and the list can be just one's own"
+    with scenarios, test_tabs {
+  play(() => {
+    mia = firm_with_companies()
+    tab = mia.open_tab("/")
+    expect tab.texts(css(".follow-ups a")) == ["Ann", "Cy", "Bo", "Gus"]
+    expect tab.texts(css(".whose")) == ["Unassigned", "Unassigned", "Unassigned", "Mia's call"]
+    tab.click("My companies")
+    expect tab.texts(css(".follow-ups a")) == ["Gus"] and tab.is_visible("Worth a call (1)")
+
+    for (manager, own) in [("Admin", "Gus"), ("Mia", "Ann Cy Bo Gus")] {
+      give_to(mia, "Acme", manager)
+      tab.reload()
+      expect tab.texts(css(".whose"))[0] == "{manager}'s call"
+      tab.click("My companies")
+      expect tab.texts(css(".follow-ups a")).join(" ") == own
+    }
   })
 }
 

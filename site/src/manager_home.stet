@@ -50,16 +50,31 @@ view Progress(summary: Summary, waiting_count: Int) {
 }
 
 view FollowUps(follow_ups: List<FollowUp>) {
+  var is_only_mine = false
+  live shown = follow_ups.filter(it => it.is_mine or not @is_only_mine)
+
   <section class="card stack">
     <hgroup>
-      <h2>"Worth a call ({follow_ups.size})"</h2>
+      <h2>"Worth a call ({@shown.size})"</h2>
       <p>"Critics, and those who slipped or went silent."</p>
     </hgroup>
-    if follow_ups.is_empty() { <p class="empty">"Nobody"</p> }
+    <div class="segmented" role="group" aria-label="Whose calls">
+      <button aria-pressed={not @is_only_mine} on.click={@is_only_mine = false}>"Everyone"</button>
+      <button aria-pressed={@is_only_mine} on.click={@is_only_mine = true}>"My companies"</button>
+    </div>
+    if @shown.is_empty() { <p class="empty">"Nobody"</p> }
     <ul class="list follow-ups">
-      for follow_up in follow_ups key follow_up.client.id {
+      for follow_up in @shown key follow_up.client.id {
         <li>
-          <ClientLink client={follow_up.client}/>
+          <ClientLink client={follow_up.client}>
+            <small class="muted whose">
+              if follow_up.account_manager is some(manager) {
+                "{manager.name}'s call"
+              } else {
+                "Unassigned"
+              }
+            </small>
+          </ClientLink>
           if follow_up.is_noted { <span class="badge success">"Noted"</span> }
           <div class="judged">
             <small class="muted">{follow_up.round.name}</small>

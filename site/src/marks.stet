@@ -58,10 +58,11 @@ pub view RoundStatus(round: Round) {
   }
 }
 
-pub view ClientLink(client: Client) {
+pub view ClientLink(client: Client, children: view()) {
   <div class="client">
     <a href="/clients/{client.id}">{client.name}</a>
     <small class="muted">{client.company}</small>
+    children()
   </div>
 }
 
