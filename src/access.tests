@@ -1,13 +1,20 @@
+import calls { Edit }
+import test_tabs { css }
 import server/access_test { Customer }
 import server/scenarios { anonymous, wait }
 import server/two_worlds
+import ../share/scope { Scope }
 import ./account { signed_in }
 import ./answers { answer, first_answer }
+import ./companies { company_called, give_to, rename_to }
+import ./company_scores
+import ./comparison
 import ./main { play }
 import ./notes
-import ./people { invited, joined }
+import ./people { id_of, invited, joined }
 import ./roles { Role }
 import ./rounds { open_round }
+import ./sample { firm_with_companies }
 
 // This fails if a client can see or change what's another's, or use what's only for managers. It
 // finds each export by itself.
@@ -20,9 +27,10 @@ test "each route keeps users apart" with scenarios {
 // something different.
 test "a client can't tell whether another has answered, or what they said" with scenarios {
   set_time_limit(5m)
-  is_closed = each(false, true)
+  (is_closed, company) = (each(false, true), each("", "Acme"))
   two_worlds.run(play, worlds => {
-    (admin, ann, bo) = (signed_in("admin"), joined("ann"), joined("bo"))
+    admin = signed_in("admin")
+    ((ann, _), (bo, _)) = (invited("ann", company: company), invited("bo", company: company))
     round = open_round(admin, "Q1")
     answer(bo, round, 8)
     _ = worlds.secretly(
@@ -62,6 +70,54 @@ test "only managers can tell what a client's email address is" with scenarios {
   })
 }
 
+test "a client can't tell who their company's account manager is" with scenarios {
+  set_time_limit(5m)
+  two_worlds.run(play, worlds => {
+    (admin, (ann, _)) = (signed_in("admin"), invited("ann", company: "Acme"))
+    (acme, admin_id) = (company_called(admin, "Acme"), id_of(admin, "admin"))
+    _ = worlds.secretly(
+      owner: admin,
+      outsiders: [ann, anonymous()],
+      () => admin.post_call(Server.companies.assign(acme.id, Edit.of(none, some(admin_id)))),
+    )
+  })
+}
+
+test "a client is refused everything about companies, and their history stays as it was"
+    with scenarios, test_tabs {
+  play(() => {
+    (mia, ann) = (firm_with_companies(), signed_in("Ann"))
+    (acme, mia_id) = (company_called(mia, "Acme"), id_of(mia, "Mia"))
+    for reply in [
+      ann.post_call(Server.companies.list()),
+      ann.post_call(Server.companies.managers()),
+      ann.post_call(Server.companies.namesake(acme.id, "Birch")),
+      ann.post_call(Server.companies.rename(acme.id, none, Edit.of(acme.name, "Elm"))),
+      ann.post_call(Server.companies.assign(acme.id, Edit.of(none, some(mia_id)))),
+      ann.post_call(Server.company_scores.latest()),
+      ann.post_call(Server.company_scores.of_company(acme.id)),
+    ] {
+      expect reply.status() == 403
+    }
+
+    for scope in [Scope.firm, :company(acme.id), :no_company, :manager(mia_id), :unassigned] {
+      expect ann.post_call(Server.comparison.between(1, 2, scope: scope)).status() == 403
+      expect ann.get("/by-company.csv?from=1&to=2&only={scope.code()}").status() == 403
+    }
+
+    tab = ann.open_tab("/")
+    for address in ["/companies", "/companies/{acme.id}", "/compare?only={acme.id}"] {
+      tab.visit(address)
+      expect not tab.received_text().contains("Acme") and tab.count(css("table")) == 0
+    }
+
+    history = ann.send(Server.answers.mine())
+    give_to(mia, "Acme", "Mia")
+    rename_to(mia, "Acme", "Birch")
+    expect ann.send(Server.answers.mine()) == history
+  })
+}
+
 // List what a lower role may use after `except`, so that a route that's added later is refused too.
 const only_for_admins = """
   /_calls/people/* except /_calls/people/list /_calls/people/invite /_calls/people/withdraw
@@ -78,7 +134,8 @@ fn play_with_open_round(scene: fn()) {
 // This is called for each of two users, on one server. If the test can't make an export work, it
 // prints a line to add here, and a release waits for that.
 fn set_up_users(name: Str) -> Customer {
-  (user, signed_out, admin) = (joined(name), joined("old-{name}"), signed_in("admin"))
+  (user, _) = invited(name, company: "{name} Ltd")
+  (signed_out, admin) = (joined("old-{name}"), signed_in("admin"))
   expect signed_out.post("/_calls/sign_out", "").status() == 204
   ((clerk, _), (leaver, leaver_id)) =
     (invited("clerk-{name}", :manager), invited("left-{name}", :manager))
@@ -86,6 +143,9 @@ fn set_up_users(name: Str) -> Customer {
   // The user can't be promoted once they've answered, so this tries the higher roles on another.
   (_, recruit_id) = invited("recruit-{name}")
   for role in [Role.admin, Role.manager] { admin.send(Server.people.set_role(recruit_id, role)) }
+
+  give_to(admin, "{name} Ltd", "left-{name}")
+  rename_to(admin, "{name} Ltd", "{name} and Co")
 
   wait(25h)  // Reminders go out at most once a day.
   _ = admin.send(Server.rounds.remind(1))
