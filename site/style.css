@@ -9,6 +9,12 @@
 
 html, body { background: var(--sidebar) }
 .shell > header { background: var(--card) }
+/* In a small window the bar is still on top, and only has room for the links' words. */
+@media (48rem <= width < 66rem) {
+  .shell > header:has(nav) .brand { font-size: 0; gap: 0 }
+  .shell > header .brand svg { font-size: 1rem }
+  .shell > header nav svg { display: none }
+}
 main.flow { max-width: 76rem }
 main.for-client { max-width: 50rem }
 main.flow > * + * { margin-top: 1.25rem }
@@ -45,6 +51,7 @@ main.flow > * + * { margin-top: 1.25rem }
 .rating.unanswered { border: 1px dashed var(--input); background: none; color: var(--muted-foreground) }
 
 .client { display: grid; justify-items: start; min-width: 0; white-space: normal; overflow-wrap: anywhere }
+.client small, [role=option] { white-space: normal; overflow-wrap: anywhere }
 .client a { color: inherit; font-weight: 550; text-decoration: none }
 .client a:hover { text-decoration: underline }
 

@@ -30,7 +30,9 @@ pub view CompanyTable(compared: Comparison) {
     <div class="row">
       <hgroup>
         <h2>"By company"</h2>
-        <p>"Fans minus critics, with the biggest fall first."</p>
+        <p>
+          "Fans minus critics, with the biggest fall first. Choose a row to see just its clients."
+        </p>
       </hgroup>
       <a
         class="button end"
@@ -40,7 +42,7 @@ pub view CompanyTable(compared: Comparison) {
         <Icon name={icons.download}/>"Download the table"
       </a>
     </div>
-    <data_table.Table table={@table} label="By company">
+    <data_table.Table table={@table} label="By company" cards={false}>
       view body() {
         <data_table.Rows table={@table}>
           view row(index, row) {

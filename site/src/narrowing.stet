@@ -34,6 +34,7 @@ pub view ScopePicker(on.pick: Scope) {
     <label for="scope">"Narrow to"</label>
     <Combobox
       id="scope"
+      data-never-store=""
       placeholder="A company or a manager"
       text={@typed}
       options={suggestions.among(@choices, @typed, choice => choice.label)}
