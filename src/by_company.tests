@@ -1,10 +1,12 @@
 import test_tabs { BrowserTab, css }
 import server/scenarios
 import ../share/explanation { Move }
+import ./answers { answer }
 import ./clients { Client }
 import ./companies { rename_to }
 import ./main { play }
-import ./people { id_of, move_to }
+import ./people { id_of, invited, move_to }
+import ./rounds { open_round }
 import ./sample { firm_with_companies }
 
 fn mover_at(company: Str, move: Move) -> Mover {
@@ -76,5 +78,23 @@ test "a merge makes two rows one, and leaves the total" with scenarios, test_tab
       "No company −1 0 +1 0 0 +1",
       "Total +1 −2 +1 +1 +1 0",
     ]
+  })
+}
+
+test "a long table is in pages, and each has the total of them all" with scenarios, test_tabs {
+  set_time_limit(5m)
+  play(() => {
+    (manager, _) = invited("mia", :manager)
+    manager.send(Server.rounds.close(open_round(manager, "Q4 2026")))
+    round = open_round(manager, "Q1 2027")
+    for i in 1..=27 {
+      answer(invited("c{i}", company: "Firm {i}").0, round, if i == 27 { 0 } else { 10 })
+    }
+
+    tab = manager.open_tab("/compare")
+    total = "Total of all pages 0 0 0 +25 +25 +25"
+    expect table_rows(tab)[0] == "Firm 27 0 0 0 −1 −1 −1" and table_rows(tab)[25..] == [total]
+    tab.click("Next page")
+    expect table_rows(tab) == ["Firm 25 0 0 0 +1 +1 +1", "Firm 26 0 0 0 +1 +1 +1", total]
   })
 }

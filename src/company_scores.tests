@@ -4,6 +4,8 @@ import ./account { signed_in }
 import ./answers { answer }
 import ./companies { company_called }
 import ./main { play }
+import ./narrowing { narrow_to }
+import ./older_release
 import ./people { id_of, invited }
 import ./rounds { open_round }
 import ./sample { firm_with_companies, play_round }
@@ -74,5 +76,26 @@ test "a company's chart has no score for a round that's open, or that nobody the
     expect tab.texts(css(".trend .axis a")) == ["Q1", "Q2", "Q3 No answers", "Q4"]
     expect tab.texts(css(".trend text")) == ["+2", "−2", "0"]
     expect tab.count(css(".trend line.total")) == 1
+  })
+}
+
+test "any of 500 companies can be found, and all begin unassigned" with scenarios, test_tabs {
+  set_time_limit(5m)
+  names: List<Text> = List.filled_by(500, i => "Firm {i + 1}")
+  older_release.play_with_typed_companies(names.map(name => name[..]), () => {
+    admin = signed_in("admin")
+    expect admin.send(Server.companies.list()).count(it => it.manager is none) == 500
+    for name in ["Q1", "Q2"] { play_round(admin, name, []) }
+
+    tab = admin.open_tab("/companies")
+    tab.type(css("[type=search]"), "499")
+    scenarios.wait(1s)
+    tab.click("Firm 499")
+    tab.back()
+    expect tab.texts(css("tbody tr")) == ["Firm 499 Unassigned 1 No answers 0"]
+
+    tab.click("Compare")
+    narrow_to(tab, "500")
+    expect tab.is_visible("Narrowed to Firm 500")
   })
 }
