@@ -70,6 +70,15 @@ pub fn Bridge.of_nobody() -> Bridge {
 
 // Counts one more client.
 pub fn Bridge.plus(self, move: Move) -> Bridge {
+  claim if adds_up(self) { adds_up(result) }
+  claim result.start == @start + worth(move.before) and result.end == @end + worth(move.after)
+  claim result.went_silent
+    == @went_silent + if move.part() == :went_silent { move.effect() } else { 0 }
+  claim result.changed_minds
+    == @changed_minds + if move.part() == :changed_minds { move.effect() } else { 0 }
+  claim result.new_voices
+    == @new_voices + if move.part() == :new_voices { move.effect() } else { 0 }
+
   Bridge {
     start: @start + weight(move.before),
     went_silent: @went_silent + effect_of([move], :went_silent),
@@ -187,7 +196,7 @@ pub fn in_points(moves: [Move]) -> Bridge? {
 // These come from the rules. The only code that they call is Move's, whose claims say exactly what
 // it returns.
 
-spec fn worth(answer: Rating?) -> Int {
+pub spec fn worth(answer: Rating?) -> Int {
   match answer {
     some(9..=10) => 1
     some(0..=6) => -1
@@ -219,7 +228,7 @@ pub spec fn is_bridge_of(bridge: Bridge, moves: [Move]) -> Bool {
     and bridge.end == moves.sum(move => worth(move.after))
 }
 
-spec fn share_of(moves: [Move], part: Part) -> Int {
+pub spec fn share_of(moves: [Move], part: Part) -> Int {
   moves.sum(move => if move.part() == part { move.effect() } else { 0 })
 }
 

@@ -47,6 +47,8 @@ export mutation assign(
   id: Text,
   change: Edit<Text?>,
 ) -> Text? {
+  claim db.has_same_results(old db)
+
   saved = access.company(db, staff, id)
   manager_id = change.over(saved.manager_id)
   if manager_id is some(chosen) and not may_be_account_manager(tx.members.get(chosen)) {
@@ -73,6 +75,8 @@ export mutation rename(
   merge_into: Text?,
   change: Edit<CompanyName>,
 ) -> CompanyName {
+  claim db.has_same_results(old db)
+
   saved = access.company(db, staff, id)
   var name = trimmed(change.over(saved.name))
   if name.is_empty() { fail calls.invalid("Enter a name for the company.") }

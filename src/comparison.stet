@@ -6,7 +6,7 @@ import ../share/explanation {
 }
 import ../share/scope { Scope }
 import ./access
-import ./by_company { CompanyRow }
+import ./by_company { columns_add_up, CompanyRow, is_split_of }
 import ./clients { Client }
 import ./rounds { Round }
 import ./state { State }
@@ -42,8 +42,9 @@ export query between(
     are_chosen(db, now, from, to, compared.earlier.id, compared.later.id)
   }
 
-  // It lists each client who answered either of them once, with the ratings that they gave.
-  claim if succeeds and result is some(compared) { lists_each_client_once(db, compared) }
+  // It lists each client in the scope who answered either of them once, with the ratings that they
+  // gave.
+  claim if succeeds and result is some(compared) { lists_each_client_once(db, scope, compared) }
 
   // A new voice is marked as returning just if they answered a round that's older than both.
   claim if succeeds and result is some(compared) {
@@ -64,9 +65,21 @@ export query between(
       }
   }
 
+  // The table has each of them under their present company, and adds up to those figures.
+  claim if succeeds and result is some(Comparison { bridge, movers, company_rows, .. }) {
+    every mover in movers { mover.company_id == db.company_id_of(mover.client.id) }
+      and is_split_of(company_rows, movers)
+      and columns_add_up(company_rows, bridge)
+  }
+
+  // Nothing stands in for a company that has gone.
+  claim if not is_known(db, scope) { fails }
+
   // Any two rounds can be compared, and the usual two never fail.
-  claim if db.is_valid() and (from is none or to is none) { succeeds }
-  claim if db.is_valid() and are_two_rounds(db, from, to) { succeeds and result is not none }
+  claim if db.is_valid() and is_known(db, scope) and (from is none or to is none) { succeeds }
+  claim if db.is_valid() and is_known(db, scope) and are_two_rounds(db, from, to) {
+    succeeds and result is not none
+  }
 
   scope_name = name_of(db, manager, scope)
   (earlier, later) = try choose_rounds(db, now, from, to)
@@ -75,22 +88,7 @@ export query between(
     ratings_within(db, manager, scope, later.id),
   )
 
-  movers = explained.moves.map((id, move) => {
-    last_heard = if move.after is none { earlier.id } else { later.id }
-    Mover {
-      client: clients.named(db, manager, id),
-      company_id: db.company_id_of(id),
-      move,
-      comment: comment_by(db, manager, last_heard, id),
-      is_returning: move.before is none and has_answered_before(db, earlier.id, id),
-    }
-  })
-
-  prove every i in 0..movers.size {
-    movers[i].is_returning
-      == (movers[i].move.before is none and has_older_answer(db, earlier.id, movers[i].client.id))
-  }
-
+  movers = movers_for(db, manager, earlier.id, later.id, explained.moves)
   Comparison {
     scope,
     scope_name,
@@ -101,6 +99,42 @@ export query between(
     company_rows: by_company.rows_for(movers),
     movers,
   }
+}
+
+fn movers_for(
+  db: State,
+  manager: Staff,
+  earlier_id: Int,
+  later_id: Int,
+  moves: Map<Text, Move>,
+) -> List<Mover> {
+  claim if every id, _ in moves { db.profiles.row(id) is not none } { succeeds }
+  claim if succeeds {
+    result.map(mover => mover.client.id) == moves.keys()
+      and result.map(mover => mover.move) == moves.values()
+  }
+
+  claim if succeeds {
+    every mover in result {
+      mover.company_id == db.company_id_of(mover.client.id)
+        and mover.is_returning
+          == (mover.move.before is none and has_older_answer(db, earlier_id, mover.client.id))
+    }
+  }
+
+  var movers = List<Mover>()
+  for id, move in moves {
+    last_heard = if move.after is none { earlier_id } else { later_id }
+    movers.push(Mover {
+      client: clients.named(db, manager, id),
+      company_id: db.company_id_of(id),
+      move,
+      comment: comment_by(db, manager, last_heard, id),
+      is_returning: move.before is none and has_answered_before(db, earlier_id, id),
+    })
+  }
+
+  movers
 }
 
 // Fails if there's no such company or person.
@@ -115,6 +149,15 @@ fn name_of(db: State, manager: Staff, scope: Scope) -> Text {
 }
 
 fn ratings_within(db: State, manager: Staff, scope: Scope, round_id: Int) -> Ratings {
+  claim every id: Text {
+    result.get(id)
+      == if is_in_scope(db, scope, id) {
+        access.saved_answer(db, round_id, id)?.rating
+      } else {
+        none
+      }
+  }
+
   var ratings = access.ratings_in(db, manager, round_id)
   ratings.retain((client_id, _) => is_within(db, scope, client_id))
   ratings
@@ -174,6 +217,22 @@ fn has_answered_before(db: State, round_id: Int, client_id: Text) -> Bool {
 
 // ## What the claims mean
 
+spec fn is_known(db: State, scope: Scope) -> Bool {
+  match scope {
+    :company(id) => db.companies.row(id) is not none
+    :manager(id) => db.profiles.row(id) is not none
+    else => true
+  }
+}
+
+spec fn is_in_scope(db: State, scope: Scope, client_id: Text) -> Bool {
+  if scope is :firm { return true }
+  company_id = db.company_id_of(client_id) else return scope is :no_company | :unassigned
+  if scope == :company(company_id) { return true }
+  manager_id = db.companies.row(company_id)?.manager_id else return scope is :unassigned
+  scope == :manager(manager_id)
+}
+
 spec fn are_two_rounds(db: State, from: Int?, to: Int?) -> Bool {
   (some(one), some(other)) = (from, to) else return false
   one != other and db.rounds.row(one) is not none and db.rounds.row(other) is not none
@@ -196,13 +255,16 @@ spec fn is_candidate(db: State, now: Moment, id: Int) -> Bool {
   round.is_closed or round.closes_at <= now or db.rounds.entries().size == 2
 }
 
-spec fn lists_each_client_once(db: State, compared: Comparison) -> Bool {
+spec fn lists_each_client_once(db: State, scope: Scope, compared: Comparison) -> Bool {
   compared.movers.all_distinct(mover => mover.client.id)
     and every mover in compared.movers {
-      mover.move == saved_move(db, compared, mover.client.id) and mover.move != Move {}
+      mover.move == saved_move(db, compared, mover.client.id)
+        and mover.move != Move {}
+        and is_in_scope(db, scope, mover.client.id)
     }
     and every id: Text {
       saved_move(db, compared, id) == Move {}
+        or not is_in_scope(db, scope, id)
         or any mover in compared.movers { mover.client.id == id }
     }
 }

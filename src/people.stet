@@ -88,6 +88,8 @@ export mutation change_details(
   id: Text,
   change: Edit<Details>,
 ) -> Details {
+  claim db.has_same_results(old db)
+
   if not access.may_edit_details(staff, access.member(tx.members, staff, id)) {
     fail calls.forbidden("Only an admin can edit another manager's details.")
   }

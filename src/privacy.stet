@@ -1,5 +1,5 @@
-// Proves that a client learns nothing of anyone else's answers, or of the managers' notes. Nothing
-// calls this code.
+// Proves that a client learns nothing of anyone else's answers, of the managers' notes or of the
+// companies. Nothing calls this code.
 import calls { CallError, Edit }
 import error
 import server/backend { Now, Tx, User }
@@ -37,6 +37,7 @@ fn reply_to(take db: State, take tx: Tx, user: User, now: Now, call: Call) -> Re
 pub type Secret =
   | answer(round_id: Int, client_id: Text, row: Private<state.Answer>)
   | note(client_id: Text, id: Text, row: Private<state.Note>)
+  | company(id: Text, row: state.Company)
 
 // Adding or changing a secret makes no difference to any reply or refusal.
 pub fn secret_changes_no_reply(
@@ -54,6 +55,7 @@ pub fn secret_changes_no_reply(
     :answer(_, client_id, _) if client_id == user.id => return proof_only(true)
     :answer(round_id, client_id, row) => db.answers.put((round_id, client_id), row)
     :note(client_id, id, row) => db.notes.put((client_id, id), row)
+    :company(id, row) => db.companies.put(id, row)
   }
 
   after = reply_to(copy db, copy tx, user, now, call)

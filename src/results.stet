@@ -57,10 +57,19 @@ pub fn responses_to(db: State, manager: Staff, round_id: Int) -> List<Response> 
     }
   }
 
-  access.answers_in(db, manager, round_id).map((client_id, answer) => Response {
-    client: clients.named(db, manager, client_id),
-    rating: answer.rating,
-    group: group_of(answer.rating),
-    comment: answer.comment,
-  })
+  answers = access.answers_in(db, manager, round_id)
+  var responses = List<Response>()
+  for client_id, answer in answers {
+    invariant responses.all_distinct(response => response.client.id)
+    invariant every response in responses { not _rest.has(response.client.id) }
+
+    responses.push(Response {
+      client: clients.named(db, manager, client_id),
+      rating: answer.rating,
+      group: group_of(answer.rating),
+      comment: answer.comment,
+    })
+  }
+
+  responses
 }

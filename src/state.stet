@@ -104,13 +104,35 @@ pub fn State.has_answered(self, client_id: Str) -> Bool {
 
 // Gives its id too.
 pub fn State.company_named(self, name: Str) -> (Text, Company)? {
+  claim if result is some((id, company)) {
+    @companies.row(id) == company and unicode.name_key(company.name) == unicode.name_key(name)
+  } else {
+    every id: Text {
+      if @companies.row(id) is some(other) {
+        unicode.name_key(other.name) != unicode.name_key(name)
+      }
+    }
+  }
+
   @companies.find(it => it.name, unicode.name_key(name))
 }
 
 // It's none for someone who falls under "No company".
 pub fn State.company_id_of(self, person_id: Str) -> Text? {
+  claim if result is some(id) {
+    @belongs_to(person_id, id)
+  } else {
+    every id: Text { not @belongs_to(person_id, id) }
+  }
+
   (id, _) = try @company_named(try @profiles.get(person_id)?.company)
   id
+}
+
+spec fn State.belongs_to(self, person_id: Str, company_id: Text) -> Bool {
+  @profiles.row(person_id) is some(profile)
+    and @companies.row(company_id) is some(company)
+    and unicode.name_key(profile.company) == unicode.name_key(company.name)
 }
 
 // Gives the id of their company's account manager.
@@ -152,6 +174,11 @@ pub spec fn State.is_valid(self) -> Bool {
       @rounds.row(key.0) is not none and @profiles.row(key.1) is not none and answer.owner == key.1
     }
   }
+}
+
+// The firm's figures come from these two tables alone.
+pub spec fn State.has_same_results(self, other: State) -> Bool {
+  identical(@answers, other.answers) and identical(@rounds, other.rounds)
 }
 
 pub proof fn new_state_is_valid() { claim State {}.is_valid() }
