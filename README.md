@@ -2,7 +2,9 @@
 
 A client satisfaction tracker that explains its own score. Each quarter a manager opens a round, and clients say from 0 to 10 how likely they are to recommend the firm. The score is fans minus critics. Compare any two rounds, and a chart splits the change into clients who **went silent**, clients who **changed their minds**, and **new voices**, with the names and reasons behind each part.
 
-Managers also get the same chart in NPS points, a list of who is worth a call, private notes, reminders by mail and a spreadsheet. Clients get one question, and their own history. NOTES.md has the rules.
+A table splits the same change by company, and a comparison can be narrowed to one company, or to one account manager's.
+
+Managers also get the same chart in NPS points, a page for each company, a list of who is worth a call and whose call it is, private notes, reminders by mail and spreadsheets. Clients get one question, and their own history. NOTES.md has the rules.
 
 ## Starting it
 
@@ -13,6 +15,12 @@ Sign in at http://127.0.0.1:8080, invite some clients, and open a round. `SMTP=l
 
 `stet test` runs the tests, which need Node 22.15 or later, and `stet prove` the proofs. Run `stet accept` after changing a saved type.
 
+## Companies
+
+A company appears when it's typed for a client. Open it from Companies to give it an account manager, or to rename it. Giving it another's name merges the two, which can't be undone.
+
+Data from before there were companies opens with all of them unassigned. **Back it up first,** since the older release won't start on it afterward without dropping the companies.
+
 ## When an admin leaves
 
 Disable them in People, or give them another role. That also disables every manager and admin who hasn't accepted their invitation. Enable the ones that you know, and send each a new link.
@@ -21,11 +29,13 @@ Then **look through People for a second account that was accepted earlier.** The
 
 ## What's proved, and what's tested
 
-**Proved of a comparison,** from the saved answers to what the query returns (src/comparison.stet and share/):
+**Proved of a comparison,** from the saved answers to what the query returns (src/comparison.stet, src/by_company.stet and share/):
 - Any two rounds can be compared, and it takes the two that were asked for, with the older first. Any pair that it chooses by itself is the last two closed rounds, or the only two. That it finds such a pair is only tested.
 - It lists each client who answered either round once, with the ratings that they gave, and nobody else. Each is in the right part, and none is in two. A new voice is marked "Returning" just if they answered a round older than both. Their names and comments are only tested.
 - Its ends are the two rounds' fans minus critics, each part is the sum of its own clients, and the parts add up exactly to the change.
 - It has an NPS just if some client answered both rounds. In those points, its ends are the two rounds' NPS, and the stages between are the NPS of those who answered both, each rounded to the nearest point. The parts add up, and one with nobody in it is 0.
+- When it's narrowed, all of that is true of just the clients whose present company fits the choice. It fails if there's no such company.
+- Each client that it lists is in exactly one row of the table, which is their present company's. No row is empty, each comes from just its own clients, its parts add up to its change, and each column adds up to the comparison's figure. The rows' names and order are only tested.
 
 **Proved for every change that the server can make,** and checked again before each is saved (src/state.stet):
 - No answer in a closed round is added, changed or removed. Nothing but its name changes in the round itself, and it never reopens.
@@ -33,31 +43,37 @@ Then **look through People for a second account that was accepted earlier.** The
 - A new round's number is higher than any before it, even a deleted round's.
 - A round never opens while another is open, and is never given another's name.
 - Only a manager opens, edits or deletes a round, closes one early, writes a note or sets someone else's name.
+- Only a manager renames, merges or assigns a company.
 - Only its author changes or deletes a note, except that the notes about a person all go when their profile does. That the name shown on a note is its author's is only tested.
 
 **Proved of the rounds** (src/rounds.stet and src/results.stet):
 - A manager's Close does close the round, and a round that has just been opened is the only open one.
 - A round's list of responses has each client who answered once, with their rating and reason. That the round's screen and the spreadsheet show that list is only tested.
 
+**Proved of companies** (src/companies.stet and src/people.stet):
+- Renaming, merging or assigning one, or editing a client's details, leaves every answer and round as it was, and the firm's comparisons are proved to be worked out from those alone. That each does what was asked is only tested.
+
 **Proved of roles** (src/people.stet):
 - A client who has an answer, or is the subject of a note, is never made a manager or an admin. That's proved of one function, and the compiler checks that no other changes a role. That other changes of role are accepted is only tested.
 
 **Proved of "Worth a call",** from the list of accounts that it's given (src/overview.stet):
-- While the newest round is open, each current client who is a critic in it is listed. Nobody is listed who is disabled, or isn't a client. Reading the accounts, who else is listed, their order and the round shown beside each are only tested.
+- While the newest round is open, each current client who is a critic in it is listed. Nobody is listed who is disabled, or isn't a client. Reading the accounts, who else is listed, their order, and the round and account manager shown beside each are only tested.
 
 **Proved of what a client gets** (src/answers.stet, src/privacy.stet and src/access.stet):
 - Their answer to an open round is accepted and saved as they gave it, unless they've changed it meanwhile on another device. Their history has every round, with just what they said in it.
-- Nobody else's answer, and no note, makes any difference to their history, their account's details, or the reply or refusal when they answer. The other routes, such as signing in, are only tested for leaks, and nothing covers how long a reply takes.
+- Nobody else's answer, no note and no company makes any difference to their history, their account's details, or the reply or refusal when they answer. The other routes, such as signing in, are only tested for leaks, and nothing covers how long a reply takes.
 - Only its client or a manager can read a saved answer, and only a manager a note. That's proved of one function for each, and the compiler checks that no other looks inside them. It doesn't hide that they exist: a new route that gave that away would only be caught by the tests.
 
 **Checked at run time,** on every change:
 - Whoever has answered keeps a profile. It's proved that no change saves anything else, but only because answering and withdrawing each test for it first, and panic. That they never need to is only tested. Given the rule, it's proved that a missing profile never fails a round's list of responses, a comparison or the spreadsheet.
 - A profile is only removed with its account.
 - Only an admin makes someone a manager or an admin.
+- A company exists just while a client, or someone who has answered, belongs to it, and no two have the same name.
+- An account manager is a manager or an admin who has accepted and isn't disabled. That's checked on each change that a manager or an admin makes.
 
 A new release also checks the rows that it finds, and won't start if an answer lacks its round or its client's profile, a note is about someone with no profile, or a round's number is past the counter.
 
-**Only tested** are that a client is refused the managers' queries, what's in the summaries, the rest of the overview and the spreadsheet, that a manager's valid changes other than Close are accepted, the mail, that removing an admin disables the invited managers and admins, the rest of the accounts, and everything on the page, including the charts. src/model.tests plays generated rounds on the server, and compares the histories, tallies, comparisons, who is worth a call and the spreadsheet with a plain list of answers. src/roles.tests does the same for generated changes to accounts.
+**Only tested** are that a client is refused the managers' queries, what's in the summaries, the rest of the overview and the spreadsheets, the figures on Companies and on a company's page, that a manager's valid changes other than Close are accepted, the mail, that removing an admin disables the invited managers and admins, the rest of the accounts, and everything on the page, including the charts. src/model.tests plays generated rounds on the server, and compares the histories, tallies, comparisons, who is worth a call and the spreadsheet with a plain list of answers. src/roles.tests does the same for generated changes to accounts, and src/company_model.tests for companies, their account managers and every narrowed table.
 
 The proofs take Stet's store and its sign-in on trust, and say nothing of a call that panics, which saves nothing.
 
@@ -66,11 +82,11 @@ The rules are about accounts, and not the people behind them, so nothing stops a
 ## Reading the code
 
 - share/explanation.stet splits a change into its parts, and is the place to start.
-- src/state.stet has the saved data and its rules, and src/access.stet says who may see what. src/privacy.stet is a proof, and the rest of src/ is what the page calls.
+- src/state.stet has the saved data and its rules, and src/access.stet says who may see what. src/company_upkeep.stet keeps the companies in step with the people, src/privacy.stet is a proof, and the rest of src/ is what the page calls.
 - site/src/ is the page, which starts in app.stet.
-- src/sample.tests has the small firm whose figures the page's tests read back.
+- src/sample.tests has the small firms whose figures the page's tests read back.
 
-The page uses Stet's look, tables, dialogs, menus, toasts, tooltips and icons. The charts are drawn by hand, since Stet has no part for them. It leaves out tabs, because the three parts are meant to be read side by side, and the combobox, because a plain select is enough for four rounds a year.
+The page uses Stet's look, tables, dialogs, menus, comboboxes, toasts, tooltips and icons. The charts are drawn by hand, since Stet has no part for them. It leaves out tabs, because the three parts are meant to be read side by side. Rounds and account managers are few, so they're chosen with a plain select. On a phone, the table by company keeps its columns in place of the table's usual cards, so that they can be read down to the total.
 
 ## Putting it online
 Stet's pages are experimental, and `stet doc KNOWN.pages` lists their known bugs.
