@@ -1,10 +1,14 @@
 # Notes
 
+## Open question
+
+**Should putting off be able to hide a critic in the open round?** The ticket lets any call on the list be put off, and leaves the client out until the time is up. Rule 16 keeps such a critic on the list, and the ticket doesn't name it, so the rule stands: see "Putting a call off". Once that round closes, an earlier putting off applies again, even though the critic's answer came after it.
+
 ## Who may do what
 
 - **A visitor** can sign in, or ask for a link to choose a password. Nobody can join uninvited.
 - **A client** answers the open round, changes that answer while the round is open, and sees their own history.
-- **A manager** invites clients, opens and closes rounds, reads every answer, compares rounds, keeps notes on clients, and renames, merges and assigns companies.
+- **A manager** invites clients, opens and closes rounds, reads every answer, compares rounds, keeps notes on clients, puts calls off and brings them back, and renames, merges and assigns companies.
 - **An admin** is a manager who also gives out roles.
 
 All managers share the clients, the companies and the rounds, whoever the account manager is. They're trusted to invite, disable and rename, though each of those can shape the score. Admins are equals, so any can demote or disable any other.
@@ -26,13 +30,15 @@ All managers share the clients, the companies and the rounds, whoever the accoun
 13. Whoever has answered keeps a profile.
 14. Once an admin is removed, no earlier invitation lets anyone new in as a manager or an admin, unless a remaining admin allows it.
 15. A client who has an answer, or is the subject of a note, never becomes a manager or an admin.
-16. A current client whose answer in the open round is a critic's is always worth a call.
+16. A current client whose answer in the open round is a critic's is always on the "Worth a call" list.
 17. Everyone who answered either round is in exactly one row of the firm's table by company. Each row's parts add up to its change, and each column adds up to the firm's figure.
 18. Renaming, merging or assigning a company, or moving a client to another, changes no answer and none of the firm's figures.
 19. A client sees nothing of the companies, their figures or their account managers, and rule 1 goes for colleagues too.
 20. A narrowed comparison comes from just the clients that it's narrowed to. The firm's figures never stand in for it.
 21. A company exists just while a client, even an invited or disabled one, or anyone who has answered, belongs to it.
 22. An account manager is a manager or an admin who has accepted and isn't disabled.
+23. Putting off a call, or bringing it back, changes no answer, note, score or comparison.
+24. A client can't put off a call or bring one back, and can't find out that one was put off.
 
 ## Other rules
 
@@ -76,3 +82,12 @@ All managers share the clients, the companies and the rounds, whoever the accoun
 - Compare's table has a row for each company where someone answered either round, always in counts. The biggest fall is first, ties go by name, ignoring case and accents, and "No company" is last. The total and the spreadsheet cover all of its pages.
 - A comparison can be narrowed to one row, to one account manager's companies, or to "Unassigned", which includes "No company". The choice is in the address, and stays when the rounds are changed. If none of those clients answered either round, the page says so.
 - "Worth a call" shows each client's account manager. It starts with everyone on each visit, and can be switched to one's own companies, in the same order.
+
+## Putting a call off
+
+- Any manager can put off the call to a client on the list, for 7, 30 or 90 days of 24 hours from that moment. It's refused for any other number, and for anyone who isn't on the list, so the first of two stands.
+- Until then the client is left out of the list and its count, for all managers. The time runs on through a restart, rounds opening and closing, and either person being disabled. When it's up, they're back in their usual place, if they're still worth a call.
+- By rule 16, a critic in the open round can't be put off, and the page says why. One whose call was put off earlier is on the list, and not under "Put off", until the round closes or they stop being a critic in it. Their time runs on meanwhile.
+- Beneath the list, a folded "Put off" has those who would otherwise be on it, with who put each call off and until what date. The soonest is first, by the exact time, and ties go by name, ignoring case and accents. It follows "My companies", and isn't shown when it's empty.
+- Any manager can bring a call back at once. Bringing back one that isn't put off changes nothing.
+- Putting off isn't a note, and a note doesn't end it. The client is still waited for, mailed and reminded.
