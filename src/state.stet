@@ -71,6 +71,8 @@ pub type NoteText = Text
 
 pub data Note { text: NoteText, author_id: Text, written_at: Moment }
 
+pub data PutOff { manager_id: Text, until: Moment }
+
 pub type State {
   // By user id.
   pub profiles: store.Table<Text, Profile, store.InMemory, ProfileIndexes> = store.Table(),
@@ -87,6 +89,9 @@ pub type State {
 
   // By the client that it's about, and its id. Each is owned by its author.
   pub notes: store.Table<(Text, Text), Private<Note>> = store.Table(),
+
+  // The calls that have been put off, by client. A row stays after its time is up.
+  pub put_offs: store.Table<Text, PutOff> = store.Table(),
 }
 
 pub fn State.unclosed_count(self) -> Int {
@@ -206,7 +211,7 @@ pub State is saved_state.Stored {
   // nothing is saved. `stet prove` shows that no change can break one that has `proved require`.
   fn rules(before: State, after: State, edit tx: saved_state.Tx) {
     // A new table won't compile until it's listed here. Give it a rule, or write `name: _`.
-    State { profiles, companies, rounds, last_round_id, answers, notes } = after
+    State { profiles, companies, rounds, last_round_id, answers, notes, put_offs } = after
     is_manager = tx.role >= Role.manager.rank()
 
     // Who may read the answers goes by role, and the library would let a manager give their own.
@@ -263,6 +268,21 @@ pub State is saved_state.Stored {
 
     kept_only_own_notes = tx.keeps_rule("only its author writes or deletes a note", only_own_notes)
     proved require kept_only_own_notes
+
+    calls_are_untouched = put_offs.all_changes(before.put_offs, (_, _, _) => false)
+    kept_calls = tx.keeps_rule(
+      "only a manager puts a call off or brings it back",
+      is_manager or calls_are_untouched,
+    )
+    proved require kept_calls
+
+    first_stands = put_offs.all_changes(before.put_offs, (_, old_put_off, new_put_off) => {
+      (some(first), some(second)) = (old_put_off, new_put_off) else return true
+      first.until <= tx.now or second == first
+    })
+
+    kept_first_stands = tx.keeps_rule("a call that's put off isn't put off again", first_stands)
+    proved require kept_first_stands
 
     one_at_a_time = after.unclosed_count() <= max(1, before.unclosed_count())
     kept_one_at_a_time = tx.keeps_rule("only one round is open at a time", one_at_a_time)
@@ -343,7 +363,7 @@ pub State is saved_state.Stored {
   // This runs after `rules`. A new release also runs it on all the rows that it finds, and doesn't
   // start if one is broken.
   fn invariants(before: State, after: State, edit checks: saved_state.Checks) {
-    State { profiles, companies: _, rounds, last_round_id, answers, notes } = after
+    State { profiles, companies: _, rounds, last_round_id, answers, notes, put_offs: _ } = after
 
     are_counted = rounds.all_changes(
       before.rounds,

@@ -5,7 +5,7 @@ const deadline = Moment.epoch() + 48h
 
 // Round 1 was closed early, and round 2 is open until the deadline. Ann answered both. There was a
 // round 3, which has been deleted. Mia has written a note about Cy. Di answered round 1, and is at
-// Dune.
+// Dune. Mia has put off the call to Di until the deadline.
 fn sample_state() -> State {
   var sample = State { last_round_id: 3 }
   for id in ["ann", "bo", "cy", "max", "mia"] {
@@ -19,6 +19,7 @@ fn sample_state() -> State {
   sample.profiles.insert("di", Profile { name: "Di", company: "Dune" })
   sample.companies.insert("dune", Company { name: "Dune" })
   put_answer(edit sample, 1, "di")
+  sample.put_offs.insert("di", PutOff { manager_id: "mia", until: deadline })
   sample
 }
 
@@ -246,4 +247,20 @@ test "an account manager is an active manager or admin" {
   saved_state.run_rules(sample_state(), after, edit tx)
   expect tx.broken_rule.map(rule => "{rule.text()}")
     == "an account manager is an active manager or admin"
+}
+
+test "only a manager puts a call off or brings it back" {
+  rule = "only a manager puts a call off or brings it back"
+  (put_off, outsider) = (PutOff { manager_id: "max", until: deadline }, each("ann", "di", ""))
+  expect broken_rule("max", db => db.put_offs.put("ann", put_off)) is none
+  expect broken_rule("max", db => db.put_offs.remove("di")) is none
+  expect broken_rule(outsider, db => db.put_offs.put("ann", put_off)) == rule
+  expect broken_rule(outsider, db => db.put_offs.remove("di")) == rule
+}
+
+test "a call that's put off isn't put off again until its time is up" {
+  second = PutOff { manager_id: each("max", "mia"), until: deadline + 168h }
+  expect broken_rule("max", at: deadline, db => db.put_offs.put("di", second)) is none
+  expect broken_rule("max", at: deadline - 1ms, db => db.put_offs.put("di", second))
+    == "a call that's put off isn't put off again"
 }
