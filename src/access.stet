@@ -5,7 +5,7 @@ import server/members { Member, Members }
 import server/private_rows { Private }
 import ../share/explanation { Ratings }
 import ./roles { Role }
-import ./state { Answer, Company, Note, Profile, Round, State }
+import ./state { Answer, Company, Note, Profile, PutOff, Round, State }
 
 // Only managers may know who the firm's clients are.
 pub fn profile(db: State, _manager: Staff, id: Str) -> Profile {
@@ -148,4 +148,10 @@ pub fn notes_about(db: State, manager: Staff, client_id: Str) -> List<(Text, Not
 
 pub fn may_delete_note(db: State, user_id: Str, client_id: Str, id: Str) -> Bool {
   db.notes.get((client_id, id))?.owner == user_id
+}
+
+// Only managers may know that a call was put off. It's none once the time is up.
+pub fn running_put_off(db: State, _manager: Staff, now: Moment, client_id: Str) -> PutOff? {
+  put_off = try db.put_offs.get(client_id)
+  if now < put_off.until { put_off } else { none }
 }

@@ -156,7 +156,8 @@ fn set_up_users(name: Str) -> Customer {
     staff_only: [
       "/_calls/clients/*", "/_calls/companies/*", "/_calls/company_scores/*",
       "/_calls/comparison/*", "/_calls/notes/*", "/_calls/overview/*", "/_calls/people/*",
-      "/_calls/results/*", "/_calls/rounds/*", "/answers.csv", "/by-company.csv",
+      "/_calls/put_offs/*", "/_calls/results/*", "/_calls/rounds/*", "/answers.csv",
+      "/by-company.csv",
     ],
     refused: [(signed_out, "/_calls/account/me"), (clerk, only_for_admins)],
     leavers: [(leaver, admin.new_call(Server.people.set_disabled(leaver_id, true)))],

@@ -15,7 +15,8 @@ import ./state { database, State }
 
 // A client who is worth a call. They're judged on `round`, and `move` is from the one just before
 // it. `is_noted` says that a manager has written a note about them since `round` opened, and
-// `is_mine` that whoever is asking is their account manager.
+// `is_mine` that whoever is asking is their account manager. `may_put_off` is false just for a
+// critic in the open round, who always stays on the list.
 pub data FollowUp {
   client: Client,
   round: Round,
@@ -23,7 +24,13 @@ pub data FollowUp {
   is_noted: Bool,
   account_manager: AccountManager?,
   is_mine: Bool,
+  may_put_off: Bool,
 }
+
+// A call that would otherwise be on the list. `manager_name` says who put it off.
+pub data PutOffCall { follow_up: FollowUp, manager_name: Text, until: Moment }
+
+data Calls { follow_ups: List<FollowUp>, put_off: List<PutOffCall> }
 
 // `waiting_count` is how many current clients haven't answered the latest round.
 pub data Overview {
@@ -31,6 +38,7 @@ pub data Overview {
   waiting_count: Int,
   compared: Comparison?,
   follow_ups: List<FollowUp>,
+  put_off: List<PutOffCall>,
 }
 
 export query show(manager: Staff, request: Request, now: Now) -> Overview {
@@ -39,13 +47,15 @@ export query show(manager: Staff, request: Request, now: Now) -> Overview {
     summaries = results.summaries(manager, db, now)
     compared = comparison.between(manager, db, now, none, none)
     waiting = summaries.last().map(it => access.yet_to_answer(db, manager, accounts, it.round.id))
-    follow_ups = follow_ups_among(db, manager, now, access.everyone(db, manager, accounts))
-    Overview { summaries, waiting_count: waiting?.size else 0, compared, follow_ups }
+    Calls { follow_ups, put_off } =
+      calls_among(db, manager, now, access.everyone(db, manager, accounts))
+    Overview { summaries, waiting_count: waiting?.size else 0, compared, follow_ups, put_off }
   })
 }
 
-// Those with a note come last. In each half the lowest rating is first, and the silent are last.
-fn follow_ups_among(db: State, manager: Staff, now: Moment, everyone: [Member]) -> List<FollowUp> {
+// Those with a note come last. In each half the lowest rating is first, and the silent are last. Of
+// the calls that are put off, the soonest is first.
+fn calls_among(db: State, manager: Staff, now: Moment, everyone: [Member]) -> Calls {
   require manager.role >= Role.manager.rank()
 
   claim if every member in everyone { db.profiles.row(member.id) is not none } { succeeds }
@@ -56,13 +66,13 @@ fn follow_ups_among(db: State, manager: Staff, now: Moment, everyone: [Member]) 
         and member.role == 0
         and not member.disabled
         and is_open_critic(db, now, member.id) {
-      any listed in result { listed.client.id == member.id }
+      any listed in result.follow_ups { listed.client.id == member.id }
     }
   }
 
   // Only current clients are listed.
   claim if succeeds {
-    every listed in result {
+    every listed in result.follow_ups {
       any member in everyone {
         member.id == listed.client.id and member.role <= 0 and not member.disabled
       }
@@ -70,25 +80,36 @@ fn follow_ups_among(db: State, manager: Staff, now: Moment, everyone: [Member]) 
   }
 
   all_rounds = rounds.oldest_first(db, now)
-  var found = List<FollowUp>()
+  var due = List<FollowUp>(), put_off = List<PutOffCall>()
   for member in everyone {
-    if not access.is_current_client(member) { continue }
-    if follow_up_for(db, manager, all_rounds, member.id) is some(follow_up) {
-      found.push(follow_up)
+    follow_up = follow_up_for(db, manager, all_rounds, member) else continue
+    if follow_up.may_put_off
+        and access.running_put_off(db, manager, now, member.id) is some(saved) {
+      manager_name =
+        db.profiles.get(saved.manager_id)?.name else panic("every account has a profile")
+      put_off.push(PutOffCall { follow_up, manager_name, until: saved.until })
+    } else {
+      due.push(follow_up)
     }
   }
 
-  found.sorted_by(it => (it.is_noted, rank(it.move.after), text_order.sort_key(it.client.name)))
+  due.sort_by(it => (it.is_noted, rank(it.move.after), text_order.sort_key(it.client.name)))
+  put_off.sort_by(it => (it.until, text_order.sort_key(it.follow_up.client.name)))
+  Calls { follow_ups: due, put_off }
 }
 
-fn follow_up_for(db: State, manager: Staff, all_rounds: [Round], id: Text) -> FollowUp? {
+// It's none unless they're worth a call, and takes no account of whether that's been put off.
+pub fn follow_up_for(db: State, manager: Staff, all_rounds: [Round], member: Member) -> FollowUp? {
   claim if succeeds
       and manager.role >= Role.manager.rank()
       and all_rounds.last() is some(newest)
-      and is_critic_in(db, newest.id, id) {
-    result?.client.id == id
+      and access.is_current_client(member)
+      and is_critic_in(db, newest.id, member.id) {
+    result?.client.id == member.id
   }
 
+  if not access.is_current_client(member) { return none }
+  id = member.id
   at = try all_rounds.find_last_where(it => not it.is_open or db.answers.has((it.id, id)))
   round = all_rounds[at]
   move = Move {
@@ -112,6 +133,7 @@ fn follow_up_for(db: State, manager: Staff, all_rounds: [Round], id: Text) -> Fo
     is_noted,
     account_manager,
     is_mine,
+    may_put_off: not (round.is_open and move.after.map(group_of) is some(:critic)),
   }
 }
 

@@ -7,7 +7,7 @@ import ./people { invited, joined }
 import ./rounds { open_round }
 
 // Gives how many mails each person has been sent.
-fn mail_counts(since: Checkpoint, names: [Str]) -> List<Int> {
+pub fn mail_counts(since: Checkpoint, names: [Str]) -> List<Int> {
   wait(1m)
   names.map(name => Int(since.outgoing_calls("MAIL {name}@example.com").size))
 }

@@ -12,6 +12,7 @@ import ./download
 import ./notes
 import ./overview
 import ./people
+import ./put_offs
 import ./reset
 import ./results
 import ./round_mail
@@ -36,6 +37,7 @@ pub fn add(edit router: backend.Router) {
   notes.add_routes(edit router)
   overview.add_routes(edit router)
   people.add_routes(edit router)
+  put_offs.add_routes(edit router)
   reset.add_routes(edit router)
   results.add_routes(edit router)
   rounds.add_routes(edit router)

@@ -1,0 +1,34 @@
+// Putting off a call, and bringing it back. overview.stet shows which calls are put off.
+import calls
+import server/backend { Staff, Tx }
+import ../share/delays
+import ./access
+import ./overview
+import ./rounds
+import ./state { PutOff, State }
+
+export mutation put_off(manager: Staff, edit db: State, edit tx: Tx, client_id: Text, days: Int) {
+  if not delays.allowed_days.has(days) {
+    fail calls.invalid("A call can only be put off for 7, 30 or 90 days.")
+  }
+
+  member = access.member(tx.members, manager, client_id)
+  follow_up = overview.follow_up_for(db, manager, rounds.oldest_first(db, tx.now), member)
+    else fail calls.invalid("They aren't on the list, so there's no call to put off.")
+
+  if not follow_up.may_put_off {
+    fail calls.invalid("A critic in the open round can't be put off.")
+  }
+
+  if access.running_put_off(db, manager, tx.now, client_id) is not none {
+    fail calls.invalid("That call has already been put off.")
+  }
+
+  db.put_offs.put(client_id, PutOff { manager_id: manager.id, until: tx.now + 24h * days })
+}
+
+export mutation bring_back(manager: Staff, edit db: State, edit tx: Tx, client_id: Text) {
+  if access.running_put_off(db, manager, tx.now, client_id) is not none {
+    db.put_offs.remove(client_id)
+  }
+}

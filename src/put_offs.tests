@@ -1,0 +1,212 @@
+// Most of these begin from `firm_with_companies`, whose list is Ann, Cy, Bo, Gus.
+import tasks
+import server/scenarios { TestClient, checkpoint, kill, start, wait }
+import ../share/explanation { Bridge }
+import ./account { signed_in }
+import ./answers { answer }
+import ./comparison
+import ./main { play }
+import ./notes
+import ./people { Details, id_of, invited }
+import ./results
+import ./round_mail { mail_counts }
+import ./rounds { open_round }
+import ./sample { firm_with_companies, play_round }
+
+const day = 24h
+
+pub fn put_off_for(manager: TestClient, name: Str, days: Int) {
+  manager.send(Server.put_offs.put_off(id_of(manager, name), days))
+}
+
+fn bring_back_call(manager: TestClient, name: Str) {
+  manager.send(Server.put_offs.bring_back(id_of(manager, name)))
+}
+
+// Gives the names on the list, and those under "Put off".
+pub fn lists(manager: TestClient) -> (Text, Text) {
+  shown = manager.send(Server.overview.show())
+  (
+    shown.follow_ups.map(it => it.client.name).join(" "),
+    shown.put_off.map(it => it.follow_up.client.name).join(" "),
+  )
+}
+
+fn put_off_calls(manager: TestClient) -> List<overview.PutOffCall> {
+  manager.send(Server.overview.show()).put_off
+}
+
+test "a call that's put off leaves every manager's list, through a restart, and moves no figure"
+    with scenarios {
+  play(() => {
+    (mia, admin) = (firm_with_companies(), signed_in("admin"))
+    expect lists(mia) == ("Ann Cy Bo Gus", "")
+    (compared, earliest) = (mia.send(Server.comparison.between(1, 2)), Clock.now())
+    put_off_for(mia, "Cy", 30)
+    found = put_off_calls(mia)
+    expect found is [cy]
+      and cy.manager_name == "Mia"
+      and earliest + 720h <= cy.until <= Clock.now() + 720h
+
+    if each(false, true) {
+      kill()
+      start([])
+    }
+
+    for manager in [mia, admin] {
+      expect lists(manager) == ("Ann Bo Gus", "Cy")
+        and put_off_calls(manager)[0].until == found[0].until
+      expect manager.send(Server.comparison.between(1, 2)) == compared
+    }
+
+    expect compared?.bridge
+      == Bridge { start: 1, went_silent: -2, changed_minds: 1, new_voices: 1, end: 1 }
+    expect compared?.movers.any(it => it.client.name == "Cy" and it.move.part() == :new_voices)
+      == true
+  })
+}
+
+test "the soonest comes first, however little sooner it is" with scenarios {
+  play(() => {
+    mia = firm_with_companies()
+    put_off_for(mia, "Ann", 90)
+    put_off_for(mia, "Gus", 7)
+    wait(1m)
+    put_off_for(mia, "Bo", 7)
+    expect lists(mia) == ("Cy", "Gus Bo Ann")
+  })
+}
+
+test "when the time is up they're back in their place, and can be put off again" with scenarios {
+  play(() => {
+    mia = firm_with_companies()
+    put_off_for(mia, "Bo", 7)
+    wait(7 * day - 1m)
+    expect lists(mia) == ("Ann Cy Gus", "Bo")
+    wait(1m)
+    expect lists(mia) == ("Ann Cy Bo Gus", "")
+    put_off_for(mia, "Bo", 7)
+    expect lists(mia) == ("Ann Cy Gus", "Bo")
+  })
+}
+
+test "any manager brings a call back, and putting off has nothing to do with notes" with scenarios {
+  play(() => {
+    (mia, admin) = (firm_with_companies(), signed_in("admin"))
+    (before, ann_id) = (mia.send(Server.overview.show()), id_of(mia, "Ann"))
+    put_off_for(mia, "Ann", 30)
+    expect mia.send(Server.notes.about(ann_id)).is_empty()
+    for _ in 0..2 {
+      bring_back_call(admin, "Ann")
+      expect lists(mia) == ("Ann Cy Bo Gus", "") and mia.send(Server.overview.show()) == before
+    }
+
+    put_off_for(mia, "Ann", 30)
+    mia.send(Server.notes.add(ann_id, "Away until April"))
+    expect lists(mia) == ("Cy Bo Gus", "Ann")
+    bring_back_call(admin, "Ann")
+    expect lists(mia) == ("Cy Bo Gus Ann", "")
+  })
+}
+
+test "the time runs on through a round, in which they're still mailed, waited for and reminded"
+    with scenarios {
+  play(() => {
+    mia = firm_with_companies()
+    for name in ["Ann", "Bo"] { put_off_for(mia, name, 90) }
+    wait(day)
+    since = checkpoint()
+    third = open_round(mia, "Q3")
+    answer(signed_in("Di"), third, 8)
+    expect mail_counts(since, ["ann", "bo"]) == [1, 1]
+    waiting = mia.send(Server.results.of_round(third)).waiting.map(it => it.name)
+    expect waiting.has("Ann") and waiting.has("Bo")
+    expect mia.send(Server.overview.show()).waiting_count == 9
+    expect mia.send(Server.rounds.remind(third)) == 9
+    expect mail_counts(since, ["ann", "bo"]) == [2, 2]
+    expect lists(mia) == ("Cy Di Gus", "Ann Bo")
+
+    wait(7 * day)
+    mia.send(Server.rounds.close(third))
+    expect lists(mia) == ("Di Cy Ed Flo Hal Ivy", "Ann")
+  })
+}
+
+test "the time runs on while either person is disabled" with scenarios {
+  play(() => {
+    (mia, admin) = (firm_with_companies(), signed_in("admin"))
+    put_off_for(mia, "Cy", 30)
+    until = put_off_calls(admin)[0].until
+    admin.send(Server.people.set_disabled(id_of(admin, "Mia"), true))
+    expect lists(admin) == ("Ann Bo Gus", "Cy") and put_off_calls(admin)[0].manager_name == "Mia"
+    admin.send(Server.people.set_disabled(id_of(admin, "Cy"), true))
+    expect lists(admin) == ("Ann Bo Gus", "")
+    wait(day)
+    admin.send(Server.people.set_disabled(id_of(admin, "Cy"), false))
+    expect lists(admin) == ("Ann Bo Gus", "Cy") and put_off_calls(admin)[0].until == until
+  })
+}
+
+test "putting off is refused for anyone who isn't on the list, and for any other time"
+    with scenarios {
+  play(() => {
+    (mia, admin) = (firm_with_companies(), signed_in("admin"))
+    admin.send(Server.people.set_disabled(id_of(admin, "Gus"), true))
+    for name in ["Di", "Jo", "Mia", "Gus"] {
+      expect put_off_for(mia, name, 7) fails e and e.kind is :invalid
+    }
+
+    expect mia.send(Server.put_offs.put_off("nobody", 7)) fails e and e.kind is :not_found
+    for days in [0, 14, -7, 1 << 52] {
+      expect put_off_for(mia, "Bo", days) fails e and e.kind is :invalid
+    }
+
+    admin.send(Server.people.set_disabled(id_of(admin, "Gus"), false))
+    expect lists(mia) == ("Ann Cy Bo Gus", "")
+
+    put_off_for(mia, "Cy", 7)
+    first = put_off_calls(mia)
+    expect put_off_for(admin, "Cy", 90) fails e and e.kind is :invalid
+    expect put_off_calls(mia) == first
+  })
+}
+
+test "a critic in the open round stays on the list, even if their call was put off before"
+    with scenarios {
+  play(() => {
+    mia = firm_with_companies()
+    for name in ["Ann", "Bo"] { put_off_for(mia, name, 30) }
+    (until, third) = (put_off_calls(mia)[0].until, open_round(mia, "Q3"))
+    answer(signed_in("Ann"), third, 6)
+    answer(signed_in("Ed"), third, 0)
+    expect lists(mia) == ("Ed Ann Cy Gus", "Bo")
+    for name in ["Ann", "Ed"] {
+      expect put_off_for(mia, name, 7) fails e
+        and e.message == "A critic in the open round can't be put off."
+    }
+
+    // Cy was only a critic in the last round, and Di has slipped without becoming one.
+    answer(signed_in("Di"), third, 7)
+    for name in ["Cy", "Di"] { put_off_for(mia, name, 90) }
+    expect lists(mia) == ("Ed Ann Gus", "Bo Cy Di")
+
+    mia.send(Server.rounds.close(third))
+    expect lists(mia) == ("Ed Flo Hal Ivy", "Ann Cy Di") and put_off_calls(mia)[0].until == until
+    put_off_for(mia, "Ed", 7)
+  })
+}
+
+test "of two managers who put off a call at the same time, just one succeeds" with scenarios {
+  play(() => {
+    (managers, (_, ann_id)) = ([signed_in("admin"), invited("Mia", :manager).0], invited("Ann"))
+    play_round(managers[0], "Q1", [("Ann", 3)])
+    simulate(only: [], () => {
+      replies =
+        tasks.map_index(2, i => managers[i].post_call(Server.put_offs.put_off(ann_id, [7, 90][i])))
+      expect (replies[0].status(), replies[1].status()) is (200, 400) | (400, 200)
+      expect put_off_calls(managers[0]) is [call]
+        and (call.manager_name[..], call.until > Clock.now() + 7 * day)
+          == if replies[0].status() == 200 { ("Admin", false) } else { ("Mia", true) }
+    })
+  })
+}
