@@ -1,7 +1,7 @@
 import calls { Edit }
 import test_tabs { css }
 import server/access_test { Customer }
-import server/scenarios { anonymous, wait }
+import server/scenarios { TestClient, anonymous, wait }
 import server/two_worlds
 import ../share/scope { Scope }
 import ./account { signed_in }
@@ -12,9 +12,10 @@ import ./comparison
 import ./main { play }
 import ./notes
 import ./people { id_of, invited, joined }
+import ./put_offs { lists, put_off_for }
 import ./roles { Role }
 import ./rounds { open_round }
-import ./sample { firm_with_companies }
+import ./sample { firm_with_companies, play_round }
 
 // This fails if a client can see or change what's another's, or use what's only for managers. It
 // finds each export by itself.
@@ -54,32 +55,75 @@ test "a client can't tell that there's a note about them" with scenarios {
       outsiders: [ann, anonymous()],
       () => admin.post_call(Server.notes.add(ann_id, "May leave us")),
     )
+    try_putting_off([ann, anonymous()], ann_id)
   })
 }
 
 test "only managers can tell what a client's email address is" with scenarios {
   set_time_limit(5m)
   two_worlds.run(play, worlds => {
-    (admin, (bo, _)) = (signed_in("admin"), invited("bo"))
+    (admin, (bo, bo_id)) = (signed_in("admin"), invited("bo"))
     _ = worlds.secretly_either(
       owner: admin,
       outsiders: [bo, anonymous()],
       () => admin.post_call(Server.people.invite("Ann", "", "ann@example.com", :client)),
       () => admin.post_call(Server.people.invite("Ann", "", "amy@example.com", :client)),
     )
+    try_putting_off([bo, anonymous()], bo_id)
   })
 }
 
 test "a client can't tell who their company's account manager is" with scenarios {
   set_time_limit(5m)
   two_worlds.run(play, worlds => {
-    (admin, (ann, _)) = (signed_in("admin"), invited("ann", company: "Acme"))
+    (admin, (ann, ann_id)) = (signed_in("admin"), invited("ann", company: "Acme"))
     (acme, admin_id) = (company_called(admin, "Acme"), id_of(admin, "admin"))
     _ = worlds.secretly(
       owner: admin,
       outsiders: [ann, anonymous()],
       () => admin.post_call(Server.companies.assign(acme.id, Edit.of(none, some(admin_id)))),
     )
+    try_putting_off([ann, anonymous()], ann_id)
+  })
+}
+
+test "a client can't tell that a call was put off, whether it's theirs or another's"
+    with scenarios {
+  set_time_limit(5m)
+  is_round_open = each(false, true)
+  two_worlds.run(play, worlds => {
+    (admin, (ann, ann_id), bo) = (signed_in("admin"), invited("ann"), joined("bo"))
+    play_round(admin, "Q1", [("ann", 3)])
+    if is_round_open { _ = open_round(admin, "Q2") }
+    _ = worlds.secretly(
+      owner: admin,
+      outsiders: [ann, bo, anonymous()],
+      () => admin.post_call(Server.put_offs.put_off(ann_id, 30)),
+    )
+    try_putting_off([ann, bo, anonymous()], ann_id)
+  })
+}
+
+// `two_worlds` can't make up this call, which needs a client on the list and an allowed time.
+fn try_putting_off(outsiders: [TestClient], client_id: Text) {
+  for outsider in outsiders {
+    _ = outsider.post_call(Server.put_offs.put_off(client_id, 7))
+  }
+}
+
+test "a client is refused putting off and bringing back, and their history stays as it was"
+    with scenarios {
+  play(() => {
+    (mia, ann) = (firm_with_companies(), signed_in("Ann"))
+    (history, details) = (ann.send(Server.answers.mine()), ann.send(Server.account.me()))
+    put_off_for(mia, "Ann", 30)
+    for id in [id_of(mia, "Ann"), id_of(mia, "Cy")] {
+      expect ann.post_call(Server.put_offs.put_off(id, 7)).status() == 403
+      expect ann.post_call(Server.put_offs.bring_back(id)).status() == 403
+    }
+
+    expect lists(mia) == ("Cy Bo Gus", "Ann")
+    expect ann.send(Server.answers.mine()) == history and ann.send(Server.account.me()) == details
   })
 }
 
