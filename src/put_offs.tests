@@ -1,6 +1,7 @@
 // Most of these begin from `firm_with_companies`, whose list is Ann, Cy, Bo, Gus.
 import tasks
-import server/scenarios { TestClient, checkpoint, kill, start, wait }
+import test_tabs { BrowserTab, css }
+import server/scenarios { TestClient, checkpoint, kill, move_clock, start, wait }
 import ../share/explanation { Bridge }
 import ./account { signed_in }
 import ./answers { answer }
@@ -208,5 +209,91 @@ test "of two managers who put off a call at the same time, just one succeeds" wi
         and (call.manager_name[..], call.until > Clock.now() + 7 * day)
           == if replies[0].status() == 200 { ("Admin", false) } else { ("Mia", true) }
     })
+  })
+}
+
+// ## Through the page
+
+fn put_off_in(tab: BrowserTab, name: Str, days: Int) {
+  tab.click("Put off the call to {name}")
+  tab.click("Put off for {days} days")
+}
+
+fn names_listed(tab: BrowserTab) -> Text { tab.texts(css(".follow-ups a")).join(" ") }
+
+test "a call is put off from the list, and another manager sees who did it and brings it back"
+    with scenarios, test_tabs {
+  play(() => {
+    (tab, admins_tab) = (firm_with_companies().open_tab("/"), signed_in("admin").open_tab("/"))
+    expect tab.count(css(".put-off")) == 0
+    put_off_in(tab, "Cy", 30)
+    expect tab.is_visible("The call to Cy is put off for 30 days.")
+    wait(3s)
+    for seen in [tab, admins_tab] {
+      expect seen.is_visible("Worth a call (3)") and names_listed(seen) == "Ann Bo Gus"
+      expect seen.texts(css(".put-off li")).is_empty()
+      seen.click("Put off (1)")
+      expect seen.texts(css(".put-off li")) == ["Cy Acme By Mia, until Mar 31, 2027 Bring back"]
+    }
+
+    admins_tab.click("Bring back the call to Cy")
+    wait(3s)
+    for seen in [tab, admins_tab] {
+      expect seen.is_visible("Worth a call (4)") and names_listed(seen) == "Ann Cy Bo Gus"
+      expect seen.count(css(".put-off")) == 0 and not seen.is_visible("Noted")
+    }
+  })
+}
+
+test "the calls that are put off follow the switch to one's own companies"
+    with scenarios, test_tabs {
+  play(() => {
+    tab = firm_with_companies().open_tab("/")
+    put_off_in(tab, "Ann", 90)
+    tab.click("My companies")
+    expect names_listed(tab) == "Gus" and tab.count(css(".put-off")) == 0
+    put_off_in(tab, "Gus", 7)
+    tab.click("Put off (1)")
+    tab.click("Everyone")
+    wait(1m)
+    put_off_in(tab, "Bo", 7)
+    expect names_listed(tab) == "Cy" and tab.is_visible("Put off (3)")
+    expect tab.texts(css(".put-off .client")) == [
+      "Gus Cole By Mia, until Mar 8, 2027",
+      "Bo Acme By Mia, until Mar 8, 2027",
+      "Ann Acme By Mia, until May 30, 2027",
+    ]
+
+    tab.click("My companies")
+    expect tab.is_visible("Worth a call (0)") and tab.is_visible("Nobody")
+    expect tab.is_visible("Put off (1)") and tab.texts(css(".put-off a")) == ["Gus"]
+  })
+}
+
+test "a page that's left open shows a call again when its time is up" with scenarios, test_tabs {
+  play(() => {
+    tab = firm_with_companies().open_tab("/")
+    put_off_in(tab, "Bo", 7)
+    move_clock(7 * day - 1m)
+    wait(10s)
+    expect names_listed(tab) == "Ann Cy Gus"
+    wait(1m)
+    expect names_listed(tab) == "Ann Cy Bo Gus" and tab.count(css(".put-off")) == 0
+  })
+}
+
+test "the page says why a call can't be put off" with scenarios, test_tabs {
+  play(() => {
+    (mia, admin) = (firm_with_companies(), signed_in("admin"))
+    answer(signed_in("Ed"), open_round(mia, "Q3"), 0)
+    tab = mia.open_tab("/")
+    tab.click("Put off the call to Ed")
+    expect tab.texts(css("[role=menuitem]")) == ["A critic in the open round can't be put off."]
+    tab.press("escape")
+
+    tab.click("Put off the call to Cy")
+    put_off_for(admin, "Cy", 7)
+    tab.click("Put off for 90 days")
+    expect tab.is_visible("That call has already been put off.")
   })
 }

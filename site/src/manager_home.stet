@@ -1,8 +1,9 @@
 // A manager's first screen.
-import ../../src/overview { FollowUp }
+import ../../src/overview { FollowUp, PutOffCall }
 import ../../src/results { Summary }
 import ./explanation_card { ExplanationCard }
 import ./marks { ClientLink, MoveChips, RoundStatus }
+import ./putting_off { PutOffCalls, PutOffMenu }
 import ./round_forms { OpenRoundButton }
 import ./trend_chart { TrendCard }
 
@@ -23,10 +24,12 @@ pub view ManagerHome() {
       <ExplanationCard compared={compared}>
         <a href="/compare">"See who is behind each part"</a>
       </ExplanationCard>
-      <FollowUps follow_ups={shown.follow_ups}/>
+      <FollowUps follow_ups={shown.follow_ups} put_off={shown.put_off}/>
     </div>
   } else {
-    if not shown.summaries.is_empty() { <FollowUps follow_ups={shown.follow_ups}/> }
+    if not shown.summaries.is_empty() {
+      <FollowUps follow_ups={shown.follow_ups} put_off={shown.put_off}/>
+    }
     <FirstSteps/>
   }
 
@@ -49,9 +52,10 @@ view Progress(summary: Summary, waiting_count: Int) {
   </section>
 }
 
-view FollowUps(follow_ups: List<FollowUp>) {
+view FollowUps(follow_ups: List<FollowUp>, put_off: List<PutOffCall>) {
   var is_only_mine = false
   live shown = follow_ups.filter(it => it.is_mine or not @is_only_mine)
+  live shown_put_off = put_off.filter(it => it.follow_up.is_mine or not @is_only_mine)
 
   <section class="card stack">
     <hgroup>
@@ -80,9 +84,11 @@ view FollowUps(follow_ups: List<FollowUp>) {
             <small class="muted">{follow_up.round.name}</small>
             <MoveChips move={follow_up.move}/>
           </div>
+          <PutOffMenu follow_up={follow_up}/>
         </li>
       }
     </ul>
+    if not @shown_put_off.is_empty() { <PutOffCalls put_off_calls={@shown_put_off}/> }
   </section>
 }
 
