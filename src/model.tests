@@ -10,6 +10,7 @@ import ./notes
 import ./older_release { play }
 import ./overview
 import ./people { invited }
+import ./put_offs
 import ./results
 import ./rounds { open_round, Plan }
 
@@ -18,19 +19,52 @@ type Ending = by_hand | on_time | ahead_of_the_job | while_down
 
 // Someone who is in `answers` twice has changed their answer.
 type Answers = List<(Person, Rating)> where it.size <= 6
-data Quarter { follows_a_mistake: Bool, answers: Answers, noted: Person?, ending: Ending }
+
+table Delay | days: Int {
+  week      | 7
+  month     | 30
+  season    | 90
+}
+
+type CallChange = put_off(Person, Delay) | bring_back(Person)
+type CallChanges = List<CallChange> where it.size <= 4
+
+// `pause` is how long passes before it opens.
+data Quarter {
+  pause: Delay?,
+  follows_a_mistake: Bool,
+  answers: Answers,
+  noted: Person?,
+  while_open: CallChanges,
+  ending: Ending,
+  once_closed: CallChanges,
+}
+
 type Quarters = List<Quarter> where 2 <= it.size <= 4
 
 data Played { id: Int, answers: Answers, noted: Person? }
+
+// Who is put off, and how many days they have left, in the order that it was done.
+type DaysLeft = List<(Person, Int)>
 
 test "the server agrees with a plain list of answers" (quarters: Quarters, is_last_open: Bool)
     with scenarios {
   set_time_limit(5m)
   play(() => {
     accounts = Person.all.map(person => invited(person.name))
-    (manager, clients) = (signed_in("admin"), accounts.map(it => it.0))
-    var played = List<Played>()
+    var manager = signed_in("admin"), clients = accounts.map(it => it.0)
+    ids = accounts.map(it => it.1)
+    var played = List<Played>(), days_left: DaysLeft = []
     for i, quarter in quarters {
+      if quarter.pause is some(pause) {
+        move_clock(24h * pause.days)
+        days_left = days_left.map(it => (it.0, it.1 - pause.days)).filter(it => it.1 > 0)
+
+        // A session only lasts 30 days.
+        manager = signed_in("admin")
+        clients = Person.all.map(person => signed_in(person.name))
+      }
+
       if quarter.follows_a_mistake {
         manager.send(Server.rounds.delete(open_round(manager, "Oops")))
       }
@@ -46,10 +80,10 @@ test "the server agrees with a plain list of answers" (quarters: Quarters, is_la
       }
 
       played.push(Played { id, answers: quarter.answers, noted: quarter.noted })
-      check_calls(manager, Person.all, played, is_last_open: true)
+      change_calls(manager, ids, quarter.while_open, played, edit days_left, is_last_open: true)
       if i + 1 < quarters.size or not is_last_open {
         end_round(manager, id, quarter.ending)
-        check_calls(manager, Person.all, played, is_last_open: false)
+        change_calls(manager, ids, quarter.once_closed, played, edit days_left, is_last_open: false)
       }
     }
 
@@ -61,7 +95,7 @@ test "the server agrees with a plain list of answers" (quarters: Quarters, is_la
     // Their answers still count, though they're no longer worth a call.
     manager.send(Server.people.set_disabled(accounts[0].1, true))
     older_release.promote(accounts[1].1)
-    check_calls(manager, Person.all[2..], played, is_last_open)
+    check_calls(manager, Person.all[2..], played, days_left, is_last_open)
 
     expect manager.send(Server.results.summaries()).map(it => it.tally)
       == played.map(round => round.tally(Person.all))
@@ -114,26 +148,77 @@ fn check_comparison(compared: Comparison, earlier: Played, later: Played, older:
   expect listed.map(it => (it.client.name, it.move, it.comment, it.is_returning)) == expected
 }
 
-fn check_calls(manager: TestClient, current: [Person], played: [Played], is_last_open: Bool) {
-  var expected = List<(Text, Int, Move, Bool)>()
-  for person in current {
-    var until_judged = copy played
-    if is_last_open and played.last()?.said(person) is none { _ = until_judged.pop() }
-    judged = until_judged.pop() else continue
-    move = Move { before: until_judged.last()?.said(person), after: judged.said(person) }
-    if (move.before, move.after) is (_, some(0..=6))
-        | (some(9..=10), some(7..=8))
-        | (some(_), none) {
-      is_noted = played.any(round => round.id >= judged.id and round.noted == person)
-      expected.push((person.name, judged.id, move, is_noted))
+// Checks the lists before the first change, and after each.
+fn change_calls(
+  manager: TestClient,
+  ids: [Text],
+  changes: [CallChange],
+  played: [Played],
+  edit days_left: DaysLeft,
+  is_last_open: Bool,
+) {
+  check_calls(manager, Person.all, played, days_left, is_last_open)
+  for change in changes {
+    match change {
+      :put_off(person, delay) => {
+        is_allowed = call_to(person, played, is_last_open) is not none
+          and not days_left.any(it => it.0 == person)
+          and not must_be_listed(person, played, is_last_open)
+        reply = manager.post_call(Server.put_offs.put_off(ids[Int(person)], delay.days))
+        expect reply.status() == if is_allowed { 200 } else { 400 }
+        if is_allowed { days_left.push((person, delay.days)) }
+      }
+      :bring_back(person) => {
+        manager.send(Server.put_offs.bring_back(ids[Int(person)]))
+        days_left.retain(it => it.0 != person)
+      }
     }
+
+    check_calls(manager, Person.all, played, days_left, is_last_open)
   }
+}
+
+fn check_calls(
+  manager: TestClient,
+  current: [Person],
+  played: [Played],
+  days_left: DaysLeft,
+  is_last_open: Bool,
+) {
+  put_off = days_left.sorted_by(it => it.1).map(it => it.0).filter(person => {
+    current.has(person)
+      and call_to(person, played, is_last_open) is not none
+      and not must_be_listed(person, played, is_last_open)
+  })
+
+  var expected =
+    current.filter(it => not put_off.has(it)).filter_map(it => call_to(it, played, is_last_open))
 
   // They're in order of name, and each sort is stable.
   expected.sort_by(((_, _, move, _)) => move.after.map(rating => Int(rating)) else 11)
   expected.sort_by(((_, _, _, is_noted)) => is_noted)
-  listed = manager.send(Server.overview.show()).follow_ups
-  expect listed.map(it => (it.client.name, it.round.id, it.move, it.is_noted)) == expected
+  shown = manager.send(Server.overview.show())
+  expect shown.follow_ups.map(it => (it.client.name, it.round.id, it.move, it.is_noted)) == expected
+  expect shown.put_off.map(it => it.follow_up.client.name) == put_off.map(it => Text(it.name))
+}
+
+// Gives their row, if they're worth a call.
+fn call_to(person: Person, played: [Played], is_last_open: Bool) -> (Text, Int, Move, Bool)? {
+  var until_judged = copy played
+  if is_last_open and played.last()?.said(person) is none { _ = until_judged.pop() }
+  judged = try until_judged.pop()
+  move = Move { before: until_judged.last()?.said(person), after: judged.said(person) }
+  if (move.before, move.after) is (_, some(0..=6)) | (some(9..=10), some(7..=8)) | (some(_), none) {
+    is_noted = played.any(round => round.id >= judged.id and round.noted == person)
+    return (person.name, judged.id, move, is_noted)
+  }
+
+  none
+}
+
+// This is rule 16.
+fn must_be_listed(person: Person, played: [Played], is_last_open: Bool) -> Bool {
+  is_last_open and played.last()?.said(person) is some(0..=6)
 }
 
 fn Played.said(self, person: Person) -> Rating? {

@@ -53,8 +53,7 @@ export query show(manager: Staff, request: Request, now: Now) -> Overview {
   })
 }
 
-// Those with a note come last. In each half the lowest rating is first, and the silent are last. Of
-// the calls that are put off, the soonest is first.
+// Those with a note come last. In each half the lowest rating is first, and the silent are last.
 fn calls_among(db: State, manager: Staff, now: Moment, everyone: [Member]) -> Calls {
   require manager.role >= Role.manager.rank()
 
@@ -94,8 +93,11 @@ fn calls_among(db: State, manager: Staff, now: Moment, everyone: [Member]) -> Ca
   }
 
   due.sort_by(it => (it.is_noted, rank(it.move.after), text_order.sort_key(it.client.name)))
-  put_off.sort_by(it => (it.until, text_order.sort_key(it.follow_up.client.name)))
-  Calls { follow_ups: due, put_off }
+  Calls { follow_ups: due, put_off: soonest_first(put_off) }
+}
+
+fn soonest_first(put_off: [PutOffCall]) -> List<PutOffCall> {
+  put_off.sorted_by(it => (it.until, text_order.sort_key(it.follow_up.client.name)))
 }
 
 // It's none unless they're worth a call, and takes no account of whether that's been put off.

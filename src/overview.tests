@@ -45,6 +45,34 @@ test "ties go by name, whatever its case or accents" with scenarios {
   })
 }
 
+// A scene can't put two calls off in the same instant.
+test "calls that are put off until the same time go by name, whatever its case or accents" {
+  start = Moment.epoch()
+  waits: List<(Text, Duration)> = [
+    ("Ann", 2ms),
+    ("Zoe", 1ms),
+    ("Émile", 1ms),
+    ("de Vries", 1ms),
+    ("Yves", 0ms),
+  ]
+  put_off = waits.map(((name, time)) => PutOffCall {
+    follow_up: FollowUp {
+      client: Client { id: name, name, company: "" },
+      round: Round { id: 1, name: "Q1", opened_at: start, closes_at: start, is_open: false },
+      move: Move { after: 3 },
+      is_noted: false,
+      account_manager: none,
+      is_mine: false,
+      may_put_off: true,
+    },
+    manager_name: "Mia",
+    until: start + time,
+  })
+
+  expect soonest_first(put_off).map(it => it.follow_up.client.name)
+    == ["Yves", "de Vries", "Émile", "Zoe", "Ann"]
+}
+
 test "a new firm is shown how to begin" with scenarios, test_tabs {
   play(() => {
     tab = signed_in("admin").open_tab("/")

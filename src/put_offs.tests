@@ -8,6 +8,7 @@ import ./answers { answer }
 import ./comparison
 import ./main { play }
 import ./notes
+import ./older_release
 import ./people { Details, id_of, invited }
 import ./results
 import ./round_mail { mail_counts }
@@ -209,6 +210,16 @@ test "of two managers who put off a call at the same time, just one succeeds" wi
         and (call.manager_name[..], call.until > Clock.now() + 7 * day)
           == if replies[0].status() == 200 { ("Admin", false) } else { ("Mia", true) }
     })
+  })
+}
+
+test "older data opens with no call put off, and one can then be" with scenarios {
+  older_release.play_with_typed_companies(["Acme"], () => {
+    (admin, _) = (signed_in("admin"), invited("Ann"))
+    play_round(admin, "Q1", [("Ann", 3)])
+    expect lists(admin) == ("Ann", "")
+    put_off_for(admin, "Ann", 7)
+    expect lists(admin) == ("", "Ann")
   })
 }
 
