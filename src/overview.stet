@@ -78,9 +78,41 @@ fn calls_among(db: State, manager: Staff, now: Moment, everyone: [Member]) -> Ca
     }
   }
 
+  // Nobody is listed while their call is put off, unless they're a critic in an open round.
+  claim if succeeds {
+    every listed in result.follow_ups { may_be_listed(db, now, listed) }
+  }
+
+  // Each call under "Put off" has the time that was saved, which isn't up yet.
+  claim if succeeds {
+    every call in result.put_off { is_as_saved(db, now, call) }
+  }
+
+  // Putting off never loses a call. Whoever is worth one is in one list or the other.
+  claim every member in everyone {
+    if succeeds
+        and follow_up_for(db, manager, rounds.oldest_first(db, now), member) returns some(_) {
+      is_in_either(result.follow_ups, result.put_off, member.id)
+    }
+  }
+
   all_rounds = rounds.oldest_first(db, now)
   var due = List<FollowUp>(), put_off = List<PutOffCall>()
-  for member in everyone {
+  for at, member in everyone {
+    invariant every listed in due { may_be_listed(db, now, listed) }
+    invariant every call in put_off { is_as_saved(db, now, call) }
+    invariant every done in everyone[..at] {
+      if done.role == 0 and not done.disabled and is_open_critic(db, now, done.id) {
+        any listed in due { listed.client.id == done.id }
+      }
+    }
+
+    invariant every done in everyone[..at] {
+      if follow_up_for(db, manager, all_rounds, done) returns some(_) {
+        is_in_either(due, put_off, done.id)
+      }
+    }
+
     follow_up = follow_up_for(db, manager, all_rounds, member) else continue
     if follow_up.may_put_off
         and access.running_put_off(db, manager, now, member.id) is some(saved) {
@@ -107,7 +139,14 @@ pub fn follow_up_for(db: State, manager: Staff, all_rounds: [Round], member: Mem
       and all_rounds.last() is some(newest)
       and access.is_current_client(member)
       and is_critic_in(db, newest.id, member.id) {
-    result?.client.id == member.id
+    result is some(found) and found.client.id == member.id and found.may_put_off != newest.is_open
+  }
+
+  claim if succeeds and result is some(found) {
+    found.client.id == member.id
+      and (found.may_put_off
+        or (is_critic_in(db, found.round.id, member.id)
+          and any round in all_rounds { round.id == found.round.id and round.is_open }))
   }
 
   if not access.is_current_client(member) { return none }
@@ -164,4 +203,19 @@ spec fn is_open_critic(db: State, now: Moment, client_id: Text) -> Bool {
 
 spec fn is_critic_in(db: State, round_id: Int, client_id: Text) -> Bool {
   access.saved_answer(db, round_id, client_id)?.rating is some(0..=6)
+}
+
+spec fn may_be_listed(db: State, now: Moment, listed: FollowUp) -> Bool {
+  not db.is_put_off(now, listed.client.id)
+    or (db.rounds.row(listed.round.id)?.is_open(now) == true
+      and is_critic_in(db, listed.round.id, listed.client.id))
+}
+
+spec fn is_as_saved(db: State, now: Moment, call: PutOffCall) -> Bool {
+  db.put_offs.row(call.follow_up.client.id)?.until == call.until and now < call.until
+}
+
+spec fn is_in_either(due: [FollowUp], put_off: [PutOffCall], client_id: Text) -> Bool {
+  (any listed in due { listed.client.id == client_id })
+    or (any call in put_off { call.follow_up.client.id == client_id })
 }

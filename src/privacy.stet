@@ -1,5 +1,5 @@
-// Proves that a client learns nothing of anyone else's answers, of the managers' notes or of the
-// companies. Nothing calls this code.
+// Proves that a client learns nothing of anyone else's answers, of the managers' notes, of the
+// companies or of the calls that are put off. Nothing calls this code.
 import calls { CallError, Edit }
 import error
 import server/backend { Now, Tx, User }
@@ -38,6 +38,7 @@ pub type Secret =
   | answer(round_id: Int, client_id: Text, row: Private<state.Answer>)
   | note(client_id: Text, id: Text, row: Private<state.Note>)
   | company(id: Text, row: state.Company)
+  | put_off(client_id: Text, row: state.PutOff)
 
 // Adding or changing a secret makes no difference to any reply or refusal.
 pub fn secret_changes_no_reply(
@@ -56,6 +57,7 @@ pub fn secret_changes_no_reply(
     :answer(round_id, client_id, row) => db.answers.put((round_id, client_id), row)
     :note(client_id, id, row) => db.notes.put((client_id, id), row)
     :company(id, row) => db.companies.put(id, row)
+    :put_off(client_id, row) => db.put_offs.put(client_id, row)
   }
 
   after = reply_to(copy db, copy tx, user, now, call)

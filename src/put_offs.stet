@@ -8,6 +8,15 @@ import ./rounds
 import ./state { PutOff, State }
 
 export mutation put_off(manager: Staff, edit db: State, edit tx: Tx, client_id: Text, days: Int) {
+  claim only_this_call_differs(old db, db, client_id)
+  claim if succeeds {
+    days is 7 | 30 | 90
+      and not (old db).is_put_off(tx.now, client_id)
+      and db.put_offs.row(client_id) is some(saved)
+      and saved.manager_id == manager.id
+      and saved.until.micros() == tx.now.micros() + days * 24 * 60 * 60 * 1_000_000
+  }
+
   if not delays.allowed_days.has(days) {
     fail calls.invalid("A call can only be put off for 7, 30 or 90 days.")
   }
@@ -28,7 +37,18 @@ export mutation put_off(manager: Staff, edit db: State, edit tx: Tx, client_id: 
 }
 
 export mutation bring_back(manager: Staff, edit db: State, edit tx: Tx, client_id: Text) {
+  claim only_this_call_differs(old db, db, client_id)
+  claim succeeds and not db.is_put_off(tx.now, client_id)
+  claim (old db).is_put_off(tx.now, client_id) or identical(db, old db)
+
   if access.running_put_off(db, manager, tx.now, client_id) is not none {
     db.put_offs.remove(client_id)
+  }
+}
+
+// So every answer, round and note is as it was.
+spec fn only_this_call_differs(before: State, after: State, client_id: Text) -> Bool {
+  identical(after, State { ..before, put_offs: after.put_offs }) and every id: Text {
+    id == client_id or after.put_offs.row(id) == before.put_offs.row(id)
   }
 }

@@ -186,6 +186,10 @@ pub spec fn State.has_same_results(self, other: State) -> Bool {
   identical(@answers, other.answers) and identical(@rounds, other.rounds)
 }
 
+pub spec fn State.is_put_off(self, now: Moment, client_id: Text) -> Bool {
+  @put_offs.row(client_id) is some(put_off) and now < put_off.until
+}
+
 pub proof fn new_state_is_valid() { claim State {}.is_valid() }
 
 pub State is store.Tables
