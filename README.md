@@ -21,6 +21,12 @@ A company appears when it's typed for a client. Open it from Companies to give i
 
 Data from before there were companies opens with all of them unassigned. **Back it up first,** since the older release won't start on it afterward without dropping the companies.
 
+## Putting a call off
+
+The clock beside a name in "Worth a call" puts that call off for 7, 30 or 90 days, for all managers. It then waits under "Put off", beneath the list, where any manager can bring it back. A critic in the open round always stays on the list.
+
+Older data opens with no call put off. Back it up first here too, since an earlier release refuses data that has the new table.
+
 ## When an admin leaves
 
 Disable them in People, or give them another role. That also disables every manager and admin who hasn't accepted their invitation. Enable the ones that you know, and send each a new link.
@@ -44,6 +50,7 @@ Then **look through People for a second account that was accepted earlier.** The
 - A round never opens while another is open, and is never given another's name.
 - Only a manager opens, edits or deletes a round, closes one early, writes a note or sets someone else's name.
 - Only a manager renames, merges or assigns a company.
+- Only a manager puts a call off or brings it back, and one that's put off isn't put off again until its time is up or it's brought back.
 - Only its author changes or deletes a note, except that the notes about a person all go when their profile does. That the name shown on a note is its author's is only tested.
 
 **Proved of the rounds** (src/rounds.stet and src/results.stet):
@@ -57,11 +64,18 @@ Then **look through People for a second account that was accepted earlier.** The
 - A client who has an answer, or is the subject of a note, is never made a manager or an admin. That's proved of one function, and the compiler checks that no other changes a role. That other changes of role are accepted is only tested.
 
 **Proved of "Worth a call",** from the list of accounts that it's given (src/overview.stet):
-- While the newest round is open, each current client who is a critic in it is listed. Nobody is listed who is disabled, or isn't a client. Reading the accounts, who else is listed, their order, and the round and account manager shown beside each are only tested.
+- While the newest round is open, each current client who is a critic in it is listed, even if their call was put off. Nobody is listed who is disabled, or isn't a client.
+- Nobody else is listed while their call is put off. Each call under "Put off" has the time that was saved, which isn't up yet, and whoever is found to be worth a call is in one list or the other.
+- Reading the accounts, finding who else is worth a call, that "Put off" has only those, the order of both lists, and the round and managers shown beside each are only tested.
+
+**Proved of putting a call off** (src/put_offs.stet):
+- Putting off or bringing back changes nothing in the app's tables but that one call, so every answer, round and note is as it was.
+- If putting off is accepted, it's for 7, 30 or 90 days of 24 hours from that moment, in that manager's name, and the call wasn't put off already. That it's accepted for those on the list, and refused for anyone else and for a critic in the open round, is only tested.
+- A manager's bringing back always ends it, and changes nothing if the call wasn't put off.
 
 **Proved of what a client gets** (src/answers.stet, src/privacy.stet and src/access.stet):
 - Their answer to an open round is accepted and saved as they gave it, unless they've changed it meanwhile on another device. Their history has every round, with just what they said in it.
-- Nobody else's answer, no note and no company makes any difference to their history, their account's details, or the reply or refusal when they answer. The other routes, such as signing in, are only tested for leaks, and nothing covers how long a reply takes.
+- Nobody else's answer, no note, no company and no call that's put off makes any difference to their history, their account's details, or the reply or refusal when they answer. The other routes, such as signing in, are only tested for leaks, and nothing covers how long a reply takes.
 - Only its client or a manager can read a saved answer, and only a manager a note. That's proved of one function for each, and the compiler checks that no other looks inside them. It doesn't hide that they exist: a new route that gave that away would only be caught by the tests.
 
 **Checked at run time,** on every change:
@@ -73,7 +87,7 @@ Then **look through People for a second account that was accepted earlier.** The
 
 A new release also checks the rows that it finds, and won't start if an answer lacks its round or its client's profile, a note is about someone with no profile, or a round's number is past the counter.
 
-**Only tested** are that a client is refused the managers' queries, what's in the summaries, the rest of the overview and the spreadsheets, the figures on Companies and on a company's page, that a manager's valid changes other than Close are accepted, the mail, that removing an admin disables the invited managers and admins, the rest of the accounts, and everything on the page, including the charts. src/model.tests plays generated rounds on the server, and compares the histories, tallies, comparisons, who is worth a call and the spreadsheet with a plain list of answers. src/roles.tests does the same for generated changes to accounts, and src/company_model.tests for companies, their account managers and every narrowed table.
+**Only tested** are that a client is refused the managers' queries, what's in the summaries, the rest of the overview and the spreadsheets, the figures on Companies and on a company's page, that a manager's valid changes other than Close are accepted, the mail, that removing an admin disables the invited managers and admins, the rest of the accounts, and everything on the page, including the charts. src/model.tests plays generated rounds on the server, and compares the histories, tallies, comparisons, who is worth a call, whose call is put off and the spreadsheet with a plain list of answers. src/roles.tests does the same for generated changes to accounts, and src/company_model.tests for companies, their account managers and every narrowed table.
 
 The proofs take Stet's store and its sign-in on trust, and say nothing of a call that panics, which saves nothing.
 
