@@ -35,51 +35,57 @@ Then **look through People for a second account that was accepted earlier.** The
 
 ## What's proved, and what's tested
 
+The proofs are about what the server saves and sends. **Everything on the page is only tested,** including the charts, and so is the name that's shown beside an answer, a note, a call or a row of a table.
+
 **Proved of a comparison,** from the saved answers to what the query returns (src/comparison.stet, src/by_company.stet and share/):
-- Any two rounds can be compared, and it takes the two that were asked for, with the older first. Any pair that it chooses by itself is the last two closed rounds, or the only two. That it finds such a pair is only tested.
-- It lists each client who answered either round once, with the ratings that they gave, and nobody else. Each is in the right part, and none is in two. A new voice is marked "Returning" just if they answered a round older than both. Their names and comments are only tested.
-- Its ends are the two rounds' fans minus critics, each part is the sum of its own clients, and the parts add up exactly to the change.
-- It has an NPS just if some client answered both rounds. In those points, its ends are the two rounds' NPS, and the stages between are the NPS of those who answered both, each rounded to the nearest point. The parts add up, and one with nobody in it is 0.
+- Any two rounds can be compared, and it takes the two that were asked for, with the older first. If none were asked for, it can only take the last two closed rounds, or the only two. That it then gives a comparison at all is only tested.
+- It lists each client who answered either round once, with the ratings that they gave, and nobody else. Each is in the right part, and none is in two. A new voice is marked "Returning" just if they answered a round older than both. Their comments are only tested.
+- It starts and ends at the two rounds' fans minus critics. Each part is the sum of its own clients, and the parts add up exactly to the change.
+- It's also given in NPS points, unless no client answered both rounds. It then starts and ends at the two rounds' NPS, and the stages between are the NPS of those who answered both, each rounded to the nearest point. The parts add up, and one with nobody in it is 0.
 - When it's narrowed, all of that is true of just the clients whose present company fits the choice. It fails if there's no such company.
-- Each client that it lists is in exactly one row of the table, which is their present company's. No row is empty, each comes from just its own clients, its parts add up to its change, and each column adds up to the comparison's figure. The rows' names and order are only tested.
+- Each client that it lists is in exactly one row of the table by company, which is their present company's. No row is empty, each comes from just its own clients, its parts add up to its change, and each column adds up to the comparison's figure. The rows' order is only tested.
 
 **Proved for every change that the server can make,** and checked again before each is saved (src/state.stet):
-- No answer in a closed round is added, changed or removed. Nothing but its name changes in the round itself, and it never reopens.
+- No answer in a closed round is added, changed or removed. The round never reopens. It can only be renamed, or deleted if nobody answered it.
 - An answer is saved only by its own client, and never by a manager, even one who was promoted while it was on its way. No answer is deleted, and nor is a round that has one.
 - A new round's number is higher than any before it, even a deleted round's.
 - A round never opens while another is open, and is never given another's name.
 - Only a manager opens, edits or deletes a round, closes one early, writes a note or sets someone else's name.
 - Only a manager renames, merges or assigns a company.
 - Only a manager puts a call off or brings it back, and one that's put off isn't put off again until its time is up or it's brought back.
-- Only its author changes or deletes a note, except that the notes about a person all go when their profile does. That the name shown on a note is its author's is only tested.
+- Only its author changes or deletes a note, except that the notes about a person go when that person is removed, as when their invitation is withdrawn.
 
 **Proved of the rounds** (src/rounds.stet and src/results.stet):
 - A manager's Close does close the round, and a round that has just been opened is the only open one.
-- A round's list of responses has each client who answered once, with their rating and reason. That the round's screen and the spreadsheet show that list is only tested.
+- A round's list of responses has each client who answered once, with their rating and reason. That the round's screen and the spreadsheet are given that list is only tested.
 
 **Proved of companies** (src/companies.stet and src/people.stet):
-- Renaming, merging or assigning one, or editing a client's details, leaves every answer and round as it was, and the firm's comparisons are proved to be worked out from those alone. That each does what was asked is only tested.
+- Renaming, merging or assigning one, or editing a client's details, changes no answer or round, and so none of the whole firm's figures in a comparison. That each of those changes does what was asked is only tested.
 
 **Proved of roles** (src/people.stet):
-- A client who has an answer, or is the subject of a note, is never made a manager or an admin. That's proved of one function, and the compiler checks that no other changes a role. That other changes of role are accepted is only tested.
+- A client who has an answer, or is the subject of a note, is never made a manager or an admin. That other changes of role are accepted is only tested.
+- That only covers the moment of promotion. A note can still be written about someone who is a manager already, and they can read it.
 
-**Proved of "Worth a call",** from the list of accounts that it's given (src/overview.stet):
-- While the newest round is open, each current client who is a critic in it is listed, even if their call was put off. Nobody is listed who is disabled, or isn't a client.
-- Nobody else is listed while their call is put off. Each call under "Put off" has the time that was saved, which isn't up yet, and whoever is found to be worth a call is in one list or the other.
-- Reading the accounts, finding who else is worth a call, that "Put off" has only those, the order of both lists, and the round and managers shown beside each are only tested.
+**Proved of "Worth a call"** (src/overview.stet):
+- A current client who is a critic in the open round is on the list, even if their call was put off. Anyone else is left off it while their call is put off.
+- Nobody on the list is disabled, a manager or an admin.
+- Putting off loses no call. Whoever is found to be worth one is on the list or under "Put off".
+- Each call under "Put off" has the end time that was saved, and that time isn't up yet.
+- **Finding who else is worth a call is only tested:** the critics of the last closed round, and those who slipped or went silent. So are reading the accounts, leaving out those who aren't worth a call, the order of both lists, and the ratings, round and managers beside each name.
 
 **Proved of putting a call off** (src/put_offs.stet):
-- Putting off or bringing back changes nothing in the app's tables but that one call, so every answer, round and note is as it was.
+- Putting off or bringing back changes only that one call, so every answer, round and note is as it was.
 - If putting off is accepted, it's for 7, 30 or 90 days of 24 hours from that moment, in that manager's name, and the call wasn't put off already. That it's accepted for those on the list, and refused for anyone else and for a critic in the open round, is only tested.
-- A manager's bringing back always ends it, and changes nothing if the call wasn't put off.
+- When a manager brings a call back, it's no longer put off. If it wasn't put off, nothing changes.
 
 **Proved of what a client gets** (src/answers.stet, src/privacy.stet and src/access.stet):
-- Their answer to an open round is accepted and saved as they gave it, unless they've changed it meanwhile on another device. Their history has every round, with just what they said in it.
-- Nobody else's answer, no note, no company and no call that's put off makes any difference to their history, their account's details, or the reply or refusal when they answer. The other routes, such as signing in, are only tested for leaks, and nothing covers how long a reply takes.
-- Only its client or a manager can read a saved answer, and only a manager a note. That's proved of one function for each, and the compiler checks that no other looks inside them. It doesn't hide that they exist: a new route that gave that away would only be caught by the tests.
+- Their answer to an open round is accepted and saved as they gave it, unless they've changed it meanwhile on another device.
+- The history that they're sent has every round, with just what they said in it.
+- Their history, their account's details and the reply when they answer give away nothing of anyone else's answers, the notes, the companies' account managers or the calls that are put off. That proof leaves out who the other clients are, and the company that's typed for each person. Those, and other requests such as signing in, are only tested for leaks. Nothing covers how long a reply takes.
+- Only its client or a manager can read a saved answer, and only a manager a note. That doesn't cover the fact that one exists, or a copy of it that's saved elsewhere. If new code gave those away, only the tests could catch it.
 
 **Checked at run time,** on every change:
-- Whoever has answered keeps a profile. It's proved that no change saves anything else, but only because answering and withdrawing each test for it first, and panic. That they never need to is only tested. Given the rule, it's proved that a missing profile never fails a round's list of responses, a comparison or the spreadsheet.
+- Whoever has answered keeps a profile, which is their name and company. A change that would break this fails and saves nothing. That no ordinary change fails in this way is only tested.
 - A profile is only removed with its account.
 - Only an admin makes someone a manager or an admin.
 - A company exists just while a client, or someone who has answered, belongs to it, and no two have the same name.
@@ -87,7 +93,9 @@ Then **look through People for a second account that was accepted earlier.** The
 
 A new release also checks the rows that it finds, and won't start if an answer lacks its round or its client's profile, a note is about someone with no profile, or a round's number is past the counter.
 
-**Only tested** are that a client is refused the managers' queries, what's in the summaries, the rest of the overview and the spreadsheets, the figures on Companies and on a company's page, that a manager's valid changes other than Close are accepted, the mail, that removing an admin disables the invited managers and admins, the rest of the accounts, and everything on the page, including the charts. src/model.tests plays generated rounds on the server, and compares the histories, tallies, comparisons, who is worth a call, whose call is put off and the spreadsheet with a plain list of answers. src/roles.tests does the same for generated changes to accounts, and src/company_model.tests for companies, their account managers and every narrowed table.
+**Only tested** are that a client is refused the managers' queries, the scores on Rounds and in the charts over time, the rest of the overview and the spreadsheets, the figures on Companies and on a company's page, that a manager's valid changes are accepted (apart from closing a round and bringing a call back), the mail, that removing an admin disables the invited managers and admins, and the rest of the accounts.
+
+src/model.tests plays generated rounds on the server, and compares the histories, tallies, comparisons, who is worth a call, whose call is put off and the spreadsheet with a plain list of answers. src/roles.tests does the same for generated changes to accounts, and src/company_model.tests for companies, their account managers and every narrowed table.
 
 The proofs take Stet's store and its sign-in on trust, and say nothing of a call that panics, which saves nothing.
 
