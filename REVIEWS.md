@@ -39,3 +39,39 @@ The built server, by HTTP and in Chromium, with a mail relay on the loopback add
 - **Edges:** a minute either side of a putting off's end, in a scene; closing times in the year 9999 and at a change of daylight saving; damaged addresses for Compare; swapping its rounds, and Back; formulas, markup, accents and the longest text in names, companies and comments.
 - **A phone, at 360 px:** ordinary names fit, and a call can be put off. With very long names that have no spaces, such as a round of 30 Ws, four screens are wider than the phone.
 - **Size:** 3,000 clients, 2,001 companies and eight rounds, the last two with 1,000-character comments. The slowest query or download took 0.25 s, and the slowest screen 1.7 s.
+
+## 2027-01-08, at 8e05326
+
+A second look, at what the review above left out. It found one very small bug, and some more gaps for the owner to decide. No wrong figure, lost answer or leak to a client turned up. The code hasn't changed since that review, so its bug still stands. The cases use the firm in TICKET.md.
+
+### Bug
+
+**1. A company can be renamed to a name that shows as blank.** Open Acme, choose Rename, enter just a zero-width space (U+200B), and save.
+
+The right answer is "Enter a name for the company.", which an ordinary space gets. NOTES.md says "A company can't be renamed to a blank", and the program refuses that same character as a person's name or a round's.
+
+The program saved it. Acme then had no visible name on its own page, in Companies, in Compare's table or in that table's spreadsheet. Its figures stayed right, and it can be renamed again. A user would only enter this by pasting it.
+
+### For the owner to decide
+
+Each of these was seen. None clearly breaks a written rule, and each could hurt a user.
+
+1. **A client whose address changes is counted in two parts.** An address can't be edited, so Di is disabled and invited at her new one. She answers 9 in Q3, as she did in Q2. Compare lists "Di, Birch" under both "Went silent" (−1) and "New voices" (+1), and her own history starts again. The totals are right, and README.md says that the rules are about accounts, but SPEC.md says "no client counted in two parts".
+2. **A disabled client is shown as one who went silent.** Mia disables Cy, a critic, before Q3 opens, so he can't answer. Nobody else's rating changes, and Compare says "The score rose by 1" and "1 critic went silent". Nothing on that screen says that he was disabled. NOTES.md trusts managers with disabling, but whoever reads the chart can't tell the two apart.
+3. **Correcting the company of its only client drops its account manager, without asking.** Dune is Mia's, and Jo answers 0. Edit details changes Jo's company to "Dune Ltd". Dune is deleted, Dune Ltd is unassigned, and Jo leaves Mia's "My companies". That follows rule 21, but NOTES.md also says that the page asks before it "deletes anything".
+4. **Disabling a manager unassigns all of their companies, without asking.** The admin chooses Disable for Mia by mistake, and then Enable. Her companies stay unassigned, as NOTES.md says, and no screen shows which they were.
+5. **A round's mail can mislead.** With no relay set, the dialog still says "Your clients will get an email", and the round opens with no warning on the page. Bringing a round's closing time forward sends nothing, though the first mail gave the later time. Either way, clients who miss the round count as silent.
+6. **Look-alike names.** "Acme" pasted with a zero-width space after it is a second company, so Compare has two rows that both read "Acme". Two managers who are both called Sam Lee are one choice in Companies' filter, which shows the companies of both.
+
+### What was tried
+
+The built server, by HTTP and in Chromium:
+- **Figures on the page:** 120 clients and nine rounds of random answers. In 40 comparisons, with every kind of narrowing, the chart in counts and in NPS, the ribbons' total, the table's total and its spreadsheet's total matched a separate calculation. The spreadsheet of answers had every rating.
+- **Upgrades:** data from the real builds before companies and before putting off, after a kill. Scores, notes, sessions and an invitation's link all carried over, and an answer that was typed before the upgrade was saved after it. Each older build then refused the data, and left it whole.
+- **Running it:** a limit on file size, standing in for a full disk, refused a save and lost none of the 539 before it. A second server on the same data didn't start. ADMIN_EMAIL didn't revive a disabled admin or promote a client. Plain http under a name in HOSTS works. Mail that was queued with the relay down arrived once each after a kill.
+- **Accounts:** 21 odd addresses; links after a disabling or a change of password; a manager acting on invited managers and admins; whether a wrong password or "Forgot your password?" shows who has an account.
+- **Leaks:** the screens that the server draws, for a client and a visitor; requests from another origin; one client reusing another's idempotency key; Back after signing out; a client signing in over a manager's ended session and unsent note.
+- **Unsent work:** an answer through Cancel, a reload, a second device, a change of round and a 40-second outage; a note through Back and Forward between two clients; Back while a confirmation is open; a merge and an assignment that go stale while their dialogs are open.
+- **Browsers:** six locales and time zones, dark mode at 375 px, the keyboard alone, and the tables' searches, filters and damaged addresses. On a slow connection, a rating or a Sign in that's pressed before the script arrives does nothing, and has to be pressed again. At 375 px, the chart's label breaks as "Change / d minds".
+
+Backing up and restoring weren't tried, since `stet deploy docker`, which writes out/backup, needs a tool that this copy of Stet lacks.
