@@ -4,7 +4,7 @@ import test_tabs { BrowserTab, css }
 import server/scenarios { TestClient, checkpoint, kill, move_clock, start, wait }
 import ../share/explanation { Bridge }
 import ./account { signed_in }
-import ./answers { answer }
+import ./answers { answer, ratings_of }
 import ./comparison
 import ./main { play }
 import ./notes
@@ -12,8 +12,8 @@ import ./older_release
 import ./people { Details, id_of, invited }
 import ./results
 import ./round_mail { mail_counts }
-import ./rounds { open_round }
-import ./sample { firm_with_companies, play_round }
+import ./rounds { open_round, Plan }
+import ./sample { answer_as_in_q2, firm_with_companies, play_round }
 
 const day = 24h
 
@@ -178,7 +178,7 @@ test "a critic in the open round stays on the list, even if their call was put o
   play(() => {
     mia = firm_with_companies()
     for name in ["Ann", "Bo"] { put_off_for(mia, name, 30) }
-    (until, third) = (put_off_calls(mia)[0].until, open_round(mia, "Q3"))
+    third = open_round(mia, "Q3")
     answer(signed_in("Ann"), third, 6)
     answer(signed_in("Ed"), third, 0)
     expect lists(mia) == ("Ed Ann Cy Gus", "Bo")
@@ -193,8 +193,60 @@ test "a critic in the open round stays on the list, even if their call was put o
     expect lists(mia) == ("Ed Ann Gus", "Bo Cy Di")
 
     mia.send(Server.rounds.close(third))
-    expect lists(mia) == ("Ed Flo Hal Ivy", "Ann Cy Di") and put_off_calls(mia)[0].until == until
+    expect lists(mia) == ("Ed Ann Flo Hal Ivy", "Cy Di")
     put_off_for(mia, "Ed", 7)
+  })
+}
+
+test "a putting off is over once a round closes with a critic's answer that came after it"
+    with scenarios {
+  is_by_hand = each(false, true)
+  play(() => {
+    (mia, bo) = (firm_with_companies(), signed_in("Bo"))
+    put_off_for(mia, "Bo", 90)
+    closes_at = Clock.now() + day * if is_by_hand { 14 } else { 7 }
+    third = mia.send(Server.rounds.open(Plan { name: "Q3", closes_at }))
+    answer(bo, third, 0)
+    answer_as_in_q2(third)
+    expect lists(mia) == ("Bo Ann Cy Gus", "")
+
+    move_clock(7 * day)
+    if is_by_hand { mia.send(Server.rounds.close(third)) }
+    expect lists(mia) == ("Bo Ann Cy", "")
+    kill()
+    start([])
+    expect lists(mia) == ("Bo Ann Cy", "") and ratings_of(bo) == [some(10), none, some(0)]
+
+    put_off_for(mia, "Bo", 7)
+    expect lists(mia) == ("Ann Cy", "Bo")
+  })
+}
+
+test "a putting off that's over stays so when the critic then goes silent" with scenarios {
+  play(() => {
+    mia = firm_with_companies()
+    put_off_for(mia, "Bo", 90)
+    play_round(mia, "Q3", [("Bo", 0)])
+    play_round(mia, "Q4", [])
+    expect lists(mia) == ("Bo", "")
+  })
+}
+
+test "silence, or a final answer that isn't a critic's, leaves a putting off running"
+    with scenarios {
+  play(() => {
+    mia = firm_with_companies()
+    for name in ["Cy", "Ann"] { put_off_for(mia, name, 90) }
+    (until, third) = (put_off_calls(mia)[0].until, open_round(mia, "Q3"))
+    for rating in [0, 7] { answer(signed_in("Cy"), third, rating) }
+    answer_as_in_q2(third, apart_from: ["Ann", "Cy"])
+    mia.send(Server.rounds.close(third))
+    expect lists(mia) == ("", "Ann")
+
+    fourth = open_round(mia, "Q4")
+    answer_as_in_q2(fourth, apart_from: ["Ann", "Cy"])
+    mia.send(Server.rounds.close(fourth))
+    expect lists(mia) == ("", "Cy") and put_off_calls(mia)[0].until == until
   })
 }
 

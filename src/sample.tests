@@ -80,8 +80,19 @@ pub fn firm_with_companies() -> TestClient {
   (mia, _) = invited("Mia", :manager)
   for company in ["Birch", "Cole"] { give_to(mia, company, "Mia") }
   play_round(mia, "Q1", [("Ann", 9), ("Bo", 10), ("Di", 5), ("Ed", 8), ("Gus", 9), ("Ivy", 4)])
-  play_round(mia, "Q2", [
-    ("Ann", 3), ("Cy", 6), ("Di", 9), ("Ed", 7), ("Flo", 10), ("Hal", 10), ("Ivy", 8),
-  ])
+  second = open_round(mia, "Q2")
+  answer_as_in_q2(second)
+  mia.send(Server.rounds.close(second))
   mia
+}
+
+// For a round of `firm_with_companies`.
+pub fn answer_as_in_q2(round: Int, apart_from: [Str] = []) {
+  ratings: List<(Text, Rating)> = [
+    ("Ann", 3), ("Cy", 6), ("Di", 9), ("Ed", 7), ("Flo", 10), ("Hal", 10), ("Ivy", 8),
+  ]
+
+  for (name, rating) in ratings {
+    if not apart_from.has(name) { answer(signed_in(name), round, rating) }
+  }
 }
