@@ -26,39 +26,67 @@ table Delay | days: Int {
   season    | 90
 }
 
-type CallChange = put_off(Person, Delay) | bring_back(Person)
-type CallChanges = List<CallChange> where it.size <= 4
+// These come after the round's `answers`.
+type Event = put_off(Person, Delay) | bring_back(Person) | answer(Person, Rating)
+type Events = List<Event> where it.size <= 5
 
 // `pause` is how long passes before it opens.
 data Quarter {
-  pause: Delay?,
-  follows_a_mistake: Bool,
-  answers: Answers,
-  noted: Person?,
-  while_open: CallChanges,
-  ending: Ending,
-  once_closed: CallChanges,
+  pause: Delay? = none,
+  follows_a_mistake: Bool = false,
+  answers: Answers = [],
+  noted: Person? = none,
+  while_open: Events = [],
+  ending: Ending = :by_hand,
+  once_closed: Events = [],
 }
 
 type Quarters = List<Quarter> where 2 <= it.size <= 4
 
-data Played { id: Int, answers: Answers, noted: Person? }
+data Played { id: Int, answers: List<(Person, Rating)> = [], noted: Person? }
 
-// Who is put off, and how many days they have left, in the order that it was done.
-type DaysLeft = List<(Person, Int)>
+// `said_since` is the last rating that they've given since their call was put off.
+data Waiting { person: Person, days_left: Int, said_since: Rating? = none }
+
+// `waiting` has those who are put off, in the order that it was done.
+data Model { played: List<Played> = [], waiting: List<Waiting> = [], is_last_open: Bool = false }
 
 test "the server agrees with a plain list of answers" (quarters: Quarters, is_last_open: Bool)
     with scenarios {
   set_time_limit(5m)
+  check_against_model(quarters, is_last_open)
+}
+
+// Few generated rounds have so much happen to one client. Di has just gone silent.
+test "the calls agree with the model, whichever of a manager and a client acts first"
+    with scenarios {
+  set_time_limit(5m)
+  events: List<Event> = [:put_off(:di, :season), :answer(:di, 6), :answer(:di, 7)]
+  picks = [each(0..events.size), each(0..events.size), each(0..events.size)]
+  quarters = [
+    Quarter { answers: [(:di, 9)] },
+    Quarter {},
+    Quarter {
+      while_open: picks.map(i => events[i]),
+      ending: Ending.all[picks.sum() % Ending.all.size],
+    },
+    Quarter { once_closed: [:put_off(:di, :week)] },
+  ]
+
+  check_against_model(quarters, is_last_open: false)
+}
+
+fn check_against_model(quarters: [Quarter], is_last_open: Bool) {
   play(() => {
     accounts = Person.all.map(person => invited(person.name))
     var manager = signed_in("admin"), clients = accounts.map(it => it.0)
     ids = accounts.map(it => it.1)
-    var played = List<Played>(), days_left: DaysLeft = []
+    var model = Model {}
     for i, quarter in quarters {
       if quarter.pause is some(pause) {
         move_clock(24h * pause.days)
-        days_left = days_left.map(it => (it.0, it.1 - pause.days)).filter(it => it.1 > 0)
+        for edit it in model.waiting { it.days_left -= pause.days }
+        model.waiting.retain(it => it.days_left > 0)
 
         // A session only lasts 30 days.
         manager = signed_in("admin")
@@ -70,23 +98,24 @@ test "the server agrees with a plain list of answers" (quarters: Quarters, is_la
       }
 
       id = manager.send(Server.rounds.open(Plan { name: "Q{i}", closes_at: Clock.now() + 10m }))
-      for (person, rating) in quarter.answers {
-        answer(clients[Int(person)], id, rating, "In {id}")
-      }
-
+      model.played.push(Played { id, noted: quarter.noted })
+      model.is_last_open = true
+      for (person, rating) in quarter.answers { model.give_answer(clients, person, rating) }
       if quarter.noted is some(person) {
         manager.send(Server.notes.add(accounts[Int(person)].1, "Called"))
         wait(1s)  // So that the next round opens after it.
       }
 
-      played.push(Played { id, answers: quarter.answers, noted: quarter.noted })
-      change_calls(manager, ids, quarter.while_open, played, edit days_left, is_last_open: true)
+      model.play_events(manager, clients, ids, quarter.while_open)
       if i + 1 < quarters.size or not is_last_open {
         end_round(manager, id, quarter.ending)
-        change_calls(manager, ids, quarter.once_closed, played, edit days_left, is_last_open: false)
+        model.is_last_open = false
+        model.waiting.retain(it => it.said_since is not some(0..=6))
+        model.play_events(manager, clients, ids, quarter.once_closed)
       }
     }
 
+    played = model.played
     for person in Person.all {
       expect ratings_of(clients[Int(person)])
         == played.map(round => round.said(person).map(it => Int(it)))
@@ -95,7 +124,7 @@ test "the server agrees with a plain list of answers" (quarters: Quarters, is_la
     // Their answers still count, though they're no longer worth a call.
     manager.send(Server.people.set_disabled(accounts[0].1, true))
     older_release.promote(accounts[1].1)
-    check_calls(manager, Person.all[2..], played, days_left, is_last_open)
+    model.check_calls(manager, Person.all[2..])
 
     expect manager.send(Server.results.summaries()).map(it => it.tally)
       == played.map(round => round.tally(Person.all))
@@ -148,51 +177,51 @@ fn check_comparison(compared: Comparison, earlier: Played, later: Played, older:
   expect listed.map(it => (it.client.name, it.move, it.comment, it.is_returning)) == expected
 }
 
-// Checks the lists before the first change, and after each.
-fn change_calls(
-  manager: TestClient,
-  ids: [Text],
-  changes: [CallChange],
-  played: [Played],
-  edit days_left: DaysLeft,
-  is_last_open: Bool,
-) {
-  check_calls(manager, Person.all, played, days_left, is_last_open)
-  for change in changes {
-    match change {
-      :put_off(person, delay) => {
-        is_allowed = call_to(person, played, is_last_open) is not none
-          and not days_left.any(it => it.0 == person)
-          and not must_be_listed(person, played, is_last_open)
-        reply = manager.post_call(Server.put_offs.put_off(ids[Int(person)], delay.days))
-        expect reply.status() == if is_allowed { 200 } else { 400 }
-        if is_allowed { days_left.push((person, delay.days)) }
-      }
-      :bring_back(person) => {
-        manager.send(Server.put_offs.bring_back(ids[Int(person)]))
-        days_left.retain(it => it.0 != person)
-      }
-    }
-
-    check_calls(manager, Person.all, played, days_left, is_last_open)
+fn Model.give_answer(edit self, clients: [TestClient], person: Person, rating: Rating) {
+  edit round = @played[@played.size - 1]
+  answer(clients[Int(person)], round.id, rating, "In {round.id}")
+  round.answers.push((person, rating))
+  for edit it in @waiting {
+    if it.person == person { it.said_since = rating }
   }
 }
 
-fn check_calls(
+// Checks the lists before the first event, and after each.
+fn Model.play_events(
+  edit self,
   manager: TestClient,
-  current: [Person],
-  played: [Played],
-  days_left: DaysLeft,
-  is_last_open: Bool,
+  clients: [TestClient],
+  ids: [Text],
+  events: [Event],
 ) {
-  put_off = days_left.sorted_by(it => it.1).map(it => it.0).filter(person => {
-    current.has(person)
-      and call_to(person, played, is_last_open) is not none
-      and not must_be_listed(person, played, is_last_open)
+  @check_calls(manager, Person.all)
+  for event in events {
+    match event {
+      :put_off(person, delay) => {
+        is_allowed = @call_to(person) is not none
+          and not @waiting.any(it => it.person == person)
+          and not @must_be_listed(person)
+        reply = manager.post_call(Server.put_offs.put_off(ids[Int(person)], delay.days))
+        expect reply.status() == if is_allowed { 200 } else { 400 }
+        if is_allowed { @waiting.push(Waiting { person, days_left: delay.days }) }
+      }
+      :bring_back(person) => {
+        manager.send(Server.put_offs.bring_back(ids[Int(person)]))
+        @waiting.retain(it => it.person != person)
+      }
+      :answer(person, rating) => if @is_last_open { @give_answer(clients, person, rating) }
+    }
+
+    @check_calls(manager, Person.all)
+  }
+}
+
+fn Model.check_calls(self, manager: TestClient, current: [Person]) {
+  put_off = @waiting.sorted_by(it => it.days_left).map(it => it.person).filter(person => {
+    current.has(person) and @call_to(person) is not none and not @must_be_listed(person)
   })
 
-  var expected =
-    current.filter(it => not put_off.has(it)).filter_map(it => call_to(it, played, is_last_open))
+  var expected = current.filter(it => not put_off.has(it)).filter_map(it => @call_to(it))
 
   // They're in order of name, and each sort is stable.
   expected.sort_by(((_, _, move, _)) => move.after.map(rating => Int(rating)) else 11)
@@ -203,13 +232,13 @@ fn check_calls(
 }
 
 // Gives their row, if they're worth a call.
-fn call_to(person: Person, played: [Played], is_last_open: Bool) -> (Text, Int, Move, Bool)? {
-  var until_judged = copy played
-  if is_last_open and played.last()?.said(person) is none { _ = until_judged.pop() }
+fn Model.call_to(self, person: Person) -> (Text, Int, Move, Bool)? {
+  var until_judged = copy @played
+  if @is_last_open and @played.last()?.said(person) is none { _ = until_judged.pop() }
   judged = try until_judged.pop()
   move = Move { before: until_judged.last()?.said(person), after: judged.said(person) }
   if (move.before, move.after) is (_, some(0..=6)) | (some(9..=10), some(7..=8)) | (some(_), none) {
-    is_noted = played.any(round => round.id >= judged.id and round.noted == person)
+    is_noted = @played.any(round => round.id >= judged.id and round.noted == person)
     return (person.name, judged.id, move, is_noted)
   }
 
@@ -217,8 +246,8 @@ fn call_to(person: Person, played: [Played], is_last_open: Bool) -> (Text, Int, 
 }
 
 // This is rule 16.
-fn must_be_listed(person: Person, played: [Played], is_last_open: Bool) -> Bool {
-  is_last_open and played.last()?.said(person) is some(0..=6)
+fn Model.must_be_listed(self, person: Person) -> Bool {
+  @is_last_open and @played.last()?.said(person) is some(0..=6)
 }
 
 fn Played.said(self, person: Person) -> Rating? {

@@ -69,6 +69,16 @@ fn calls_among(db: State, manager: Staff, now: Moment, everyone: [Member]) -> Ca
     }
   }
 
+  // So is a critic in the newest round, unless their call was put off after it had closed.
+  claim every member in everyone {
+    if succeeds
+        and member.role == 0
+        and not member.disabled
+        and is_critic_since_put_off(db, member.id) {
+      any listed in result.follow_ups { listed.client.id == member.id }
+    }
+  }
+
   // Only current clients are listed.
   claim if succeeds {
     every listed in result.follow_ups {
@@ -103,6 +113,12 @@ fn calls_among(db: State, manager: Staff, now: Moment, everyone: [Member]) -> Ca
     invariant every call in put_off { is_as_saved(db, now, call) }
     invariant every done in everyone[..at] {
       if done.role == 0 and not done.disabled and is_open_critic(db, now, done.id) {
+        any listed in due { listed.client.id == done.id }
+      }
+    }
+
+    invariant every done in everyone[..at] {
+      if done.role == 0 and not done.disabled and is_critic_since_put_off(db, done.id) {
         any listed in due { listed.client.id == done.id }
       }
     }
@@ -198,6 +214,17 @@ spec fn is_open_critic(db: State, now: Moment, client_id: Text) -> Bool {
       and now < round.closes_at
       and is_critic_in(db, id, client_id)
       and every newer: Int { newer <= id or db.rounds.row(newer) is none }
+  }
+}
+
+spec fn is_critic_since_put_off(db: State, client_id: Text) -> Bool {
+  any id: Int {
+    db.rounds.row(id) is some(round)
+      and is_critic_in(db, id, client_id)
+      and (every newer: Int { newer <= id or db.rounds.row(newer) is none })
+      and if db.put_offs.row(client_id) is some(put_off) {
+        put_off.made_at is some(made_at) and made_at < round.closes_at
+      }
   }
 }
 

@@ -14,6 +14,7 @@ export mutation put_off(manager: Staff, edit db: State, edit tx: Tx, client_id: 
       and not (old db).is_put_off(tx.now, client_id)
       and db.put_offs.row(client_id) is some(saved)
       and saved.manager_id == manager.id
+      and saved.made_at == tx.now
       and saved.until.micros() == tx.now.micros() + days * 24 * 60 * 60 * 1_000_000
   }
 
@@ -33,7 +34,8 @@ export mutation put_off(manager: Staff, edit db: State, edit tx: Tx, client_id: 
     fail calls.invalid("That call has already been put off.")
   }
 
-  db.put_offs.put(client_id, PutOff { manager_id: manager.id, until: tx.now + 24h * days })
+  until = tx.now + 24h * days
+  db.put_offs.put(client_id, PutOff { manager_id: manager.id, until, made_at: tx.now })
 }
 
 export mutation bring_back(manager: Staff, edit db: State, edit tx: Tx, client_id: Text) {

@@ -71,7 +71,8 @@ pub type NoteText = Text
 
 pub data Note { text: NoteText, author_id: Text, written_at: Moment }
 
-pub data PutOff { manager_id: Text, until: Moment }
+// An older release didn't save `made_at`.
+pub data PutOff { manager_id: Text, until: Moment, made_at: Moment? = none }
 
 pub type State {
   // By user id.
