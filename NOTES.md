@@ -1,9 +1,5 @@
 # Notes
 
-## Open question
-
-**Should putting off be able to hide a critic in the open round?** The ticket lets any call on the list be put off, and leaves the client out until the time is up. Rule 16 keeps such a critic on the list, and the ticket doesn't name it, so the rule stands: see "Putting a call off". Once that round closes, an earlier putting off applies again, even though the critic's answer came after it.
-
 ## Who may do what
 
 - **A visitor** can sign in, or ask for a link to choose a password. Nobody can join uninvited.
@@ -39,6 +35,7 @@ All managers share the clients, the companies and the rounds, whoever the accoun
 22. An account manager is a manager or an admin who has accepted and isn't disabled.
 23. Putting off a call, or bringing it back, changes no answer, note, score or comparison.
 24. A client can't put off a call or bring one back, and can't find out that one was put off.
+25. Nothing that a manager did before a critic's answer hides that answer from "Worth a call".
 
 ## Other rules
 
@@ -87,7 +84,8 @@ All managers share the clients, the companies and the rounds, whoever the accoun
 
 - Any manager can put off the call to a client on the list, for 7, 30 or 90 days of 24 hours from that moment. It's refused for any other number, and for anyone who isn't on the list, so the first of two stands.
 - Until then the client is left out of the list and its count, for all managers. The time runs on through a restart, rounds opening and closing, and either person being disabled. When it's up, they're back in their usual place, if they're still worth a call.
-- By rule 16, a critic in the open round can't be put off, and the page says why. One whose call was put off earlier is on the list, and not under "Put off", until the round closes or they stop being a critic in it. Their time runs on meanwhile.
+- By rule 16, a critic in the open round can't be put off, and the page says why. One whose call was put off earlier is on the list, and not under "Put off", for as long as they're a critic in it. Their time runs on meanwhile.
+- When a round closes with a critic's answer that was given after the call was put off, that putting off is over for good, and the call can be put off afresh. Silence, or any other final answer, leaves it running.
 - Beneath the list, a folded "Put off" has those who would otherwise be on it, with who put each call off and until what date. The soonest is first, by the exact time, and ties go by name, ignoring case and accents. It follows "My companies", and isn't shown when it's empty.
 - Any manager can bring a call back at once. Bringing back one that isn't put off changes nothing.
 - Putting off isn't a note, and a note doesn't end it. The client is still waited for, mailed and reminded.

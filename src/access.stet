@@ -3,6 +3,7 @@ import calls
 import server/backend { Staff, Tx, User }
 import server/members { Member, Members }
 import server/private_rows { Private }
+import server/saved_state
 import ../share/explanation { Ratings }
 import ./roles { Role }
 import ./state { Answer, Company, Note, Profile, PutOff, Round, State }
@@ -41,12 +42,20 @@ pub fn round(db: State, id: Int) -> Round {
   db.rounds.get(id) else fail calls.not_found("There's no such round. It may have been deleted.")
 }
 
-// This is the only way to look inside an answer, as main.stet claims.
+// These two are the only ways to look inside an answer, as main.stet claims.
 pub fn read_answer(user: User, stored: Private<Answer>) -> Answer? {
   claim if result is not none { stored.owner == user.id or user.role >= Role.manager.rank() }
 
   is_manager = user.role >= Role.manager.rank()
   stored.read(private_rows.read_as(if is_manager { stored.owner } else { user.id }))
+}
+
+// The store's rules have no User, only the role of whoever made the change.
+pub fn read_answer_for_rule(tx: saved_state.Tx, stored: Private<Answer>) -> Answer? {
+  claim if result is not none { tx.role >= Role.manager.rank() }
+
+  if tx.role < Role.manager.rank() { return none }
+  stored.read(private_rows.read_as(stored.owner))
 }
 
 pub fn own_answer(db: State, user: User, round_id: Int) -> Answer? {
@@ -150,8 +159,12 @@ pub fn may_delete_note(db: State, user_id: Str, client_id: Str, id: Str) -> Bool
   db.notes.get((client_id, id))?.owner == user_id
 }
 
-// Only managers may know that a call was put off. It's none once the time is up.
-pub fn running_put_off(db: State, _manager: Staff, now: Moment, client_id: Str) -> PutOff? {
-  put_off = try db.put_offs.get(client_id)
-  if now < put_off.until { put_off } else { none }
+// Only managers may know that a call was put off. It's none once that's over.
+pub fn running_put_off(db: State, manager: Staff, now: Moment, client_id: Text) -> PutOff? {
+  require manager.role >= Role.manager.rank()
+
+  claim result == if db.is_put_off(now, client_id) { db.put_offs.row(client_id) } else { none }
+
+  (put_off, user) = (try db.put_offs.get(client_id), User.of_staff(manager))
+  if db.is_over(put_off, client_id, now, it => read_answer(user, it)) { none } else { put_off }
 }

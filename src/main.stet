@@ -21,7 +21,11 @@ import ./routes
 import ./state { database }
 
 // No other code can look inside a private row.
-claim never uses private_rows.read_as except [access.read_answer, access.read_note]
+claim never uses private_rows.read_as except [
+  access.read_answer,
+  access.read_answer_for_rule,
+  access.read_note,
+]
 
 // No route can get round the test of who may become a manager or an admin.
 claim never uses members.set_role except [people.give_role]

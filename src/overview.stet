@@ -93,7 +93,7 @@ fn calls_among(db: State, manager: Staff, now: Moment, everyone: [Member]) -> Ca
     every listed in result.follow_ups { may_be_listed(db, now, listed) }
   }
 
-  // Each call under "Put off" has the time that was saved, which isn't up yet.
+  // Each call under "Put off" has the time that was saved, and isn't over yet.
   claim if succeeds {
     every call in result.put_off { is_as_saved(db, now, call) }
   }
@@ -239,7 +239,8 @@ spec fn may_be_listed(db: State, now: Moment, listed: FollowUp) -> Bool {
 }
 
 spec fn is_as_saved(db: State, now: Moment, call: PutOffCall) -> Bool {
-  db.put_offs.row(call.follow_up.client.id)?.until == call.until and now < call.until
+  db.put_offs.row(call.follow_up.client.id)?.until == call.until
+    and db.is_put_off(now, call.follow_up.client.id)
 }
 
 spec fn is_in_either(due: [FollowUp], put_off: [PutOffCall], client_id: Text) -> Bool {

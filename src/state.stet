@@ -5,7 +5,8 @@ import server/members { Member, Members }
 import server/private_rows { Private }
 import server/saved_state
 import server/store
-import ../share/score { Rating }
+import ../share/score { group_of, Rating }
+import ./access
 import ./roles { Role }
 
 // A form shows the message that follows each `where`.
@@ -91,7 +92,7 @@ pub type State {
   // By the client that it's about, and its id. Each is owned by its author.
   pub notes: store.Table<(Text, Text), Private<Note>> = store.Table(),
 
-  // The calls that have been put off, by client. A row stays after its time is up.
+  // The calls that have been put off, by client. A row stays after it's over.
   pub put_offs: store.Table<Text, PutOff> = store.Table(),
 }
 
@@ -159,6 +160,26 @@ pub fn State.spelling_of(self, name: CompanyName) -> CompanyName {
 
 pub fn trimmed(name: CompanyName) -> CompanyName { Text(unicode.trim(name)) }
 
+// A putting off is over at its time, or once a round has closed on a critic's answer that came
+// after it. A critic in the open round can't be put off, so one from before the round closed is
+// from before their answer.
+pub fn State.is_over(
+  self,
+  put_off: PutOff,
+  client_id: Str,
+  now: Moment,
+  open: fn(Private<Answer>) -> Answer?,
+) -> Bool {
+  if put_off.until <= now { return true }
+  made_at = put_off.made_at else return false
+  @rounds.all().to_list().any(((id, round)) => {
+    made_at < round.closes_at
+      and not round.is_open(now)
+      and @answers.get((id, client_id)) is some(stored)
+      and open(stored).map(it => group_of(it.rating)) is some(:critic)
+  })
+}
+
 // The earliest of those who make a company of that name exist. They're its clients, and anyone
 // else there who has answered.
 pub fn State.first_person_at(self, accounts: Members, name: Str) -> Profile? {
@@ -188,7 +209,14 @@ pub spec fn State.has_same_results(self, other: State) -> Bool {
 }
 
 pub spec fn State.is_put_off(self, now: Moment, client_id: Text) -> Bool {
-  @put_offs.row(client_id) is some(put_off) and now < put_off.until
+  @put_offs.row(client_id) is some(put_off) and now < put_off.until and every id: Int {
+    if @rounds.row(id) is some(round)
+        and (round.is_closed or round.closes_at <= now)
+        and put_off.made_at is some(made_at)
+        and made_at < round.closes_at {
+      access.saved_answer(self, id, client_id)?.rating is not some(0..=6)
+    }
+  }
 }
 
 pub proof fn new_state_is_valid() { claim State {}.is_valid() }
@@ -281,9 +309,10 @@ pub State is saved_state.Stored {
     )
     proved require kept_calls
 
-    first_stands = put_offs.all_changes(before.put_offs, (_, old_put_off, new_put_off) => {
+    first_stands = put_offs.all_changes(before.put_offs, (client_id, old_put_off, new_put_off) => {
       (some(first), some(second)) = (old_put_off, new_put_off) else return true
-      first.until <= tx.now or second == first
+      second == first
+        or before.is_over(first, client_id, tx.now, it => access.read_answer_for_rule(tx, it))
     })
 
     kept_first_stands = tx.keeps_rule("a call that's put off isn't put off again", first_stands)

@@ -264,3 +264,15 @@ test "a call that's put off isn't put off again until its time is up" {
   expect broken_rule("max", at: deadline - 1ms, db => db.put_offs.put("di", second))
     == "a call that's put off isn't put off again"
 }
+
+test "a call is put off afresh once a round has closed on a critic's answer that came after it" {
+  (made_at, rating) = (each(none, some(deadline - 1ms), some(deadline)), each(6, 7))
+  at = each(deadline - 1ms, deadline)
+  var before = sample_state(), tx = saved_state.fake_tx("mia", at, Role.manager.rank())
+  before.put_offs.put("bo", PutOff { manager_id: "mia", until: deadline + 24h, made_at })
+  put_answer(edit before, 2, "bo", rating)
+  var after = copy before
+  after.put_offs.put("bo", PutOff { manager_id: "mia", until: at + 168h, made_at: at })
+  saved_state.run_rules(before, after, edit tx)
+  expect (tx.broken_rule is none) == (made_at == deadline - 1ms and rating == 6 and at == deadline)
+}
