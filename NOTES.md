@@ -86,6 +86,7 @@ All managers share the clients, the companies and the rounds, whoever the accoun
 - Until then the client is left out of the list and its count, for all managers. The time runs on through a restart, rounds opening and closing, and either person being disabled. When it's up, they're back in their usual place, if they're still worth a call.
 - By rule 16, a critic in the open round can't be put off, and the page says why. One whose call was put off earlier is on the list, and not under "Put off", for as long as they're a critic in it. Their time runs on meanwhile.
 - When a round closes with a critic's answer that was given after the call was put off, that putting off is over for good, and the call can be put off afresh. Silence, or any other final answer, leaves it running.
+- Older data has only when a putting off ends. It's taken to have been made at the latest time that it could have been: 7, 30 or 90 days before that, and before the upgrade. So where the data can't show which came first, the call stays put off.
 - Beneath the list, a folded "Put off" has those who would otherwise be on it, with who put each call off and until what date. The soonest is first, by the exact time, and ties go by name, ignoring case and accents. It follows "My companies", and isn't shown when it's empty.
 - Any manager can bring a call back at once. Bringing back one that isn't put off changes nothing.
 - Putting off isn't a note, and a note doesn't end it. The client is still waited for, mailed and reminded.

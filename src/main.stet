@@ -17,6 +17,7 @@ import ./access
 import ./company_upkeep
 import ./people
 import ./privacy  // so that it's proved
+import ./put_offs
 import ./routes
 import ./state { database }
 
@@ -41,6 +42,7 @@ fn main() {
     earlier_pages.remember(edit page, database.upload_folder().path)
     people.add_first_admin()
     company_upkeep.add_older_companies()
+    put_offs.date_older_put_offs()
 
     // Up to four cores serve requests. They share what's provided above, and each has its own
     // copy of anything that's created inside this call (stet doc SERVICE.cores).

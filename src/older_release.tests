@@ -1,14 +1,16 @@
-// An older release let a client who had answered become a manager, and had no table of companies.
-// No route leaves data like that now, so these helpers save it straight to the store.
+// Older releases let a client who had answered become a manager, had no table of companies, and
+// didn't save when a call was put off. No route leaves data like that now, so these helpers save it
+// straight to the store.
+import time
 import server/members
 import server/saved_state
 import server/scenarios
 import server/store
 import ./main as app
 import ./roles { Role }
-import ./state { database, Profile }
+import ./state { database, Profile, PutOff }
 
-// Plays a scene that may call `promote`.
+// Plays a scene that may call `promote` or `put_off`.
 pub fn play(scene: fn()) {
   app.with_settings(settings => scenarios.run(main, settings: settings, scene))
 }
@@ -18,7 +20,12 @@ pub fn promote(client_id: Str) {
   scenarios.start(["PROMOTED={client_id}", "PROMOTER=promoter@example.com"])
 }
 
-// Only an admin's change may give a role, and the one that adds an admin counts as theirs.
+// Restarts the server, with that client's call put off by an older release.
+pub fn put_off(client_id: Str, until: Moment) {
+  scenarios.start(["PUT_OFF={client_id}", "UNTIL={until}", "PUTTER=putter@example.com"])
+}
+
+// Only an admin's change may do these things, and the one that adds an admin counts as theirs.
 fn main() -> u8 {
   if Env.get("TYPED") is some(typed) and not typed.is_empty() { save_older_clients(typed) }
   if Env.get("PROMOTED") is some(id) {
@@ -37,6 +44,21 @@ fn main() -> u8 {
             members.allowed_by_app(),
             database,
           )
+        },
+      )
+    }
+  }
+
+  if Env.get("PUT_OFF") is some(id) and time.parse(Env.get("UNTIL") else "") is some(until) {
+    with saved_state.Store = database.open(state.store_options) {
+      members.add_admin_from_env_with(
+        "PUTTER",
+        "ADMIN_PASSWORD",
+        database,
+        Role.admin.rank(),
+        (draft, admin) => {
+          draft.state.profiles.insert(admin.id, Profile { name: "Putter" })
+          draft.state.put_offs.insert(copy Str(id), PutOff { manager_id: admin.id, until })
         },
       )
     }

@@ -1,11 +1,12 @@
 // Putting off a call, and bringing it back. overview.stet shows which calls are put off.
 import calls
 import server/backend { Staff, Tx }
+import server/rules
 import ../share/delays
 import ./access
 import ./overview
 import ./rounds
-import ./state { PutOff, State }
+import ./state { database, PutOff, State }
 
 export mutation put_off(manager: Staff, edit db: State, edit tx: Tx, client_id: Text, days: Int) {
   claim only_this_call_differs(old db, db, client_id)
@@ -46,6 +47,18 @@ export mutation bring_back(manager: Staff, edit db: State, edit tx: Tx, client_i
   if access.running_put_off(db, manager, tx.now, client_id) is not none {
     db.put_offs.remove(client_id)
   }
+}
+
+// An older release saved only when each ends. It was made 7, 30 or 90 days before that, and before
+// this start. The latest such time is taken, so that a doubt leaves the call put off.
+pub fn date_older_put_offs() {
+  database.change(rules.no_caller(), (db, tx) => {
+    for (client_id, saved) in db.put_offs.all().to_list() {
+      if saved.made_at is not none { continue }
+      possible = [7, 30, 90].map(days => saved.until - 24h * days).filter(it => it <= tx.now)
+      db.put_offs.put(client_id, PutOff { ..saved, made_at: possible.max() else tx.now })
+    }
+  })
 }
 
 // So every answer, round and note is as it was.

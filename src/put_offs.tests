@@ -275,6 +275,41 @@ test "older data opens with no call put off, and one can then be" with scenarios
   })
 }
 
+// Ann is a critic in Q1, and again in Q2. The figures are days, counted from when Q1 closed. Her
+// putting off ends on day 91, so it was made on day 1, 61 or 84.
+test "an older release's putting off is over if its data shows that the critic's answer came later"
+    with scenarios {
+  (answered, closed, upgraded, is_over) = each(
+    (0, 0, 3, false),
+    (5, 7, 10, true),
+    (5, 7, 62, false),   // It may have been made on day 61.
+    (60, 62, 63, true),  // On day 61 she was a critic in the open round, who can't be put off.
+    (70, 72, 80, true),
+    (70, 72, 85, false),
+    (70, 72, 2, true),
+  )
+
+  older_release.play(() => {
+    (_, ann_id) = invited("Ann")
+    play_round(signed_in("admin"), "Q1", [("Ann", 3)])
+    first_day = Clock.now()
+    for today in 0..=90 {
+      if today == upgraded { older_release.put_off(ann_id, until: first_day + 91 * day) }
+      if today == answered {
+        closes_at = Clock.now() + (closed - answered) * day + 1h
+        second = signed_in("admin").send(Server.rounds.open(Plan { name: "Q2", closes_at }))
+        answer(signed_in("Ann"), second, 0)
+      }
+
+      if today < 90 { move_clock(day) }
+    }
+
+    // A later start mustn't date it afresh.
+    start([])
+    expect lists(signed_in("admin")) == if is_over { ("Ann", "") } else { ("", "Ann") }
+  })
+}
+
 // ## Through the page
 
 fn put_off_in(tab: BrowserTab, name: Str, days: Int) {

@@ -72,7 +72,7 @@ pub type NoteText = Text
 
 pub data Note { text: NoteText, author_id: Text, written_at: Moment }
 
-// An older release didn't save `made_at`.
+// An older release didn't save `made_at`, so put_offs.stet gives it the latest that it could be.
 pub data PutOff { manager_id: Text, until: Moment, made_at: Moment? = none }
 
 pub type State {
@@ -302,16 +302,18 @@ pub State is saved_state.Stored {
     kept_only_own_notes = tx.keeps_rule("only its author writes or deletes a note", only_own_notes)
     proved require kept_only_own_notes
 
-    calls_are_untouched = put_offs.all_changes(before.put_offs, (_, _, _) => false)
+    // The change that dates an older release's rows has no user.
+    are_only_dated = put_offs.all_changes(before.put_offs, (_, was, now) => is_only_dated(was, now))
     kept_calls = tx.keeps_rule(
       "only a manager puts a call off or brings it back",
-      is_manager or calls_are_untouched,
+      is_manager or are_only_dated,
     )
     proved require kept_calls
 
     first_stands = put_offs.all_changes(before.put_offs, (client_id, old_put_off, new_put_off) => {
       (some(first), some(second)) = (old_put_off, new_put_off) else return true
       second == first
+        or is_only_dated(old_put_off, new_put_off)
         or before.is_over(first, client_id, tx.now, it => access.read_answer_for_rule(tx, it))
     })
 
@@ -443,6 +445,11 @@ pub State is saved_state.Stored {
 
     proved require if before.is_valid() and checks.have_passed() { after.is_valid() }
   }
+}
+
+fn is_only_dated(before: PutOff?, after: PutOff?) -> Bool {
+  (some(was), some(now)) = (before, after) else return false
+  was == PutOff { ..now, made_at: none }
 }
 
 // Looks at each name that a change has touched, by way of a company, a profile or a role.

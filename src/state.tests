@@ -276,3 +276,18 @@ test "a call is put off afresh once a round has closed on a critic's answer that
   saved_state.run_rules(before, after, edit tx)
   expect (tx.broken_rule is none) == (made_at == deadline - 1ms and rating == 6 and at == deadline)
 }
+
+test "a change that isn't a manager's can date an older release's putting off, and nothing more" {
+  rule = "only a manager puts a call off or brings it back"
+  dated = PutOff { manager_id: "mia", until: deadline, made_at: Moment.epoch() }
+  expect broken_rule("", db => db.put_offs.put("di", dated)) is none
+  edited = each(PutOff { ..dated, manager_id: "max" }, PutOff { ..dated, until: deadline + 1h })
+  expect broken_rule("", db => db.put_offs.put("di", edited)) == rule
+
+  var before = sample_state(), tx = saved_state.fake_tx("", Moment.epoch(), Role.client.rank())
+  var after = copy before
+  before.put_offs.put("di", dated)
+  after.put_offs.put("di", PutOff { ..dated, made_at: deadline })
+  saved_state.run_rules(before, after, edit tx)
+  expect tx.broken_rule.map(it => "{it.text()}") == rule
+}
