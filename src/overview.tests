@@ -207,6 +207,32 @@ test "a note from before the latest round doesn't count as following it up" with
   })
 }
 
+test "only a note that's written since an answer was last saved marks it as noted"
+    with scenarios, test_tabs {
+  play(() => {
+    mia = firm_with_companies()
+    (ann, ann_id, third) = (signed_in("Ann"), id_of(mia, "Ann"), open_round(mia, "Q3"))
+    mia.send(Server.notes.add(ann_id, "Called about Q2"))
+    answer(ann, third, 0)
+    answer(signed_in("Cy"), third, 6)
+    expect listed_and_noted(mia) == ("Ann Cy Bo Gus", "")
+    mia.send(Server.notes.add(ann_id, "Called about Q3"))
+    expect listed_and_noted(mia) == ("Cy Bo Gus Ann", "Ann")
+    answer(ann, third, 0, "And another thing")
+    expect listed_and_noted(mia) == ("Ann Cy Bo Gus", "")
+    mia.send(Server.notes.add(id_of(mia, "Bo"), "Left a message"))
+    expect listed_and_noted(mia) == ("Ann Cy Gus Bo", "Bo")
+  })
+}
+
+fn listed_and_noted(manager: TestClient) -> (Text, Text) {
+  tab = manager.open_tab("/")
+  listed = tab.texts(css(".follow-ups a")).join(" ")
+  noted = tab.texts(css(".follow-ups li:has(.badge) a")).join(" ")
+  tab.close()
+  (listed, noted)
+}
+
 test "after years of rounds, the charts and the list of clients show the latest"
     with scenarios, test_tabs {
   play(() => {
