@@ -147,6 +147,11 @@ pub fn read_note(user: User, stored: Private<Note>) -> Note? {
   stored.read(private_rows.read_as(stored.owner))
 }
 
+pub spec fn saved_note(db: State, client_id: Text, id: Text) -> Note? {
+  stored = try db.notes.row((client_id, id))
+  stored.read(private_rows.read_as(stored.owner))
+}
+
 // Gives each note with its id, and the newest first.
 pub fn notes_about(db: State, manager: Staff, client_id: Str) -> List<(Text, Note)> {
   user = User.of_staff(manager)

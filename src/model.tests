@@ -27,15 +27,14 @@ table Delay | days: Int {
 }
 
 // These come after the round's `answers`.
-type Event = put_off(Person, Delay) | bring_back(Person) | answer(Person, Rating)
-type Events = List<Event> where it.size <= 5
+type Event = put_off(Person, Delay) | bring_back(Person) | answer(Person, Rating) | note(Person)
+type Events = List<Event> where it.size <= 6
 
 // `pause` is how long passes before it opens.
 data Quarter {
   pause: Delay? = none,
   follows_a_mistake: Bool = false,
   answers: Answers = [],
-  noted: Person? = none,
   while_open: Events = [],
   ending: Ending = :by_hand,
   once_closed: Events = [],
@@ -43,7 +42,8 @@ data Quarter {
 
 type Quarters = List<Quarter> where 2 <= it.size <= 4
 
-data Played { id: Int, answers: List<(Person, Rating)> = [], noted: Person? }
+// `noted` has those with a note since it opened, or if they've answered it, since they last did.
+data Played { id: Int, answers: List<(Person, Rating)> = [], noted: List<Person> = [] }
 
 // `said_since` is the last rating that they've given since their call was put off.
 data Waiting { person: Person, days_left: Int, said_since: Rating? = none }
@@ -61,7 +61,7 @@ test "the server agrees with a plain list of answers" (quarters: Quarters, is_la
 test "the calls agree with the model, whichever of a manager and a client acts first"
     with scenarios {
   set_time_limit(5m)
-  events: List<Event> = [:put_off(:di, :season), :answer(:di, 6), :answer(:di, 7)]
+  events: List<Event> = [:put_off(:di, :season), :note(:di), :answer(:di, 6), :answer(:di, 7)]
   picks = [each(0..events.size), each(0..events.size), each(0..events.size)]
   quarters = [
     Quarter { answers: [(:di, 9)] },
@@ -98,14 +98,9 @@ fn check_against_model(quarters: [Quarter], is_last_open: Bool) {
       }
 
       id = manager.send(Server.rounds.open(Plan { name: "Q{i}", closes_at: Clock.now() + 10m }))
-      model.played.push(Played { id, noted: quarter.noted })
+      model.played.push(Played { id })
       model.is_last_open = true
       for (person, rating) in quarter.answers { model.give_answer(clients, person, rating) }
-      if quarter.noted is some(person) {
-        manager.send(Server.notes.add(accounts[Int(person)].1, "Called"))
-        wait(1s)  // So that the next round opens after it.
-      }
-
       model.play_events(manager, clients, ids, quarter.while_open)
       if i + 1 < quarters.size or not is_last_open {
         end_round(manager, id, quarter.ending)
@@ -181,6 +176,7 @@ fn Model.give_answer(edit self, clients: [TestClient], person: Person, rating: R
   edit round = @played[@played.size - 1]
   answer(clients[Int(person)], round.id, rating, "In {round.id}")
   round.answers.push((person, rating))
+  round.noted.retain(it => it != person)
   for edit it in @waiting {
     if it.person == person { it.said_since = rating }
   }
@@ -208,6 +204,10 @@ fn Model.play_events(
       :bring_back(person) => {
         manager.send(Server.put_offs.bring_back(ids[Int(person)]))
         @waiting.retain(it => it.person != person)
+      }
+      :note(person) => {
+        manager.send(Server.notes.add(ids[Int(person)], "Called"))
+        for edit round in @played { round.noted.push(person) }
       }
       :answer(person, rating) => if @is_last_open { @give_answer(clients, person, rating) }
     }
@@ -238,8 +238,7 @@ fn Model.call_to(self, person: Person) -> (Text, Int, Move, Bool)? {
   judged = try until_judged.pop()
   move = Move { before: until_judged.last()?.said(person), after: judged.said(person) }
   if (move.before, move.after) is (_, some(0..=6)) | (some(9..=10), some(7..=8)) | (some(_), none) {
-    is_noted = @played.any(round => round.id >= judged.id and round.noted == person)
-    return (person.name, judged.id, move, is_noted)
+    return (person.name, judged.id, move, judged.noted.has(person))
   }
 
   none

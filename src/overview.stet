@@ -165,6 +165,16 @@ pub fn follow_up_for(db: State, manager: Staff, all_rounds: [Round], member: Mem
           and any round in all_rounds { round.id == found.round.id and round.is_open }))
   }
 
+  // An answer is marked as dealt with just if there's a note that came after it.
+  claim if succeeds
+      and manager.role >= Role.manager.rank()
+      and result is some(found)
+      and access.saved_answer(db, found.round.id, member.id) is some(judged) {
+    found.is_noted == any note_id: Text {
+      access.saved_note(db, member.id, note_id) is some(note) and judged.given_at < note.written_at
+    }
+  }
+
   if not access.is_current_client(member) { return none }
   id = member.id
   at = try all_rounds.find_last_where(it => not it.is_open or db.answers.has((it.id, id)))
