@@ -35,7 +35,7 @@ All managers share the clients, the companies and the rounds, whoever the accoun
 22. An account manager is a manager or an admin who has accepted and isn't disabled.
 23. Putting off a call, or bringing it back, changes no answer, note, score or comparison.
 24. A client can't put off a call or bring one back, and can't find out that one was put off.
-25. Nothing that a manager did before a critic's answer hides that answer from "Worth a call".
+25. Nothing that a manager did before a critic's answer hides that answer from "Worth a call", or marks it "Noted".
 
 ## Other rules
 
@@ -54,7 +54,8 @@ All managers share the clients, the companies and the rounds, whoever the accoun
 - A client who is disabled or made a manager is no longer waited for, and any answers that they gave still count.
 - A client who can't be promoted needs a separate account, and the refusal says so. Anyone who is a manager or an admin already can still be given either role, whatever answers or notes they have.
 - A current client is judged on the open round if they've answered it, and otherwise on the last closed round. They're "worth a call" if they're a critic there, or if, against the round just before it, they're in a lower group or went silent. The list shows the round that each is judged on.
-- In that list, those with a note written since that round opened come last. In each half the lowest rating comes first, the silent follow all ratings, and ties go by name, ignoring case and accents.
+- A client who is judged on an answer is "Noted" if a note was written after they last saved it, even if they only changed its comment. The silent are "Noted" by a note written since that round opened.
+- In that list, the "Noted" come last. In each half the lowest rating comes first, the silent follow all ratings, and ties go by name, ignoring case and accents.
 - Opening a round mails each client who has accepted their invitation. A manager can remind those who haven't answered, at most once in 24 hours.
 - An invitation's link works for a week, and a manager can send a new one from People. That changes nothing else about the person.
 - When an admin is disabled or loses that role, the same change disables every manager and admin who hasn't accepted their invitation, whoever invited them. Clients' invitations stay. An admin can enable them again, and send a new link.

@@ -153,10 +153,15 @@ pub spec fn saved_note(db: State, client_id: Text, id: Text) -> Note? {
 }
 
 // Gives each note with its id, and the newest first.
-pub fn notes_about(db: State, manager: Staff, client_id: Str) -> List<(Text, Note)> {
+pub fn notes_about(db: State, manager: Staff, client_id: Text) -> List<(Text, Note)> {
+  claim every (id, note) in result { saved_note(db, client_id, id) == note }
+  claim every id: Text {
+    saved_note(db, client_id, id) is none or any found in result { found.0 == id }
+  }
+
   user = User.of_staff(manager)
-  db.notes.all().under(client_id).reversed().map(row => {
-    (row.key().1, read_note(user, row.value()) else panic("a manager may read every note"))
+  db.notes.all().under(client_id).reversed().to_list().map(((key, stored)) => {
+    (key.1, read_note(user, stored) else panic("a manager may read every note"))
   })
 }
 

@@ -14,9 +14,10 @@ import ./rounds { Round }
 import ./state { database, State }
 
 // A client who is worth a call. They're judged on `round`, and `move` is from the one just before
-// it. `is_noted` says that a manager has written a note about them since `round` opened, and
-// `is_mine` that whoever is asking is their account manager. `may_put_off` is false just for a
-// critic in the open round, who always stays on the list.
+// it. `is_noted` says that a manager has written a note about them since they last saved their
+// answer in it, or if they were silent, since it opened. `is_mine` says that whoever is asking is
+// their account manager. `may_put_off` is false just for a critic in the open round, who always
+// stays on the list.
 pub data FollowUp {
   client: Client,
   round: Round,
@@ -179,18 +180,22 @@ pub fn follow_up_for(db: State, manager: Staff, all_rounds: [Round], member: Mem
   id = member.id
   at = try all_rounds.find_last_where(it => not it.is_open or db.answers.has((it.id, id)))
   round = all_rounds[at]
+  answer = access.answer_by(db, manager, round.id, id)
   move = Move {
     before: if at > 0 {
       access.answer_by(db, manager, all_rounds[at - 1].id, id)?.rating
     } else {
       none
     },
-    after: access.answer_by(db, manager, round.id, id)?.rating,
+    after: answer?.rating,
   }
 
   if not is_worth_a_call(move) { return none }
-  written = access.notes_about(db, manager, id)
-  is_noted = written.any(((_, note)) => note.written_at >= round.opened_at)
+  is_noted = access.notes_about(db, manager, id).any(((_, note)) => match answer {
+    some(given) => note.written_at > given.given_at
+    none => note.written_at >= round.opened_at
+  })
+
   account_manager = db.manager_id_of(id).map(it => companies.account_manager(db, it))
   is_mine = account_manager?.id == manager.id
   FollowUp {
