@@ -4,7 +4,7 @@ import server/scenarios { Checkpoint, TestClient, anonymous, checkpoint, wait }
 import ./account { mailed_code, signed_in }
 import ./companies { assignments, give_to }
 import ./main { play }
-import ./people
+import ./people { id_of, invited }
 import ./reset
 import ./roles { Role }
 import ./sample { firm_with_companies }
@@ -96,5 +96,106 @@ test "the page asks before an invitation changes someone's details, and names a 
     expect listed_as(mia, "zoe@example.com") == ("Zoe", "", :client)
     expect assignments(mia) == "Acme, Birch (Mia), Cole (Mia), Dune"
     expect mail_count(since, "zoe@example.com") == 2
+  })
+}
+
+// ## Whatever is typed, and whenever it arrives
+
+table Typed | text: Str | company: Str {
+  blank     | " "       | ""
+  zed       | "Zed"     | "zed"
+  shouted   | " ZED "   | "zed"
+  elm       | "Elm"     | "elm"
+}
+
+data Entry { is_renamed: Bool, typed: Typed, role: Role }
+
+fn Entry.name(self) -> Str {
+  if @is_renamed { "Zoe Quinn" } else { "Zoe" }
+}
+
+// Everyone, and every company with its account manager.
+fn everything(admin: TestClient) -> (List<people.Person>, List<companies.Company>) {
+  (admin.send(Server.people.list()), admin.send(Server.companies.list()))
+}
+
+// Compares each question with what agreeing to it then does.
+test "inviting again changes nothing unasked, and the question says just what will change" (
+  first: Entry,
+  entries: [Entry; 6],
+  colleague: Role?,
+) with scenarios, test_tabs {
+  set_time_limit(5m)
+  play(() => {
+    (admin, email) = (signed_in("admin"), "zoe@example.com")
+    if colleague is some(role) { _ = invited("Al", role, company: "Zed") }
+    admin.send(Server.people.invite(first.name(), first.typed.text, email, first.role))
+    wait(20s)
+    tab = admin.open_tab("/people")
+    tab.click("Invite someone")
+    var last = first
+    for entry in entries {
+      (before, since) = (everything(admin), checkpoint())
+      (name, company, role) = listed_as(admin, email)
+      fill_in(tab, entry.name(), entry.typed.text, email, entry.role)
+      tab.click("Invite")
+      asked = question(tab)
+      expect everything(admin) == before
+      expect asked.contains("from {role.name} to {entry.role.name}.") == (entry.role != role)
+      expect asked.contains("from “{name}” to “{entry.name()}”.") == (entry.name() != name)
+      is_moved = entry.typed.company != last.typed.company
+      expect asked.contains("Their company will change") == is_moved
+      expect asked.is_empty() == (entry.role == role and entry.name() == name and not is_moved)
+      if not asked.is_empty() {
+        cancel(tab)
+        expect everything(admin) == before and mail_count(since, email) == 0
+        tab.click("Invite")
+        tab.click(css(".confirm button:last-child"))
+      }
+
+      (new_name, new_company, new_role) = listed_as(admin, email)
+      expect (new_name[..], new_role) == (entry.name(), entry.role)
+      expect new_company.lower_ascii() == entry.typed.company and mail_count(since, email) == 1
+      expect not is_moved or [company, new_company].all(it => asked.contains(it))
+      left = admin.send(Server.companies.list()).map(it => it.id)
+      for was in before.1 {
+        expect asked.contains("{was.name} would cease to exist.") == not left.has(was.id)
+      }
+
+      last = entry
+    }
+  })
+}
+
+test "an invitation that arrives late changes nothing that the page didn't ask about"
+    with scenarios, test_tabs {
+  (was_invited, role) = each((false, Role.client), (true, Role.manager), (true, Role.client))
+  (company, is_colleague_withdrawn) = each(("Zed", false), ("", true))
+  play(() => {
+    (admin, email) = (signed_in("admin"), "zoe@example.com")
+    admin.send(Server.people.invite("Al", "Zed", "al@example.com", :client))
+    if was_invited {
+      admin.send(Server.people.invite("Zoe", "Zed", email, :client))
+    }
+
+    tab = admin.open_tab("/people")
+    tab.click("Invite someone")
+    fill_in(tab, "Zoe", company, email, role)
+    tab.set_network(:late_request(5s))
+    tab.click("Invite")
+    if not question(tab).is_empty() { tab.click(css(".confirm button:last-child")) }
+
+    if not was_invited {
+      admin.send(Server.people.invite("Zoe", "Zed", email, :manager))
+    } else if is_colleague_withdrawn {
+      admin.send(Server.people.withdraw(id_of(admin, "al")))
+    } else {
+      admin.send(Server.people.set_role(id_of(admin, "zoe"), :admin))
+    }
+
+    before = everything(admin)
+    wait(10s)
+    expect everything(admin) == before and tab.value("Their email") == email
+    expect tab.screen().contains("Press Invite again to see what it would change.")
   })
 }
