@@ -36,6 +36,7 @@ All managers share the clients, the companies and the rounds, whoever the accoun
 23. Putting off a call, or bringing it back, changes no answer, note, score or comparison.
 24. A client can't put off a call or bring one back, and can't find out that one was put off.
 25. Nothing that a manager did before a critic's answer hides that answer from "Worth a call", or marks it "Noted".
+26. The page asks before it changes anyone's role, by whatever route.
 
 ## Other rules
 
@@ -58,6 +59,8 @@ All managers share the clients, the companies and the rounds, whoever the accoun
 - In that list, the "Noted" come last. In each half the lowest rating comes first, the silent follow all ratings, and ties go by name, ignoring case and accents.
 - Opening a round mails each client who has accepted their invitation. A manager can remind those who haven't answered, at most once in 24 hours.
 - An invitation's link works for a week, and a manager can send a new one from People. That changes nothing else about the person.
+- If inviting an address again would change its role, name or company, the page asks first. It gives each old and new value, and names any company that would cease to exist. Cancel changes nothing, sends nothing and keeps what was typed. If what it would change is different by the time that it arrives, it's refused.
+- If nothing would change, the new link goes without a question, and their details stay as they were. Outer spaces in a name are no change, and nor is another spelling of the same company.
 - When an admin is disabled or loses that role, the same change disables every manager and admin who hasn't accepted their invitation, whoever invited them. Clients' invitations stay. An admin can enable them again, and send a new link.
 - The page names those people and asks first. Anyone who is invited while it's asking is disabled too, so that an admin can't put off their own removal by inviting people.
 - That also goes for an admin who hasn't accepted yet, including one whose invitation is withdrawn or sent again in a lower role. That new invitation stays.

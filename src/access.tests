@@ -165,7 +165,7 @@ test "a client is refused everything about companies, and their history stays as
 // List what a lower role may use after `except`, so that a route that's added later is refused too.
 const only_for_admins = """
   /_calls/people/* except /_calls/people/list /_calls/people/invite /_calls/people/withdraw
-  /_calls/people/send_new_link /_calls/people/set_disabled
+  /_calls/people/send_new_link /_calls/people/set_disabled /_calls/people/changes_by_inviting
   """
 
 fn play_with_open_round(scene: fn()) {

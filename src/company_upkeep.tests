@@ -6,7 +6,7 @@ import ./clients
 import ./companies
 import ./main { play }
 import ./older_release
-import ./people { id_of, invited, move_to }
+import ./people { agreed_invitation, id_of, invited, move_to }
 import ./rounds { open_round }
 import ./state { CompanyName }
 
@@ -58,11 +58,11 @@ test "a company exists while it has a client, even an invited or disabled one" w
     expect company_names(admin).is_empty()
 
     for name in ["Birch", "Cole"] {
-      admin.send(Server.people.invite("Cy", name, "cy@example.com", :client))
+      admin.send(agreed_invitation(admin, "Cy", name, :client))
       expect company_names(admin) == [name]
     }
 
-    admin.send(Server.people.invite("Cy", "Cole", "cy@example.com", :manager))
+    admin.send(agreed_invitation(admin, "Cy", "Cole", :manager))
     expect company_names(admin).is_empty()
   })
 }

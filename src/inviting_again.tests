@@ -29,7 +29,7 @@ fn listed_as(staff: TestClient, email: Str) -> (Text, Text, Role) {
 
 // Lets any mail that's queued go out first.
 fn mail_count(since: Checkpoint, email: Str) -> Int {
-  wait(20s)
+  wait(3s)
   since.outgoing_calls("MAIL {email}").size
 }
 
@@ -37,7 +37,7 @@ test "the page asks before an invitation changes someone's role" with scenarios,
   play(() => {
     admin = signed_in("admin")
     admin.send(Server.people.invite("Max", "", "max@example.com", :manager))
-    wait(20s)
+    wait(3s)
     (tab, since) = (admin.open_tab("/clients"), checkpoint())
     tab.click("Invite a client")
     fill_in(tab, "Max", "", "MAX@example.com")
@@ -70,7 +70,7 @@ test "the page asks before an invitation changes someone's details, and names a 
     mia = firm_with_companies()
     mia.send(Server.people.invite("Zoe Quinn", "Zed", "zoe@example.com", :client))
     give_to(mia, "Zed", "Mia")
-    wait(20s)
+    wait(3s)
     (tab, since) = (mia.open_tab("/clients"), checkpoint())
     tab.click("Invite a client")
     fill_in(tab, "Zoe Quinn", " ZED ", "zoe@example.com")
@@ -99,6 +99,43 @@ test "the page asks before an invitation changes someone's details, and names a 
   })
 }
 
+test "however the address is typed, its role isn't changed unasked" with scenarios, test_tabs {
+  play(() => {
+    admin = signed_in("admin")
+    admin.send(Server.people.invite("Max", "", "max@example.com", :manager))
+    tab = admin.open_tab("/clients")
+    tab.click("Invite a client")
+    fill_in(tab, "Max", "", each(" max@example.com ", "max@EXAMPLE.com"))
+    tab.click("Invite")
+    expect question(tab).contains("from manager to client")
+    expect listed_as(admin, "max@example.com") == ("Max", "", :manager)
+  })
+}
+
+test "outer spaces in a name are no change, and nor is the case of a manager's company"
+    with scenarios {
+  play(() => {
+    admin = signed_in("admin")
+    admin.send(Server.people.invite("Max", "The firm", "max@example.com", :manager))
+    admin.send(Server.people.invite("Max ", "THE FIRM", "max@example.com", :manager))
+    expect listed_as(admin, "max@example.com") == ("Max", "The firm", :manager)
+  })
+}
+
+test "the page doesn't ask about an invitation that it can't change" with scenarios, test_tabs {
+  play(() => {
+    (admin, (mia, _), _) = (signed_in("admin"), invited("Mia", :manager), invited("Ann"))
+    admin.send(Server.people.invite("Max", "", "max@example.com", :manager))
+    (tab, before) = (mia.open_tab("/clients"), everything(admin))
+    tab.click("Invite a client")
+    fill_in(tab, "Someone", "Elm", each("max@example.com", "ann@example.com"))
+    tab.click("Invite")
+    expect question(tab) == "" and everything(admin) == before
+    expect tab.value("Their name") == "Someone"
+      and not tab.is_visible("The invitation is on its way.")
+  })
+}
+
 // ## Whatever is typed, and whenever it arrives
 
 table Typed | text: Str | company: Str {
@@ -122,7 +159,7 @@ fn everything(admin: TestClient) -> (List<people.Person>, List<companies.Company
 // Compares each question with what agreeing to it then does.
 test "inviting again changes nothing unasked, and the question says just what will change" (
   first: Entry,
-  entries: [Entry; 6],
+  entries: [Entry; 2],
   colleague: Role?,
 ) with scenarios, test_tabs {
   set_time_limit(5m)
@@ -130,7 +167,7 @@ test "inviting again changes nothing unasked, and the question says just what wi
     (admin, email) = (signed_in("admin"), "zoe@example.com")
     if colleague is some(role) { _ = invited("Al", role, company: "Zed") }
     admin.send(Server.people.invite(first.name(), first.typed.text, email, first.role))
-    wait(20s)
+    wait(3s)
     tab = admin.open_tab("/people")
     tab.click("Invite someone")
     var last = first

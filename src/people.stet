@@ -6,8 +6,9 @@
 // read what's private to them. People choose their own passwords, by a link that's mailed to them.
 import calls { Edit }
 import fields
+import unicode
 import server/backend { After, Request, Staff, Tx }
-import server/members { Member }
+import server/members { Member, Members }
 import server/password_reset
 import ./access
 import ./account_mail
@@ -99,7 +100,68 @@ export mutation change_details(
   details_of(db, staff, id)
 }
 
-// Adds a member, and mails them a link. Until they've used it, inviting them again sends a new one.
+// What inviting someone again would change. Each pair is the old value and the new, and
+// `lost_company` names one that would cease to exist.
+pub data Changes {
+  person_id: Text,
+  role: (Role, Role)? = none,
+  name: (Text, Text)? = none,
+  company: (Text, Text)? = none,
+  lost_company: Text? = none,
+}
+
+// It's none if nothing would change, as for an address that `invite` would add or refuse.
+export query changes_by_inviting(
+  staff: Staff,
+  request: Request,
+  name: UserName,
+  company: CompanyName,
+  email: Text,
+  role: Role,
+) -> Changes? {
+  accounts = database.members()
+  member = try accounts.by_name(email)
+  if standing_of(member) is not :invited or not access.may_change_account(staff, member) {
+    return none
+  }
+
+  database.read(request, db => changes_to(db, accounts, member, Profile { name, company }, role))
+}
+
+fn changes_to(
+  db: State,
+  accounts: Members,
+  invitee: Member,
+  profile: Profile,
+  role: Role,
+) -> Changes? {
+  // A change of role never passes for no change.
+  claim if db.profiles.row(invitee.id) is not none and roles.with_rank(invitee.role) != role {
+    result is some(found) and found.role == (roles.with_rank(invitee.role), role)
+  }
+
+  (was, old_role) = (try db.profiles.get(invitee.id), roles.with_rank(invitee.role))
+  (left, joined) = (db.spelling_of(was.company), db.spelling_of(profile.company))
+  var changes = Changes { person_id: invitee.id }
+  if role != old_role { changes.role = (old_role, role) }
+  if unicode.trim(profile.name) != unicode.trim(was.name) {
+    changes.name = (was.name, profile.name)
+  }
+
+  if unicode.name_key(joined) != unicode.name_key(left) { changes.company = (left, joined) }
+
+  // An invitee has no answers, so they only keep a company in being as its client.
+  if (changes.company is not none or role is not :client)
+      and db.company_named(left) is not none
+      and db.first_person_at(accounts, left, apart_from: invitee.id) is none {
+    changes.lost_company = left
+  }
+
+  if changes == (Changes { person_id: invitee.id }) { none } else { changes }
+}
+
+// Adds a member, and mails them a link. Until they've used it, inviting them again sends a new one,
+// and is refused if it would change them in any other way than was `agreed`.
 // Checking the mail settings needs a port, which a transaction can't use. So this returns `After`,
 // and Invitation's `save` is the transaction.
 export mutation invite(
@@ -108,12 +170,13 @@ export mutation invite(
   company: CompanyName,
   email: Text,
   role: Role,
+  agreed: Changes? = none,
 ) -> After<Invitation, ()> {
   account_mail.check_can_send()
-  After(Invitation { name, company, email, role })
+  After(Invitation { profile: Profile { name, company }, email, role, agreed })
 }
 
-data Invitation { name: UserName, company: CompanyName, email: Text, role: Role }
+data Invitation { profile: Profile, email: Text, role: Role, agreed: Changes? }
 
 Invitation is backend.Change {
   fn save(self, staff: Staff, edit db: State, edit tx: Tx) {
@@ -122,13 +185,21 @@ Invitation is backend.Change {
     // For someone who has accepted, the library would only say that the address is taken.
     if tx.members.by_name(@email) is some(known) { access.check_may_become(db, known, @role) }
     member = password_reset.invite(edit tx, @email, members.as_staff(staff), database)
+    if db.profiles.has(member.id) {
+      changes = changes_to(db, tx.members, member, @profile, @role) else return
+      if changes != @agreed {
+        fail calls.invalid(
+          "That invitation or its company has just changed, so nothing was sent. Press Invite again to see what it would change."
+        )
+      }
+    }
+
     give_role(staff, db, edit tx, member.id, @role)
     if is_admin(member) and @role is not :admin {
       disable_invited_staff(staff, edit tx, just_invited: member.id)
     }
 
-    profile = Profile { name: @name, company: @company }
-    company_upkeep.save_profile(edit db, edit tx, member.id, profile)
+    company_upkeep.save_profile(edit db, edit tx, member.id, @profile)
   }
 }
 

@@ -19,6 +19,18 @@ pub fn invited(name: Str, role: Role = :client, company: Str = "") -> (TestClien
   (signed_in(name), id_of(admin, name))
 }
 
+// Agrees to whatever it would change.
+pub fn agreed_invitation(
+  staff: TestClient,
+  name: Str,
+  company: Str,
+  role: Role,
+) -> calls.ExportCall<()> {
+  email: Text = "{name.lower_ascii()}@example.com"
+  agreed = staff.send(Server.people.changes_by_inviting(name, company, email, role))
+  Server.people.invite(name, company, email, role, agreed: agreed)
+}
+
 pub fn joined(name: Str) -> TestClient { invited(name).0 }
 
 pub fn id_of(staff: TestClient, name: Str) -> Text {

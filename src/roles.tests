@@ -7,7 +7,7 @@ import ./answers { answer, first_answer }
 import ./main { play }
 import ./notes
 import ./older_release
-import ./people { id_of, invited }
+import ./people { agreed_invitation, id_of, invited }
 import ./reset
 import ./rounds { open_round }
 
@@ -278,7 +278,7 @@ fn take_on_server(admin: TestClient, edit codes: Map<Name, Text>, name: Name, st
     :follow_link => return follow_link(name.name, codes.get(name) else "") is not none
     :answer => return try_answering(name.name)
     :write_note => Server.notes.add(id, "Called")
-    :invite(role) => Server.people.invite(name.name, "", email, role)
+    :invite(role) => agreed_invitation(admin, name.name, "", role)
     :set_role(role) => Server.people.set_role(id, role)
     :disable => Server.people.set_disabled(id, true)
     :enable => Server.people.set_disabled(id, false)

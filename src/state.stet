@@ -182,10 +182,16 @@ pub fn State.is_over(
 
 // The earliest of those who make a company of that name exist. They're its clients, and anyone
 // else there who has answered.
-pub fn State.first_person_at(self, accounts: Members, name: Str) -> Profile? {
+pub fn State.first_person_at(
+  self,
+  accounts: Members,
+  name: Str,
+  apart_from: Str? = none,
+) -> Profile? {
   key = unicode.name_key(name)
   if key.is_empty() { return none }
   for row in @profiles.all_with_key(it => it.company, key) {
+    if row.key() == apart_from { continue }
     is_client = accounts.get(row.key())?.role == Role.client.rank()
     if is_client or @has_answered(row.key()) { return row.value() }
   }
