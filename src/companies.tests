@@ -2,6 +2,7 @@ import tasks
 import test_tabs { css }
 import server/scenarios { TestClient }
 import ./account { signed_in }
+import ./clients
 import ./company_upkeep { clients_companies }
 import ./main { play }
 import ./people { id_of, invited, move_to }
@@ -184,6 +185,39 @@ test "a manager gives a company an account manager, or none" with scenarios, tes
       tab.click("Save")
       expect tab.is_visible("Account manager: {name}")
     }
+  })
+}
+
+test "the page asks before an account manager loses their companies, and names them"
+    with scenarios, test_tabs {
+  (choice, yes) = each(("Disable", "Yes, disable"), ("Make client", "Yes, make client"))
+  play(() => {
+    (mia, tab) = (firm_with_companies(), signed_in("admin").open_tab("/people"))
+    tab.click("Change mia@example.com")
+    tab.click("Make admin")
+    expect not tab.has_text(css(".confirm"), "Birch")
+    tab.click("Cancel")
+
+    for reply in ["Cancel", yes] {
+      tab.click("Change mia@example.com")
+      tab.click(choice)
+      expect tab.screen()
+        .contains("will become unassigned, and will stay so if they come back: Birch, Cole.")
+      expect assignments(mia) == "Acme, Birch (Mia), Cole (Mia), Dune"
+      tab.click(reply)
+    }
+
+    expect assignments(signed_in("admin")) == "Acme, Birch, Cole, Dune"
+  })
+}
+
+test "disabling a client, or a manager who has no company, doesn't ask" with scenarios, test_tabs {
+  play(() => {
+    (mia, _) = (firm_with_companies(), invited("Max", :manager))
+    (tab, name) = (signed_in("admin").open_tab("/people"), each("ed", "max"))
+    tab.click("Change {name}@example.com")
+    tab.click("Disable")
+    expect mia.send(Server.clients.one(id_of(mia, name))).person.standing is :disabled
   })
 }
 
