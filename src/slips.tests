@@ -2,15 +2,16 @@
 import test_tabs { css }
 import server/scenarios { TestClient }
 import ./account { signed_in }
+import ./companies { assignments, give_to }
 import ./main { play }
 import ./notes
-import ./people { id_of, invited, joined }
+import ./people { id_of, invited }
 import ./results
 import ./roles { Role }
 import ./rounds { open_round, Round }
 
 // What can't be put right afterward. A role can be taken back, but not what was seen with it.
-data Lasting { roles: List<(Text, Role)>, notes: List<Text>, rounds: List<Round> }
+data Lasting { roles: List<(Text, Role)>, notes: List<Text>, rounds: List<Round>, companies: Text }
 
 fn lasting(admin: TestClient) -> Lasting {
   everyone = admin.send(Server.people.list())
@@ -20,15 +21,17 @@ fn lasting(admin: TestClient) -> Lasting {
       .flat_map(person => admin.send(Server.notes.about(person.id)))
       .map(it => it.text),
     rounds: admin.send(Server.results.summaries()).map(summary => summary.round),
+    companies: assignments(admin),
   }
 }
 
 // This finds the controls on the screen, so it also tries any that are added beside them.
-test "no single click changes a role, closes a round or deletes anything"
+test "no single click changes a role, closes a round, unassigns a company or deletes anything"
     with scenarios, test_tabs {
   set_time_limit(5m)
   play(() => {
-    (admin, _, _) = (signed_in("admin"), joined("ann"), invited("mia", :manager))
+    (admin, _, _) = (signed_in("admin"), invited("ann", company: "Acme"), invited("mia", :manager))
+    give_to(admin, "Acme", "mia")
     admin.send(Server.people.invite("Bo", "", "bo@example.com", :client))
     (bo_id, round) = (id_of(admin, "bo"), open_round(admin, "Q1"))
     admin.send(Server.notes.add(bo_id, "Wants a call first"))
@@ -43,5 +46,41 @@ test "no single click changes a role, closes a round or deletes anything"
     tab.click(css(controls, text: labels[each(0..labels.size)]))
     if tab.is_visible("Cancel") { tab.click("Cancel") }
     expect lasting(admin) == before
+  })
+}
+
+// The companies are assigned behind the open menu, so the page's own copy of them would be stale.
+test "whatever is chosen for an account manager, the question names just the companies that they lose"
+    with scenarios, test_tabs {
+  set_time_limit(5m)
+  (role, has_invitee) = each((Role.manager, false), (Role.admin, false), (Role.admin, true))
+  play(() => {
+    (admin, _) = (signed_in("admin"), invited("mia", role))
+    for name in ["Acme", "Birch", "Cole", "Dune"] {
+      admin.send(Server.people.invite("Someone", name, "{name}@example.com", :client))
+    }
+
+    if has_invitee {
+      admin.send(Server.people.invite("Eve", "", "eve@example.com", :manager))
+    }
+
+    tab = admin.open_tab("/people")
+    tab.click("Change mia@example.com")
+    for (company, manager) in [("Acme", "mia"), ("Birch", "admin"), ("Dune", "mia")] {
+      give_to(admin, company, manager)
+    }
+
+    (before, labels) = (admin.send(Server.companies.list()), tab.texts(css("[role=menuitem]")))
+    choice = labels[each(0..labels.size)]
+    tab.click(css("[role=menuitem]", text: choice))
+    asked = tab.texts(css(".confirm")).join(" ")
+    if not asked.is_empty() { tab.click(css(".confirm button:last-child")) }
+    for i, company in admin.send(Server.companies.list()) {
+      expect asked.contains(company.name) == (company.manager != before[i].manager)
+    }
+
+    everyone = admin.send(Server.people.list())
+    expect asked.contains("Eve")
+      == everyone.any(it => it.details.name == "Eve" and it.standing is :disabled)
   })
 }
