@@ -79,6 +79,7 @@ All managers share the clients, the companies and the rounds, whoever the accoun
 - A company can't be renamed to a blank. A new name goes to everyone who had the old one, even a manager.
 - Renaming a company to another's name merges the two, after asking. The other keeps its spelling and its account manager, or takes this one's if it has none. If the name has changed hands since the page asked, nothing is saved.
 - A company has one account manager, or none. When they're disabled or made a client, their companies become unassigned, and stay so if they come back.
+- The page asks before either, names those companies and says that they'll stay unassigned. One that they're given while it's asking is unassigned too, so that nobody can put off their own removal by taking companies. Otherwise disabling only asks if it would disable others too.
 - A company's addresses outlast a renaming. Once it's merged away or has ceased to exist, they say that there's no such company. One that later has the same name is a new company, and is unassigned.
 - Compare's table has a row for each company where someone answered either round, always in counts. The biggest fall is first, ties go by name, ignoring case and accents, and "No company" is last. The total and the spreadsheet cover all of its pages.
 - A comparison can be narrowed to one row, to one account manager's companies, or to "Unassigned", which includes "No company". The choice is in the address, and stays when the rounds are changed. If none of those clients answered either round, the page says so.

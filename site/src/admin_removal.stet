@@ -1,5 +1,4 @@
 // What the page says before an admin is removed, since the server then disables other people too.
-import widgets/dialog
 import ../../src/people { Person }
 
 // Names who would be disabled if `removed` were disabled or lost their role. It's none if nobody
@@ -12,10 +11,4 @@ pub fn warning(everyone: [Person], removed: Person, becomes_manager: Bool = fals
     .map(it => "{it.details.name} ({it.email})")
   if names.is_empty() { return none }
   "This also disables each manager and admin who hasn't accepted their invitation: {names.join(", ")}. An admin can enable them again."
-}
-
-// Only asks if someone else would be disabled.
-pub fn confirm(question: Str, accept: Str, everyone: [Person], removed: Person) -> Bool {
-  detail = warning(everyone, removed) else return true
-  await dialog.confirm(question, detail: detail, accept: accept, is_destructive: true)
 }

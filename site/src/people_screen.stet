@@ -5,6 +5,7 @@ import widgets/dialog
 import widgets/menus { Menu, MenuItem }
 import widgets/toasts
 import ../../src/account
+import ../../src/companies
 import ../../src/people { Person }
 import ../../src/roles { Role }
 import ./admin_removal
@@ -68,7 +69,8 @@ view PersonMenu(person: Person, everyone: List<Person>, is_admin: Bool, on.edit)
 
     question = "Change the role of {person.email}?"
     others = admin_removal.warning(everyone, person, becomes_manager: role is :manager) else ""
-    detail = "{warning_for(role)} {others}"
+    lost = if role is :client { await companies_warning(person) } else { none }
+    detail = "{warning_for(role)} {lost else ""} {others}"
     if await dialog.confirm(question, detail: detail, accept: "Yes, make {role.name}") {
       await Server.people.set_role(person.id, role)
     }
@@ -77,14 +79,17 @@ view PersonMenu(person: Person, everyone: List<Person>, is_admin: Bool, on.edit)
   action disable() {
     skip if running
 
-    if await admin_removal.confirm(
-      "Disable {person.email}?",
-      "Disable them all",
-      everyone,
-      person,
-    ) {
-      await Server.people.set_disabled(person.id, true)
+    lost = await companies_warning(person)
+    others = admin_removal.warning(everyone, person)
+    if lost is not none or others is not none {
+      (question, detail) = ("Disable {person.email}?", "{lost else ""} {others else ""}")
+      accept = if others is none { "Yes, disable" } else { "Disable them all" }
+      if not await dialog.confirm(question, detail: detail, accept: accept, is_destructive: true) {
+        return
+      }
     }
+
+    await Server.people.set_disabled(person.id, true)
   }
 
   action withdraw() {
@@ -118,6 +123,14 @@ view PersonMenu(person: Person, everyone: List<Person>, is_admin: Bool, on.edit)
       }
     }
   </Menu>
+}
+
+// For someone who is to be disabled or made a client. It's none unless they're an account manager.
+fn companies_warning(person: Person) -> Text? {
+  listed = await Server.companies.list()
+  names = listed.filter(it => it.manager?.id == person.id).map(it => Text(it.name))
+  if names.is_empty() { return none }
+  "Their companies will become unassigned, and will stay so if they come back: {names.join(", ")}."
 }
 
 table warning_for(role: Role) -> Str {
