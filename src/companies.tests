@@ -119,6 +119,21 @@ test "a company that's renamed keeps its clients and its account manager" with s
   })
 }
 
+test "a name that shows as blank is no company's" with scenarios, test_tabs {
+  play(() => {
+    mia = firm_with_companies()
+    tab = mia.open_tab("/companies/{company_called(mia, "Acme").id}")
+    tab.click("Rename")
+    tab.type("Name", each("\u{200b}", "\u{2060}", " \u{200b} "))
+    tab.click("Save")
+    expect tab.is_visible("Enter a name for the company.")
+
+    move_to(mia, "Jo", "\u{200b}")
+    expect assignments(mia) == "Acme, Birch (Mia), Cole (Mia)"
+    expect clients_companies(mia).join(",") == "Acme,Acme,Acme,Birch,Birch,Birch,Cole,Cole,,"
+  })
+}
+
 test "in a merge the other company keeps its spelling, and its account manager if it has one"
     with scenarios {
   (company, name, expected) = each(

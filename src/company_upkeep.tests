@@ -3,7 +3,8 @@ import server/scenarios { TestClient, kill, start }
 import ./account { signed_in }
 import ./answers { answer }
 import ./clients
-import ./companies
+import ./companies { assignments }
+import ./comparison
 import ./main { play }
 import ./older_release
 import ./people { agreed_invitation, id_of, invited, move_to }
@@ -90,5 +91,29 @@ test "older data opens with one spelling for each company, which then stays" wit
     kill()
     start(["TYPED="])
     expect admin.send(Server.companies.list()) == found
+  })
+}
+
+test "an older release's company with a blank name goes, and the firm's figures stay"
+    with scenarios {
+  older_release.play_with_blank_company(() => {
+    admin = signed_in("admin")
+    expect assignments(admin) == "Acme (Admin)"
+      and clients_companies(admin).sorted() == ["", "Acme"]
+    compared = admin.send(Server.comparison.between(1, 2)) else panic("both exist")
+    expect (compared.bridge.start, compared.bridge.changed_minds, compared.bridge.end)
+      == (0, -1, -1)
+    expect compared.company_rows.map(it => "{it.name} {it.bridge.change()}")
+      == ["Acme -2", "No company 1"]
+
+    move_to(admin, "bo", "Elm")
+    expect assignments(admin) == "Acme (Admin), Elm"
+  })
+}
+
+test "a blank that was typed before there were companies doesn't become one" with scenarios {
+  older_release.play_with_typed_companies(["\u{2060}", "Acme"], () => {
+    admin = signed_in("admin")
+    expect clients_companies(admin) == ["", "Acme"] and company_names(admin) == ["Acme"]
   })
 }
