@@ -18,6 +18,7 @@ type Person = ann | bo | cy | di | mia | max
 
 table Typed | text: Str {
   blank     | " "
+  invisible | "\u{200b} \u{2060}"
   acme      | "Acme"
   shouted   | " ACME "
   birch     | "birch"
@@ -50,7 +51,9 @@ data Company { name: Text, manager: Person? = none }
 // `accounts` is by Person, and `companies` by `plain` name.
 data Model { accounts: List<Account> = [], companies: Map<Text, Company> = Map() }
 
-fn plain(name: Str) -> Text { name.trim().lower_ascii() }
+fn plain(name: Str) -> Text {
+  if name.is_blank() { "" } else { name.trim().lower_ascii() }
+}
 
 fn Account.has_answered(self) -> Bool { @before is not none or @after is not none }
 
@@ -84,7 +87,7 @@ fn Model.apply(edit self, who: Person, step: Step) -> Bool {
     (:set_disabled(is_disabled), _) => @accounts[Int(who)].is_disabled = is_disabled
     (:set_manager(true), _) if @accounts[Int(who)].has_answered() => return false
     (:set_manager(is_manager), _) => @accounts[Int(who)].is_manager = is_manager
-    (_, none) | (:rename(:blank), _) => return false
+    (_, none) | (:rename(:blank | :invisible), _) => return false
     (:assign(manager), _) if not @accounts[Int(manager)].may_manage() => return false
     (:assign(manager), some(was)) => @companies[key] = Company { name: was.name, manager }
     (:unassign, some(was)) => @companies[key] = Company { name: was.name }

@@ -1,9 +1,10 @@
+import calls { Edit }
 import unicode
 import server/scenarios { TestClient, kill, start }
 import ./account { signed_in }
 import ./answers { answer }
 import ./clients
-import ./companies { assignments }
+import ./companies { assignments, company_called, rename_to }
 import ./comparison
 import ./main { play }
 import ./older_release
@@ -22,6 +23,29 @@ pub fn clients_companies(staff: TestClient) -> List<Text> {
 test "trimming a name leaves it the same company's" (name: CompanyName) {
   expect unicode.name_key(trimmed(name)) == unicode.name_key(name)
   expect trimmed(name).is_empty() == unicode.name_key(name).is_empty()
+}
+
+test "whatever is blank for a person's name is blank for a company's, and nothing else is"
+    with scenarios {
+  play(() => {
+    (admin, _, _) = (signed_in("admin"), invited("ann", company: "Acme"), invited("bo"))
+    others: List<Int> = [0x9, 0x85, 0xa0, 0xad, 0x1680, 0x3000, 0xfeff]
+
+    // The block of General Punctuation has most of the characters that can't be seen.
+    for code in others + List.filled_by(0x70, i => 0x2000 + i) {
+      name = CompanyName(" {Char(code)}")
+      is_name = state.UserName.of(name) is not none
+      move_to(admin, "bo", name)
+      expect company_names(admin).size == if is_name { 2 } else { 1 }
+      expect (clients_companies(admin)[1] != "") == is_name
+      move_to(admin, "bo", "")
+
+      acme = company_called(admin, "Acme")
+      reply = admin.post_call(Server.companies.rename(acme.id, none, Edit.of(acme.name, name)))
+      expect reply.status() == if is_name { 200 } else { 400 }
+      rename_to(admin, company_names(admin)[0], "Acme")
+    }
+  })
 }
 
 test "names that differ only in case or outer spaces are one company, which keeps its spelling"

@@ -271,6 +271,9 @@ pub State is saved_state.Stored {
     // A proof doesn't know what the library does to an account, so this one is only checked.
     tx.guard_rule("a profile is only removed with its account", go_with_accounts)
 
+    are_named = companies.all_new_values(before.companies, it => it.name, it => not it.is_blank())
+    tx.guard_rule("a company's name isn't blank", are_named)
+
     tx.guard_rule(
       "a company exists just while someone belongs to it",
       companies_follow_people(before, after, tx.members),

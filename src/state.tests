@@ -223,7 +223,7 @@ test "a company exists just while someone belongs to it" {
   (rule, ann) =
     ("a company exists just while someone belongs to it", Profile { name: "Ann", company: "acme" })
   expect broken_rule("mia", db => db.profiles.put("ann", ann)) == rule
-  expect broken_rule("mia", db => db.companies.put("1", Company { name: each("Acme", "") })) == rule
+  expect broken_rule("mia", db => db.companies.put("1", Company { name: "Acme" })) == rule
 
   joining = broken_rule("mia", db => {
     db.profiles.put("ann", ann)
@@ -231,6 +231,16 @@ test "a company exists just while someone belongs to it" {
   })
 
   expect joining is none
+}
+
+test "a company's name isn't blank" {
+  name = CompanyName(each("", " ", "\u{200b}"))
+  renaming = broken_rule("mia", db => {
+    db.profiles.put("di", Profile { name: "Di", company: name })
+    db.companies.put(each("dune", "1"), Company { name })
+  })
+
+  expect renaming == "a company's name isn't blank"
 }
 
 test "only a manager renames, merges or assigns a company" {
