@@ -37,6 +37,7 @@ All managers share the clients, the companies and the rounds, whoever the accoun
 24. A client can't put off a call or bring one back, and can't find out that one was put off.
 25. Nothing that a manager did before a critic's answer hides that answer from "Worth a call", or marks it "Noted".
 26. The page asks before it changes anyone's role, by whatever route.
+27. Every company has a name that isn't blank.
 
 ## Other rules
 
@@ -72,7 +73,8 @@ All managers share the clients, the companies and the rounds, whoever the accoun
 
 - A client's company is typed, and the forms suggest existing ones. Names that differ only in case or outer spaces are one company. Accents and inner spaces count.
 - A company keeps the spelling that it began with, less any outer spaces, until it's renamed. In older data, that's its earliest client's spelling, and it starts unassigned.
-- Those with a blank company fall under "No company", which isn't a company. Typing those words makes an ordinary company of that name.
+- Whatever is blank for a person's name, such as a zero-width space, is blank for a company's. Those with a blank company fall under "No company", which isn't a company. Typing those words makes an ordinary company of that name.
+- In older data, a company with a blank name ceases to exist, and its clients fall under "No company".
 - All of a person's answers count for their present company, so a correction also corrects old comparisons.
 - Companies lists each with its account manager, its current clients, and its score and answers in the last closed round. Invited clients are current, and disabled ones aren't, though its page lists both.
 - A company has no score in a round that nobody there answered. The list says so, and its chart has a gap.

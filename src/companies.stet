@@ -79,7 +79,7 @@ export mutation rename(
 
   saved = access.company(db, staff, id)
   var name = trimmed(change.over(saved.name))
-  if name.is_empty() { fail calls.invalid("Enter a name for the company.") }
+  if name.is_blank() { fail calls.invalid("Enter a name for the company.") }
   if namesake(staff, db, id, name)?.id != merge_into {
     fail calls.invalid("Another company has just taken or given up that name. Try again.")
   }

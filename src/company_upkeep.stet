@@ -31,10 +31,13 @@ pub fn follow_account(edit db: State, edit tx: Tx, id: Text) {
   }
 }
 
-// An older release saved only the name in each profile.
-pub fn add_older_companies() {
+// One older release saved only the name in each profile, and another let a company's be blank.
+pub fn settle_older_companies() {
   database.change(rules.no_caller(), (db, tx) => {
     for profile in db.profiles.all().values() { add_if_missing(edit db, edit tx, profile.company) }
+    for (id, company) in db.companies.all().to_list() {
+      if company.name.is_blank() { db.companies.remove(id) }
+    }
   })
 }
 

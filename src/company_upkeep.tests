@@ -23,6 +23,7 @@ pub fn clients_companies(staff: TestClient) -> List<Text> {
 test "trimming a name leaves it the same company's" (name: CompanyName) {
   expect unicode.name_key(trimmed(name)) == unicode.name_key(name)
   expect trimmed(name).is_empty() == unicode.name_key(name).is_empty()
+  expect trimmed(name).is_blank() == name.is_blank()
 }
 
 test "whatever is blank for a person's name is blank for a company's, and nothing else is"

@@ -41,7 +41,7 @@ fn main() {
     // After a deploy, a returning visitor then downloads only what has changed in the scripts.
     earlier_pages.remember(edit page, database.upload_folder().path)
     people.add_first_admin()
-    company_upkeep.add_older_companies()
+    company_upkeep.settle_older_companies()
     put_offs.date_older_put_offs()
 
     // Up to four cores serve requests. They share what's provided above, and each has its own

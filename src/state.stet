@@ -155,6 +155,7 @@ pub fn State.people_at(self, name: Str) -> List<Text> {
 
 // What's typed for a manager needn't be any company's name.
 pub fn State.spelling_of(self, name: CompanyName) -> CompanyName {
+  if name.is_blank() { return "" }
   if @company_named(name) is some((_, company)) { company.name } else { trimmed(name) }
 }
 
@@ -188,9 +189,8 @@ pub fn State.first_person_at(
   name: Str,
   apart_from: Str? = none,
 ) -> Profile? {
-  key = unicode.name_key(name)
-  if key.is_empty() { return none }
-  for row in @profiles.all_with_key(it => it.company, key) {
+  if name.is_blank() { return none }
+  for row in @profiles.all_with_key(it => it.company, unicode.name_key(name)) {
     if row.key() == apart_from { continue }
     is_client = accounts.get(row.key())?.role == Role.client.rank()
     if is_client or @has_answered(row.key()) { return row.value() }
@@ -279,14 +279,15 @@ pub State is saved_state.Stored {
       companies_follow_people(before, after, tx.members),
     )
 
-    // The change that finds an older release's companies has no user.
-    are_only_found = companies.all_changes(before.companies, (_, old_company, new_company) => {
-      old_company is none and new_company?.manager_id is none
+    // The change that finds an older release's companies, and drops any blank one, has no user.
+    are_only_upgraded = companies.all_changes(before.companies, (_, old_company, new_company) => {
+      was = old_company else return new_company?.manager_id is none
+      was.name.is_blank() and new_company is none
     })
 
     kept_companies = tx.keeps_rule(
       "only a manager renames, merges or assigns a company",
-      is_manager or are_only_found,
+      is_manager or are_only_upgraded,
     )
     proved require kept_companies
 

@@ -248,6 +248,13 @@ test "only a manager renames, merges or assigns a company" {
   expect broken_rule("mia", db => db.companies.put("dune", Company { name: "DUNE" })) is none
   edited = each(Company { name: "DUNE" }, Company { name: "Dune", manager_id: "mia" })
   expect broken_rule(each("di", ""), db => db.companies.put("dune", edited)) == rule
+
+  leaving = broken_rule("di", db => {
+    db.profiles.put("di", Profile { name: "Di" })
+    db.companies.remove("dune")
+  })
+
+  expect leaving == rule
 }
 
 test "an account manager is an active manager or admin" {
