@@ -5,7 +5,7 @@ import ./answers { answer }
 import ./main { play }
 import ./people { joined }
 import ./rounds { open_round }
-import ./sample { firm_of_fans, sample_firm }
+import ./sample { firm_of_fans, firm_with_companies, sample_firm }
 
 test "any two rounds can be compared, and the older always comes first" with scenarios {
   play(() => {
@@ -48,7 +48,7 @@ test "the chart leads from one score to the other, for whichever rounds are chos
     tab = sample_firm().open_tab("/compare")
     expect tab.is_visible("The score fell by 2, from +3 to +1")
     expect tab.is_visible("The biggest reason is clients who went silent.")
-    expect tab.texts(css(".waterfall .axis span"))
+    expect tab.texts(css(".waterfall .axis > div"))
       == ["Q2", "Went silent", "Changed minds", "New voices", "Q3"]
     expect tab.texts(css(".waterfall .figure")) == ["+3", "−2", "+1", "−1", "+1"]
 
@@ -60,6 +60,26 @@ test "the chart leads from one score to the other, for whichever rounds are chos
     expect tab.value("From") == "1" and tab.value("To") == "2"
     expect tab.texts(css(".waterfall .figure")) == ["−1", "+1", "+2", "+1", "+3"]
     expect bar(tab, "went_silent") == (187.5, 52.5)
+  })
+}
+
+test "on a phone, each word under the chart is whole, and no label overlaps the next"
+    with scenarios, test_tabs {
+  set_time_limit(2m)
+  play(() => {
+    tab = firm_with_companies().open_tab("/compare")
+    for width in [375, 360, 320] {
+      tab.resize(width, 800)
+      words = tab.bounding_boxes(css(".waterfall .word"))
+
+      // A word that's broken is two lines tall, and "Went" is too short to be.
+      expect words.size == 6 and words.all(word => word.height < 1.5 * words[0].height)
+      expect not tab.overflows_horizontally(css(".waterfall .axis, .waterfall .axis > div"))
+      labels = tab.bounding_boxes(css(".waterfall .axis > div"))
+      for i in 1..labels.size {
+        expect labels[i - 1].x + labels[i - 1].width < labels[i].x + 0.1
+      }
+    }
   })
 }
 

@@ -59,7 +59,15 @@ pub view Waterfall(bridge: Bridge, earlier: Str, later: Str) {
       }
     </svg>
     <div class="axis">
-      for i, bar in @bars key i { <span>{bar.label}</span> }
+      for i, bar in @bars key i {
+        <div>
+          if bar.part is none {
+            {bar.label}
+          } else {
+            for word in bar.label.split(' ') { <span class="word">{word}</span>" " }
+          }
+        </div>
+      }
     </div>
   </figure>
 }
