@@ -55,6 +55,7 @@ main.flow > * + * { margin-top: 1.25rem }
 .client a { color: inherit; font-weight: 550; text-decoration: none }
 .client a:hover { text-decoration: underline }
 
+.confirm { overflow-wrap: anywhere }
 .status { white-space: normal }
 .headline { font-size: 1.4rem }
 .change { font-variant-numeric: tabular-nums }
