@@ -35,7 +35,7 @@ All managers share the clients, the companies and the rounds, whoever the accoun
 22. An account manager is a manager or an admin who has accepted and isn't disabled.
 23. Putting off a call, or bringing it back, changes no answer, note, score or comparison.
 24. A client can't put off a call or bring one back, and can't find out that one was put off.
-25. Nothing that a manager did before a critic's answer hides that answer from "Worth a call", or marks it "Noted".
+25. Nothing that a manager did before a critic's answer hides that answer from "Worth a call", or marks it "Noted". The one exception is a putting off in older data that can't show which came first.
 26. The page asks before it changes anyone's role, by whatever route.
 27. Every company has a name that isn't blank.
 
@@ -90,7 +90,7 @@ All managers share the clients, the companies and the rounds, whoever the accoun
 ## Putting a call off
 
 - Any manager can put off the call to a client on the list, for 7, 30 or 90 days of 24 hours from that moment. It's refused for any other number, and for anyone who isn't on the list, so the first of two stands.
-- Until then the client is left out of the list and its count, for all managers. The time runs on through a restart, rounds opening and closing, and either person being disabled. When it's up, they're back in their usual place, if they're still worth a call.
+- Until then the client is left out of the list and its count, for all managers. Unless a critic's answer ends it, as below, the time runs on through a restart, rounds opening and closing, and either person being disabled. When it's up, they're back in their usual place, if they're still worth a call.
 - By rule 16, a critic in the open round can't be put off, and the page says why. One whose call was put off earlier is on the list, and not under "Put off", for as long as they're a critic in it. Their time runs on meanwhile.
 - When a round closes with a critic's answer that was given after the call was put off, that putting off is over for good, and the call can be put off afresh. Silence, or any other final answer, leaves it running.
 - Older data has only when a putting off ends. It's taken to have been made at the latest time that it could have been: 7, 30 or 90 days before that, and before the upgrade. So where the data can't show which came first, the call stays put off.

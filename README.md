@@ -13,19 +13,19 @@ Managers also get the same chart in NPS points, a page for each company, a list 
 
 Sign in at http://127.0.0.1:8080, invite some clients, and open a round. `SMTP=log` prints each mail, including the invitations' links, in place of sending it.
 
-`stet test` runs the tests, which need Node 22.15 or later, and `stet prove` the proofs. Run `stet accept` after changing a saved type.
+`stet test` runs the tests, which need Node 22.15 or later and Chromium, and `stet prove` the proofs. Run `stet accept` after changing a saved type.
 
 ## Companies
 
 A company appears when it's typed for a client. Open it from Companies to give it an account manager, or to rename it. Giving it another's name merges the two, which can't be undone.
 
-Data from before there were companies opens with all of them unassigned. **Back it up first,** since the older release won't start on it afterward without dropping the companies.
+Data from before there were companies opens with all of them unassigned. **Back it up first,** since the older release won't start on it afterward without dropping the companies. A company that an older release let have a blank name is removed at the start, and its clients fall under "No company".
 
 ## Putting a call off
 
-The clock beside a name in "Worth a call" puts that call off for 7, 30 or 90 days, for all managers. It then waits under "Put off", beneath the list, where any manager can bring it back. A critic in the open round always stays on the list.
+The clock beside a name in "Worth a call" puts that call off for 7, 30 or 90 days, for all managers. It then waits under "Put off", beneath the list, where any manager can bring it back. A critic in the open round always stays on the list, and if that's their answer when it closes, any earlier putting off is over.
 
-Older data opens with no call put off. Back it up first here too, since an earlier release refuses data that has the new table.
+A putting off now saves when it was made, and the first start gives each older one the latest date that it could have had. Back the data up first here too, since an earlier release refuses it afterward.
 
 ## When an admin leaves
 
@@ -52,7 +52,7 @@ The proofs are about what the server saves and sends. **Everything on the page i
 - A round never opens while another is open, and is never given another's name.
 - Only a manager opens, edits or deletes a round, closes one early, writes a note or sets someone else's name.
 - Only a manager renames, merges or assigns a company.
-- Only a manager puts a call off or brings it back, and one that's put off isn't put off again until its time is up or it's brought back.
+- Only a manager puts a call off or brings it back, and one that's put off isn't put off again until its time is up, it's brought back, or a round has since closed with that client as a critic.
 - Only its author changes or deletes a note, except that the notes about a person go when that person is removed, as when their invitation is withdrawn.
 
 **Proved of the rounds** (src/rounds.stet and src/results.stet):
@@ -65,13 +65,17 @@ The proofs are about what the server saves and sends. **Everything on the page i
 **Proved of roles** (src/people.stet):
 - A client who has an answer, or is the subject of a note, is never made a manager or an admin. That other changes of role are accepted is only tested.
 - That only covers the moment of promotion. A note can still be written about someone who is a manager already, and they can read it.
+- When the server works out what inviting someone again would change, it never misses a change of role. The rest of that list is only tested, and so is that it refuses changes that weren't agreed to.
 
 **Proved of "Worth a call"** (src/overview.stet):
 - A current client who is a critic in the open round is on the list, even if their call was put off. Anyone else is left off it while their call is put off.
+- A current client who is a critic in the newest round stays on the list when it closes, unless their call is put off after that. For an older release's putting off, this goes by the date that the first start gave it, and finding that date is only tested.
+- A putting off runs until its time, unless a round has since closed with that client as a critic. It's then over, whatever they say or don't say later.
+- A client who is judged on an answer is "Noted" just if a note about them was written after they last saved it. "Noted" for the silent is only tested.
 - Nobody on the list is disabled, a manager or an admin.
 - Putting off loses no call. Whoever is found to be worth one is on the list or under "Put off".
-- Each call under "Put off" has the end time that was saved, and that time isn't up yet.
-- **Finding who else is worth a call is only tested:** the critics of the last closed round, and those who slipped or went silent. So are reading the accounts, leaving out those who aren't worth a call, the order of both lists, and the ratings, round and managers beside each name.
+- Each call under "Put off" has the end time that was saved, and is still running.
+- **Finding who else is worth a call is only tested:** the critics of the last closed round while another is open, and those who slipped or went silent. So are reading the accounts, leaving out those who aren't worth a call, the order of both lists, and the ratings, round and managers beside each name.
 
 **Proved of putting a call off** (src/put_offs.stet):
 - Putting off or bringing back changes only that one call, so every answer, round and note is as it was.
@@ -89,13 +93,14 @@ The proofs are about what the server saves and sends. **Everything on the page i
 - A profile is only removed with its account.
 - Only an admin makes someone a manager or an admin.
 - A company exists just while a client, or someone who has answered, belongs to it, and no two have the same name.
+- No company is given a blank name. Removing an older release's blank one is only tested.
 - An account manager is a manager or an admin who has accepted and isn't disabled. That's checked on each change that a manager or an admin makes.
 
 A new release also checks the rows that it finds, and won't start if an answer lacks its round or its client's profile, a note is about someone with no profile, or a round's number is past the counter.
 
 **Only tested** are that a client is refused the managers' queries, the scores on Rounds and in the charts over time, the rest of the overview and the spreadsheets, the figures on Companies and on a company's page, that a manager's valid changes are accepted (apart from closing a round and bringing a call back), the mail, that removing an admin disables the invited managers and admins, and the rest of the accounts.
 
-src/model.tests plays generated rounds on the server, and compares the histories, tallies, comparisons, who is worth a call, whose call is put off and the spreadsheet with a plain list of answers. src/roles.tests does the same for generated changes to accounts, and src/company_model.tests for companies, their account managers and every narrowed table.
+src/model.tests plays generated rounds on the server, and compares the histories, tallies, comparisons, who is worth a call, who is "Noted", whose call is put off and the spreadsheet with a plain list of answers. src/roles.tests does the same for generated changes to accounts, and src/company_model.tests for companies, their account managers and every narrowed table. src/inviting_again.tests and src/slips.tests compare the page's questions with what agreeing to them then changes.
 
 The proofs take Stet's store and its sign-in on trust, and say nothing of a call that panics, which saves nothing.
 

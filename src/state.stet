@@ -169,7 +169,7 @@ pub fn State.is_over(
   put_off: PutOff,
   client_id: Str,
   now: Moment,
-  open: fn(Private<Answer>) -> Answer?,
+  read_answer: fn(Private<Answer>) -> Answer?,
 ) -> Bool {
   if put_off.until <= now { return true }
   made_at = put_off.made_at else return false
@@ -177,7 +177,7 @@ pub fn State.is_over(
     made_at < round.closes_at
       and not round.is_open(now)
       and @answers.get((id, client_id)) is some(stored)
-      and open(stored).map(it => group_of(it.rating)) is some(:critic)
+      and read_answer(stored).map(it => group_of(it.rating)) is some(:critic)
   })
 }
 
