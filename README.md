@@ -70,7 +70,7 @@ The proofs are about what the server saves and sends. **Everything on the page i
 **Proved of "Worth a call"** (src/overview.stet):
 - A current client who is a critic in the open round is on the list, even if their call was put off. Anyone else is left off it while their call is put off.
 - A current client who is a critic in the newest round stays on the list when it closes, unless their call is put off after that. For an older release's putting off, this goes by the date that the first start gave it, and finding that date is only tested.
-- A putting off runs until its time, unless a round has since closed with that client as a critic. It's then over, whatever they say or don't say later.
+- A putting off that isn't brought back runs until its time, unless a round has since closed with that client as a critic. It's then over, whatever they say or don't say later.
 - A client who is judged on an answer is "Noted" just if a note about them was written after they last saved it. "Noted" for the silent is only tested.
 - Nobody on the list is disabled, a manager or an admin.
 - Putting off loses no call. Whoever is found to be worth one is on the list or under "Put off".
