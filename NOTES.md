@@ -1,14 +1,5 @@
 # Notes
 
-## Who may do what
-
-- **A visitor** can sign in, or ask for a link to choose a password. Nobody can join uninvited.
-- **A client** answers the open round, changes that answer while the round is open, and sees their own history.
-- **A manager** invites clients, opens and closes rounds, reads every answer, compares rounds, keeps notes on clients, puts calls off and brings them back, and renames, merges and assigns companies.
-- **An admin** is a manager who also gives out roles.
-
-All managers share the clients, the companies and the rounds, whoever the account manager is. They're trusted to invite, disable and rename, though each of those can shape the score. Admins are equals, so any can demote or disable any other.
-
 ## Rules that always hold
 
 1. A client sees only their own answers, and can't find out what anyone else said or whether they answered.
@@ -41,59 +32,68 @@ All managers share the clients, the companies and the rounds, whoever the accoun
 
 ## Other rules
 
+### People
+
+- A visitor can sign in, or ask for a link to choose a password. Nobody can join uninvited.
+- All managers share the clients, the companies and the rounds, whoever the account manager is. They're trusted to invite, disable and rename, though each of those can shape the score. Admins are equals, so any can demote or disable any other.
+- A current client is one who isn't disabled, even if they haven't accepted their invitation. A client who is disabled or made a manager is no longer waited for, and any answers that they gave still count.
+- A client who can't be promoted, by rule 15, needs a separate account, and the refusal says so. Anyone who is a manager or an admin already can still be given either role, whatever answers or notes they have.
+- An invitation's link works for a week. Sending a new one from People changes nothing else about the person, and nor does inviting them again with the same role, name and company. Outer spaces in a name are no change, and nor is another spelling of the same company.
+- When an admin is disabled or loses that role, the same change disables every manager and admin who hasn't accepted their invitation, whoever invited them. Clients' invitations stay. That also goes for an admin who hasn't accepted yet, including one whose invitation is withdrawn, or sent again in a lower role, though that new invitation stays.
+- The page asks before a change of role (rule 26), and before it withdraws an invitation, closes a round, merges two companies, or deletes a round or a note. It asks before inviting an address again, or disabling someone, only in these cases. Cancel changes nothing, sends nothing and keeps what was typed.
+
+  | If a change would | The question gives | If that has changed by the time that it arrives |
+  |-|-|-|
+  | change the role, name or company of an address that's invited again | each old and new value, and any company that would cease to exist | It's refused. |
+  | disable others along with an admin | their names | Anyone invited meanwhile is disabled too, so that an admin can't put off their own removal. |
+  | unassign an account manager's companies | their names, and that they'll stay unassigned | Any company given to them meanwhile is unassigned too, for the same reason. |
+
+### Rounds and comparisons
+
 - The score is a count of fans minus critics. The Net Promoter Score (NPS), which is that as a percentage of the answers, is a second view.
 - A fan answered 9 or 10, a neutral 7 or 8, and a critic 0 to 6.
-- A client whose answer moved within one group, as from 9 to 10, is in none of the three parts.
-- A client who skipped the older of two rounds is a new voice in the newer. They're marked as returning only if they answered some round older than both.
 - A round closes by itself at its closing time, which has to be in the future when it's set.
-- Answers aren't anonymous, and the form tells clients so.
-- A closed round with no answers may be deleted, even if everyone went silent in it.
 - No two rounds have the same name.
+- A closed round with no answers may be deleted, even if everyone went silent in it.
+- Opening a round mails each client who has accepted their invitation. A manager can remind those who haven't answered, at most once in 24 hours.
+- Answers aren't anonymous, and the form tells clients so.
 - A client's history begins at their first answer. Clients aren't shown the groups or the firm's score.
 - A comparison runs from the older round to the newer. It starts with the last two closed rounds, and an open round can be chosen, with a warning that its answers aren't all in.
+- A client whose answer moved within one group, as from 9 to 10, is in none of the three parts.
+- A client who skipped the older of two rounds is a new voice in the newer. They're marked as returning only if they answered some round older than both.
 - In NPS points, the silent are taken away first, then the rest change their minds, and then new voices are added. The score is rounded to a whole point at each stage, with a half going away from zero.
 - There's no NPS of no answers. So when no client answered both rounds, a comparison gives only the count, and the page says why.
-- A client who is disabled or made a manager is no longer waited for, and any answers that they gave still count.
-- A client who can't be promoted needs a separate account, and the refusal says so. Anyone who is a manager or an admin already can still be given either role, whatever answers or notes they have.
-- A current client is judged on the open round if they've answered it, and otherwise on the last closed round. They're "worth a call" if they're a critic there, or if, against the round just before it, they're in a lower group or went silent. The list shows the round that each is judged on.
-- A client who is judged on an answer is "Noted" if a note was written after they last saved it, even if they only changed its comment. The silent are "Noted" by a note written since that round opened.
-- In that list, the "Noted" come last. In each half the lowest rating comes first, the silent follow all ratings, and ties go by name, ignoring case and accents.
-- Opening a round mails each client who has accepted their invitation. A manager can remind those who haven't answered, at most once in 24 hours.
-- An invitation's link works for a week, and a manager can send a new one from People. That changes nothing else about the person.
-- If inviting an address again would change its role, name or company, the page asks first. It gives each old and new value, and names any company that would cease to exist. Cancel changes nothing, sends nothing and keeps what was typed. If what it would change is different by the time that it arrives, it's refused.
-- If nothing would change, the new link goes without a question, and their details stay as they were. Outer spaces in a name are no change, and nor is another spelling of the same company.
-- When an admin is disabled or loses that role, the same change disables every manager and admin who hasn't accepted their invitation, whoever invited them. Clients' invitations stay. An admin can enable them again, and send a new link.
-- The page names those people and asks first. Anyone who is invited while it's asking is disabled too, so that an admin can't put off their own removal by inviting people.
-- That also goes for an admin who hasn't accepted yet, including one whose invitation is withdrawn or sent again in a lower role. That new invitation stays.
-- Withdrawing an invitation deletes the notes about that person.
-- The page asks before it changes a role, withdraws an invitation, closes a round, merges two companies or deletes anything.
 - A chart over time shows the last eight rounds, and the list of clients the last six.
 
-## Companies
+### Companies
 
 - A client's company is typed, and the forms suggest existing ones. Names that differ only in case or outer spaces are one company. Accents and inner spaces count.
 - A company keeps the spelling that it began with, less any outer spaces, until it's renamed. In older data, that's its earliest client's spelling, and it starts unassigned.
-- Whatever is blank for a person's name, such as a zero-width space, is blank for a company's. Those with a blank company fall under "No company", which isn't a company. Typing those words makes an ordinary company of that name.
-- In older data, a company with a blank name ceases to exist, and its clients fall under "No company".
+- Whatever is blank for a person's name, such as a zero-width space, is blank for a company's. By rule 27, a company can't be renamed to a blank, and one in older data that has such a name ceases to exist. Those with a blank company fall under "No company", which isn't a company. Typing those words makes an ordinary company of that name.
 - All of a person's answers count for their present company, so a correction also corrects old comparisons.
-- Companies lists each with its account manager, its current clients, and its score and answers in the last closed round. Invited clients are current, and disabled ones aren't, though its page lists both.
+- Companies lists each with its account manager, its current clients, and its score and answers in the last closed round. A company's page lists its disabled clients too.
 - A company has no score in a round that nobody there answered. The list says so, and its chart has a gap.
-- A company can't be renamed to a blank. A new name goes to everyone who had the old one, even a manager.
-- Renaming a company to another's name merges the two, after asking. The other keeps its spelling and its account manager, or takes this one's if it has none. If the name has changed hands since the page asked, nothing is saved.
+- A company's new name goes to everyone who had the old one, even a manager. If it's another's name, the two are merged, and the other keeps its spelling and its account manager, or takes this one's if it has none. If the name has changed hands since the page asked, nothing is saved.
 - A company has one account manager, or none. When they're disabled or made a client, their companies become unassigned, and stay so if they come back.
-- The page asks before either, names those companies and says that they'll stay unassigned. One that they're given while it's asking is unassigned too, so that nobody can put off their own removal by taking companies. Otherwise disabling only asks if it would disable others too.
 - A company's addresses outlast a renaming. Once it's merged away or has ceased to exist, they say that there's no such company. One that later has the same name is a new company, and is unassigned.
 - Compare's table has a row for each company where someone answered either round, always in counts. The biggest fall is first, ties go by name, ignoring case and accents, and "No company" is last. The total and the spreadsheet cover all of its pages.
 - A comparison can be narrowed to one row, to one account manager's companies, or to "Unassigned", which includes "No company". The choice is in the address, and stays when the rounds are changed. If none of those clients answered either round, the page says so.
-- "Worth a call" shows each client's account manager. It starts with everyone on each visit, and can be switched to one's own companies, in the same order.
 
-## Putting a call off
+### "Worth a call"
 
+- A current client is judged on the open round if they've answered it, and otherwise on the last closed round. They're worth a call if they're a critic there, or if, against the round just before it, they're in a lower group or went silent. The list shows the round that each is judged on, and their account manager.
+- A client who is judged on an answer is "Noted" if a note was written after they last saved it, even if they only changed its comment. The silent are "Noted" by a note written since that round opened.
+- The "Noted" come last. In each half the lowest rating comes first, the silent follow all ratings, and ties go by name, ignoring case and accents.
+- The list starts with everyone on each visit, and can be switched to one's own companies, in the same order.
 - Any manager can put off the call to a client on the list, for 7, 30 or 90 days of 24 hours from that moment. It's refused for any other number, and for anyone who isn't on the list, so the first of two stands.
-- Until then the client is left out of the list and its count, for all managers. Unless a critic's answer ends it, as below, the time runs on through a restart, rounds opening and closing, and either person being disabled. When it's up, they're back in their usual place, if they're still worth a call.
-- By rule 16, a critic in the open round can't be put off, and the page says why. One whose call was put off earlier is on the list, and not under "Put off", for as long as they're a critic in it. Their time runs on meanwhile.
-- When a round closes with a critic's answer that was given after the call was put off, that putting off is over for good, and the call can be put off afresh. Silence, or any other final answer, leaves it running.
+- Until then the client is left out of the list and its count, for all managers, but is still waited for, mailed and reminded. The time runs on through a restart, a note, rounds opening and closing, and either person being disabled. When it's up, they're back in their usual place, if they're still worth a call.
+- By rules 16 and 25, a critic's answer outranks a putting off. A critic in the open round can't be put off, and the page says why. One who was put off earlier is on the list, and not under "Put off", while their time runs on. If the round closes on that critic's answer, the putting off is over for good, and the call can be put off afresh. Silence, or any other final answer, leaves it running.
 - Older data has only when a putting off ends. It's taken to have been made at the latest time that it could have been: 7, 30 or 90 days before that, and before the upgrade. So where the data can't show which came first, the call stays put off.
 - Beneath the list, a folded "Put off" has those who would otherwise be on it, with who put each call off and until what date. The soonest is first, by the exact time, and ties go by name, ignoring case and accents. It follows "My companies", and isn't shown when it's empty.
 - Any manager can bring a call back at once. Bringing back one that isn't put off changes nothing.
-- Putting off isn't a note, and a note doesn't end it. The client is still waited for, mailed and reminded.
+
+## Who may do what
+
+- **A client** answers the open round, changes that answer while the round is open, and sees their own history.
+- **A manager** invites clients, opens and closes rounds, reads every answer, compares rounds, keeps notes on clients, puts calls off and brings them back, and renames, merges and assigns companies.
+- **An admin** is a manager who also gives out roles.
