@@ -4,18 +4,22 @@ import server/access_test { Customer }
 import server/scenarios { TestClient, anonymous, wait }
 import server/two_worlds
 import ../share/scope { Scope }
-import ./account { signed_in }
-import ./answers { answer, first_answer }
-import ./companies { company_called, give_to, rename_to }
+import ./account
+import ./answers
+import ./companies
 import ./company_scores
 import ./comparison
+import ./helpers {
+  answer, company_called, first_answer, give_to, id_of, invited, joined, lists, open_round,
+  play_round, put_off_for, rename_to, signed_in,
+}
 import ./main { play }
 import ./notes
-import ./people { id_of, invited, joined }
-import ./put_offs { lists, put_off_for }
+import ./people
+import ./put_offs
 import ./roles { Role }
-import ./rounds { open_round }
-import ./sample { firm_with_companies, play_round }
+import ./rounds
+import ./sample { firm_with_companies }
 
 // This fails if a client can see or change what's another's, or use what's only for managers. It
 // finds each export by itself.

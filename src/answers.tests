@@ -1,26 +1,11 @@
-import calls { ExportCall }
+import calls
 import tasks
 import test_tabs { css, role }
-import server/scenarios { TestClient, anonymous, becomes_true, wait }
-import ./account { signed_in }
+import server/scenarios { anonymous, becomes_true, wait }
+import ./helpers { answer, first_answer, joined, open_round, ratings_of, signed_in }
 import ./main { play }
-import ./people { joined }
-import ./rounds { open_round, Plan }
+import ./rounds { Plan }
 import ./sample { sample_firm }
-
-pub fn first_answer(round_id: Int, rating: Rating, comment: Comment = "") -> ExportCall<Answer?> {
-  Server.answers.give(round_id, Edit.of(none, some(Answer { rating, comment })))
-}
-
-// Gives an answer, or changes the one that they gave.
-pub fn answer(client: TestClient, round_id: Int, rating: Rating, comment: Comment = "") {
-  was = client.send(Server.answers.mine()).first_where(it => it.round.id == round_id)?.answer
-  _ = client.send(Server.answers.give(round_id, Edit.of(was, some(Answer { rating, comment }))))
-}
-
-pub fn ratings_of(client: TestClient) -> List<Int?> {
-  client.send(Server.answers.mine()).map(entry => entry.answer.map(it => Int(it.rating)))
-}
 
 test "a client can change their answer until the round closes, by hand or on time" with scenarios {
   play(() => {

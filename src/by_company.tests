@@ -1,12 +1,12 @@
-import test_tabs { BrowserTab, css }
+import test_tabs { css }
 import server/scenarios
 import ../share/explanation { Move }
-import ./answers { answer }
 import ./clients { Client }
-import ./companies { rename_to }
+import ./helpers { answer, id_of, invited, move_to, open_round, rename_to }
 import ./main { play }
-import ./people { id_of, invited, move_to }
-import ./rounds { open_round }
+import ./page_helpers { table_rows }
+import ./people
+import ./rounds
 import ./sample { firm_with_companies }
 
 fn mover_at(company: Str, move: Move) -> Mover {
@@ -31,8 +31,6 @@ test "ties go by name, whatever its case or accents, and no company is last even
 }
 
 // ## Through the page
-
-pub fn table_rows(tab: BrowserTab) -> List<Text> { tab.texts(css(".by-company tbody tr")) }
 
 test "the table has each company where someone answered, and the firm's total"
     with scenarios, test_tabs {

@@ -1,7 +1,8 @@
 import test_tabs { css }
 import server/scenarios
+import ./helpers { invited }
 import ./main { play }
-import ./results { column }
+import ./page_helpers { column }
 import ./sample { sample_firm }
 
 test "each client is listed with their ratings, and leads to their history"
@@ -21,7 +22,7 @@ test "each client is listed with their ratings, and leads to their history"
 
 test "a client who has just been invited is listed as such" with scenarios, test_tabs {
   play(() => {
-    tab = people.invited("mia", :manager).0.open_tab("/clients")
+    tab = invited("mia", :manager).0.open_tab("/clients")
     expect tab.is_visible("Nobody has been invited yet.")
     tab.click("Invite a client")
     tab.type("Their name", "Ivy")

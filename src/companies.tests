@@ -1,35 +1,14 @@
 import tasks
 import test_tabs { css }
-import server/scenarios { TestClient }
-import ./account { signed_in }
+import server/scenarios
 import ./clients
-import ./company_upkeep { clients_companies }
+import ./helpers {
+  assignments, clients_companies, company_called, give_to, id_of, invited, move_to, rename_to,
+  signed_in,
+}
 import ./main { play }
-import ./people { id_of, invited, move_to }
+import ./people
 import ./sample { firm_with_companies }
-
-pub fn company_called(staff: TestClient, name: Str) -> Company {
-  staff.send(Server.companies.list()).first_where(it => it.name == name) else panic("not listed")
-}
-
-pub fn give_to(staff: TestClient, company: Str, manager: Str?) {
-  was = company_called(staff, company)
-  change = Edit.of(was.manager?.id, manager.map(name => id_of(staff, name)))
-  _ = staff.send(Server.companies.assign(was.id, change))
-}
-
-// Agrees to any merge.
-pub fn rename_to(staff: TestClient, company: Str, name: CompanyName) {
-  was = company_called(staff, company)
-  other = staff.send(Server.companies.namesake(was.id, name))
-  _ = staff.send(Server.companies.rename(was.id, other?.id, Edit.of(was.name, name)))
-}
-
-// Each company, with any account manager in brackets.
-pub fn assignments(staff: TestClient) -> Text {
-  listed = staff.send(Server.companies.list())
-  listed.map(it => "{it.name}{it.manager.map(manager => " ({manager.name})") else ""}").join(", ")
-}
 
 // ## Account managers
 

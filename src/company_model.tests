@@ -3,14 +3,12 @@
 import server/scenarios { TestClient }
 import ../share/scope { Scope }
 import ../share/score { Rating }
-import ./account { signed_in }
 import ./clients
-import ./companies { give_to, rename_to }
+import ./companies
 import ./company_scores
-import ./download { lines_of }
+import ./helpers { give_to, id_of, invited, lines_of, move_to, play_round, rename_to, signed_in }
 import ./main { play }
-import ./people { id_of, invited, move_to }
-import ./sample { play_round }
+import ./people
 import ./state { CompanyName }
 
 // Mia and Max begin as managers.

@@ -1,14 +1,13 @@
 import test_tabs { css }
 import server/scenarios
-import ./account { signed_in }
-import ./answers { answer }
-import ./companies { company_called }
+import ./companies
+import ./helpers { answer, company_called, id_of, invited, open_round, play_round, signed_in }
 import ./main { play }
-import ./narrowing { narrow_to }
 import ./older_release
-import ./people { id_of, invited }
-import ./rounds { open_round }
-import ./sample { firm_with_companies, play_round }
+import ./page_helpers { narrow_to }
+import ./people
+import ./rounds
+import ./sample { firm_with_companies }
 
 test "each company is listed with its account manager, current clients and last closed round"
     with scenarios, test_tabs {

@@ -1,24 +1,17 @@
 import calls { Edit }
 import unicode
-import server/scenarios { TestClient, kill, start }
-import ./account { signed_in }
-import ./answers { answer }
+import server/scenarios { kill, start }
 import ./clients
-import ./companies { assignments, company_called, rename_to }
+import ./companies
 import ./comparison
+import ./helpers {
+  agreed_invitation, answer, assignments, clients_companies, company_called, company_names, id_of,
+  invited, move_to, open_round, rename_to, signed_in,
+}
 import ./main { play }
 import ./older_release
-import ./people { agreed_invitation, id_of, invited, move_to }
-import ./rounds { open_round }
+import ./people
 import ./state { CompanyName }
-
-pub fn company_names(staff: TestClient) -> List<Text> {
-  staff.send(Server.companies.list()).map(it => Text(it.name))
-}
-
-pub fn clients_companies(staff: TestClient) -> List<Text> {
-  staff.send(Server.clients.list()).clients.map(it => it.client.company)
-}
 
 test "trimming a name leaves it the same company's" (name: CompanyName) {
   expect unicode.name_key(trimmed(name)) == unicode.name_key(name)

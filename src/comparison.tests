@@ -1,10 +1,8 @@
 import test_tabs { BrowserTab, css }
 import server/scenarios
-import ./account { signed_in }
-import ./answers { answer }
+import ./helpers { answer, joined, open_round, signed_in }
 import ./main { play }
-import ./people { joined }
-import ./rounds { open_round }
+import ./rounds
 import ./sample { firm_of_fans, firm_with_companies, sample_firm }
 
 test "any two rounds can be compared, and the older always comes first" with scenarios {

@@ -1,12 +1,8 @@
 import test_tabs
-import server/scenarios { TestClient, anonymous }
-import ./account { signed_in }
-import ./answers { answer }
-import ./companies { rename_to }
+import server/scenarios { anonymous }
+import ./helpers { answer, invited, lines_of, open_round, rename_to, signed_in }
 import ./main { play }
-import ./narrowing { narrow_to }
-import ./people { invited }
-import ./rounds { open_round }
+import ./page_helpers { narrow_to }
 import ./sample { firm_with_companies }
 
 test "only a manager gets the spreadsheet, in which a comment can't run as a formula"
@@ -19,11 +15,6 @@ test "only a manager gets the spreadsheet, in which a comment can't run as a for
     expect ann.get("/answers.csv").status() == 403
     expect anonymous().get("/answers.csv").status() == 401
   })
-}
-
-// The library may quote any cell.
-pub fn lines_of(manager: TestClient, address: Str) -> List<Text> {
-  manager.get(address).body.lines().map(line => line.replace("\"", ""))
 }
 
 test "the table by company is downloaded as it's narrowed" with scenarios, test_tabs {

@@ -1,10 +1,11 @@
 // Inviting an address whose invitation hasn't been accepted yet.
 import test_tabs { BrowserTab, css }
 import server/scenarios { Checkpoint, TestClient, anonymous, checkpoint, wait }
-import ./account { mailed_code, signed_in }
-import ./companies { assignments, give_to }
+import ./account
+import ./companies
+import ./helpers { assignments, give_to, id_of, invited, mailed_code, signed_in }
 import ./main { play }
-import ./people { id_of, invited }
+import ./people
 import ./reset
 import ./roles { Role }
 import ./sample { firm_with_companies }

@@ -3,16 +3,15 @@
 import server/scenarios { TestClient, kill, move_clock, start, wait }
 import ../share/explanation { Bridge, Move }
 import ../share/score { Rating, Tally }
-import ./account { signed_in }
-import ./answers { answer, ratings_of }
 import ./comparison { Comparison }
+import ./helpers { answer, invited, open_round, ratings_of, signed_in }
 import ./notes
 import ./older_release { play }
 import ./overview
-import ./people { invited }
+import ./people
 import ./put_offs
 import ./results
-import ./rounds { open_round, Plan }
+import ./rounds { Plan }
 
 type Person = ann | bo | cy | di
 type Ending = by_hand | on_time | ahead_of_the_job | while_down

@@ -1,15 +1,14 @@
 // Comparisons of just some of the clients.
-import test_tabs { BrowserTab, css }
+import test_tabs { css }
 import server/scenarios { TestClient }
 import ../share/explanation { Bridge }
 import ../share/scope { Scope }
-import ./account { signed_in }
-import ./by_company { table_rows }
-import ./companies { company_called, rename_to }
 import ./comparison { Comparison }
+import ./helpers { company_called, id_of, play_round, rename_to, signed_in }
 import ./main { play }
-import ./people { id_of }
-import ./sample { firm_with_companies, play_round }
+import ./page_helpers { narrow_to, table_rows }
+import ./people
+import ./sample { firm_with_companies }
 
 fn narrowed(manager: TestClient, scope: Scope) -> Comparison {
   manager.send(Server.comparison.between(1, 2, scope: scope)) else panic("both rounds exist")
@@ -61,11 +60,6 @@ test "once the only account manager has gone, the unassigned are the whole firm"
 }
 
 // ## Through the page
-
-pub fn narrow_to(tab: BrowserTab, label: Str) {
-  tab.type("Narrow to", label)
-  tab.press("enter")
-}
 
 test "a row of the table narrows the whole page, through a reload and a change of rounds"
     with scenarios, test_tabs {

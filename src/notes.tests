@@ -1,8 +1,8 @@
 import test_tabs { css }
 import server/scenarios
-import ./account { signed_in }
+import ./helpers { id_of, invited, signed_in }
 import ./main { play }
-import ./people { id_of, invited }
+import ./people
 
 test "managers share their notes on a client, and each deletes only their own"
     with scenarios, test_tabs {

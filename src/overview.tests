@@ -1,14 +1,12 @@
 import calls { Edit }
 import test_tabs { css }
 import server/scenarios { TestClient }
-import ./account { signed_in }
-import ./answers { answer }
-import ./companies { give_to }
+import ./helpers { answer, give_to, id_of, invited, joined, open_round, play_round, signed_in }
 import ./main { play }
 import ./notes
-import ./people { Details, id_of, invited, joined }
-import ./rounds { open_round }
-import ./sample { firm_with_companies, play_round, sample_firm }
+import ./people { Details }
+import ./rounds
+import ./sample { firm_with_companies, sample_firm }
 
 test "a critic is worth a call even if they always were one, and a steady neutral isn't" {
   expect is_worth_a_call(Move { before: 2, after: 5 })

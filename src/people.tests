@@ -1,49 +1,13 @@
-import test_tabs { BrowserTab, css, open_tab }
-import server/scenarios { TestClient, anonymous, checkpoint, wait }
-import ./account { mailed_code, signed_in }
-import ./answers { answer }
-import ./clients
+import test_tabs { BrowserTab, css }
+import server/scenarios { anonymous, checkpoint, wait }
+import ./account
+import ./helpers { answer, id_of, invited, joined, mailed_code, open_round, signed_in }
 import ./main { play }
 import ./notes
 import ./people
 import ./reset
 import ./results
 import ./roles { Role }
-import ./rounds { open_round }
-
-// Returns someone whom the admin has invited, and their account's id.
-pub fn invited(name: Str, role: Role = :client, company: Str = "") -> (TestClient, Text) {
-  (admin, since) = (signed_in("admin"), checkpoint())
-  admin.send(Server.people.invite(name, company, "{name.lower_ascii()}@example.com", role))
-  anonymous().send(Server.reset.set_password(mailed_code(name, since), "a-password"))
-  (signed_in(name), id_of(admin, name))
-}
-
-// Agrees to whatever it would change.
-pub fn agreed_invitation(
-  staff: TestClient,
-  name: Str,
-  company: Str,
-  role: Role,
-) -> calls.ExportCall<()> {
-  email: Text = "{name.lower_ascii()}@example.com"
-  agreed = staff.send(Server.people.changes_by_inviting(name, company, email, role))
-  Server.people.invite(name, company, email, role, agreed: agreed)
-}
-
-pub fn joined(name: Str) -> TestClient { invited(name).0 }
-
-pub fn id_of(staff: TestClient, name: Str) -> Text {
-  everyone = staff.send(Server.people.list())
-  copy (everyone.first_where(it => it.email == "{name.lower_ascii()}@example.com")
-    else panic("not listed")).id
-}
-
-pub fn move_to(staff: TestClient, name: Str, company: CompanyName) {
-  id = id_of(staff, name)
-  was = staff.send(Server.clients.one(id)).person.details
-  _ = staff.send(Server.people.change_details(id, Edit.of(was, Details { ..was, company })))
-}
 
 test "an admin invites someone as a manager, demotes them, and disables them"
     with scenarios, test_tabs {

@@ -3,35 +3,23 @@ import tasks
 import test_tabs { BrowserTab, css }
 import server/scenarios { TestClient, checkpoint, kill, move_clock, start, wait }
 import ../share/explanation { Bridge }
-import ./account { signed_in }
-import ./answers { answer, ratings_of }
 import ./comparison
+import ./helpers {
+  answer, id_of, invited, lists, mail_counts, open_round, play_round, put_off_for, ratings_of,
+  signed_in,
+}
 import ./main { play }
 import ./notes
 import ./older_release
-import ./people { Details, id_of, invited }
+import ./people
 import ./results
-import ./round_mail { mail_counts }
-import ./rounds { open_round, Plan }
-import ./sample { answer_as_in_q2, firm_with_companies, play_round }
+import ./rounds { Plan }
+import ./sample { answer_as_in_q2, firm_with_companies }
 
 const day = 24h
 
-pub fn put_off_for(manager: TestClient, name: Str, days: Int) {
-  manager.send(Server.put_offs.put_off(id_of(manager, name), days))
-}
-
 fn bring_back_call(manager: TestClient, name: Str) {
   manager.send(Server.put_offs.bring_back(id_of(manager, name)))
-}
-
-// Gives the names on the list, and those under "Put off".
-pub fn lists(manager: TestClient) -> (Text, Text) {
-  shown = manager.send(Server.overview.show())
-  (
-    shown.follow_ups.map(it => it.client.name).join(" "),
-    shown.put_off.map(it => it.follow_up.client.name).join(" "),
-  )
 }
 
 fn put_off_calls(manager: TestClient) -> List<overview.PutOffCall> {

@@ -1,15 +1,10 @@
-import test_tabs { BrowserTab, css }
+import test_tabs { css }
 import server/scenarios { becomes_true }
-import ./account { signed_in }
-import ./answers { answer }
+import ./helpers { answer, id_of, signed_in }
 import ./main { play }
-import ./people { id_of }
+import ./page_helpers { column }
+import ./people
 import ./sample { sample_firm }
-
-// Columns are numbered from 1.
-pub fn column(tab: BrowserTab, number: Int) -> List<Text> {
-  tab.texts(css("tbody tr > :nth-child({number})"))
-}
 
 test "the rounds are listed with their scores, newest first" with scenarios, test_tabs {
   play(() => {

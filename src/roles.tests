@@ -1,15 +1,16 @@
 // Who can come to be a manager or an admin.
 import tasks
 import test_tabs { css }
-import server/scenarios { Checkpoint, TestClient, anonymous, checkpoint, wait }
-import ./account { mailed_code, signed_in }
-import ./answers { answer, first_answer }
+import server/scenarios { TestClient, anonymous, checkpoint, wait }
+import ./account
+import ./helpers {
+  agreed_invitation, answer, first_answer, id_of, invited, mailed_code, open_round, signed_in,
+}
 import ./main { play }
 import ./notes
 import ./older_release
-import ./people { agreed_invitation, id_of, invited }
+import ./people
 import ./reset
-import ./rounds { open_round }
 
 // Returns the code in their link.
 fn invite(staff: TestClient, name: Str, role: Role) -> Text {

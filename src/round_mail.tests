@@ -1,16 +1,9 @@
 import test_tabs
-import server/scenarios { Checkpoint, checkpoint, kill, last_as_reply, start, wait }
-import ./account { signed_in }
-import ./answers { answer }
+import server/scenarios { checkpoint, kill, last_as_reply, start, wait }
+import ./helpers { answer, invited, joined, mail_counts, open_round, signed_in }
 import ./main { play }
-import ./people { invited, joined }
-import ./rounds { open_round }
-
-// Gives how many mails each person has been sent.
-pub fn mail_counts(since: Checkpoint, names: [Str]) -> List<Int> {
-  wait(1m)
-  names.map(name => Int(since.outgoing_calls("MAIL {name}@example.com").size))
-}
+import ./people
+import ./rounds
 
 test "opening a round mails each client who can answer it" with scenarios {
   play(() => {

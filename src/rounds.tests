@@ -1,16 +1,9 @@
 import tasks
 import test_tabs { css }
 import server/scenarios { TestClient, kill, move_clock, start, wait }
-import ./account { signed_in }
-import ./answers { answer }
+import ./helpers { answer, invited, joined, open_round, signed_in }
 import ./main { play }
-import ./people { invited, joined }
 import ./results
-
-// Opens a round that closes in two weeks, and returns its id.
-pub fn open_round(manager: TestClient, name: RoundName) -> Int {
-  manager.send(Server.rounds.open(Plan { name, closes_at: Clock.now() + 336h }))
-}
 
 fn all_rounds(manager: TestClient) -> List<Round> {
   manager.send(Server.results.summaries()).map(summary => summary.round)

@@ -12,11 +12,8 @@
 //     Score   -1   +3   +1
 import server/scenarios { TestClient }
 import ../share/score { Rating }
-import ./account { signed_in }
-import ./answers { answer, first_answer }
-import ./companies { give_to }
-import ./people { invited }
-import ./rounds { open_round, RoundName }
+import ./helpers { answer, first_answer, give_to, invited, open_round, play_round, signed_in }
+import ./rounds
 
 const sample_ratings: List<(Text, List<Rating?>)> = [
   ("Ann", [9, 3, 10]),
@@ -44,13 +41,6 @@ pub fn sample_firm(leave_last_open: Bool = false) -> TestClient {
   }
 
   manager
-}
-
-// For a firm of a test's own. Opens a round, in which those clients answer, and closes it.
-pub fn play_round(manager: TestClient, name: RoundName, ratings: [(Str, Rating)]) {
-  round = open_round(manager, name)
-  for (client, rating) in ratings { answer(signed_in(client), round, rating) }
-  manager.send(Server.rounds.close(round))
 }
 
 // A firm whose clients come and go, and always give 10. Returns a manager.

@@ -1,14 +1,14 @@
 // A click can land on the wrong control, especially as other people's changes move the screen.
 import test_tabs { css }
 import server/scenarios { TestClient }
-import ./account { signed_in }
-import ./companies { assignments, give_to }
+import ./companies
+import ./helpers { assignments, give_to, id_of, invited, open_round, signed_in }
 import ./main { play }
 import ./notes
-import ./people { id_of, invited }
+import ./people
 import ./results
 import ./roles { Role }
-import ./rounds { open_round, Round }
+import ./rounds { Round }
 
 // What can't be put right afterward. A role can be taken back, but not what was seen with it.
 data Lasting { roles: List<(Text, Role)>, notes: List<Text>, rounds: List<Round>, companies: Text }

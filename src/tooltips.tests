@@ -1,7 +1,7 @@
 import test_tabs { css }
 import server/scenarios
+import ./helpers { id_of }
 import ./main { play }
-import ./people { id_of }
 import ./sample { sample_firm }
 
 // The tooltips that only repeat what's written somewhere.

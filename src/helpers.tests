@@ -1,0 +1,152 @@
+// What the tests share for acting on the server, and reading it back, without a page. A person goes
+// by their name, and their address is that name at example.com. page_helpers.tests has the helpers
+// that use a tab, and sample.tests has whole firms.
+import calls { Edit, ExportCall }
+import server/scenarios {
+  Checkpoint, TestClient, anonymous, as_user, becomes_true, checkpoint, last_as_reply, wait,
+}
+import ../share/score { Rating }
+import ./account
+import ./answers { Answer, Comment }
+import ./clients
+import ./companies { Company, CompanyName }
+import ./overview
+import ./people { Details }
+import ./put_offs
+import ./reset
+import ./roles { Role }
+import ./rounds { Plan, RoundName }
+
+// ## People
+
+// The settings in `play` add an admin, who is `signed_in("admin")`.
+pub fn signed_in(name: Str) -> TestClient {
+  signing_in = Server.account.sign_in("{name}@example.com", "a-password")
+  as_user(name).with_login(anonymous().post_call(signing_in))
+}
+
+// Returns someone whom the admin has invited, and their account's id.
+pub fn invited(name: Str, role: Role = :client, company: Str = "") -> (TestClient, Text) {
+  (admin, since) = (signed_in("admin"), checkpoint())
+  admin.send(Server.people.invite(name, company, "{name.lower_ascii()}@example.com", role))
+  anonymous().send(Server.reset.set_password(mailed_code(name, since), "a-password"))
+  (signed_in(name), id_of(admin, name))
+}
+
+pub fn joined(name: Str) -> TestClient { invited(name).0 }
+
+// Agrees to whatever it would change.
+pub fn agreed_invitation(staff: TestClient, name: Str, company: Str, role: Role) -> ExportCall<()> {
+  email: Text = "{name.lower_ascii()}@example.com"
+  agreed = staff.send(Server.people.changes_by_inviting(name, company, email, role))
+  Server.people.invite(name, company, email, role, agreed: agreed)
+}
+
+pub fn id_of(staff: TestClient, name: Str) -> Text {
+  everyone = staff.send(Server.people.list())
+  copy (everyone.first_where(it => it.email == "{name.lower_ascii()}@example.com")
+    else panic("not listed")).id
+}
+
+// ## Companies
+
+pub fn move_to(staff: TestClient, name: Str, company: CompanyName) {
+  id = id_of(staff, name)
+  was = staff.send(Server.clients.one(id)).person.details
+  _ = staff.send(Server.people.change_details(id, Edit.of(was, Details { ..was, company })))
+}
+
+pub fn company_called(staff: TestClient, name: Str) -> Company {
+  staff.send(Server.companies.list()).first_where(it => it.name == name) else panic("not listed")
+}
+
+pub fn give_to(staff: TestClient, company: Str, manager: Str?) {
+  was = company_called(staff, company)
+  change = Edit.of(was.manager?.id, manager.map(name => id_of(staff, name)))
+  _ = staff.send(Server.companies.assign(was.id, change))
+}
+
+// Agrees to any merge.
+pub fn rename_to(staff: TestClient, company: Str, name: CompanyName) {
+  was = company_called(staff, company)
+  other = staff.send(Server.companies.namesake(was.id, name))
+  _ = staff.send(Server.companies.rename(was.id, other?.id, Edit.of(was.name, name)))
+}
+
+// Each company, with any account manager in brackets.
+pub fn assignments(staff: TestClient) -> Text {
+  listed = staff.send(Server.companies.list())
+  listed.map(it => "{it.name}{it.manager.map(manager => " ({manager.name})") else ""}").join(", ")
+}
+
+pub fn company_names(staff: TestClient) -> List<Text> {
+  staff.send(Server.companies.list()).map(it => Text(it.name))
+}
+
+pub fn clients_companies(staff: TestClient) -> List<Text> {
+  staff.send(Server.clients.list()).clients.map(it => it.client.company)
+}
+
+// ## Rounds and answers
+
+// Opens a round that closes in two weeks, and returns its id.
+pub fn open_round(manager: TestClient, name: RoundName) -> Int {
+  manager.send(Server.rounds.open(Plan { name, closes_at: Clock.now() + 336h }))
+}
+
+// Opens a round, in which those clients answer, and closes it.
+pub fn play_round(manager: TestClient, name: RoundName, ratings: [(Str, Rating)]) {
+  round = open_round(manager, name)
+  for (client, rating) in ratings { answer(signed_in(client), round, rating) }
+  manager.send(Server.rounds.close(round))
+}
+
+pub fn first_answer(round_id: Int, rating: Rating, comment: Comment = "") -> ExportCall<Answer?> {
+  Server.answers.give(round_id, Edit.of(none, some(Answer { rating, comment })))
+}
+
+// Gives an answer, or changes the one that they gave.
+pub fn answer(client: TestClient, round_id: Int, rating: Rating, comment: Comment = "") {
+  was = client.send(Server.answers.mine()).first_where(it => it.round.id == round_id)?.answer
+  _ = client.send(Server.answers.give(round_id, Edit.of(was, some(Answer { rating, comment }))))
+}
+
+pub fn ratings_of(client: TestClient) -> List<Int?> {
+  client.send(Server.answers.mine()).map(entry => entry.answer.map(it => Int(it.rating)))
+}
+
+// ## "Worth a call"
+
+pub fn put_off_for(manager: TestClient, name: Str, days: Int) {
+  manager.send(Server.put_offs.put_off(id_of(manager, name), days))
+}
+
+// Gives the names on the list, and those under "Put off".
+pub fn lists(manager: TestClient) -> (Text, Text) {
+  shown = manager.send(Server.overview.show())
+  (
+    shown.follow_ups.map(it => it.client.name).join(" "),
+    shown.put_off.map(it => it.follow_up.client.name).join(" "),
+  )
+}
+
+// ## Mail and spreadsheets
+
+// Returns the code in the newest mail to them, which starts with a link that ends in it.
+pub fn mailed_code(name: Str, since: Checkpoint) -> Text {
+  to_them: Text = "MAIL {name.lower_ascii()}@example.com"
+  expect becomes_true(20s, () => not since.outgoing_calls(to_them).is_empty())
+  line = copy last_as_reply(since.outgoing_calls(to_them)).body.lines()[0]
+  Text(line.cut('#').1 else line)
+}
+
+// Gives how many mails each person has been sent.
+pub fn mail_counts(since: Checkpoint, names: [Str]) -> List<Int> {
+  wait(1m)
+  names.map(name => Int(since.outgoing_calls("MAIL {name}@example.com").size))
+}
+
+// The library may quote any cell.
+pub fn lines_of(manager: TestClient, address: Str) -> List<Text> {
+  manager.get(address).body.lines().map(line => line.replace("\"", ""))
+}
