@@ -10,7 +10,7 @@ import ./companies
 import ./company_scores
 import ./comparison
 import ./helpers {
-  answer, company_called, first_answer, give_to, id_of, invited, joined, lists, open_round,
+  answer, company_called, first_answer, give_to, id_of, joined, joined_with_id, lists, open_round,
   play_round, put_off_for, rename_to, signed_in,
 }
 import ./main { play }
@@ -35,7 +35,7 @@ test "a client can't tell whether another has answered, or what they said" with 
   (is_closed, company) = (each(false, true), each("", "Acme"))
   two_worlds.run(play, worlds => {
     admin = signed_in("admin")
-    ((ann, _), (bo, _)) = (invited("ann", company: company), invited("bo", company: company))
+    (ann, bo) = (joined("ann", company: company), joined("bo", company: company))
     round = open_round(admin, "Q1")
     answer(bo, round, 8)
     _ = worlds.secretly(
@@ -51,7 +51,7 @@ test "a client can't tell that there's a note about them" with scenarios {
   set_time_limit(5m)
   (has_round, is_closed) = each((false, false), (true, false), (true, true))
   two_worlds.run(play, worlds => {
-    (admin, (ann, ann_id)) = (signed_in("admin"), invited("ann"))
+    (admin, (ann, ann_id)) = (signed_in("admin"), joined_with_id("ann"))
     if has_round { answer(ann, open_round(admin, "Q1"), 3) }
     if is_closed { admin.send(Server.rounds.close(1)) }
     _ = worlds.secretly(
@@ -66,7 +66,7 @@ test "a client can't tell that there's a note about them" with scenarios {
 test "only managers can tell what a client's email address is" with scenarios {
   set_time_limit(5m)
   two_worlds.run(play, worlds => {
-    (admin, (bo, bo_id)) = (signed_in("admin"), invited("bo"))
+    (admin, (bo, bo_id)) = (signed_in("admin"), joined_with_id("bo"))
     _ = worlds.secretly_either(
       owner: admin,
       outsiders: [bo, anonymous()],
@@ -80,7 +80,7 @@ test "only managers can tell what a client's email address is" with scenarios {
 test "a client can't tell who their company's account manager is" with scenarios {
   set_time_limit(5m)
   two_worlds.run(play, worlds => {
-    (admin, (ann, ann_id)) = (signed_in("admin"), invited("ann", company: "Acme"))
+    (admin, (ann, ann_id)) = (signed_in("admin"), joined_with_id("ann", company: "Acme"))
     (acme, admin_id) = (company_called(admin, "Acme"), id_of(admin, "admin"))
     _ = worlds.secretly(
       owner: admin,
@@ -96,7 +96,7 @@ test "a client can't tell that a call was put off, whether it's theirs or anothe
   set_time_limit(5m)
   is_round_open = each(false, true)
   two_worlds.run(play, worlds => {
-    (admin, (ann, ann_id), bo) = (signed_in("admin"), invited("ann"), joined("bo"))
+    (admin, (ann, ann_id), bo) = (signed_in("admin"), joined_with_id("ann"), joined("bo"))
     play_round(admin, "Q1", [("ann", 3)])
     if is_round_open { _ = open_round(admin, "Q2") }
     _ = worlds.secretly(
@@ -182,14 +182,14 @@ fn play_with_open_round(scene: fn()) {
 // This is called for each of two users, on one server. If the test can't make an export work, it
 // prints a line to add here, and a release waits for that.
 fn set_up_users(name: Str) -> Customer {
-  (user, _) = invited(name, company: "{name} Ltd")
+  user = joined(name, company: "{name} Ltd")
   (signed_out, admin) = (joined("old-{name}"), signed_in("admin"))
   expect signed_out.post("/_calls/sign_out", "").status() == 204
-  ((clerk, _), (leaver, leaver_id)) =
-    (invited("clerk-{name}", :manager), invited("left-{name}", :manager))
+  (clerk, (leaver, leaver_id)) =
+    (joined("clerk-{name}", :manager), joined_with_id("left-{name}", :manager))
 
   // The user can't be promoted once they've answered, so this tries the higher roles on another.
-  (_, recruit_id) = invited("recruit-{name}")
+  (_, recruit_id) = joined_with_id("recruit-{name}")
   for role in [Role.admin, Role.manager] { admin.send(Server.people.set_role(recruit_id, role)) }
 
   give_to(admin, "{name} Ltd", "left-{name}")

@@ -2,7 +2,7 @@ import test_tabs { css }
 import server/scenarios
 import ../share/explanation { Move }
 import ./clients { Client }
-import ./helpers { answer, id_of, invited, move_to, open_round, rename_to }
+import ./helpers { answer, id_of, joined, move_to, open_round, rename_to }
 import ./main { play }
 import ./page_helpers { table_rows }
 import ./people
@@ -82,11 +82,11 @@ test "a merge makes two rows one, and leaves the total" with scenarios, test_tab
 test "a long table is in pages, and each has the total of them all" with scenarios, test_tabs {
   set_time_limit(5m)
   play(() => {
-    (manager, _) = invited("mia", :manager)
+    manager = joined("mia", :manager)
     manager.send(Server.rounds.close(open_round(manager, "Q4 2026")))
     round = open_round(manager, "Q1 2027")
     for i in 1..=27 {
-      answer(invited("c{i}", company: "Firm {i}").0, round, if i == 27 { 0 } else { 10 })
+      answer(joined("c{i}", company: "Firm {i}"), round, if i == 27 { 0 } else { 10 })
     }
 
     tab = manager.open_tab("/compare")

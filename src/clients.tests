@@ -1,6 +1,6 @@
 import test_tabs { css }
 import server/scenarios
-import ./helpers { invited }
+import ./helpers { joined }
 import ./main { play }
 import ./page_helpers { column }
 import ./sample { sample_firm }
@@ -22,7 +22,7 @@ test "each client is listed with their ratings, and leads to their history"
 
 test "a client who has just been invited is listed as such" with scenarios, test_tabs {
   play(() => {
-    tab = invited("mia", :manager).0.open_tab("/clients")
+    tab = joined("mia", :manager).open_tab("/clients")
     expect tab.is_visible("Nobody has been invited yet.")
     tab.click("Invite a client")
     tab.type("Their name", "Ivy")

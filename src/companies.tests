@@ -3,8 +3,8 @@ import test_tabs { css }
 import server/scenarios
 import ./clients
 import ./helpers {
-  assignments, clients_companies, company_called, give_to, id_of, invited, move_to, rename_to,
-  signed_in,
+  assignments, clients_companies, company_called, give_to, id_of, joined, joined_with_id, move_to,
+  rename_to, signed_in,
 }
 import ./main { play }
 import ./people
@@ -16,7 +16,7 @@ test "a company can only be given to a manager or an admin who has accepted and 
     with scenarios {
   play(() => {
     (mia, admin, (_, lee_id)) =
-      (firm_with_companies(), signed_in("admin"), invited("Lee", :manager))
+      (firm_with_companies(), signed_in("admin"), joined_with_id("Lee", :manager))
     admin.send(Server.people.invite("Max", "", "max@example.com", :manager))
     admin.send(Server.people.set_disabled(lee_id, true))
     for name in ["Ann", "Max", "Lee"] {
@@ -68,7 +68,7 @@ test "a company that's given to someone just as they're disabled ends up unassig
     with scenarios {
   play(() => {
     (admin, (_, mia_id), _) =
-      (signed_in("admin"), invited("Mia", :manager), invited("Ann", company: "Acme"))
+      (signed_in("admin"), joined_with_id("Mia", :manager), joined("Ann", company: "Acme"))
     giving = Server.companies.assign(company_called(admin, "Acme").id, Edit.of(none, some(mia_id)))
     simulate(only: [], () => {
       replies = tasks.map_index(2, i => match i {
@@ -151,7 +151,7 @@ test "no merge is made but the one that was agreed to" with scenarios {
 test "of two companies that are given one name at once, only one gets it" with scenarios {
   play(() => {
     admin = signed_in("admin")
-    _ = (invited("Ann", company: "Acme"), invited("Bo", company: "Birch"))
+    _ = (joined("Ann", company: "Acme"), joined("Bo", company: "Birch"))
     both = admin.send(Server.companies.list())
     simulate(only: [], () => {
       replies = tasks.map_index(2, i => {
@@ -207,7 +207,7 @@ test "the page asks before an account manager loses their companies, and names t
 
 test "disabling a client, or a manager who has no company, doesn't ask" with scenarios, test_tabs {
   play(() => {
-    (mia, _) = (firm_with_companies(), invited("Max", :manager))
+    (mia, _) = (firm_with_companies(), joined("Max", :manager))
     (tab, name) = (signed_in("admin").open_tab("/people"), each("ed", "max"))
     tab.click("Change {name}@example.com")
     tab.click("Disable")

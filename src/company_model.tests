@@ -6,7 +6,7 @@ import ../share/score { Rating }
 import ./clients
 import ./companies
 import ./company_scores
-import ./helpers { give_to, id_of, invited, lines_of, move_to, play_round, rename_to, signed_in }
+import ./helpers { give_to, id_of, joined, lines_of, move_to, play_round, rename_to, signed_in }
 import ./main { play }
 import ./people
 import ./state { CompanyName }
@@ -191,7 +191,7 @@ test "the companies agree with a plain model" (starts: [Start; 6], steps: Steps)
     for who in Person.all {
       Start { typed, before, after } = starts[Int(who)]
       is_manager = who is :mia | :max
-      _ = invited(who.name, if is_manager { :manager } else { :client }, company: typed.text)
+      _ = joined(who.name, if is_manager { :manager } else { :client }, company: typed.text)
       model.accounts.push(Account {
         typed: typed.text,
         before: if is_manager { none } else { before },

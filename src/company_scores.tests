@@ -1,7 +1,7 @@
 import test_tabs { css }
 import server/scenarios
 import ./companies
-import ./helpers { answer, company_called, id_of, invited, open_round, play_round, signed_in }
+import ./helpers { answer, company_called, id_of, joined, open_round, play_round, signed_in }
 import ./main { play }
 import ./older_release
 import ./page_helpers { narrow_to }
@@ -44,7 +44,7 @@ test "a new firm has no companies, and then no scores" with scenarios, test_tabs
     tab = signed_in("admin").open_tab("/companies")
     expect tab.is_visible("No client has a company yet.")
       and tab.is_visible("No round has closed yet.")
-    _ = invited("Ann", company: "Acme")
+    _ = joined("Ann", company: "Acme")
     tab.reload()
     expect tab.texts(css("tbody tr")) == ["Acme Unassigned 1 No answers 0"]
   })

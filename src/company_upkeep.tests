@@ -6,7 +6,7 @@ import ./companies
 import ./comparison
 import ./helpers {
   agreed_invitation, answer, assignments, clients_companies, company_called, company_names, id_of,
-  invited, move_to, open_round, rename_to, signed_in,
+  joined, joined_with_id, move_to, open_round, rename_to, signed_in,
 }
 import ./main { play }
 import ./older_release
@@ -22,7 +22,7 @@ test "trimming a name leaves it the same company's" (name: CompanyName) {
 test "whatever is blank for a person's name is blank for a company's, and nothing else is"
     with scenarios {
   play(() => {
-    (admin, _, _) = (signed_in("admin"), invited("ann", company: "Acme"), invited("bo"))
+    (admin, _, _) = (signed_in("admin"), joined("ann", company: "Acme"), joined("bo"))
     others: List<Int> = [0x9, 0x85, 0xa0, 0xad, 0x1680, 0x3000, 0xfeff]
 
     // The block of General Punctuation has most of the characters that can't be seen.
@@ -45,9 +45,9 @@ test "whatever is blank for a person's name is blank for a company's, and nothin
 test "names that differ only in case or outer spaces are one company, which keeps its spelling"
     with scenarios {
   play(() => {
-    (admin, _) = (signed_in("admin"), invited("ann", company: " École "))
-    (bo, _) = invited("bo", company: "\u{a0}éCOLE")
-    _ = (invited("cy", company: "Ecole"), invited("di", company: " \u{a0}"))
+    (admin, _) = (signed_in("admin"), joined("ann", company: " École "))
+    bo = joined("bo", company: "\u{a0}éCOLE")
+    _ = (joined("cy", company: "Ecole"), joined("di", company: " \u{a0}"))
     expect company_names(admin).sorted() == ["Ecole", "École"]
     expect clients_companies(admin) == ["École", "École", "Ecole", ""]
 
@@ -62,7 +62,7 @@ test "names that differ only in case or outer spaces are one company, which keep
 
 test "a company exists while it has a client, even an invited or disabled one" with scenarios {
   play(() => {
-    (admin, (_, mia_id)) = (signed_in("admin"), invited("mia", :manager, company: "ACME"))
+    (admin, (_, mia_id)) = (signed_in("admin"), joined_with_id("mia", :manager, company: "ACME"))
     expect company_names(admin).is_empty()
 
     admin.send(Server.people.invite("Bo", "Acme", "bo@example.com", :client))
@@ -88,7 +88,7 @@ test "a company exists while it has a client, even an invited or disabled one" w
 
 test "a manager who has answered keeps their company in being" with scenarios {
   older_release.play(() => {
-    (admin, (ann, ann_id)) = (signed_in("admin"), invited("ann", company: "Acme"))
+    (admin, (ann, ann_id)) = (signed_in("admin"), joined_with_id("ann", company: "Acme"))
     answer(ann, open_round(admin, "Q1"), 9)
     older_release.promote(ann_id)
     expect company_names(admin) == ["Acme"]

@@ -1,6 +1,6 @@
 import test_tabs
 import server/scenarios { anonymous }
-import ./helpers { answer, invited, lines_of, open_round, rename_to, signed_in }
+import ./helpers { answer, joined, lines_of, open_round, rename_to, signed_in }
 import ./main { play }
 import ./page_helpers { narrow_to }
 import ./sample { firm_with_companies }
@@ -8,7 +8,7 @@ import ./sample { firm_with_companies }
 test "only a manager gets the spreadsheet, in which a comment can't run as a formula"
     with scenarios {
   play(() => {
-    (manager, (ann, _)) = (signed_in("admin"), invited("Ann", company: "Acme"))
+    (manager, ann) = (signed_in("admin"), joined("Ann", company: "Acme"))
     answer(ann, open_round(manager, "Spring"), 6, "=1+1")
     lines = manager.get("/answers.csv").body.lines().map(line => line.replace("\"", ""))
     expect lines[1..] == ["Spring,Ann,Acme,6,Critic,'=1+1"]

@@ -19,33 +19,42 @@ import ./rounds { Plan, RoundName }
 
 // ## People
 
+fn address_of(name: Str) -> Text { "{name.lower_ascii()}@example.com" }
+
 // The settings in `play` add an admin, who is `signed_in("admin")`.
 pub fn signed_in(name: Str) -> TestClient {
   signing_in = Server.account.sign_in("{name}@example.com", "a-password")
   as_user(name).with_login(anonymous().post_call(signing_in))
 }
 
-// Returns someone whom the admin has invited, and their account's id.
-pub fn invited(name: Str, role: Role = :client, company: Str = "") -> (TestClient, Text) {
-  (admin, since) = (signed_in("admin"), checkpoint())
-  admin.send(Server.people.invite(name, company, "{name.lower_ascii()}@example.com", role))
-  anonymous().send(Server.reset.set_password(mailed_code(name, since), "a-password"))
-  (signed_in(name), id_of(admin, name))
+// Returns the code in their link, which is left unused.
+pub fn invite(staff: TestClient, name: Str, role: Role = :client, company: Str = "") -> Text {
+  since = checkpoint()
+  staff.send(Server.people.invite(name, company, address_of(name), role))
+  mailed_code(name, since)
 }
 
-pub fn joined(name: Str) -> TestClient { invited(name).0 }
+// Returns someone new, who has accepted the admin's invitation and signed in.
+pub fn joined(name: Str, role: Role = :client, company: Str = "") -> TestClient {
+  code = invite(signed_in("admin"), name, role, company)
+  anonymous().send(Server.reset.set_password(code, "a-password"))
+  signed_in(name)
+}
+
+pub fn joined_with_id(name: Str, role: Role = :client, company: Str = "") -> (TestClient, Text) {
+  (joined(name, role, company), id_of(signed_in("admin"), name))
+}
 
 // Agrees to whatever it would change.
 pub fn agreed_invitation(staff: TestClient, name: Str, company: Str, role: Role) -> ExportCall<()> {
-  email: Text = "{name.lower_ascii()}@example.com"
+  email = address_of(name)
   agreed = staff.send(Server.people.changes_by_inviting(name, company, email, role))
   Server.people.invite(name, company, email, role, agreed: agreed)
 }
 
 pub fn id_of(staff: TestClient, name: Str) -> Text {
   everyone = staff.send(Server.people.list())
-  copy (everyone.first_where(it => it.email == "{name.lower_ascii()}@example.com")
-    else panic("not listed")).id
+  copy (everyone.first_where(it => it.email == address_of(name)) else panic("not listed")).id
 }
 
 // ## Companies
@@ -134,7 +143,7 @@ pub fn lists(manager: TestClient) -> (Text, Text) {
 
 // Returns the code in the newest mail to them, which starts with a link that ends in it.
 pub fn mailed_code(name: Str, since: Checkpoint) -> Text {
-  to_them: Text = "MAIL {name.lower_ascii()}@example.com"
+  to_them: Text = "MAIL {address_of(name)}"
   expect becomes_true(20s, () => not since.outgoing_calls(to_them).is_empty())
   line = copy last_as_reply(since.outgoing_calls(to_them)).body.lines()[0]
   Text(line.cut('#').1 else line)

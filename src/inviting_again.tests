@@ -3,7 +3,7 @@ import test_tabs { BrowserTab, css }
 import server/scenarios { Checkpoint, TestClient, anonymous, checkpoint, wait }
 import ./account
 import ./companies
-import ./helpers { assignments, give_to, id_of, invited, mailed_code, signed_in }
+import ./helpers { assignments, give_to, id_of, joined, mailed_code, signed_in }
 import ./main { play }
 import ./people
 import ./reset
@@ -125,7 +125,7 @@ test "outer spaces in a name are no change, and nor is the case of a manager's c
 
 test "the page doesn't ask about an invitation that it can't change" with scenarios, test_tabs {
   play(() => {
-    (admin, (mia, _), _) = (signed_in("admin"), invited("Mia", :manager), invited("Ann"))
+    (admin, mia, _) = (signed_in("admin"), joined("Mia", :manager), joined("Ann"))
     admin.send(Server.people.invite("Max", "", "max@example.com", :manager))
     (tab, before) = (mia.open_tab("/clients"), everything(admin))
     tab.click("Invite a client")
@@ -166,7 +166,7 @@ test "inviting again changes nothing unasked, and the question says just what wi
   set_time_limit(5m)
   play(() => {
     (admin, email) = (signed_in("admin"), "zoe@example.com")
-    if colleague is some(role) { _ = invited("Al", role, company: "Zed") }
+    if colleague is some(role) { _ = joined("Al", role, company: "Zed") }
     admin.send(Server.people.invite(first.name(), first.typed.text, email, first.role))
     wait(3s)
     tab = admin.open_tab("/people")

@@ -4,7 +4,7 @@ import server/scenarios { TestClient, kill, move_clock, start, wait }
 import ../share/explanation { Bridge, Move }
 import ../share/score { Rating, Tally }
 import ./comparison { Comparison }
-import ./helpers { answer, invited, open_round, ratings_of, signed_in }
+import ./helpers { answer, joined_with_id, open_round, ratings_of, signed_in }
 import ./notes
 import ./older_release { play }
 import ./overview
@@ -77,7 +77,7 @@ test "the calls agree with the model, whichever of a manager and a client acts f
 
 fn check_against_model(quarters: [Quarter], is_last_open: Bool) {
   play(() => {
-    accounts = Person.all.map(person => invited(person.name))
+    accounts = Person.all.map(person => joined_with_id(person.name))
     var manager = signed_in("admin"), clients = accounts.map(it => it.0)
     ids = accounts.map(it => it.1)
     var model = Model {}

@@ -1,14 +1,14 @@
 import test_tabs { css }
 import server/scenarios
-import ./helpers { id_of, invited, signed_in }
+import ./helpers { id_of, joined, joined_with_id, signed_in }
 import ./main { play }
 import ./people
 
 test "managers share their notes on a client, and each deletes only their own"
     with scenarios, test_tabs {
   play(() => {
-    (admin, (mia, _)) = (signed_in("admin"), invited("mia", :manager))
-    ((_, ann_id), (_, bo_id)) = (invited("ann"), invited("bo"))
+    (admin, mia) = (signed_in("admin"), joined("mia", :manager))
+    ((_, ann_id), (_, bo_id)) = (joined_with_id("ann"), joined_with_id("bo"))
     admin.send(Server.notes.add(ann_id, "Left a message"))
     admin.send(Server.notes.add(bo_id, "About someone else"))
 
@@ -30,7 +30,7 @@ test "managers share their notes on a client, and each deletes only their own"
 test "not even an admin deletes another's note, except by withdrawing the invitation that it's about"
     with scenarios {
   play(() => {
-    (admin, (mia, _), (_, bo_id)) = (signed_in("admin"), invited("mia", :manager), invited("bo"))
+    (admin, mia, (_, bo_id)) = (signed_in("admin"), joined("mia", :manager), joined_with_id("bo"))
     admin.send(Server.people.invite("Ann", "", "ann@example.com", :client))
     ann_id = id_of(admin, "ann")
     mia.send(Server.notes.add(ann_id, "Hasn't accepted"))

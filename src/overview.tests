@@ -1,7 +1,9 @@
 import calls { Edit }
 import test_tabs { css }
 import server/scenarios { TestClient }
-import ./helpers { answer, give_to, id_of, invited, joined, open_round, play_round, signed_in }
+import ./helpers {
+  answer, give_to, id_of, joined, joined_with_id, open_round, play_round, signed_in,
+}
 import ./main { play }
 import ./notes
 import ./people { Details }
@@ -32,7 +34,7 @@ test "ties go by name, whatever its case or accents" with scenarios {
     manager = signed_in("admin")
     round = open_round(manager, "Q1")
     for i, name in ["Zoe", "Émile", "de Vries", "Ann"] {
-      (client, id) = invited("c{i}")
+      (client, id) = joined_with_id("c{i}")
       renaming = Edit.of(Details { name: "c{i}", company: "" }, Details { name, company: "" })
       _ = manager.send(Server.people.change_details(id, renaming))
       answer(client, round, 3)
@@ -195,7 +197,7 @@ test "the trend has each closed round's score, to scale" with scenarios, test_ta
 
 test "a note from before the latest round doesn't count as following it up" with scenarios {
   play(() => {
-    (manager, (ann, ann_id)) = (signed_in("admin"), invited("ann"))
+    (manager, (ann, ann_id)) = (signed_in("admin"), joined_with_id("ann"))
     first = open_round(manager, "Q1")
     manager.send(Server.notes.add(ann_id, "All is well"))
     manager.send(Server.rounds.close(first))

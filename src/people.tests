@@ -1,7 +1,7 @@
 import test_tabs { BrowserTab, css }
 import server/scenarios { anonymous, checkpoint, wait }
 import ./account
-import ./helpers { answer, id_of, invited, joined, mailed_code, open_round, signed_in }
+import ./helpers { answer, id_of, joined, joined_with_id, mailed_code, open_round, signed_in }
 import ./main { play }
 import ./notes
 import ./people
@@ -36,7 +36,7 @@ test "an admin invites someone as a manager, demotes them, and disables them"
 
 test "a manager can't give a role, or change their equals or an admin" with scenarios {
   play(() => {
-    ((ann, _), _, (_, di_id)) = (invited("ann", :manager), invited("bo", :manager), invited("di"))
+    (ann, _, (_, di_id)) = (joined("ann", :manager), joined("bo", :manager), joined_with_id("di"))
     expect ann.post_call(Server.people.set_role(di_id, :manager)).status() == 403
     inviting = Server.people.invite("cy", "", "cy@example.com", :manager)
     expect ann.send(inviting) fails e and e.kind is :forbidden
@@ -48,7 +48,7 @@ test "a manager can't give a role, or change their equals or an admin" with scen
 
 test "an admin can disable another, even the first, but not themselves" with scenarios {
   play(() => {
-    ((ann, ann_id), first) = (invited("ann", :admin), signed_in("admin"))
+    ((ann, ann_id), first) = (joined_with_id("ann", :admin), signed_in("admin"))
     ann.send(Server.people.set_disabled(id_of(ann, "admin"), true))
     expect first.send(Server.people.list()) fails e and e.kind is :signed_out
     expect ann.send(Server.people.set_disabled(ann_id, true)) fails e and e.kind is :forbidden
@@ -57,7 +57,7 @@ test "an admin can disable another, even the first, but not themselves" with sce
 
 test "a manager corrects a client's details, but not an admin's" with scenarios, test_tabs {
   play(() => {
-    ((mia, _), ann) = (invited("mia", :manager), joined("ann"))
+    (mia, ann) = (joined("mia", :manager), joined("ann"))
     tab = mia.open_tab("/people")
     tab.click("Change ann@example.com")
     tab.click("Edit details")
@@ -75,7 +75,7 @@ test "a manager corrects a client's details, but not an admin's" with scenarios,
 
 test "an invitation can be withdrawn until it's accepted" with scenarios, test_tabs {
   play(() => {
-    (admin, (_, bo_id)) = (signed_in("admin"), invited("bo"))
+    (admin, (_, bo_id)) = (signed_in("admin"), joined_with_id("bo"))
     admin.send(Server.people.invite("Ann", "", "ann@example.com", :client))
     tab = admin.open_tab("/people")
     tab.click("Change ann@example.com")
@@ -89,7 +89,7 @@ test "an invitation can be withdrawn until it's accepted" with scenarios, test_t
 
 test "a client who has answered can't be withdrawn, even once they're disabled" with scenarios {
   play(() => {
-    (admin, (ann, ann_id)) = (signed_in("admin"), invited("Ann"))
+    (admin, (ann, ann_id)) = (signed_in("admin"), joined_with_id("Ann"))
     round = open_round(admin, "Q1")
     answer(ann, round, 9)
     if each(false, true) { admin.send(Server.people.set_disabled(ann_id, true)) }
@@ -116,7 +116,7 @@ test "someone whose invitation has expired can be sent a new link" with scenario
 
 test "a manager sends a new link only to a client who hasn't accepted" with scenarios {
   play(() => {
-    (admin, (mia, _), (_, ann_id)) = (signed_in("admin"), invited("mia", :manager), invited("ann"))
+    (admin, mia, (_, ann_id)) = (signed_in("admin"), joined("mia", :manager), joined_with_id("ann"))
     admin.send(Server.people.invite("Bo", "", "bo@example.com", :client))
     admin.send(Server.people.invite("Eve", "", "eve@example.com", :manager))
     mia.send(Server.people.send_new_link(id_of(mia, "bo")))
@@ -193,7 +193,7 @@ test "a choice that arrives late does only what it says, whatever was done meanw
   set_time_limit(5m)
   (late, meanwhile) = (Choice.all[each(0..Choice.all.size)], Choice.all[each(0..Choice.all.size)])
   play(() => {
-    (admin, (al, _)) = (signed_in("admin"), invited("al", :admin))
+    (admin, al) = (signed_in("admin"), joined("al", :admin))
     admin.send(Server.people.invite("Eve", "", "eve@example.com", :manager))
     (slow_tab, other_tab) = (admin.open_tab("/people"), al.open_tab("/people"))
     slow_tab.set_network(:late_request(5s))

@@ -5,8 +5,8 @@ import server/scenarios { TestClient, checkpoint, kill, move_clock, start, wait 
 import ../share/explanation { Bridge }
 import ./comparison
 import ./helpers {
-  answer, id_of, invited, lists, mail_counts, open_round, play_round, put_off_for, ratings_of,
-  signed_in,
+  answer, id_of, joined, joined_with_id, lists, mail_counts, open_round, play_round, put_off_for,
+  ratings_of, signed_in,
 }
 import ./main { play }
 import ./notes
@@ -240,7 +240,7 @@ test "silence, or a final answer that isn't a critic's, leaves a putting off run
 
 test "of two managers who put off a call at the same time, just one succeeds" with scenarios {
   play(() => {
-    (managers, (_, ann_id)) = ([signed_in("admin"), invited("Mia", :manager).0], invited("Ann"))
+    (managers, (_, ann_id)) = ([signed_in("admin"), joined("Mia", :manager)], joined_with_id("Ann"))
     play_round(managers[0], "Q1", [("Ann", 3)])
     simulate(only: [], () => {
       replies =
@@ -255,7 +255,7 @@ test "of two managers who put off a call at the same time, just one succeeds" wi
 
 test "older data opens with no call put off, and one can then be" with scenarios {
   older_release.play_with_typed_companies(["Acme"], () => {
-    (admin, _) = (signed_in("admin"), invited("Ann"))
+    (admin, _) = (signed_in("admin"), joined("Ann"))
     play_round(admin, "Q1", [("Ann", 3)])
     expect lists(admin) == ("Ann", "")
     put_off_for(admin, "Ann", 7)
@@ -278,7 +278,7 @@ test "an older release's putting off is over if its data shows that the critic's
   )
 
   older_release.play(() => {
-    (_, ann_id) = invited("Ann")
+    (_, ann_id) = joined_with_id("Ann")
     play_round(signed_in("admin"), "Q1", [("Ann", 3)])
     first_day = Clock.now()
     for today in 0..=90 {

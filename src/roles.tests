@@ -4,20 +4,14 @@ import test_tabs { css }
 import server/scenarios { TestClient, anonymous, checkpoint, wait }
 import ./account
 import ./helpers {
-  agreed_invitation, answer, first_answer, id_of, invited, mailed_code, open_round, signed_in,
+  agreed_invitation, answer, first_answer, id_of, invite, joined, joined_with_id, mailed_code,
+  open_round, signed_in,
 }
 import ./main { play }
 import ./notes
 import ./older_release
 import ./people
 import ./reset
-
-// Returns the code in their link.
-fn invite(staff: TestClient, name: Str, role: Role) -> Text {
-  since = checkpoint()
-  staff.send(Server.people.invite(name, "", "{name}@example.com", role))
-  mailed_code(name, since)
-}
 
 // Returns the role that they get in with, or none if the link doesn't work.
 fn follow_link(name: Str, code: Str) -> Role? {
@@ -35,7 +29,7 @@ fn disabled_names(staff: TestClient) -> List<Text> {
 
 test "an admin who is removed can't come back by an invitation" with scenarios {
   play(() => {
-    (admin, (lee, lee_id)) = (signed_in("admin"), invited("lee", :admin))
+    (admin, (lee, lee_id)) = (signed_in("admin"), joined_with_id("lee", :admin))
     (x_code, y_code, z_code) =
       (invite(lee, "x", :admin), invite(lee, "y", :client), invite(lee, "z", :client))
     y_id = id_of(lee, "y")
@@ -66,7 +60,7 @@ test "an admin who is removed can't come back by an invitation" with scenarios {
 test "an invitee who races an admin's removal has either got in before it, or is kept out"
     with scenarios {
   play(() => {
-    (admin, (lee, lee_id)) = (signed_in("admin"), invited("lee", :admin))
+    (admin, (lee, lee_id)) = (signed_in("admin"), joined_with_id("lee", :admin))
     code = invite(lee, "x", :admin)
     simulate(only: [], () => {
       replies = tasks.map_index(3, i => match i {
@@ -93,7 +87,7 @@ test "the page names whoever would be disabled with an admin, and asks first"
   )
 
   play(() => {
-    (admin, (lee, _)) = (signed_in("admin"), invited("lee", :admin))
+    (admin, lee) = (signed_in("admin"), joined("lee", :admin))
     _ = (invite(lee, "x", :admin), invite(admin, "y", :manager), invite(lee, "z", :client))
     tab = admin.open_tab("/people")
     for reply in ["Cancel", yes] {
@@ -130,7 +124,7 @@ test "the page also asks before an admin is invited again in a lower role"
 
 test "the page names nobody if it isn't an admin who is disabled" with scenarios, test_tabs {
   play(() => {
-    (admin, _) = (signed_in("admin"), invited("mia", :manager))
+    (admin, _) = (signed_in("admin"), joined("mia", :manager))
     _ = invite(admin, "y", :manager)
     tab = admin.open_tab("/people")
     tab.click("Change mia@example.com")
@@ -145,7 +139,8 @@ test "a client who has an answer or a note needs a separate account to be a mana
     with scenarios {
   role = each(Role.manager, Role.admin)
   play(() => {
-    (admin, (ann, ann_id), (cy, cy_id)) = (signed_in("admin"), invited("ann"), invited("cy"))
+    (admin, (ann, ann_id), (cy, cy_id)) =
+      (signed_in("admin"), joined_with_id("ann"), joined_with_id("cy"))
     answer(ann, open_round(admin, "Q1"), 9)
     bo_code = invite(admin, "bo", :client)
     admin.send(Server.notes.add(id_of(admin, "bo"), "Wants a call first"))
@@ -170,7 +165,7 @@ test "a client who has an answer or a note needs a separate account to be a mana
 
 test "the page says why a client can't be made a manager" with scenarios, test_tabs {
   play(() => {
-    (admin, (ann, _)) = (signed_in("admin"), invited("ann"))
+    (admin, ann) = (signed_in("admin"), joined("ann"))
     answer(ann, open_round(admin, "Q1"), 9)
     tab = admin.open_tab("/people")
     tab.click("Change ann@example.com")
@@ -182,7 +177,7 @@ test "the page says why a client can't be made a manager" with scenarios, test_t
 
 test "of a client's first answer and their promotion, only one is saved" with scenarios {
   play(() => {
-    (admin, (ann, ann_id)) = (signed_in("admin"), invited("ann"))
+    (admin, (ann, ann_id)) = (signed_in("admin"), joined_with_id("ann"))
     round = open_round(admin, "Q1")
     simulate(only: [], () => {
       replies = tasks.map_index(2, i => match i {
@@ -197,7 +192,7 @@ test "of a client's first answer and their promotion, only one is saved" with sc
 
 test "someone whom an older release promoted keeps their role" with scenarios {
   older_release.play(() => {
-    (admin, (ann, ann_id)) = (signed_in("admin"), invited("ann"))
+    (admin, (ann, ann_id)) = (signed_in("admin"), joined_with_id("ann"))
     answer(ann, open_round(admin, "Q1"), 9)
     admin.send(Server.notes.add(ann_id, "Called"))
     older_release.promote(ann_id)

@@ -1,13 +1,13 @@
 import test_tabs
 import server/scenarios { checkpoint, kill, last_as_reply, start, wait }
-import ./helpers { answer, invited, joined, mail_counts, open_round, signed_in }
+import ./helpers { answer, joined, joined_with_id, mail_counts, open_round, signed_in }
 import ./main { play }
 import ./people
 import ./rounds
 
 test "opening a round mails each client who can answer it" with scenarios {
   play(() => {
-    (manager, _, (_, former_id)) = (signed_in("admin"), joined("ann"), invited("former"))
+    (manager, _, (_, former_id)) = (signed_in("admin"), joined("ann"), joined_with_id("former"))
     manager.send(Server.people.set_disabled(former_id, true))
     manager.send(Server.people.invite("New", "", "new@example.com", :client))
     wait(1m)

@@ -1,7 +1,7 @@
 import tasks
 import test_tabs { css }
 import server/scenarios { TestClient, kill, move_clock, start, wait }
-import ./helpers { answer, invited, joined, open_round, signed_in }
+import ./helpers { answer, joined, open_round, signed_in }
 import ./main { play }
 import ./results
 
@@ -71,7 +71,7 @@ test "a round whose time passes while the server is down is closed" with scenari
 
 test "if three managers open a round at once, only one opens" with scenarios {
   play(() => {
-    managers = ["mia", "max", "mo"].map(name => invited(name, :manager).0)
+    managers = ["mia", "max", "mo"].map(name => joined(name, :manager))
     simulate(only: [], () => {
       replies = tasks.map_index(3, i => {
         plan = Plan { name: "Q{i}", closes_at: Clock.now() + 1h }

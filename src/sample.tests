@@ -1,4 +1,12 @@
-// A small firm for the scenes, whose figures can be worked out by hand.
+// Three small firms for the scenes, whose figures can be worked out by hand. `sample_firm` has each
+// kind of move between rounds, `firm_of_fans` has rounds with no client in common, and
+// `firm_with_companies` has companies, an account manager and clients who are worth a call.
+import server/scenarios { TestClient }
+import ../share/score { Rating }
+import ./helpers { answer, first_answer, give_to, joined, open_round, play_round, signed_in }
+import ./rounds
+
+// The ratings in `sample_firm`, where each client has a company of their own.
 //
 //             Q1   Q2   Q3   From Q2 to Q3
 //     Ann      9    3   10   changed her mind, +2
@@ -10,11 +18,6 @@
 //     Gus                7   is new, 0
 //     Hal           7        went silent, 0
 //     Score   -1   +3   +1
-import server/scenarios { TestClient }
-import ../share/score { Rating }
-import ./helpers { answer, first_answer, give_to, invited, open_round, play_round, signed_in }
-import ./rounds
-
 const sample_ratings: List<(Text, List<Rating?>)> = [
   ("Ann", [9, 3, 10]),
   ("Bo", [10, 9, 8]),
@@ -29,7 +32,7 @@ const sample_ratings: List<(Text, List<Rating?>)> = [
 // Plays out those rounds, whose ids are 1 to 3, and returns a manager.
 pub fn sample_firm(leave_last_open: Bool = false) -> TestClient {
   manager = signed_in("admin")
-  clients = sample_ratings.map(((name, _)) => invited(name, company: "{name} Ltd").0)
+  clients = sample_ratings.map(((name, _)) => joined(name, company: "{name} Ltd"))
   for quarter in 1..=3 {
     round = open_round(manager, "Q{quarter}")
     for i, (name, ratings) in sample_ratings {
@@ -46,7 +49,7 @@ pub fn sample_firm(leave_last_open: Bool = false) -> TestClient {
 // A firm whose clients come and go, and always give 10. Returns a manager.
 pub fn firm_of_fans() -> TestClient {
   manager = signed_in("admin")
-  for name in ["A", "B", "C"] { _ = invited(name) }
+  for name in ["A", "B", "C"] { _ = joined(name) }
   play_round(manager, "Q1", [("A", 10)])
   play_round(manager, "Q2", [("B", 10)])
   play_round(manager, "Q3", [("C", 10)])
@@ -56,6 +59,7 @@ pub fn firm_of_fans() -> TestClient {
 }
 
 // A firm with two closed rounds. Returns Mia, who is the account manager of Birch and Cole.
+// "Worth a call" is Ann, Cy, Bo, Gus.
 //
 //     Acme: Ann 9 → 3, Bo 10 → –, Cy – → 6        Dune: Jo, who hasn't answered
 //     Birch: Di 5 → 9, Ed 8 → 7, Flo – → 10       No company: Ivy 4 → 8
@@ -66,8 +70,8 @@ pub fn firm_with_companies() -> TestClient {
     ("Flo", "Birch"), ("Gus", "Cole"), ("Hal", "Cole"), ("Ivy", ""), ("Jo", "Dune"),
   ]
 
-  for (name, company) in typed { _ = invited(name, company: company) }
-  (mia, _) = invited("Mia", :manager)
+  for (name, company) in typed { _ = joined(name, company: company) }
+  mia = joined("Mia", :manager)
   for company in ["Birch", "Cole"] { give_to(mia, company, "Mia") }
   play_round(mia, "Q1", [("Ann", 9), ("Bo", 10), ("Di", 5), ("Ed", 8), ("Gus", 9), ("Ivy", 4)])
   second = open_round(mia, "Q2")

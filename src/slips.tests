@@ -2,7 +2,7 @@
 import test_tabs { css }
 import server/scenarios { TestClient }
 import ./companies
-import ./helpers { assignments, give_to, id_of, invited, open_round, signed_in }
+import ./helpers { assignments, give_to, id_of, joined, open_round, signed_in }
 import ./main { play }
 import ./notes
 import ./people
@@ -30,7 +30,7 @@ test "no single click changes a role, closes a round, unassigns a company or del
     with scenarios, test_tabs {
   set_time_limit(5m)
   play(() => {
-    (admin, _, _) = (signed_in("admin"), invited("ann", company: "Acme"), invited("mia", :manager))
+    (admin, _, _) = (signed_in("admin"), joined("ann", company: "Acme"), joined("mia", :manager))
     give_to(admin, "Acme", "mia")
     admin.send(Server.people.invite("Bo", "", "bo@example.com", :client))
     (bo_id, round) = (id_of(admin, "bo"), open_round(admin, "Q1"))
@@ -55,7 +55,7 @@ test "whatever is chosen for an account manager, the question names just the com
   set_time_limit(5m)
   (role, has_invitee) = each((Role.manager, false), (Role.admin, false), (Role.admin, true))
   play(() => {
-    (admin, _) = (signed_in("admin"), invited("mia", role))
+    (admin, _) = (signed_in("admin"), joined("mia", role))
     for name in ["Acme", "Birch", "Cole", "Dune"] {
       admin.send(Server.people.invite("Someone", name, "{name}@example.com", :client))
     }
