@@ -7,6 +7,7 @@ import ./helpers {
   rename_to, signed_in,
 }
 import ./main { play }
+import ./page_helpers { cancel, question }
 import ./people
 import ./sample { firm_with_companies }
 
@@ -189,13 +190,13 @@ test "the page asks before an account manager loses their companies, and names t
     (mia, tab) = (firm_with_companies(), signed_in("admin").open_tab("/people"))
     tab.click("Change mia@example.com")
     tab.click("Make admin")
-    expect not tab.has_text(css(".confirm"), "Birch")
-    tab.click("Cancel")
+    expect not question(tab).contains("Birch")
+    cancel(tab)
 
     for reply in ["Cancel", yes] {
       tab.click("Change mia@example.com")
       tab.click(choice)
-      expect tab.screen()
+      expect question(tab)
         .contains("will become unassigned, and will stay so if they come back: Birch, Cole.")
       expect assignments(mia) == "Acme, Birch (Mia), Cole (Mia), Dune"
       tab.click(reply)
@@ -240,8 +241,8 @@ test "the page asks before a merge, and then shows the company that's left"
     tab.click("Rename")
     tab.type("Name", "acme")
     tab.click("Save")
-    expect tab.is_visible("Merge Cole into Acme?") and tab.screen().contains("which will be Mia's")
-    tab.click(css(".confirm button", text: "Cancel"))
+    expect tab.is_visible("Merge Cole into Acme?") and question(tab).contains("which will be Mia's")
+    cancel(tab)
     expect assignments(mia) == "Acme, Birch (Mia), Cole (Mia), Dune"
 
     tab.click("Save")

@@ -10,8 +10,7 @@ test "only a manager gets the spreadsheet, in which a comment can't run as a for
   play(() => {
     (manager, ann) = (signed_in("admin"), joined("Ann", company: "Acme"))
     answer(ann, open_round(manager, "Spring"), 6, "=1+1")
-    lines = manager.get("/answers.csv").body.lines().map(line => line.replace("\"", ""))
-    expect lines[1..] == ["Spring,Ann,Acme,6,Critic,'=1+1"]
+    expect lines_of(manager, "/answers.csv")[1..] == ["Spring,Ann,Acme,6,Critic,'=1+1"]
     expect ann.get("/answers.csv").status() == 403
     expect anonymous().get("/answers.csv").status() == 401
   })

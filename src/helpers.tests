@@ -131,7 +131,7 @@ pub fn put_off_for(manager: TestClient, name: Str, days: Int) {
 }
 
 // Gives the names on the list, and those under "Put off".
-pub fn lists(manager: TestClient) -> (Text, Text) {
+pub fn calls_sent_to(manager: TestClient) -> (Text, Text) {
   shown = manager.send(Server.overview.show())
   (
     shown.follow_ups.map(it => it.client.name).join(" "),
@@ -141,21 +141,26 @@ pub fn lists(manager: TestClient) -> (Text, Text) {
 
 // ## Mail and spreadsheets
 
-// Returns the code in the newest mail to them, which starts with a link that ends in it.
-pub fn mailed_code(name: Str, since: Checkpoint) -> Text {
+// Waits for a mail to them, and gives the text of the newest.
+pub fn last_mail(name: Str, since: Checkpoint) -> Text {
   to_them: Text = "MAIL {address_of(name)}"
   expect becomes_true(20s, () => not since.outgoing_calls(to_them).is_empty())
-  line = copy last_as_reply(since.outgoing_calls(to_them)).body.lines()[0]
+  last_as_reply(since.outgoing_calls(to_them)).body
+}
+
+// Returns the code in the newest mail to them, which starts with a link that ends in it.
+pub fn mailed_code(name: Str, since: Checkpoint) -> Text {
+  line = copy last_mail(name, since).lines()[0]
   Text(line.cut('#').1 else line)
 }
 
-// Gives how many mails each person has been sent.
-pub fn mail_counts(since: Checkpoint, names: [Str]) -> List<Int> {
-  wait(1m)
-  names.map(name => Int(since.outgoing_calls("MAIL {name}@example.com").size))
+// Gives how many mails each person has been sent, once any that are queued have had time to go.
+pub fn mail_counts(since: Checkpoint, names: [Str], waiting: Duration = 1m) -> List<Int> {
+  wait(waiting)
+  names.map(name => Int(since.outgoing_calls("MAIL {address_of(name)}").size))
 }
 
-// The library may quote any cell.
+// Downloads a spreadsheet. Quotes are dropped, since the library may put them around any cell.
 pub fn lines_of(manager: TestClient, address: Str) -> List<Text> {
   manager.get(address).body.lines().map(line => line.replace("\"", ""))
 }

@@ -1,10 +1,11 @@
 // Inviting an address whose invitation hasn't been accepted yet.
-import test_tabs { BrowserTab, css }
-import server/scenarios { Checkpoint, TestClient, anonymous, checkpoint, wait }
+import test_tabs { BrowserTab }
+import server/scenarios { TestClient, anonymous, checkpoint, wait }
 import ./account
 import ./companies
-import ./helpers { assignments, give_to, id_of, joined, mailed_code, signed_in }
+import ./helpers { assignments, give_to, id_of, joined, mail_counts, mailed_code, signed_in }
 import ./main { play }
+import ./page_helpers { agree, cancel, question }
 import ./people
 import ./reset
 import ./roles { Role }
@@ -17,21 +18,11 @@ fn fill_in(tab: BrowserTab, name: Str, company: Str, email: Str, role: Role = :c
   tab.type("Their role", role.name)
 }
 
-fn question(tab: BrowserTab) -> Text { tab.texts(css(".confirm")).join(" ") }
-
-fn cancel(tab: BrowserTab) { tab.click(css(".confirm button", text: "Cancel")) }
-
 // Gives their name, company and role.
 fn listed_as(staff: TestClient, email: Str) -> (Text, Text, Role) {
   person =
     staff.send(Server.people.list()).first_where(it => it.email == email) else panic("not listed")
   (person.details.name, person.details.company, person.role)
-}
-
-// Lets any mail that's queued go out first.
-fn mail_count(since: Checkpoint, email: Str) -> Int {
-  wait(3s)
-  since.outgoing_calls("MAIL {email}").size
 }
 
 test "the page asks before an invitation changes someone's role" with scenarios, test_tabs {
@@ -46,7 +37,7 @@ test "the page asks before an invitation changes someone's role" with scenarios,
     expect question(tab).contains("Their role will change from manager to client.")
     if each(false, true) { cancel(tab) } else { tab.press("escape") }
     expect listed_as(admin, "max@example.com") == ("Max", "", :manager)
-    expect mail_count(since, "max@example.com") == 0
+    expect mail_counts(since, ["max"], waiting: 3s) == [0]
     expect tab.value("Their name") == "Max" and tab.value("Their email") == "MAX@example.com"
 
     tab.click("Invite")
@@ -76,7 +67,7 @@ test "the page asks before an invitation changes someone's details, and names a 
     tab.click("Invite a client")
     fill_in(tab, "Zoe Quinn", " ZED ", "zoe@example.com")
     tab.click("Invite")
-    expect question(tab) == "" and mail_count(since, "zoe@example.com") == 1
+    expect question(tab) == "" and mail_counts(since, ["zoe"], waiting: 3s) == [1]
 
     fill_in(tab, "Zoe", "", "zoe@example.com")
     tab.click("Invite")
@@ -96,7 +87,7 @@ test "the page asks before an invitation changes someone's details, and names a 
     tab.click("Yes, change them")
     expect listed_as(mia, "zoe@example.com") == ("Zoe", "", :client)
     expect assignments(mia) == "Acme, Birch (Mia), Cole (Mia), Dune"
-    expect mail_count(since, "zoe@example.com") == 2
+    expect mail_counts(since, ["zoe"], waiting: 3s) == [2]
   })
 }
 
@@ -186,14 +177,15 @@ test "inviting again changes nothing unasked, and the question says just what wi
       expect asked.is_empty() == (entry.role == role and entry.name() == name and not is_moved)
       if not asked.is_empty() {
         cancel(tab)
-        expect everything(admin) == before and mail_count(since, email) == 0
+        expect everything(admin) == before and mail_counts(since, ["zoe"], waiting: 3s) == [0]
         tab.click("Invite")
-        tab.click(css(".confirm button:last-child"))
+        agree(tab)
       }
 
       (new_name, new_company, new_role) = listed_as(admin, email)
       expect (new_name[..], new_role) == (entry.name(), entry.role)
-      expect new_company.lower_ascii() == entry.typed.company and mail_count(since, email) == 1
+      expect new_company.lower_ascii() == entry.typed.company
+        and mail_counts(since, ["zoe"], waiting: 3s) == [1]
       expect not is_moved or [company, new_company].all(it => asked.contains(it))
       left = admin.send(Server.companies.list()).map(it => it.id)
       for was in before.1 {
@@ -221,7 +213,7 @@ test "an invitation that arrives late changes nothing that the page didn't ask a
     fill_in(tab, "Zoe", company, email, role)
     tab.set_network(:late_request(5s))
     tab.click("Invite")
-    if not question(tab).is_empty() { tab.click(css(".confirm button:last-child")) }
+    if not question(tab).is_empty() { agree(tab) }
 
     if not was_invited {
       admin.send(Server.people.invite("Zoe", "Zed", email, :manager))

@@ -4,7 +4,7 @@ import server/scenarios { TestClient, kill, move_clock, start, wait }
 import ../share/explanation { Bridge, Move }
 import ../share/score { Rating, Tally }
 import ./comparison { Comparison }
-import ./helpers { answer, joined_with_id, open_round, ratings_of, signed_in }
+import ./helpers { answer, joined_with_id, lines_of, open_round, ratings_of, signed_in }
 import ./notes
 import ./older_release { play }
 import ./overview
@@ -122,8 +122,7 @@ fn check_against_model(quarters: [Quarter], is_last_open: Bool) {
 
     expect manager.send(Server.results.summaries()).map(it => it.tally)
       == played.map(round => round.tally(Person.all))
-    sheet = manager.get("/answers.csv").body.lines().map(line => line.replace("\"", ""))
-    expect sheet[1..].sorted() == sheet_rows(played)
+    expect lines_of(manager, "/answers.csv")[1..].sorted() == sheet_rows(played)
     for i, later in played {
       for j, earlier in played[..i] {
         compared = manager.send(Server.comparison.between(earlier.id, later.id))

@@ -1,11 +1,12 @@
 import calls { Edit }
 import test_tabs { css }
-import server/scenarios { TestClient }
+import server/scenarios
 import ./helpers {
   answer, give_to, id_of, joined, joined_with_id, open_round, play_round, signed_in,
 }
 import ./main { play }
 import ./notes
+import ./page_helpers { ShownCalls, calls_shown_in, calls_shown_to }
 import ./people { Details }
 import ./rounds
 import ./sample { firm_with_companies, sample_firm }
@@ -21,11 +22,11 @@ test "a client isn't silent until the round has closed, or for longer than one r
     (manager, _) = (signed_in("admin"), joined("A"))
     play_round(manager, "Q1", [("A", 9)])
     second = open_round(manager, "Q2")
-    expect worth_a_call(manager).is_empty()
+    expect calls_shown_to(manager).rows.is_empty()
     manager.send(Server.rounds.close(second))
-    expect worth_a_call(manager) == ["A Unassigned Q2 9 → –"]
+    expect calls_shown_to(manager).rows == ["A Unassigned Q2 9 → –"]
     play_round(manager, "Q3", [])
-    expect worth_a_call(manager).is_empty()
+    expect calls_shown_to(manager).rows.is_empty()
   })
 }
 
@@ -98,18 +99,8 @@ test "those who fell or went silent are worth a call, until there's a note"
   play(() => {
     manager = sample_firm()
     manager.send(Server.notes.add(id_of(manager, "Di"), "She's on leave"))
-    tab = manager.open_tab("/")
-    expect tab.texts(css(".follow-ups a")) == ["Flo", "Bo", "Ed", "Hal", "Di"]
-    expect tab.texts(css(".follow-ups li:has(.badge) a")) == ["Di"]
+    expect calls_shown_to(manager) is ShownCalls { names: "Flo Bo Ed Hal Di", noted: "Di", .. }
   })
-}
-
-// Gives the text of each row.
-fn worth_a_call(manager: TestClient) -> List<Text> {
-  tab = manager.open_tab("/")
-  rows = tab.texts(css(".follow-ups li"))
-  tab.close()
-  rows
 }
 
 test "each client is judged on the open round if they've answered it, and the lowest come first"
@@ -120,7 +111,7 @@ test "each client is judged on the open round if they've answered it, and the lo
     play_round(manager, "Q1", [("A", 9), ("C", 10), ("D", 10), ("E", 3), ("F", 5)])
     play_round(manager, "Q2", [("A", 8), ("B", 2), ("C", 10), ("E", 3), ("F", 5)])
     manager.send(Server.people.set_disabled(id_of(manager, "E"), true))
-    expect worth_a_call(manager) == [
+    expect calls_shown_to(manager).rows == [
       "B Unassigned Q2 – → 2",
       "F Unassigned Q2 5 → 5",
       "A Unassigned Q2 9 → 8",
@@ -130,7 +121,7 @@ test "each client is judged on the open round if they've answered it, and the lo
     third = open_round(manager, "Q3")
     answer(signed_in("C"), third, 0, "We are leaving")
     answer(signed_in("F"), third, 9)
-    expect worth_a_call(manager) == [
+    expect calls_shown_to(manager).rows == [
       "C Unassigned Q3 10 → 0",
       "B Unassigned Q2 – → 2",
       "A Unassigned Q2 9 → 8",
@@ -138,7 +129,7 @@ test "each client is judged on the open round if they've answered it, and the lo
     ]
 
     manager.send(Server.notes.add(id_of(manager, "C"), "Called"))
-    expect worth_a_call(manager) == [
+    expect calls_shown_to(manager).rows == [
       "B Unassigned Q2 – → 2",
       "A Unassigned Q2 9 → 8",
       "D Unassigned Q2 10 → –",
@@ -153,11 +144,11 @@ test "a critic is worth a call from the very first round" with scenarios, test_t
     first = open_round(manager, "Q1")
     answer(joined("A"), first, 6)
     answer(joined("B"), first, 7)
-    expect worth_a_call(manager) == ["A Unassigned Q1 – → 6"]
+    expect calls_shown_to(manager).rows == ["A Unassigned Q1 – → 6"]
     manager.send(Server.rounds.close(first))
-    expect worth_a_call(manager) == ["A Unassigned Q1 – → 6"]
+    expect calls_shown_to(manager).rows == ["A Unassigned Q1 – → 6"]
     _ = open_round(manager, "Q2")
-    expect worth_a_call(manager) == ["A Unassigned Q1 – → 6"]
+    expect calls_shown_to(manager).rows == ["A Unassigned Q1 – → 6"]
   })
 }
 
@@ -166,17 +157,17 @@ test "each call has its account manager, and the list can be just one's own"
   play(() => {
     mia = firm_with_companies()
     tab = mia.open_tab("/")
-    expect tab.texts(css(".follow-ups a")) == ["Ann", "Cy", "Bo", "Gus"]
-    expect tab.texts(css(".whose")) == ["Unassigned", "Unassigned", "Unassigned", "Mia's call"]
+    expect calls_shown_in(tab).names == "Ann Cy Bo Gus"
+    expect calls_shown_in(tab).whose == ["Unassigned", "Unassigned", "Unassigned", "Mia's call"]
     tab.click("My companies")
-    expect tab.texts(css(".follow-ups a")) == ["Gus"] and tab.is_visible("Worth a call (1)")
+    expect calls_shown_in(tab).names == "Gus" and tab.is_visible("Worth a call (1)")
 
     for (manager, own) in [("Admin", "Gus"), ("Mia", "Ann Cy Bo Gus")] {
       give_to(mia, "Acme", manager)
       tab.reload()
-      expect tab.texts(css(".whose"))[0] == "{manager}'s call"
+      expect calls_shown_in(tab).whose[0] == "{manager}'s call"
       tab.click("My companies")
-      expect tab.texts(css(".follow-ups a")).join(" ") == own
+      expect calls_shown_in(tab).names == own
     }
   })
 }
@@ -215,22 +206,14 @@ test "only a note that's written since an answer was last saved marks it as note
     mia.send(Server.notes.add(ann_id, "Called about Q2"))
     answer(ann, third, 0)
     answer(signed_in("Cy"), third, 6)
-    expect listed_and_noted(mia) == ("Ann Cy Bo Gus", "")
+    expect calls_shown_to(mia) is ShownCalls { names: "Ann Cy Bo Gus", noted: "", .. }
     mia.send(Server.notes.add(ann_id, "Called about Q3"))
-    expect listed_and_noted(mia) == ("Cy Bo Gus Ann", "Ann")
+    expect calls_shown_to(mia) is ShownCalls { names: "Cy Bo Gus Ann", noted: "Ann", .. }
     answer(ann, third, 0, "And another thing")
-    expect listed_and_noted(mia) == ("Ann Cy Bo Gus", "")
+    expect calls_shown_to(mia) is ShownCalls { names: "Ann Cy Bo Gus", noted: "", .. }
     mia.send(Server.notes.add(id_of(mia, "Bo"), "Left a message"))
-    expect listed_and_noted(mia) == ("Ann Cy Gus Bo", "Bo")
+    expect calls_shown_to(mia) is ShownCalls { names: "Ann Cy Gus Bo", noted: "Bo", .. }
   })
-}
-
-fn listed_and_noted(manager: TestClient) -> (Text, Text) {
-  tab = manager.open_tab("/")
-  listed = tab.texts(css(".follow-ups a")).join(" ")
-  noted = tab.texts(css(".follow-ups li:has(.badge) a")).join(" ")
-  tab.close()
-  (listed, noted)
 }
 
 test "after years of rounds, the charts and the list of clients show the latest"

@@ -1,5 +1,6 @@
 // What the tests share for using the page, and reading it back.
 import test_tabs { BrowserTab, css }
+import server/scenarios { TestClient }
 
 pub fn sign_in_by_form(tab: BrowserTab, name: Str, password: Str) {
   tab.type("Email", "{name}@example.com")
@@ -18,3 +19,48 @@ pub fn column(tab: BrowserTab, number: Int) -> List<Text> {
 }
 
 pub fn table_rows(tab: BrowserTab) -> List<Text> { tab.texts(css(".by-company tbody tr")) }
+
+// ## The question that the page asks before a change
+
+// Gives its title, its text and its buttons' labels, or "" if nothing is being asked.
+pub fn question(tab: BrowserTab) -> Text { tab.texts(css(".confirm")).join(" ") }
+
+pub fn agree(tab: BrowserTab) { tab.click(css(".confirm button:last-child")) }
+
+pub fn cancel(tab: BrowserTab) { tab.click(css(".confirm button", text: "Cancel")) }
+
+// ## "Worth a call"
+
+// Names are joined by spaces, and `whose` says whose call each is. `put_off_rows` is none if
+// there's no "Put off", and empty while that's folded.
+pub data ShownCalls {
+  names: Text,
+  noted: Text,
+  whose: List<Text>,
+  rows: List<Text>,
+  put_off_names: Text,
+  put_off_rows: List<Text>?,
+}
+
+pub fn calls_shown_in(tab: BrowserTab) -> ShownCalls {
+  ShownCalls {
+    names: tab.texts(css(".follow-ups a")).join(" "),
+    noted: tab.texts(css(".follow-ups li:has(.badge) a")).join(" "),
+    whose: tab.texts(css(".whose")),
+    rows: tab.texts(css(".follow-ups li")),
+    put_off_names: tab.texts(css(".put-off a")).join(" "),
+    put_off_rows: if tab.count(css(".put-off")) == 0 {
+      none
+    } else {
+      tab.texts(css(".put-off li"))
+    },
+  }
+}
+
+// Reads them from a fresh tab.
+pub fn calls_shown_to(manager: TestClient) -> ShownCalls {
+  tab = manager.open_tab("/")
+  shown = calls_shown_in(tab)
+  tab.close()
+  shown
+}

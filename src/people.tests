@@ -1,9 +1,10 @@
-import test_tabs { BrowserTab, css }
+import test_tabs { BrowserTab }
 import server/scenarios { anonymous, checkpoint, wait }
 import ./account
 import ./helpers { answer, id_of, joined, joined_with_id, mailed_code, open_round, signed_in }
 import ./main { play }
 import ./notes
+import ./page_helpers { question }
 import ./people
 import ./reset
 import ./results
@@ -80,7 +81,7 @@ test "an invitation can be withdrawn until it's accepted" with scenarios, test_t
     tab = admin.open_tab("/people")
     tab.click("Change ann@example.com")
     tab.click("Withdraw invitation")
-    expect tab.has_text(css("dialog"), "notes about them will be deleted")
+    expect question(tab).contains("notes about them will be deleted")
     tab.click("Withdraw it")
     expect not tab.is_visible("ann@example.com")
     expect admin.send(Server.people.withdraw(bo_id)) fails _

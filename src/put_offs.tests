@@ -5,12 +5,13 @@ import server/scenarios { TestClient, checkpoint, kill, move_clock, start, wait 
 import ../share/explanation { Bridge }
 import ./comparison
 import ./helpers {
-  answer, id_of, joined, joined_with_id, lists, mail_counts, open_round, play_round, put_off_for,
-  ratings_of, signed_in,
+  answer, calls_sent_to, id_of, joined, joined_with_id, mail_counts, open_round, play_round,
+  put_off_for, ratings_of, signed_in,
 }
 import ./main { play }
 import ./notes
 import ./older_release
+import ./page_helpers { calls_shown_in }
 import ./people
 import ./results
 import ./rounds { Plan }
@@ -30,7 +31,7 @@ test "a call that's put off leaves every manager's list, through a restart, and 
     with scenarios {
   play(() => {
     (mia, admin) = (firm_with_companies(), signed_in("admin"))
-    expect lists(mia) == ("Ann Cy Bo Gus", "")
+    expect calls_sent_to(mia) == ("Ann Cy Bo Gus", "")
     (compared, earliest) = (mia.send(Server.comparison.between(1, 2)), Clock.now())
     put_off_for(mia, "Cy", 30)
     found = put_off_calls(mia)
@@ -44,7 +45,7 @@ test "a call that's put off leaves every manager's list, through a restart, and 
     }
 
     for manager in [mia, admin] {
-      expect lists(manager) == ("Ann Bo Gus", "Cy")
+      expect calls_sent_to(manager) == ("Ann Bo Gus", "Cy")
         and put_off_calls(manager)[0].until == found[0].until
       expect manager.send(Server.comparison.between(1, 2)) == compared
     }
@@ -63,7 +64,7 @@ test "the soonest comes first, however little sooner it is" with scenarios {
     put_off_for(mia, "Gus", 7)
     wait(1m)
     put_off_for(mia, "Bo", 7)
-    expect lists(mia) == ("Cy", "Gus Bo Ann")
+    expect calls_sent_to(mia) == ("Cy", "Gus Bo Ann")
   })
 }
 
@@ -72,11 +73,11 @@ test "when the time is up they're back in their place, and can be put off again"
     mia = firm_with_companies()
     put_off_for(mia, "Bo", 7)
     wait(7 * day - 1m)
-    expect lists(mia) == ("Ann Cy Gus", "Bo")
+    expect calls_sent_to(mia) == ("Ann Cy Gus", "Bo")
     wait(1m)
-    expect lists(mia) == ("Ann Cy Bo Gus", "")
+    expect calls_sent_to(mia) == ("Ann Cy Bo Gus", "")
     put_off_for(mia, "Bo", 7)
-    expect lists(mia) == ("Ann Cy Gus", "Bo")
+    expect calls_sent_to(mia) == ("Ann Cy Gus", "Bo")
   })
 }
 
@@ -88,14 +89,15 @@ test "any manager brings a call back, and putting off has nothing to do with not
     expect mia.send(Server.notes.about(ann_id)).is_empty()
     for _ in 0..2 {
       bring_back_call(admin, "Ann")
-      expect lists(mia) == ("Ann Cy Bo Gus", "") and mia.send(Server.overview.show()) == before
+      expect calls_sent_to(mia) == ("Ann Cy Bo Gus", "")
+        and mia.send(Server.overview.show()) == before
     }
 
     put_off_for(mia, "Ann", 30)
     mia.send(Server.notes.add(ann_id, "Away until April"))
-    expect lists(mia) == ("Cy Bo Gus", "Ann")
+    expect calls_sent_to(mia) == ("Cy Bo Gus", "Ann")
     bring_back_call(admin, "Ann")
-    expect lists(mia) == ("Cy Bo Gus Ann", "")
+    expect calls_sent_to(mia) == ("Cy Bo Gus Ann", "")
   })
 }
 
@@ -114,11 +116,11 @@ test "the time runs on through a round, in which they're still mailed, waited fo
     expect mia.send(Server.overview.show()).waiting_count == 9
     expect mia.send(Server.rounds.remind(third)) == 9
     expect mail_counts(since, ["ann", "bo"]) == [2, 2]
-    expect lists(mia) == ("Cy Di Gus", "Ann Bo")
+    expect calls_sent_to(mia) == ("Cy Di Gus", "Ann Bo")
 
     wait(7 * day)
     mia.send(Server.rounds.close(third))
-    expect lists(mia) == ("Di Cy Ed Flo Hal Ivy", "Ann")
+    expect calls_sent_to(mia) == ("Di Cy Ed Flo Hal Ivy", "Ann")
   })
 }
 
@@ -128,12 +130,13 @@ test "the time runs on while either person is disabled" with scenarios {
     put_off_for(mia, "Cy", 30)
     until = put_off_calls(admin)[0].until
     admin.send(Server.people.set_disabled(id_of(admin, "Mia"), true))
-    expect lists(admin) == ("Ann Bo Gus", "Cy") and put_off_calls(admin)[0].manager_name == "Mia"
+    expect calls_sent_to(admin) == ("Ann Bo Gus", "Cy")
+      and put_off_calls(admin)[0].manager_name == "Mia"
     admin.send(Server.people.set_disabled(id_of(admin, "Cy"), true))
-    expect lists(admin) == ("Ann Bo Gus", "")
+    expect calls_sent_to(admin) == ("Ann Bo Gus", "")
     wait(day)
     admin.send(Server.people.set_disabled(id_of(admin, "Cy"), false))
-    expect lists(admin) == ("Ann Bo Gus", "Cy") and put_off_calls(admin)[0].until == until
+    expect calls_sent_to(admin) == ("Ann Bo Gus", "Cy") and put_off_calls(admin)[0].until == until
   })
 }
 
@@ -152,7 +155,7 @@ test "putting off is refused for anyone who isn't on the list, and for any other
     }
 
     admin.send(Server.people.set_disabled(id_of(admin, "Gus"), false))
-    expect lists(mia) == ("Ann Cy Bo Gus", "")
+    expect calls_sent_to(mia) == ("Ann Cy Bo Gus", "")
 
     put_off_for(mia, "Cy", 7)
     first = put_off_calls(mia)
@@ -169,7 +172,7 @@ test "a critic in the open round stays on the list, even if their call was put o
     third = open_round(mia, "Q3")
     answer(signed_in("Ann"), third, 6)
     answer(signed_in("Ed"), third, 0)
-    expect lists(mia) == ("Ed Ann Cy Gus", "Bo")
+    expect calls_sent_to(mia) == ("Ed Ann Cy Gus", "Bo")
     for name in ["Ann", "Ed"] {
       expect put_off_for(mia, name, 7) fails e
         and e.message == "A critic in the open round can't be put off."
@@ -178,10 +181,10 @@ test "a critic in the open round stays on the list, even if their call was put o
     // Cy was only a critic in the last round, and Di has slipped without becoming one.
     answer(signed_in("Di"), third, 7)
     for name in ["Cy", "Di"] { put_off_for(mia, name, 90) }
-    expect lists(mia) == ("Ed Ann Gus", "Bo Cy Di")
+    expect calls_sent_to(mia) == ("Ed Ann Gus", "Bo Cy Di")
 
     mia.send(Server.rounds.close(third))
-    expect lists(mia) == ("Ed Ann Flo Hal Ivy", "Cy Di")
+    expect calls_sent_to(mia) == ("Ed Ann Flo Hal Ivy", "Cy Di")
     put_off_for(mia, "Ed", 7)
   })
 }
@@ -196,17 +199,17 @@ test "a putting off is over once a round closes with a critic's answer that came
     third = mia.send(Server.rounds.open(Plan { name: "Q3", closes_at }))
     answer(bo, third, 0)
     answer_as_in_q2(third)
-    expect lists(mia) == ("Bo Ann Cy Gus", "")
+    expect calls_sent_to(mia) == ("Bo Ann Cy Gus", "")
 
     move_clock(7 * day)
     if is_by_hand { mia.send(Server.rounds.close(third)) }
-    expect lists(mia) == ("Bo Ann Cy", "")
+    expect calls_sent_to(mia) == ("Bo Ann Cy", "")
     kill()
     start([])
-    expect lists(mia) == ("Bo Ann Cy", "") and ratings_of(bo) == [some(10), none, some(0)]
+    expect calls_sent_to(mia) == ("Bo Ann Cy", "") and ratings_of(bo) == [some(10), none, some(0)]
 
     put_off_for(mia, "Bo", 7)
-    expect lists(mia) == ("Ann Cy", "Bo")
+    expect calls_sent_to(mia) == ("Ann Cy", "Bo")
   })
 }
 
@@ -216,7 +219,7 @@ test "a putting off that's over stays so when the critic then goes silent" with 
     put_off_for(mia, "Bo", 90)
     play_round(mia, "Q3", [("Bo", 0)])
     play_round(mia, "Q4", [])
-    expect lists(mia) == ("Bo", "")
+    expect calls_sent_to(mia) == ("Bo", "")
   })
 }
 
@@ -229,12 +232,12 @@ test "silence, or a final answer that isn't a critic's, leaves a putting off run
     for rating in [0, 7] { answer(signed_in("Cy"), third, rating) }
     answer_as_in_q2(third, apart_from: ["Ann", "Cy"])
     mia.send(Server.rounds.close(third))
-    expect lists(mia) == ("", "Ann")
+    expect calls_sent_to(mia) == ("", "Ann")
 
     fourth = open_round(mia, "Q4")
     answer_as_in_q2(fourth, apart_from: ["Ann", "Cy"])
     mia.send(Server.rounds.close(fourth))
-    expect lists(mia) == ("", "Cy") and put_off_calls(mia)[0].until == until
+    expect calls_sent_to(mia) == ("", "Cy") and put_off_calls(mia)[0].until == until
   })
 }
 
@@ -257,9 +260,9 @@ test "older data opens with no call put off, and one can then be" with scenarios
   older_release.play_with_typed_companies(["Acme"], () => {
     (admin, _) = (signed_in("admin"), joined("Ann"))
     play_round(admin, "Q1", [("Ann", 3)])
-    expect lists(admin) == ("Ann", "")
+    expect calls_sent_to(admin) == ("Ann", "")
     put_off_for(admin, "Ann", 7)
-    expect lists(admin) == ("", "Ann")
+    expect calls_sent_to(admin) == ("", "Ann")
   })
 }
 
@@ -294,7 +297,7 @@ test "an older release's putting off is over if its data shows that the critic's
 
     // A later start mustn't date it afresh.
     start([])
-    expect lists(signed_in("admin")) == if is_over { ("Ann", "") } else { ("", "Ann") }
+    expect calls_sent_to(signed_in("admin")) == if is_over { ("Ann", "") } else { ("", "Ann") }
   })
 }
 
@@ -305,28 +308,26 @@ fn put_off_in(tab: BrowserTab, name: Str, days: Int) {
   tab.click("Put off for {days} days")
 }
 
-fn names_listed(tab: BrowserTab) -> Text { tab.texts(css(".follow-ups a")).join(" ") }
-
 test "a call is put off from the list, and another manager sees who did it and brings it back"
     with scenarios, test_tabs {
   play(() => {
     (tab, admins_tab) = (firm_with_companies().open_tab("/"), signed_in("admin").open_tab("/"))
-    expect tab.count(css(".put-off")) == 0
+    expect calls_shown_in(tab).put_off_rows is none
     put_off_in(tab, "Cy", 30)
     expect tab.is_visible("The call to Cy is put off for 30 days.")
     wait(3s)
     for seen in [tab, admins_tab] {
-      expect seen.is_visible("Worth a call (3)") and names_listed(seen) == "Ann Bo Gus"
-      expect seen.texts(css(".put-off li")).is_empty()
+      expect seen.is_visible("Worth a call (3)") and calls_shown_in(seen).names == "Ann Bo Gus"
+      expect calls_shown_in(seen).put_off_rows is some([])
       seen.click("Put off (1)")
-      expect seen.texts(css(".put-off li")) == ["Cy Acme By Mia, until Mar 31, 2027 Bring back"]
+      expect calls_shown_in(seen).put_off_rows == ["Cy Acme By Mia, until Mar 31, 2027 Bring back"]
     }
 
     admins_tab.click("Bring back the call to Cy")
     wait(3s)
     for seen in [tab, admins_tab] {
-      expect seen.is_visible("Worth a call (4)") and names_listed(seen) == "Ann Cy Bo Gus"
-      expect seen.count(css(".put-off")) == 0 and not seen.is_visible("Noted")
+      expect seen.is_visible("Worth a call (4)") and calls_shown_in(seen).names == "Ann Cy Bo Gus"
+      expect calls_shown_in(seen).put_off_rows is none and not seen.is_visible("Noted")
     }
   })
 }
@@ -337,22 +338,22 @@ test "the calls that are put off follow the switch to one's own companies"
     tab = firm_with_companies().open_tab("/")
     put_off_in(tab, "Ann", 90)
     tab.click("My companies")
-    expect names_listed(tab) == "Gus" and tab.count(css(".put-off")) == 0
+    expect calls_shown_in(tab).names == "Gus" and calls_shown_in(tab).put_off_rows is none
     put_off_in(tab, "Gus", 7)
     tab.click("Put off (1)")
     tab.click("Everyone")
     wait(1m)
     put_off_in(tab, "Bo", 7)
-    expect names_listed(tab) == "Cy" and tab.is_visible("Put off (3)")
-    expect tab.texts(css(".put-off .client")) == [
-      "Gus Cole By Mia, until Mar 8, 2027",
-      "Bo Acme By Mia, until Mar 8, 2027",
-      "Ann Acme By Mia, until May 30, 2027",
+    expect calls_shown_in(tab).names == "Cy" and tab.is_visible("Put off (3)")
+    expect calls_shown_in(tab).put_off_rows == [
+      "Gus Cole By Mia, until Mar 8, 2027 Bring back",
+      "Bo Acme By Mia, until Mar 8, 2027 Bring back",
+      "Ann Acme By Mia, until May 30, 2027 Bring back",
     ]
 
     tab.click("My companies")
     expect tab.is_visible("Worth a call (0)") and tab.is_visible("Nobody")
-    expect tab.is_visible("Put off (1)") and tab.texts(css(".put-off a")) == ["Gus"]
+    expect tab.is_visible("Put off (1)") and calls_shown_in(tab).put_off_names == "Gus"
   })
 }
 
@@ -362,9 +363,9 @@ test "a page that's left open shows a call again when its time is up" with scena
     put_off_in(tab, "Bo", 7)
     move_clock(7 * day - 1m)
     wait(10s)
-    expect names_listed(tab) == "Ann Cy Gus"
+    expect calls_shown_in(tab).names == "Ann Cy Gus"
     wait(1m)
-    expect names_listed(tab) == "Ann Cy Bo Gus" and tab.count(css(".put-off")) == 0
+    expect calls_shown_in(tab).names == "Ann Cy Bo Gus" and calls_shown_in(tab).put_off_rows is none
   })
 }
 

@@ -1,6 +1,6 @@
 // Who can come to be a manager or an admin.
 import tasks
-import test_tabs { css }
+import test_tabs
 import server/scenarios { TestClient, anonymous, checkpoint, wait }
 import ./account
 import ./helpers {
@@ -10,6 +10,7 @@ import ./helpers {
 import ./main { play }
 import ./notes
 import ./older_release
+import ./page_helpers { question }
 import ./people
 import ./reset
 
@@ -93,7 +94,7 @@ test "the page names whoever would be disabled with an admin, and asks first"
     for reply in ["Cancel", yes] {
       tab.click("Change {name}@example.com")
       tab.click(choice)
-      expect tab.has_text(css("dialog"), "hasn't accepted their invitation: {named}. An admin")
+      expect question(tab).contains("hasn't accepted their invitation: {named}. An admin")
       expect disabled_names(admin).is_empty()
       tab.click(reply)
     }
@@ -113,7 +114,7 @@ test "the page also asks before an admin is invited again in a lower role"
     tab.type("Their email", "X@example.com")
     for reply in ["Cancel", "Yes, make client"] {
       tab.click("Invite")
-      expect tab.screen().contains("hasn't accepted their invitation: y (y@example.com). An admin")
+      expect question(tab).contains("hasn't accepted their invitation: y (y@example.com). An admin")
       expect disabled_names(admin).is_empty()
       tab.click(reply)
     }

@@ -1,6 +1,6 @@
 import test_tabs
-import server/scenarios { checkpoint, kill, last_as_reply, start, wait }
-import ./helpers { answer, joined, joined_with_id, mail_counts, open_round, signed_in }
+import server/scenarios { checkpoint, kill, start, wait }
+import ./helpers { answer, joined, joined_with_id, last_mail, mail_counts, open_round, signed_in }
 import ./main { play }
 import ./people
 import ./rounds
@@ -15,7 +15,7 @@ test "opening a round mails each client who can answer it" with scenarios {
     since = checkpoint()
     _ = open_round(manager, "Q1")
     expect mail_counts(since, ["ann", "former", "new", "admin"]) == [1, 0, 0, 0]
-    text = last_as_reply(since.outgoing_calls("MAIL ann@example.com")).body
+    text = last_mail("ann", since)
     expect text.contains("https://app.example")
       and text.contains("Q1 until March 15, 2027, at 09:01 UTC")
   })

@@ -3,6 +3,7 @@ import test_tabs { css }
 import server/scenarios { TestClient, kill, move_clock, start, wait }
 import ./helpers { answer, joined, open_round, signed_in }
 import ./main { play }
+import ./page_helpers { question }
 import ./results
 
 fn all_rounds(manager: TestClient) -> List<Round> {
@@ -115,7 +116,7 @@ test "a manager extends a round, closes it and renames it" with scenarios, test_
     expect tab.is_visible("Open until Apr 1, 2027, 12:00 PM")
 
     tab.click("Close the round")
-    expect tab.has_text(css("dialog"), "1 client hasn't answered.")
+    expect question(tab).contains("1 client hasn't answered.")
     tab.click("Close it")
     expect tab.is_visible("Closed Mar 1, 2027") and not tab.is_visible("Close the round")
 

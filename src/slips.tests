@@ -5,6 +5,7 @@ import ./companies
 import ./helpers { assignments, give_to, id_of, joined, open_round, signed_in }
 import ./main { play }
 import ./notes
+import ./page_helpers { agree, question }
 import ./people
 import ./results
 import ./roles { Role }
@@ -73,8 +74,8 @@ test "whatever is chosen for an account manager, the question names just the com
     (before, labels) = (admin.send(Server.companies.list()), tab.texts(css("[role=menuitem]")))
     choice = labels[each(0..labels.size)]
     tab.click(css("[role=menuitem]", text: choice))
-    asked = tab.texts(css(".confirm")).join(" ")
-    if not asked.is_empty() { tab.click(css(".confirm button:last-child")) }
+    asked = question(tab)
+    if not asked.is_empty() { agree(tab) }
     for i, company in admin.send(Server.companies.list()) {
       expect asked.contains(company.name) == (company.manager != before[i].manager)
     }
