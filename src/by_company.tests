@@ -4,7 +4,7 @@ import ../share/explanation { Move }
 import ./clients { Client }
 import ./helpers { answer, id_of, joined, move_to, open_round, rename_to }
 import ./main { play }
-import ./page_helpers { table_rows }
+import ./page_helpers { column, table_rows }
 import ./people
 import ./rounds
 import ./sample { firm_with_companies }
@@ -60,6 +60,22 @@ test "correcting a client's company corrects the table, and leaves the total"
       "Acme +1 −1 0 −1 −1 −2",
       "Cole +1 −1 0 +1 +1 0",
       "Birch 0 0 0 +1 +1 +1",
+      "No company −1 0 +1 0 0 +1",
+      "Total +1 −2 +1 +1 +1 0",
+    ]
+  })
+}
+
+test "a company that's called No company has a row of its own" with scenarios, test_tabs {
+  play(() => {
+    mia = firm_with_companies()
+    move_to(mia, "Cy", "No company")
+    expect column(mia.open_tab("/companies"), 1) == ["Acme", "Birch", "Cole", "Dune", "No company"]
+    expect table_rows(mia.open_tab("/compare")) == [
+      "Acme +2 −1 −2 0 −1 −3",
+      "No company 0 0 0 −1 −1 −1",
+      "Cole +1 −1 0 +1 +1 0",
+      "Birch −1 0 +2 +1 +2 +3",
       "No company −1 0 +1 0 0 +1",
       "Total +1 −2 +1 +1 +1 0",
     ]

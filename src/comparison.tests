@@ -1,9 +1,12 @@
 import test_tabs { BrowserTab, css }
-import server/scenarios
-import ./helpers { answer, joined, open_round, signed_in }
+import server/scenarios { anonymous, checkpoint }
+import ./helpers { answer, id_of, joined, mailed_code, open_round, signed_in }
 import ./main { play }
+import ./page_helpers { calls_shown_to, chart_figures, table_rows }
+import ./people
+import ./reset
 import ./rounds
-import ./sample { firm_of_fans, firm_with_companies, sample_firm }
+import ./sample { answer_as_in_q2, firm_of_fans, firm_with_companies, sample_firm }
 
 test "any two rounds can be compared, and the older always comes first" with scenarios {
   play(() => {
@@ -48,7 +51,7 @@ test "the chart leads from one score to the other, for whichever rounds are chos
     expect tab.is_visible("The biggest reason is clients who went silent.")
     expect tab.texts(css(".waterfall .axis > div"))
       == ["Q2", "Went silent", "Changed minds", "New voices", "Q3"]
-    expect tab.texts(css(".waterfall .figure")) == ["+3", "−2", "+1", "−1", "+1"]
+    expect chart_figures(tab) == ["+3", "−2", "+1", "−1", "+1"]
 
     // A score of 3 is 30 pixels from the top, and each client is 70 pixels.
     expect bar(tab, "went_silent") == (30.0, 140.0)
@@ -56,7 +59,7 @@ test "the chart leads from one score to the other, for whichever rounds are chos
 
     tab.type("To", "Q1")
     expect tab.value("From") == "1" and tab.value("To") == "2"
-    expect tab.texts(css(".waterfall .figure")) == ["−1", "+1", "+2", "+1", "+3"]
+    expect chart_figures(tab) == ["−1", "+1", "+2", "+1", "+3"]
     expect bar(tab, "went_silent") == (187.5, 52.5)
   })
 }
@@ -123,6 +126,45 @@ test "a client who joined between the two rounds isn't marked as returning"
   })
 }
 
+test "a client at a new address is one who went silent, and one new voice"
+    with scenarios, test_tabs {
+  play(() => {
+    mia = firm_with_companies()
+    mia.send(Server.people.set_disabled(id_of(mia, "Di"), true))
+    since = checkpoint()
+    mia.send(Server.people.invite("Di", "Birch", "di2@example.com", :client))
+    anonymous().send(Server.reset.set_password(mailed_code("di2", since), "a-password"))
+    third = open_round(mia, "Q3")
+    answer_as_in_q2(third, apart_from: ["Di"])
+    answer(signed_in("di2"), third, 9)
+    mia.send(Server.rounds.close(third))
+
+    tab = mia.open_tab("/compare?from=2&to=3")
+    expect chart_figures(tab) == ["+1", "−1", "0", "+1", "+1"]
+    expect table_rows(tab).has("Birch +2 −1 0 +1 +2 0")
+    expect tab.texts(css(".part.went_silent a, .part.new_voices a")) == ["Di", "Di"]
+    expect not tab.is_visible("Returning") and calls_shown_to(mia).names == "Ann Cy"
+  })
+}
+
+test "a disabled client counts as silent, and is only worth a call once they're enabled"
+    with scenarios, test_tabs {
+  play(() => {
+    mia = firm_with_companies()
+    mia.send(Server.people.set_disabled(id_of(mia, "Cy"), true))
+    third = open_round(mia, "Q3")
+    answer_as_in_q2(third, apart_from: ["Cy"])
+    mia.send(Server.rounds.close(third))
+
+    tab = mia.open_tab("/compare?from=2&to=3")
+    expect chart_figures(tab) == ["+1", "+1", "0", "0", "+2"]
+    expect tab.has_text(css(".alert"), "1 critic went silent.")
+    expect calls_shown_to(mia).names == "Ann"
+    mia.send(Server.people.set_disabled(id_of(mia, "Cy"), false))
+    expect calls_shown_to(mia).names == "Ann Cy"
+  })
+}
+
 test "a long list is folded, but all of it is counted" with scenarios, test_tabs {
   play(() => {
     manager = signed_in("admin")
@@ -145,7 +187,7 @@ test "the chart can be in NPS points, whose rounded parts still add up" with sce
     expect tab.is_visible("The biggest reason is new voices.")
 
     // The three who answered both rounds went from 33 to 67.
-    expect tab.texts(css(".waterfall .figure")) == ["+50", "−17", "+34", "−47", "+20"]
+    expect chart_figures(tab) == ["+50", "−17", "+34", "−47", "+20"]
   })
 }
 
@@ -154,12 +196,12 @@ test "rounds with no client in common have only the count, even if NPS was showi
   play(() => {
     tab = firm_of_fans().open_tab("/compare?from=3&to=4")
     tab.click("NPS")
-    expect tab.texts(css(".waterfall .figure")) == ["+100", "0", "0", "0", "+100"]
+    expect chart_figures(tab) == ["+100", "0", "0", "0", "+100"]
     expect not tab.screen().contains("There's no NPS")
 
     tab.type("To", "Q5")
     tab.type("From", "Q4")
-    expect tab.texts(css(".waterfall .figure")) == ["+2", "−2", "0", "0", "0"]
+    expect chart_figures(tab) == ["+2", "−2", "0", "0", "0"]
     expect tab.is_visible("The score fell by 2, from +2 to 0")
     expect tab.is_visible(
       "There's no NPS for this comparison, since no client answered both Q4 and Q5."
@@ -168,7 +210,7 @@ test "rounds with no client in common have only the count, even if NPS was showi
 
     tab.type("From", "Q1")
     tab.type("To", "Q2")
-    expect tab.texts(css(".waterfall .figure")) == ["+1", "−1", "0", "+1", "+1"]
+    expect chart_figures(tab) == ["+1", "−1", "0", "+1", "+1"]
     expect tab.is_visible(
       "There's no NPS for this comparison, since no client answered both Q1 and Q2."
     )

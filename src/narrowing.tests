@@ -6,7 +6,7 @@ import ../share/scope { Scope }
 import ./comparison { Comparison }
 import ./helpers { company_called, id_of, play_round, rename_to, signed_in }
 import ./main { play }
-import ./page_helpers { narrow_to, table_rows }
+import ./page_helpers { chart_figures, narrow_to, table_rows }
 import ./people
 import ./sample { firm_with_companies }
 
@@ -75,7 +75,7 @@ test "a row of the table narrows the whole page, through a reload and a change o
     expect tab.texts(css(".earlier .lane")) == ["Fans 2", "No answer 1"]
     expect table_rows(tab) == ["Acme +2 −1 −2 −1 −2 −4", "Total +2 −1 −2 −1 −2 −4"]
     tab.click("NPS")
-    expect tab.texts(css(".waterfall .figure")) == ["+100", "0", "−200", "0", "−100"]
+    expect chart_figures(tab) == ["+100", "0", "−200", "0", "−100"]
 
     tab.type("To", "Q3")
     expect tab.is_visible("Narrowed to Acme")
@@ -97,17 +97,17 @@ test "the picker narrows to an account manager, the unassigned or a company"
 
     narrow_to(tab, "unas")
     expect tab.is_visible("Narrowed to Unassigned, which includes clients with no company")
-    expect tab.texts(css(".waterfall .figure")) == ["+1", "−1", "−1", "−1", "−2"]
+    expect chart_figures(tab) == ["+1", "−1", "−1", "−1", "−2"]
 
     narrow_to(tab, "mia")
     expect tab.is_visible("Narrowed to Mia's companies")
     expect table_rows(tab)
       == ["Cole +1 −1 0 +1 +1 0", "Birch −1 0 +2 +1 +2 +3", "Total 0 −1 +2 +2 +3 +3"]
     tab.click("NPS")
-    expect tab.texts(css(".waterfall .figure")) == ["0", "−50", "+100", "+25", "+75"]
+    expect chart_figures(tab) == ["0", "−50", "+100", "+25", "+75"]
 
     narrow_to(tab, "cole")
-    expect tab.texts(css(".waterfall .figure")) == ["+1", "−1", "0", "+1", "+1"]
+    expect chart_figures(tab) == ["+1", "−1", "0", "+1", "+1"]
     expect tab.is_disabled("NPS")
   })
 }

@@ -216,6 +216,20 @@ test "only a note that's written since an answer was last saved marks it as note
   })
 }
 
+test "a client is noted until the last note about them is deleted" with scenarios, test_tabs {
+  play(() => {
+    (mia, admin) = (firm_with_companies(), signed_in("admin"))
+    ann_id = id_of(mia, "Ann")
+    for author in [mia, admin] { author.send(Server.notes.add(ann_id, "Called")) }
+    [admins, mias] = mia.send(Server.notes.about(ann_id)) else panic("each wrote one")
+
+    mia.send(Server.notes.delete(ann_id, mias.id))
+    expect calls_shown_to(mia) is ShownCalls { names: "Cy Bo Gus Ann", noted: "Ann", .. }
+    admin.send(Server.notes.delete(ann_id, admins.id))
+    expect calls_shown_to(mia) is ShownCalls { names: "Ann Cy Bo Gus", noted: "", .. }
+  })
+}
+
 test "after years of rounds, the charts and the list of clients show the latest"
     with scenarios, test_tabs {
   play(() => {

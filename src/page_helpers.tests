@@ -18,6 +18,10 @@ pub fn column(tab: BrowserTab, number: Int) -> List<Text> {
   tab.texts(css("tbody tr > :nth-child({number})"))
 }
 
+// The start, went silent, changed minds, new voices and the end.
+pub fn chart_figures(tab: BrowserTab) -> List<Text> { tab.texts(css(".waterfall .figure")) }
+
+// Of the table by company, with its total.
 pub fn table_rows(tab: BrowserTab) -> List<Text> { tab.texts(css(".by-company tbody tr")) }
 
 // ## The question that the page asks before a change

@@ -11,7 +11,7 @@ import ./helpers {
 import ./main { play }
 import ./notes
 import ./older_release
-import ./page_helpers { calls_shown_in }
+import ./page_helpers { ShownCalls, calls_shown_in, calls_shown_to }
 import ./people
 import ./results
 import ./rounds { Plan }
@@ -354,6 +354,24 @@ test "the calls that are put off follow the switch to one's own companies"
     tab.click("My companies")
     expect tab.is_visible("Worth a call (0)") and tab.is_visible("Nobody")
     expect tab.is_visible("Put off (1)") and calls_shown_in(tab).put_off_names == "Gus"
+  })
+}
+
+test "a putting off outlasts an empty round that's closed and then deleted"
+    with scenarios, test_tabs {
+  play(() => {
+    mia = firm_with_companies()
+    put_off_for(mia, "Bo", 30)
+    until = put_off_calls(mia)[0].until
+    play_round(mia, "Q3", [])
+    expect calls_shown_to(mia)
+      is ShownCalls { names: "Ann Cy Di Ed Flo Hal Ivy", put_off_rows: none, .. }
+
+    mia.send(Server.rounds.delete(3))
+    tab = mia.open_tab("/")
+    tab.click("Put off (1)")
+    expect calls_shown_in(tab) is ShownCalls { names: "Ann Cy Gus", put_off_names: "Bo", .. }
+    expect put_off_calls(mia)[0].until == until
   })
 }
 

@@ -10,9 +10,10 @@ import ./helpers {
 import ./main { play }
 import ./notes
 import ./older_release
-import ./page_helpers { question }
+import ./page_helpers { cancel, question }
 import ./people
 import ./reset
+import ./sample { firm_with_companies }
 
 // Returns the role that they get in with, or none if the link doesn't work.
 fn follow_link(name: Str, code: Str) -> Role? {
@@ -100,6 +101,28 @@ test "the page names whoever would be disabled with an admin, and asks first"
     }
 
     expect disabled_names(admin).join(" ") == disabled
+  })
+}
+
+test "one question names both an admin's companies and those who are disabled with them"
+    with scenarios, test_tabs {
+  play(() => {
+    (mia, admin) = (firm_with_companies(), signed_in("admin"))
+    admin.send(Server.people.set_role(id_of(mia, "Mia"), :admin))
+    _ = invite(admin, "Max", :manager)
+    losses = "Their companies will become unassigned, and will stay so if they come back: Birch, Cole. This also disables each manager and admin who hasn't accepted their invitation: Max (max@example.com). An admin can enable them again."
+
+    tab = admin.open_tab("/people")
+    tab.click("Change mia@example.com")
+    tab.click("Disable")
+    expect question(tab) == "Disable mia@example.com? {losses} Cancel Disable them all"
+    cancel(tab)
+
+    tab.click("Change mia@example.com")
+    tab.click("Make client")
+    gains = "They'll be able to answer a round, and their answers will count toward the score."
+    expect question(tab)
+      == "Change the role of mia@example.com? {gains} {losses} Cancel Yes, make client"
   })
 }
 

@@ -1,9 +1,11 @@
+import calls { Edit }
 import test_tabs
 import server/scenarios { checkpoint, kill, start, wait }
 import ./helpers { answer, joined, joined_with_id, last_mail, mail_counts, open_round, signed_in }
 import ./main { play }
 import ./people
-import ./rounds
+import ./rounds { Plan }
+import ./sample { firm_with_companies }
 
 test "opening a round mails each client who can answer it" with scenarios {
   play(() => {
@@ -42,6 +44,28 @@ test "a reminder goes only to those who haven't answered, and at most once a day
     manager.send(Server.rounds.close(round))
     expect manager.send(Server.rounds.remind(round)) fails e
       and e.message == "This round has closed."
+  })
+}
+
+test "changing the closing time mails nobody, and a reminder then gives the new time"
+    with scenarios {
+  play(() => {
+    mia = firm_with_companies()
+    clients = ["ann", "bo", "cy", "di", "ed", "flo", "gus", "hal", "ivy", "jo"]
+    wait(1m)
+    (since, now) = (checkpoint(), Clock.now())
+    planned = Plan { name: "Q3", closes_at: now + 14 * 24h }
+    third = mia.send(Server.rounds.open(planned))
+    expect mail_counts(since, clients).all(count => count == 1)
+    expect last_mail("ann", since).contains("Q3 until March 15, 2027")
+
+    sooner = Plan { ..planned, closes_at: now + 2 * 24h }
+    _ = mia.send(Server.rounds.change(third, Edit.of(planned, sooner)))
+    expect mail_counts(since, clients).all(count => count == 1)
+
+    expect mia.send(Server.rounds.remind(third)) == 10
+    expect mail_counts(since, clients).all(count => count == 2)
+    expect clients.all(name => last_mail(name, since).contains("Q3 until March 3, 2027"))
   })
 }
 
