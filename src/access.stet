@@ -176,5 +176,6 @@ pub fn running_put_off(db: State, manager: Staff, now: Moment, client_id: Text) 
   claim result == if db.is_put_off(now, client_id) { db.put_offs.row(client_id) } else { none }
 
   (put_off, user) = (try db.put_offs.get(client_id), User.of_staff(manager))
-  if db.is_over(put_off, client_id, now, it => read_answer(user, it)) { none } else { put_off }
+  has_ended = db.has_put_off_ended(put_off, client_id, now, it => read_answer(user, it))
+  if has_ended { none } else { put_off }
 }

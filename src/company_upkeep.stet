@@ -48,7 +48,7 @@ fn add_if_missing(edit db: State, edit tx: Tx, name: Str) {
 }
 
 fn remove_if_empty(edit db: State, tx: Tx, name: Str) {
-  if db.company_named(name) is some((id, _)) and db.first_person_at(tx.members, name) is none {
+  if db.company_named(name) is some((id, _)) and not db.has_anyone_at(tx.members, name) {
     db.companies.remove(id)
   }
 }

@@ -153,7 +153,7 @@ fn changes_to(
   // An invitee has no answers, so they only keep a company in being as its client.
   if (changes.company is not none or role is not :client)
       and db.company_named(left) is not none
-      and db.first_person_at(accounts, left, apart_from: invitee.id) is none {
+      and not db.has_anyone_at(accounts, left, apart_from: invitee.id) {
     changes.lost_company = left
   }
 

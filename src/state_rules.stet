@@ -162,7 +162,7 @@ fn companies_follow_people(before: State, after: State, accounts: Members) -> Bo
 
 fn is_in_step(db: State, accounts: Members, touched: CompanyName?) -> Bool {
   name = touched else return true
-  (db.company_named(name) is none) == (db.first_person_at(accounts, name) is none)
+  (db.company_named(name) is not none) == db.has_anyone_at(accounts, name)
 }
 
 // ## Notes
@@ -201,7 +201,12 @@ fn put_off_rules(before: State, after: State, edit tx: saved_state.Tx) {
       (some(first), some(second)) = (old_put_off, new_put_off) else return true
       second == first
         or is_only_dated(old_put_off, new_put_off)
-        or before.is_over(first, client_id, tx.now, it => access.read_answer_for_rule(tx, it))
+        or before.has_put_off_ended(
+          first,
+          client_id,
+          tx.now,
+          it => access.read_answer_for_rule(tx, it),
+        )
     },
   )
 
