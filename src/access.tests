@@ -10,7 +10,7 @@ import ./companies
 import ./company_scores
 import ./comparison
 import ./helpers {
-  answer, calls_sent_to, company_called, first_answer, give_to, id_of, joined, joined_with_id,
+  answer, company_called, first_answer, follow_ups_sent_to, give_to, id_of, joined, joined_with_id,
   open_round, play_round, put_off_for, rename_to, signed_in,
 }
 import ./main { play }
@@ -126,7 +126,7 @@ test "a client is refused putting off and bringing back, and their history stays
       expect ann.post_call(Server.put_offs.bring_back(id)).status() == 403
     }
 
-    expect calls_sent_to(mia) == ("Cy Bo Gus", "Ann")
+    expect follow_ups_sent_to(mia) == ("Cy Bo Gus", "Ann")
     expect ann.send(Server.answers.mine()) == history and ann.send(Server.account.me()) == details
   })
 }

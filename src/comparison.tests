@@ -2,7 +2,7 @@ import test_tabs { BrowserTab, css }
 import server/scenarios { anonymous, checkpoint }
 import ./helpers { answer, id_of, joined, mailed_code, open_round, signed_in }
 import ./main { play }
-import ./page_helpers { calls_shown_to, chart_figures, table_rows }
+import ./page_helpers { chart_figures, follow_ups_shown_to, table_rows }
 import ./people
 import ./reset
 import ./rounds
@@ -143,7 +143,7 @@ test "a client at a new address is one who went silent, and one new voice"
     expect chart_figures(tab) == ["+1", "−1", "0", "+1", "+1"]
     expect table_rows(tab).has("Birch +2 −1 0 +1 +2 0")
     expect tab.texts(css(".part.went_silent a, .part.new_voices a")) == ["Di", "Di"]
-    expect not tab.is_visible("Returning") and calls_shown_to(mia).names == "Ann Cy"
+    expect not tab.is_visible("Returning") and follow_ups_shown_to(mia).names == "Ann Cy"
   })
 }
 
@@ -159,9 +159,9 @@ test "a disabled client counts as silent, and is only worth a call once they're 
     tab = mia.open_tab("/compare?from=2&to=3")
     expect chart_figures(tab) == ["+1", "+1", "0", "0", "+2"]
     expect tab.has_text(css(".alert"), "1 critic went silent.")
-    expect calls_shown_to(mia).names == "Ann"
+    expect follow_ups_shown_to(mia).names == "Ann"
     mia.send(Server.people.set_disabled(id_of(mia, "Cy"), false))
-    expect calls_shown_to(mia).names == "Ann Cy"
+    expect follow_ups_shown_to(mia).names == "Ann Cy"
   })
 }
 

@@ -131,7 +131,7 @@ pub fn put_off_for(manager: TestClient, name: Str, days: Int) {
 }
 
 // Gives the names on the list, and those under "Put off".
-pub fn calls_sent_to(manager: TestClient) -> (Text, Text) {
+pub fn follow_ups_sent_to(manager: TestClient) -> (Text, Text) {
   shown = manager.send(Server.overview.show())
   (
     shown.follow_ups.map(it => it.client.name).join(" "),

@@ -37,7 +37,7 @@ pub fn cancel(tab: BrowserTab) { tab.click(css(".confirm button", text: "Cancel"
 
 // Names are joined by spaces, and `whose` says whose call each is. `put_off_rows` is none if
 // there's no "Put off", and empty while that's folded.
-pub data ShownCalls {
+pub data ShownFollowUps {
   names: Text,
   noted: Text,
   whose: List<Text>,
@@ -46,8 +46,8 @@ pub data ShownCalls {
   put_off_rows: List<Text>?,
 }
 
-pub fn calls_shown_in(tab: BrowserTab) -> ShownCalls {
-  ShownCalls {
+pub fn follow_ups_shown_in(tab: BrowserTab) -> ShownFollowUps {
+  ShownFollowUps {
     names: tab.texts(css(".follow-ups a")).join(" "),
     noted: tab.texts(css(".follow-ups li:has(.badge) a")).join(" "),
     whose: tab.texts(css(".whose")),
@@ -62,9 +62,9 @@ pub fn calls_shown_in(tab: BrowserTab) -> ShownCalls {
 }
 
 // Reads them from a fresh tab.
-pub fn calls_shown_to(manager: TestClient) -> ShownCalls {
+pub fn follow_ups_shown_to(manager: TestClient) -> ShownFollowUps {
   tab = manager.open_tab("/")
-  shown = calls_shown_in(tab)
+  shown = follow_ups_shown_in(tab)
   tab.close()
   shown
 }

@@ -1,12 +1,12 @@
-// Putting off a call, and bringing it back. overview.stet shows which calls are put off.
+// Putting off a call, and bringing it back. worth_a_call.stet finds which calls are put off.
 import calls
 import server/backend { Staff, Tx }
 import server/rules
 import ../share/delays
 import ./access
-import ./overview
 import ./rounds
 import ./state { database, PutOff, State }
+import ./worth_a_call
 
 export mutation put_off(manager: Staff, edit db: State, edit tx: Tx, client_id: Text, days: Int) {
   claim only_this_call_differs(old db, db, client_id)
@@ -24,7 +24,7 @@ export mutation put_off(manager: Staff, edit db: State, edit tx: Tx, client_id: 
   }
 
   member = access.member(tx.members, manager, client_id)
-  follow_up = overview.follow_up_for(db, manager, rounds.oldest_first(db, tx.now), member)
+  follow_up = worth_a_call.follow_up_for(db, manager, rounds.oldest_first(db, tx.now), member)
     else fail calls.invalid("They aren't on the list, so there's no call to put off.")
 
   if not follow_up.may_put_off {

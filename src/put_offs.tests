@@ -5,17 +5,19 @@ import server/scenarios { TestClient, checkpoint, kill, move_clock, start, wait 
 import ../share/explanation { Bridge }
 import ./comparison
 import ./helpers {
-  answer, calls_sent_to, id_of, joined, joined_with_id, mail_counts, open_round, play_round,
+  answer, follow_ups_sent_to, id_of, joined, joined_with_id, mail_counts, open_round, play_round,
   put_off_for, ratings_of, signed_in,
 }
 import ./main { play }
 import ./notes
 import ./older_release
-import ./page_helpers { ShownCalls, calls_shown_in, calls_shown_to }
+import ./overview
+import ./page_helpers { ShownFollowUps, follow_ups_shown_in, follow_ups_shown_to }
 import ./people
 import ./results
 import ./rounds { Plan }
 import ./sample { answer_as_in_q2, firm_with_companies }
+import ./worth_a_call { PutOffFollowUp }
 
 const day = 24h
 
@@ -23,7 +25,7 @@ fn bring_back_call(manager: TestClient, name: Str) {
   manager.send(Server.put_offs.bring_back(id_of(manager, name)))
 }
 
-fn put_off_calls(manager: TestClient) -> List<overview.PutOffCall> {
+fn put_off_follow_ups(manager: TestClient) -> List<PutOffFollowUp> {
   manager.send(Server.overview.show()).put_off
 }
 
@@ -31,10 +33,10 @@ test "a call that's put off leaves every manager's list, through a restart, and 
     with scenarios {
   play(() => {
     (mia, admin) = (firm_with_companies(), signed_in("admin"))
-    expect calls_sent_to(mia) == ("Ann Cy Bo Gus", "")
+    expect follow_ups_sent_to(mia) == ("Ann Cy Bo Gus", "")
     (compared, earliest) = (mia.send(Server.comparison.between(1, 2)), Clock.now())
     put_off_for(mia, "Cy", 30)
-    found = put_off_calls(mia)
+    found = put_off_follow_ups(mia)
     expect found is [cy]
       and cy.manager_name == "Mia"
       and earliest + 720h <= cy.until <= Clock.now() + 720h
@@ -45,8 +47,8 @@ test "a call that's put off leaves every manager's list, through a restart, and 
     }
 
     for manager in [mia, admin] {
-      expect calls_sent_to(manager) == ("Ann Bo Gus", "Cy")
-        and put_off_calls(manager)[0].until == found[0].until
+      expect follow_ups_sent_to(manager) == ("Ann Bo Gus", "Cy")
+        and put_off_follow_ups(manager)[0].until == found[0].until
       expect manager.send(Server.comparison.between(1, 2)) == compared
     }
 
@@ -64,7 +66,7 @@ test "the soonest comes first, however little sooner it is" with scenarios {
     put_off_for(mia, "Gus", 7)
     wait(1m)
     put_off_for(mia, "Bo", 7)
-    expect calls_sent_to(mia) == ("Cy", "Gus Bo Ann")
+    expect follow_ups_sent_to(mia) == ("Cy", "Gus Bo Ann")
   })
 }
 
@@ -73,11 +75,11 @@ test "when the time is up they're back in their place, and can be put off again"
     mia = firm_with_companies()
     put_off_for(mia, "Bo", 7)
     wait(7 * day - 1m)
-    expect calls_sent_to(mia) == ("Ann Cy Gus", "Bo")
+    expect follow_ups_sent_to(mia) == ("Ann Cy Gus", "Bo")
     wait(1m)
-    expect calls_sent_to(mia) == ("Ann Cy Bo Gus", "")
+    expect follow_ups_sent_to(mia) == ("Ann Cy Bo Gus", "")
     put_off_for(mia, "Bo", 7)
-    expect calls_sent_to(mia) == ("Ann Cy Gus", "Bo")
+    expect follow_ups_sent_to(mia) == ("Ann Cy Gus", "Bo")
   })
 }
 
@@ -89,15 +91,15 @@ test "any manager brings a call back, and putting off has nothing to do with not
     expect mia.send(Server.notes.about(ann_id)).is_empty()
     for _ in 0..2 {
       bring_back_call(admin, "Ann")
-      expect calls_sent_to(mia) == ("Ann Cy Bo Gus", "")
+      expect follow_ups_sent_to(mia) == ("Ann Cy Bo Gus", "")
         and mia.send(Server.overview.show()) == before
     }
 
     put_off_for(mia, "Ann", 30)
     mia.send(Server.notes.add(ann_id, "Away until April"))
-    expect calls_sent_to(mia) == ("Cy Bo Gus", "Ann")
+    expect follow_ups_sent_to(mia) == ("Cy Bo Gus", "Ann")
     bring_back_call(admin, "Ann")
-    expect calls_sent_to(mia) == ("Cy Bo Gus Ann", "")
+    expect follow_ups_sent_to(mia) == ("Cy Bo Gus Ann", "")
   })
 }
 
@@ -116,11 +118,11 @@ test "the time runs on through a round, in which they're still mailed, waited fo
     expect mia.send(Server.overview.show()).waiting_count == 9
     expect mia.send(Server.rounds.remind(third)) == 9
     expect mail_counts(since, ["ann", "bo"]) == [2, 2]
-    expect calls_sent_to(mia) == ("Cy Di Gus", "Ann Bo")
+    expect follow_ups_sent_to(mia) == ("Cy Di Gus", "Ann Bo")
 
     wait(7 * day)
     mia.send(Server.rounds.close(third))
-    expect calls_sent_to(mia) == ("Di Cy Ed Flo Hal Ivy", "Ann")
+    expect follow_ups_sent_to(mia) == ("Di Cy Ed Flo Hal Ivy", "Ann")
   })
 }
 
@@ -128,15 +130,16 @@ test "the time runs on while either person is disabled" with scenarios {
   play(() => {
     (mia, admin) = (firm_with_companies(), signed_in("admin"))
     put_off_for(mia, "Cy", 30)
-    until = put_off_calls(admin)[0].until
+    until = put_off_follow_ups(admin)[0].until
     admin.send(Server.people.set_disabled(id_of(admin, "Mia"), true))
-    expect calls_sent_to(admin) == ("Ann Bo Gus", "Cy")
-      and put_off_calls(admin)[0].manager_name == "Mia"
+    expect follow_ups_sent_to(admin) == ("Ann Bo Gus", "Cy")
+      and put_off_follow_ups(admin)[0].manager_name == "Mia"
     admin.send(Server.people.set_disabled(id_of(admin, "Cy"), true))
-    expect calls_sent_to(admin) == ("Ann Bo Gus", "")
+    expect follow_ups_sent_to(admin) == ("Ann Bo Gus", "")
     wait(day)
     admin.send(Server.people.set_disabled(id_of(admin, "Cy"), false))
-    expect calls_sent_to(admin) == ("Ann Bo Gus", "Cy") and put_off_calls(admin)[0].until == until
+    expect follow_ups_sent_to(admin) == ("Ann Bo Gus", "Cy")
+      and put_off_follow_ups(admin)[0].until == until
   })
 }
 
@@ -155,12 +158,12 @@ test "putting off is refused for anyone who isn't on the list, and for any other
     }
 
     admin.send(Server.people.set_disabled(id_of(admin, "Gus"), false))
-    expect calls_sent_to(mia) == ("Ann Cy Bo Gus", "")
+    expect follow_ups_sent_to(mia) == ("Ann Cy Bo Gus", "")
 
     put_off_for(mia, "Cy", 7)
-    first = put_off_calls(mia)
+    first = put_off_follow_ups(mia)
     expect put_off_for(admin, "Cy", 90) fails e and e.kind is :invalid
-    expect put_off_calls(mia) == first
+    expect put_off_follow_ups(mia) == first
   })
 }
 
@@ -172,7 +175,7 @@ test "a critic in the open round stays on the list, even if their call was put o
     third = open_round(mia, "Q3")
     answer(signed_in("Ann"), third, 6)
     answer(signed_in("Ed"), third, 0)
-    expect calls_sent_to(mia) == ("Ed Ann Cy Gus", "Bo")
+    expect follow_ups_sent_to(mia) == ("Ed Ann Cy Gus", "Bo")
     for name in ["Ann", "Ed"] {
       expect put_off_for(mia, name, 7) fails e
         and e.message == "A critic in the open round can't be put off."
@@ -181,10 +184,10 @@ test "a critic in the open round stays on the list, even if their call was put o
     // Cy was only a critic in the last round, and Di has slipped without becoming one.
     answer(signed_in("Di"), third, 7)
     for name in ["Cy", "Di"] { put_off_for(mia, name, 90) }
-    expect calls_sent_to(mia) == ("Ed Ann Gus", "Bo Cy Di")
+    expect follow_ups_sent_to(mia) == ("Ed Ann Gus", "Bo Cy Di")
 
     mia.send(Server.rounds.close(third))
-    expect calls_sent_to(mia) == ("Ed Ann Flo Hal Ivy", "Cy Di")
+    expect follow_ups_sent_to(mia) == ("Ed Ann Flo Hal Ivy", "Cy Di")
     put_off_for(mia, "Ed", 7)
   })
 }
@@ -199,17 +202,18 @@ test "a putting off is over once a round closes with a critic's answer that came
     third = mia.send(Server.rounds.open(Plan { name: "Q3", closes_at }))
     answer(bo, third, 0)
     answer_as_in_q2(third)
-    expect calls_sent_to(mia) == ("Bo Ann Cy Gus", "")
+    expect follow_ups_sent_to(mia) == ("Bo Ann Cy Gus", "")
 
     move_clock(7 * day)
     if is_by_hand { mia.send(Server.rounds.close(third)) }
-    expect calls_sent_to(mia) == ("Bo Ann Cy", "")
+    expect follow_ups_sent_to(mia) == ("Bo Ann Cy", "")
     kill()
     start([])
-    expect calls_sent_to(mia) == ("Bo Ann Cy", "") and ratings_of(bo) == [some(10), none, some(0)]
+    expect follow_ups_sent_to(mia) == ("Bo Ann Cy", "")
+      and ratings_of(bo) == [some(10), none, some(0)]
 
     put_off_for(mia, "Bo", 7)
-    expect calls_sent_to(mia) == ("Ann Cy", "Bo")
+    expect follow_ups_sent_to(mia) == ("Ann Cy", "Bo")
   })
 }
 
@@ -219,7 +223,7 @@ test "a putting off that's over stays so when the critic then goes silent" with 
     put_off_for(mia, "Bo", 90)
     play_round(mia, "Q3", [("Bo", 0)])
     play_round(mia, "Q4", [])
-    expect calls_sent_to(mia) == ("Bo", "")
+    expect follow_ups_sent_to(mia) == ("Bo", "")
   })
 }
 
@@ -228,16 +232,16 @@ test "silence, or a final answer that isn't a critic's, leaves a putting off run
   play(() => {
     mia = firm_with_companies()
     for name in ["Cy", "Ann"] { put_off_for(mia, name, 90) }
-    (until, third) = (put_off_calls(mia)[0].until, open_round(mia, "Q3"))
+    (until, third) = (put_off_follow_ups(mia)[0].until, open_round(mia, "Q3"))
     for rating in [0, 7] { answer(signed_in("Cy"), third, rating) }
     answer_as_in_q2(third, apart_from: ["Ann", "Cy"])
     mia.send(Server.rounds.close(third))
-    expect calls_sent_to(mia) == ("", "Ann")
+    expect follow_ups_sent_to(mia) == ("", "Ann")
 
     fourth = open_round(mia, "Q4")
     answer_as_in_q2(fourth, apart_from: ["Ann", "Cy"])
     mia.send(Server.rounds.close(fourth))
-    expect calls_sent_to(mia) == ("", "Cy") and put_off_calls(mia)[0].until == until
+    expect follow_ups_sent_to(mia) == ("", "Cy") and put_off_follow_ups(mia)[0].until == until
   })
 }
 
@@ -249,7 +253,7 @@ test "of two managers who put off a call at the same time, just one succeeds" wi
       replies =
         tasks.map_index(2, i => managers[i].post_call(Server.put_offs.put_off(ann_id, [7, 90][i])))
       expect (replies[0].status(), replies[1].status()) is (200, 400) | (400, 200)
-      expect put_off_calls(managers[0]) is [call]
+      expect put_off_follow_ups(managers[0]) is [call]
         and (call.manager_name[..], call.until > Clock.now() + 7 * day)
           == if replies[0].status() == 200 { ("Admin", false) } else { ("Mia", true) }
     })
@@ -260,9 +264,9 @@ test "older data opens with no call put off, and one can then be" with scenarios
   older_release.play_with_typed_companies(["Acme"], () => {
     (admin, _) = (signed_in("admin"), joined("Ann"))
     play_round(admin, "Q1", [("Ann", 3)])
-    expect calls_sent_to(admin) == ("Ann", "")
+    expect follow_ups_sent_to(admin) == ("Ann", "")
     put_off_for(admin, "Ann", 7)
-    expect calls_sent_to(admin) == ("", "Ann")
+    expect follow_ups_sent_to(admin) == ("", "Ann")
   })
 }
 
@@ -297,7 +301,7 @@ test "an older release's putting off is over if its data shows that the critic's
 
     // A later start mustn't date it afresh.
     start([])
-    expect calls_sent_to(signed_in("admin")) == if is_over { ("Ann", "") } else { ("", "Ann") }
+    expect follow_ups_sent_to(signed_in("admin")) == if is_over { ("Ann", "") } else { ("", "Ann") }
   })
 }
 
@@ -312,22 +316,24 @@ test "a call is put off from the list, and another manager sees who did it and b
     with scenarios, test_tabs {
   play(() => {
     (tab, admins_tab) = (firm_with_companies().open_tab("/"), signed_in("admin").open_tab("/"))
-    expect calls_shown_in(tab).put_off_rows is none
+    expect follow_ups_shown_in(tab).put_off_rows is none
     put_off_in(tab, "Cy", 30)
     expect tab.is_visible("The call to Cy is put off for 30 days.")
     wait(3s)
     for seen in [tab, admins_tab] {
-      expect seen.is_visible("Worth a call (3)") and calls_shown_in(seen).names == "Ann Bo Gus"
-      expect calls_shown_in(seen).put_off_rows is some([])
+      expect seen.is_visible("Worth a call (3)") and follow_ups_shown_in(seen).names == "Ann Bo Gus"
+      expect follow_ups_shown_in(seen).put_off_rows is some([])
       seen.click("Put off (1)")
-      expect calls_shown_in(seen).put_off_rows == ["Cy Acme By Mia, until Mar 31, 2027 Bring back"]
+      expect follow_ups_shown_in(seen).put_off_rows
+        == ["Cy Acme By Mia, until Mar 31, 2027 Bring back"]
     }
 
     admins_tab.click("Bring back the call to Cy")
     wait(3s)
     for seen in [tab, admins_tab] {
-      expect seen.is_visible("Worth a call (4)") and calls_shown_in(seen).names == "Ann Cy Bo Gus"
-      expect calls_shown_in(seen).put_off_rows is none and not seen.is_visible("Noted")
+      expect seen.is_visible("Worth a call (4)")
+        and follow_ups_shown_in(seen).names == "Ann Cy Bo Gus"
+      expect follow_ups_shown_in(seen).put_off_rows is none and not seen.is_visible("Noted")
     }
   })
 }
@@ -338,14 +344,14 @@ test "the calls that are put off follow the switch to one's own companies"
     tab = firm_with_companies().open_tab("/")
     put_off_in(tab, "Ann", 90)
     tab.click("My companies")
-    expect calls_shown_in(tab).names == "Gus" and calls_shown_in(tab).put_off_rows is none
+    expect follow_ups_shown_in(tab).names == "Gus" and follow_ups_shown_in(tab).put_off_rows is none
     put_off_in(tab, "Gus", 7)
     tab.click("Put off (1)")
     tab.click("Everyone")
     wait(1m)
     put_off_in(tab, "Bo", 7)
-    expect calls_shown_in(tab).names == "Cy" and tab.is_visible("Put off (3)")
-    expect calls_shown_in(tab).put_off_rows == [
+    expect follow_ups_shown_in(tab).names == "Cy" and tab.is_visible("Put off (3)")
+    expect follow_ups_shown_in(tab).put_off_rows == [
       "Gus Cole By Mia, until Mar 8, 2027 Bring back",
       "Bo Acme By Mia, until Mar 8, 2027 Bring back",
       "Ann Acme By Mia, until May 30, 2027 Bring back",
@@ -353,7 +359,7 @@ test "the calls that are put off follow the switch to one's own companies"
 
     tab.click("My companies")
     expect tab.is_visible("Worth a call (0)") and tab.is_visible("Nobody")
-    expect tab.is_visible("Put off (1)") and calls_shown_in(tab).put_off_names == "Gus"
+    expect tab.is_visible("Put off (1)") and follow_ups_shown_in(tab).put_off_names == "Gus"
   })
 }
 
@@ -362,16 +368,17 @@ test "a putting off outlasts an empty round that's closed and then deleted"
   play(() => {
     mia = firm_with_companies()
     put_off_for(mia, "Bo", 30)
-    until = put_off_calls(mia)[0].until
+    until = put_off_follow_ups(mia)[0].until
     play_round(mia, "Q3", [])
-    expect calls_shown_to(mia)
-      is ShownCalls { names: "Ann Cy Di Ed Flo Hal Ivy", put_off_rows: none, .. }
+    expect follow_ups_shown_to(mia)
+      is ShownFollowUps { names: "Ann Cy Di Ed Flo Hal Ivy", put_off_rows: none, .. }
 
     mia.send(Server.rounds.delete(3))
     tab = mia.open_tab("/")
     tab.click("Put off (1)")
-    expect calls_shown_in(tab) is ShownCalls { names: "Ann Cy Gus", put_off_names: "Bo", .. }
-    expect put_off_calls(mia)[0].until == until
+    expect follow_ups_shown_in(tab)
+      is ShownFollowUps { names: "Ann Cy Gus", put_off_names: "Bo", .. }
+    expect put_off_follow_ups(mia)[0].until == until
   })
 }
 
@@ -381,9 +388,10 @@ test "a page that's left open shows a call again when its time is up" with scena
     put_off_in(tab, "Bo", 7)
     move_clock(7 * day - 1m)
     wait(10s)
-    expect calls_shown_in(tab).names == "Ann Cy Gus"
+    expect follow_ups_shown_in(tab).names == "Ann Cy Gus"
     wait(1m)
-    expect calls_shown_in(tab).names == "Ann Cy Bo Gus" and calls_shown_in(tab).put_off_rows is none
+    expect follow_ups_shown_in(tab).names == "Ann Cy Bo Gus"
+      and follow_ups_shown_in(tab).put_off_rows is none
   })
 }
 

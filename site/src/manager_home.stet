@@ -1,9 +1,10 @@
 // A manager's first screen.
-import ../../src/overview { FollowUp, PutOffCall }
+import ../../src/overview
 import ../../src/results { Summary }
+import ../../src/worth_a_call { FollowUp, PutOffFollowUp }
 import ./explanation_card { ExplanationCard }
 import ./marks { ClientLink, MoveChips, RoundStatus }
-import ./putting_off { PutOffCalls, PutOffMenu }
+import ./putting_off { PutOffList, PutOffMenu }
 import ./round_forms { OpenRoundButton }
 import ./trend_chart { TrendCard }
 
@@ -24,11 +25,11 @@ pub view ManagerHome() {
       <ExplanationCard compared={compared}>
         <a href="/compare">"See who is behind each part"</a>
       </ExplanationCard>
-      <FollowUps follow_ups={shown.follow_ups} put_off={shown.put_off}/>
+      <WorthACall follow_ups={shown.follow_ups} put_off={shown.put_off}/>
     </div>
   } else {
     if not shown.summaries.is_empty() {
-      <FollowUps follow_ups={shown.follow_ups} put_off={shown.put_off}/>
+      <WorthACall follow_ups={shown.follow_ups} put_off={shown.put_off}/>
     }
     <FirstSteps/>
   }
@@ -52,7 +53,7 @@ view Progress(summary: Summary, waiting_count: Int) {
   </section>
 }
 
-view FollowUps(follow_ups: List<FollowUp>, put_off: List<PutOffCall>) {
+view WorthACall(follow_ups: List<FollowUp>, put_off: List<PutOffFollowUp>) {
   var is_only_mine = false
   live shown = follow_ups.filter(it => it.is_mine or not @is_only_mine)
   live shown_put_off = put_off.filter(it => it.follow_up.is_mine or not @is_only_mine)
@@ -88,7 +89,7 @@ view FollowUps(follow_ups: List<FollowUp>, put_off: List<PutOffCall>) {
         </li>
       }
     </ul>
-    if not @shown_put_off.is_empty() { <PutOffCalls put_off_calls={@shown_put_off}/> }
+    if not @shown_put_off.is_empty() { <PutOffList follow_ups={@shown_put_off}/> }
   </section>
 }
 

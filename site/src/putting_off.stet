@@ -4,8 +4,8 @@ import locale
 import widgets/menus { Menu, MenuItem }
 import widgets/toasts
 import ../../share/delays
-import ../../src/overview { FollowUp, PutOffCall }
 import ../../src/put_offs
+import ../../src/worth_a_call { FollowUp, PutOffFollowUp }
 import ./marks { ClientLink }
 
 // This isn't in the view, whose row goes once the call is put off.
@@ -37,16 +37,16 @@ pub view PutOffMenu(follow_up: FollowUp) {
   </Menu>
 }
 
-pub view PutOffCalls(put_off_calls: List<PutOffCall>) {
+pub view PutOffList(follow_ups: List<PutOffFollowUp>) {
   <details class="put-off">
-    <summary>"Put off ({put_off_calls.size})"</summary>
+    <summary>"Put off ({follow_ups.size})"</summary>
     <ul class="list">
-      for call in put_off_calls key call.follow_up.client.id {
-        client = call.follow_up.client
+      for it in follow_ups key it.follow_up.client.id {
+        client = it.follow_up.client
         <li>
           <ClientLink client={client}>
             <small class="muted">
-              "By {call.manager_name}, until {locale.moment_date(call.until)}"
+              "By {it.manager_name}, until {locale.moment_date(it.until)}"
             </small>
           </ClientLink>
           <button
