@@ -1,7 +1,6 @@
 // Nobody adds or deletes a company. Each comes and goes with the people who belong to it.
 import server/backend { Tx }
-import server/rules
-import ./state { Company, database, may_be_account_manager, Profile, State, trimmed }
+import ./state { Company, may_be_account_manager, Profile, State, trimmed }
 
 // Call this once the account has the role that it's to have.
 pub fn save_profile(edit db: State, edit tx: Tx, id: Text, profile: Profile) {
@@ -31,17 +30,7 @@ pub fn follow_account(edit db: State, edit tx: Tx, id: Text) {
   }
 }
 
-// One older release saved only the name in each profile, and another let a company's be blank.
-pub fn settle_older_companies() {
-  database.change(rules.no_caller(), (db, tx) => {
-    for profile in db.profiles.all().values() { add_if_missing(edit db, edit tx, profile.company) }
-    for (id, company) in db.companies.all().to_list() {
-      if company.name.is_blank() { db.companies.remove(id) }
-    }
-  })
-}
-
-fn add_if_missing(edit db: State, edit tx: Tx, name: Str) {
+pub fn add_if_missing(edit db: State, edit tx: Tx, name: Str) {
   if db.company_named(name) is none and db.first_person_at(tx.members, name) is some(first) {
     db.companies.insert(tx.new_id(), Company { name: trimmed(first.company) })
   }

@@ -14,12 +14,11 @@ import server/members
 import server/private_rows
 import server/saved_state
 import ./access
-import ./company_upkeep
 import ./people
 import ./privacy  // so that it's proved
-import ./put_offs
 import ./routes
 import ./state { database }
+import ./upgrades
 
 // No other code can look inside a private row.
 claim never uses private_rows.read_as except [
@@ -41,8 +40,7 @@ fn main() {
     // After a deploy, a returning visitor then downloads only what has changed in the scripts.
     earlier_pages.remember(edit page, database.upload_folder().path)
     people.add_first_admin()
-    company_upkeep.settle_older_companies()
-    put_offs.date_older_put_offs()
+    upgrades.run()
 
     // Up to four cores serve requests. They share what's provided above, and each has its own
     // copy of anything that's created inside this call (stet doc SERVICE.cores).

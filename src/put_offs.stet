@@ -1,11 +1,10 @@
 // Putting off a call, and bringing it back. worth_a_call.stet finds which calls are put off.
 import calls
 import server/backend { Staff, Tx }
-import server/rules
 import ../share/delays
 import ./access
 import ./rounds
-import ./state { database, PutOff, State }
+import ./state { PutOff, State }
 import ./worth_a_call
 
 export mutation put_off(manager: Staff, edit db: State, edit tx: Tx, client_id: Text, days: Int) {
@@ -47,18 +46,6 @@ export mutation bring_back(manager: Staff, edit db: State, edit tx: Tx, client_i
   if access.running_put_off(db, manager, tx.now, client_id) is not none {
     db.put_offs.remove(client_id)
   }
-}
-
-// An older release saved only when each ends. It was made 7, 30 or 90 days before that, and before
-// this start. The latest such time is taken, so that a doubt leaves the call put off.
-pub fn date_older_put_offs() {
-  database.change(rules.no_caller(), (db, tx) => {
-    for (client_id, saved) in db.put_offs.all().to_list() {
-      if saved.made_at is not none { continue }
-      possible = [7, 30, 90].map(days => saved.until - 24h * days).filter(it => it <= tx.now)
-      db.put_offs.put(client_id, PutOff { ..saved, made_at: possible.max() else tx.now })
-    }
-  })
 }
 
 // So every answer, round and note is as it was.

@@ -9,6 +9,7 @@ import server/store
 import ../share/score { group_of, Rating }
 import ./access
 import ./roles { Role }
+import ./upgrades
 
 part state_lookups, state_rules
 
@@ -71,7 +72,7 @@ pub type NoteText = Text
 
 pub data Note { text: NoteText, author_id: Text, written_at: Moment }
 
-// An older release didn't save `made_at`, so put_offs.stet gives it the latest that it could be.
+// An older release didn't save `made_at`, so upgrades.stet gives it the latest that it could be.
 pub data PutOff { manager_id: Text, until: Moment, made_at: Moment? = none }
 
 pub type State {

@@ -125,15 +125,10 @@ fn company_rules(before: State, after: State, edit tx: saved_state.Tx) {
     companies_follow_people(before, after, tx.members),
   )
 
-  // The change that finds an older release's companies, and drops any blank one, has no user.
   are_only_upgraded = after.companies.all_changes(
     before.companies,
-    (_, old_company, new_company) => {
-      was = old_company else return new_company?.manager_id is none
-      was.name.is_blank() and new_company is none
-    },
+    (_, was, now) => upgrades.is_company_upgrade(was, now),
   )
-
   kept_companies = tx.keeps_rule(
     "only a manager renames, merges or assigns a company",
     is_by_manager(tx) or are_only_upgraded,
@@ -186,12 +181,13 @@ fn note_rules(before: State, after: State, edit tx: saved_state.Tx) {
 // ## Calls that are put off
 
 fn put_off_rules(before: State, after: State, edit tx: saved_state.Tx) {
-  // The change that dates an older release's rows has no user.
-  are_only_dated =
-    after.put_offs.all_changes(before.put_offs, (_, was, now) => is_only_dated(was, now))
+  are_only_upgraded = after.put_offs.all_changes(
+    before.put_offs,
+    (_, was, now) => upgrades.is_put_off_upgrade(was, now),
+  )
   kept_calls = tx.keeps_rule(
     "only a manager puts a call off or brings it back",
-    is_by_manager(tx) or are_only_dated,
+    is_by_manager(tx) or are_only_upgraded,
   )
   proved require kept_calls
 
@@ -200,7 +196,7 @@ fn put_off_rules(before: State, after: State, edit tx: saved_state.Tx) {
     (client_id, old_put_off, new_put_off) => {
       (some(first), some(second)) = (old_put_off, new_put_off) else return true
       second == first
-        or is_only_dated(old_put_off, new_put_off)
+        or upgrades.is_put_off_upgrade(old_put_off, new_put_off)
         or before.has_put_off_ended(
           first,
           client_id,
@@ -212,11 +208,6 @@ fn put_off_rules(before: State, after: State, edit tx: saved_state.Tx) {
 
   kept_first_stands = tx.keeps_rule("a call that's put off isn't put off again", first_stands)
   proved require kept_first_stands
-}
-
-fn is_only_dated(before: PutOff?, after: PutOff?) -> Bool {
-  (some(was), some(now)) = (before, after) else return false
-  was == PutOff { ..now, made_at: none }
 }
 
 // ## Rounds
