@@ -1,6 +1,6 @@
 import calls { Edit }
 import unicode
-import server/scenarios { kill, start }
+import server/scenarios { kill }
 import ./clients
 import ./companies
 import ./comparison
@@ -107,7 +107,7 @@ test "older data opens with one spelling for each company, which then stays" wit
     earliest = admin.send(Server.clients.list()).clients[0].client
     admin.send(Server.people.withdraw(earliest.id))
     kill()
-    start(["TYPED="])
+    older_release.restart()
     expect admin.send(Server.companies.list()) == found
   })
 }
