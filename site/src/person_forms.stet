@@ -5,7 +5,7 @@ import widgets/combobox { Combobox }
 import widgets/dialog
 import widgets/toasts
 import ../../src/companies
-import ../../src/people { Changes, CompanyName, Details, UserName }
+import ../../src/people { CompanyName, Details, InviteeChanges, UserName }
 import ../../src/roles { Role }
 import ./admin_removal
 import ./layout { Field }
@@ -68,7 +68,7 @@ fn invite(name: UserName, company: CompanyName, email: Text, role: Role) -> Bool
   true
 }
 
-fn confirm_changes(email: Str, changes: Changes) -> Bool {
+fn confirm_changes(email: Str, changes: InviteeChanges) -> Bool {
   var said: List<Text> = ["They've already been invited."], accept = "Yes, change them"
   if changes.role is some((from, to)) {
     said.push("Their role will change from {from.name} to {to.name}.")
