@@ -1,17 +1,15 @@
 // The managers' list of accounts. For a client the query is refused, and they get the error page.
 import icons { Icon }
 import extra/data_table { DataTable }
-import widgets/dialog
 import widgets/menus { Menu, MenuItem }
 import widgets/toasts
 import ../../src/account
-import ../../src/companies
 import ../../src/people { Person }
 import ../../src/roles { Role }
-import ./admin_removal
 import ./layout { Shell }
 import ./marks { StandingBadge }
 import ./person_forms { DetailsDialog, InviteButton }
+import ./person_questions
 
 view PeopleScreen() at "/people" in Shell {
   live everyone = await Server.people.list()
@@ -67,11 +65,7 @@ view PersonMenu(person: Person, everyone: List<Person>, is_admin: Bool, on.edit)
   action set_role(role: Role) {
     skip if running
 
-    question = "Change the role of {person.email}?"
-    others = admin_removal.warning(everyone, person, becomes_manager: role is :manager) else ""
-    lost = if role is :client { await companies_warning(person) } else { none }
-    detail = "{warning_for(role)} {lost else ""} {others}"
-    if await dialog.confirm(question, detail: detail, accept: "Yes, make {role.name}") {
+    if await person_questions.confirm_role(everyone, person, role) {
       await Server.people.set_role(person.id, role)
     }
   }
@@ -79,27 +73,15 @@ view PersonMenu(person: Person, everyone: List<Person>, is_admin: Bool, on.edit)
   action disable() {
     skip if running
 
-    lost = await companies_warning(person)
-    others = admin_removal.warning(everyone, person)
-    if lost is not none or others is not none {
-      (question, detail) = ("Disable {person.email}?", "{lost else ""} {others else ""}")
-      accept = if others is none { "Yes, disable" } else { "Disable them all" }
-      if not await dialog.confirm(question, detail: detail, accept: accept, is_destructive: true) {
-        return
-      }
+    if await person_questions.confirm_disabling(everyone, person) {
+      await Server.people.set_disabled(person.id, true)
     }
-
-    await Server.people.set_disabled(person.id, true)
   }
 
   action withdraw() {
     skip if running
 
-    question = "Withdraw the invitation to {person.email}?"
-    others = admin_removal.warning(everyone, person) else ""
-    detail =
-      "Their link will stop working, and every manager's notes about them will be deleted. {others}"
-    if await dialog.confirm(question, detail: detail, accept: "Withdraw it", is_destructive: true) {
+    if await person_questions.confirm_withdrawing(everyone, person) {
       await Server.people.withdraw(person.id)
     }
   }
@@ -123,18 +105,4 @@ view PersonMenu(person: Person, everyone: List<Person>, is_admin: Bool, on.edit)
       }
     }
   </Menu>
-}
-
-// For someone who is to be disabled or made a client. It's none unless they're an account manager.
-fn companies_warning(person: Person) -> Text? {
-  listed = await Server.companies.list()
-  names = listed.filter(it => it.manager?.id == person.id).map(it => Text(it.name))
-  if names.is_empty() { return none }
-  "Their companies will become unassigned, and will stay so if they come back: {names.join(", ")}."
-}
-
-table warning_for(role: Role) -> Str {
-  :client  => "They'll be able to answer a round, and their answers will count toward the score."
-  :manager => "They'll be able to read every client's answers, and all the notes."
-  :admin   => "They'll be able to read every answer and note, and to demote or disable you."
 }

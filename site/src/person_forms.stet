@@ -5,10 +5,10 @@ import widgets/combobox { Combobox }
 import widgets/dialog
 import widgets/toasts
 import ../../src/companies
-import ../../src/people { CompanyName, Details, InviteeChanges, UserName }
+import ../../src/people { CompanyName, Details, UserName }
 import ../../src/roles { Role }
-import ./admin_removal
 import ./layout { Field }
+import ./person_questions
 import ./suggestions
 
 pub view InviteButton(label: Str, roles: List<Role> = [:client]) {
@@ -61,51 +61,11 @@ pub view InviteButton(label: Str, roles: List<Role> = [:client]) {
 fn invite(name: UserName, company: CompanyName, email: Text, role: Role) -> Bool {
   changes = await Server.people.changes_by_inviting(name, company, email, role)
   if changes is some(asked) {
-    if not await confirm_changes(email, asked) { return false }
+    if not await person_questions.confirm_inviting_again(email, asked) { return false }
   }
 
   await Server.people.invite(name, company, email, role, agreed: changes)
   true
-}
-
-fn confirm_changes(email: Str, changes: InviteeChanges) -> Bool {
-  var said: List<Text> = ["They've already been invited."], accept = "Yes, change them"
-  if changes.role is some((from, to)) {
-    said.push("Their role will change from {from.name} to {to.name}.")
-    accept = "Yes, make {to.name}"
-  }
-
-  if changes.name is some((from, to)) {
-    said.push("Their name will change from “{from}” to “{to}”.")
-  }
-
-  if changes.company is some((from, to)) {
-    said.push("Their company will change from {quoted(from)} to {quoted(to)}.")
-  }
-
-  if changes.lost_company is some(lost) { said.push("{lost} would cease to exist.") }
-  var is_destructive = changes.lost_company is not none
-
-  // Inviting an admin again in another role removes an admin.
-  if changes.role is some((:admin, _)) {
-    everyone = await Server.people.list()
-    if everyone.first_where(it => it.id == changes.person_id) is some(invitee)
-        and admin_removal.warning(everyone, invitee) is some(others) {
-      said.push(others)
-      is_destructive = true
-    }
-  }
-
-  await dialog.confirm(
-    "Invite {email} again?",
-    detail: said.join(" "),
-    accept: accept,
-    is_destructive: is_destructive,
-  )
-}
-
-fn quoted(company: Str) -> Text {
-  if company.is_empty() { "no company" } else { "“{company}”" }
 }
 
 pub view DetailsDialog(id: Str, details: Details, on.close) {
