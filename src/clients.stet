@@ -49,11 +49,11 @@ pub fn roster_among(db: State, manager: Staff, now: Moment, everyone: [Member]) 
 }
 
 // `entries` has every round, with the oldest first.
-pub data Record { person: Person, entries: List<Entry> }
+pub data ClientRecord { person: Person, entries: List<Entry> }
 
-export query one(manager: Staff, request: Request, now: Now, id: Text) -> Record {
+export query one(manager: Staff, request: Request, now: Now, id: Text) -> ClientRecord {
   member = access.member(database.members(), manager, id)
-  database.read(request, db => Record {
+  database.read(request, db => ClientRecord {
     person: people.shown(db, manager, member),
     entries: rounds.oldest_first(db, now).map(round => Entry {
       round,

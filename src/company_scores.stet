@@ -42,9 +42,9 @@ export query latest(manager: Staff, request: Request, now: Now) -> Scores {
 }
 
 // `summaries` has every closed round, with the oldest first.
-pub data Record { company: Company, roster: Roster, summaries: List<Summary> }
+pub data CompanyRecord { company: Company, roster: Roster, summaries: List<Summary> }
 
-export query of_company(manager: Staff, request: Request, now: Now, id: Text) -> Record {
+export query of_company(manager: Staff, request: Request, now: Now, id: Text) -> CompanyRecord {
   accounts = database.members()
   database.read(request, db => {
     company = companies.with_id(db, manager, id)
@@ -56,6 +56,6 @@ export query of_company(manager: Staff, request: Request, now: Now, id: Text) ->
     })
 
     roster = clients.roster_among(db, manager, now, person_ids.filter_map(it => accounts.get(it)))
-    Record { company, roster, summaries }
+    CompanyRecord { company, roster, summaries }
   })
 }

@@ -10,7 +10,7 @@ pub fn play(scene: fn()) {
 // For a test that has a main of its own.
 pub fn serve() -> u8 { main() }
 
-// Put any settings that the server needs here, as in "LIMIT=5".
+// Gives `run` the settings that every scene starts the server with.
 pub fn with_settings(run: fn([Str])) {
   settings: [Str] = [
     "ADMIN_EMAIL=admin@example.com",

@@ -7,7 +7,7 @@ pub type Role = client | manager | admin
 
 pub Role is fields.Fields
 
-// The gap is for roles that you add later, since a saved rank can't change its meaning.
+// Each account's rank is saved, so these numbers can't change.
 pub table Role.rank(self) -> Int {
   :client  => 0
   :manager => 1

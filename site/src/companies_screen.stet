@@ -5,13 +5,13 @@ import ../../src/company_scores { Scored }
 import ./layout { Shell }
 import ./marks { signed }
 
-data CompanyRow { id: Text, name: Text, manager: Text, clients: Int, score: Int?, answers: Int }
+data ListedCompany { id: Text, name: Text, manager: Text, clients: Int, score: Int?, answers: Int }
 
-CompanyRow is fields.Fields
+ListedCompany is fields.Fields
 
-fn row_for(scored: Scored) -> CompanyRow {
+fn row_for(scored: Scored) -> ListedCompany {
   Scored { company, client_count, tally } = scored
-  CompanyRow {
+  ListedCompany {
     id: company.id,
     name: company.name,
     manager: company.manager?.name else "Unassigned",
