@@ -39,8 +39,8 @@
 - A current client is one who isn't disabled, even if they haven't accepted their invitation. A client who is disabled or made a manager is no longer waited for, and any answers that they gave still count.
 - A client who can't be promoted, by rule 15, needs a separate account, and the refusal says so. Anyone who is a manager or an admin already can still be given either role, whatever answers or notes they have.
 - An invitation's link works for a week. Sending a new one from People changes nothing else about the person, and nor does inviting them again with the same role, name and company. Outer spaces in a name are no change, and nor is another spelling of the same company.
-- When an admin is disabled or loses that role, the same change disables every manager and admin who hasn't accepted their invitation, whoever invited them. Clients' invitations stay. That also goes for an admin who hasn't accepted yet, including one whose invitation is withdrawn, or sent again in a lower role, though that new invitation stays.
-- The page asks before a change of role (rule 26), and before it withdraws an invitation, closes a round, merges two companies, or deletes a round or a note. It asks before inviting an address again, or disabling someone, only in these cases. Cancel changes nothing, sends nothing and keeps what was typed.
+- When an admin is disabled or loses that role, the same change disables every manager and admin who hasn't accepted their invitation, whoever invited them. That also goes for an admin who hasn't accepted yet, including one whose invitation is withdrawn, or sent again in a lower role, though that new invitation stays. So do clients' invitations. An admin can enable the others again, and send a new link.
+- The page asks before a change of role (rule 26), and before it withdraws an invitation, closes a round, merges two companies, or deletes a round or a note. Cancel changes nothing, sends nothing and keeps what was typed. The question also covers the effects below, and without one of those, inviting an address again or disabling someone doesn't ask.
 
   | If a change would | The question gives | If that has changed by the time that it arrives |
   |-|-|-|
@@ -50,8 +50,6 @@
 
 ### Rounds and comparisons
 
-- The score is a count of fans minus critics. The Net Promoter Score (NPS), which is that as a percentage of the answers, is a second view.
-- A fan answered 9 or 10, a neutral 7 or 8, and a critic 0 to 6.
 - A round closes by itself at its closing time, which has to be in the future when it's set.
 - No two rounds have the same name.
 - A closed round with no answers may be deleted, even if everyone went silent in it.
@@ -68,8 +66,8 @@
 ### Companies
 
 - A client's company is typed, and the forms suggest existing ones. Names that differ only in case or outer spaces are one company. Accents and inner spaces count.
-- A company keeps the spelling that it began with, less any outer spaces, until it's renamed. In older data, that's its earliest client's spelling, and it starts unassigned.
-- Whatever is blank for a person's name, such as a zero-width space, is blank for a company's. By rule 27, a company can't be renamed to a blank, and one in older data that has such a name ceases to exist. Those with a blank company fall under "No company", which isn't a company. Typing those words makes an ordinary company of that name.
+- A company keeps the spelling that it began with, less any outer spaces, until it's renamed.
+- Whatever is blank for a person's name, such as a zero-width space, is blank for a company's. By rule 27, a company can't be renamed to a blank. Those with a blank company fall under "No company", which isn't a company. Typing those words makes an ordinary company of that name.
 - All of a person's answers count for their present company, so a correction also corrects old comparisons.
 - Companies lists each with its account manager, its current clients, and its score and answers in the last closed round. A company's page lists its disabled clients too.
 - A company has no score in a round that nobody there answered. The list says so, and its chart has a gap.
@@ -88,12 +86,5 @@
 - Any manager can put off the call to a client on the list, for 7, 30 or 90 days of 24 hours from that moment. It's refused for any other number, and for anyone who isn't on the list, so the first of two stands.
 - Until then the client is left out of the list and its count, for all managers, but is still waited for, mailed and reminded. The time runs on through a restart, a note, rounds opening and closing, and either person being disabled. When it's up, they're back in their usual place, if they're still worth a call.
 - By rules 16 and 25, a critic's answer outranks a putting off. A critic in the open round can't be put off, and the page says why. One who was put off earlier is on the list, and not under "Put off", while their time runs on. If the round closes on that critic's answer, the putting off is over for good, and the call can be put off afresh. Silence, or any other final answer, leaves it running.
-- Older data has only when a putting off ends. It's taken to have been made at the latest time that it could have been: 7, 30 or 90 days before that, and before the upgrade. So where the data can't show which came first, the call stays put off.
 - Beneath the list, a folded "Put off" has those who would otherwise be on it, with who put each call off and until what date. The soonest is first, by the exact time, and ties go by name, ignoring case and accents. It follows "My companies", and isn't shown when it's empty.
 - Any manager can bring a call back at once. Bringing back one that isn't put off changes nothing.
-
-## Who may do what
-
-- **A client** answers the open round, changes that answer while the round is open, and sees their own history.
-- **A manager** invites clients, opens and closes rounds, reads every answer, compares rounds, keeps notes on clients, puts calls off and brings them back, and renames, merges and assigns companies.
-- **An admin** is a manager who also gives out roles.
