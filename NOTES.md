@@ -39,8 +39,8 @@
 - A current client is one who isn't disabled, even if they haven't accepted their invitation. A client who is disabled or made a manager is no longer waited for, and any answers that they gave still count.
 - A client who can't be promoted, by rule 15, needs a separate account, and the refusal says so. Anyone who is a manager or an admin already can still be given either role, whatever answers or notes they have.
 - An invitation's link works for a week. Sending a new one from People changes nothing else about the person, and nor does inviting them again with the same role, name and company. Outer spaces in a name are no change, and nor is another spelling of the same company.
-- When an admin is disabled or loses that role, the same change disables every manager and admin who hasn't accepted their invitation, whoever invited them. That also goes for an admin who hasn't accepted yet, including one whose invitation is withdrawn, or sent again in a lower role, though that new invitation stays. So do clients' invitations. An admin can enable the others again, and send a new link.
-- The page asks before a change of role (rule 26), and before it withdraws an invitation, closes a round, merges two companies, or deletes a round or a note. Cancel changes nothing, sends nothing and keeps what was typed. The question also covers the effects below, and without one of those, inviting an address again or disabling someone doesn't ask.
+- When an admin is disabled or loses that role, the same change disables every manager and admin who hasn't accepted their invitation, whoever invited them. An admin can enable them again, and send a new link. Clients' invitations stay. It's the same if the admin who is removed hasn't accepted yet, even by having their invitation withdrawn, or sent again in a lower role, though that new invitation stays.
+- The page asks before a change of role (rule 26), and before it withdraws an invitation, closes a round, merges two companies, or deletes a round or a note. It also asks before any change in the table below. Otherwise it doesn't ask before it invites an address again or disables someone. Cancel changes nothing, sends nothing and keeps what was typed.
 
   | If a change would | The question gives | If that has changed by the time that it arrives |
   |-|-|-|
